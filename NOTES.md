@@ -1,0 +1,45 @@
+# Notes
+
+## Open questions
+The brief leaves these open. Each has the answer that the app gives today.
+
+- **What follows a missed deadline?** Nothing is forfeited, and weeks can still be handed in. The employee and their lead both see that it's overdue, until an accepted week reaches zero.
+- **May a week be accepted before an earlier one?** Yes. The earlier week counts for nothing until it's accepted too, and the balance's screen says that it's missing. Accepting it can move the last crossing, and so the deadline.
+- **Does a balance that rests at zero through weeks that aren't accepted keep touching zero?** No. Only the days of accepted weeks are judged, so handing in nothing doesn't put off a deadline.
+- **Which balance does the suggestion clear?** The accepted one. A preview, which is marked as such, also counts the hours that have been entered since.
+
+## Rules that always hold
+
+### Who may see and do what
+- An **employee** sees their own agreement, weeks and balance, and nobody else's. Only they can enter their hours, hand in a week or take it back.
+- A **team lead** also sees those of the people they lead, including drafts. They accept, return and reopen those people's weeks, and change their agreements. They can set up an agreement for anyone who has none.
+- An **admin** can do for everyone what a lead does for their team, and gives out the roles.
+- Nobody decides on their own week or writes their own agreement, not even an admin.
+- A lead who loses the role, or hands someone to another lead, loses sight of them at once.
+- Someone who has only joined sees nobody's hours.
+
+### Weeks
+- A lead can't accept a week that changed after they opened it, even if it was changed back. A change to its contracted hours counts too.
+- Only a week that's handed in can be accepted, and it's accepted with the hours that were handed in.
+- An accepted week never changes, unless a lead reopens it. It keeps the contracted hours that it was accepted with.
+- No week is deleted, and its history is only added to.
+
+### The balance
+- Only accepted weeks move the balance. The first week and the opening balance can't be changed while any week is accepted.
+- A crossing is judged at the end of each day: the balance is then exactly zero, or on the other side of zero from the day before.
+- The deadline is the agreed number of weeks after the last crossing. A crossing on that day is in time.
+- The suggested minutes add up exactly to the balance being cleared.
+- Nobody is told to work less than nothing, or more than ten hours in a day. If over nine are due, the limit is one hour more than what's due.
+
+## Other rules
+- A week runs from Monday to Sunday. Today is the date in the server's time zone.
+- Until there's a crossing, the agreed weeks are counted from the start of the first week.
+- A new number of agreed weeks, from 1 to 52, applies at once. New contracted hours apply from a chosen week onward, which has to come after the last accepted one.
+- An agreement's first week is within a year of the day that it's chosen.
+- Time off, such as a holiday or sickness, takes away all or half of what's due that day. Half is rounded in the employee's favor. A day that's taken off against the balance is entered as 0 hours.
+- Time off can be entered a year ahead, but hours can't be entered for a day that hasn't come.
+- A week can be handed in once it has begun and every day on which work is due has its hours.
+- Returning or reopening a week takes a reason. A reopened week goes back to its employee, and leaves the balance.
+- A remaining workday is one from today on that has work due and no hours entered. The suggestion is spread evenly over them, and earlier days get the odd minutes.
+- If the balance can't be cleared by the deadline, the suggestion runs to the end of the first week by which it can, up to a year from today.
+- The preview leaves out returned weeks.
