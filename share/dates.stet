@@ -1,0 +1,11 @@
+// Steps through the calendar. The server takes only dates that are within years of today, so none
+// of these can run off its end.
+import time { Date }
+
+pub fn days_after(date: Date, days: Int) -> Date {
+  date.plus_days(days) else panic("the date is near today")
+}
+
+pub fn weeks_after(date: Date, weeks: Int) -> Date { days_after(date, weeks * 7) }
+
+pub fn sunday_of(date: Date) -> Date { days_after(date.monday(), 6) }

@@ -1,0 +1,39 @@
+// The people and the dates that the scenes share. A scene starts on Monday, March 1, 2027.
+import time { Date }
+import server/scenarios { TestClient }
+import ../share/hours { DayHours, Hours }
+import ../share/terms { OpeningBalance, Schedule, Terms, WeekLimit }
+import ./agreements { NewAgreement }
+import ./people { invited }
+import ./roles { Role }
+
+pub data Colleague { client: TestClient, id: Text }
+
+pub fn day(text: Str) -> Date { Date.parse(text) else panic("not a date") }
+
+pub fn day_hours(text: Str) -> DayHours {
+  DayHours.of(Hours.read(text) else panic("not hours")) else panic("not within a day")
+}
+
+// Takes the hours of each day, as in "8 8 8 8 6:30 0 0".
+pub fn schedule_of(text: Str) -> Schedule {
+  Schedule.of(text.split(' ').list().map(word => day_hours(word))) else panic("not seven days")
+}
+
+pub fn full_time(
+  lead_id: Str,
+  first_week: Str = "2027-02-01",
+  week_limit: WeekLimit = 6,
+  opening: Int = 0,
+) -> NewAgreement {
+  opening_balance = OpeningBalance.of(Hours { minutes: opening }) else panic("too large")
+  NewAgreement {
+    terms: Terms { lead_id, week_limit, first_week: day(first_week), opening_balance },
+    schedule: schedule_of("8 8 8 8 8 0 0"),
+  }
+}
+
+pub fn colleague(name: Str, role: Role = :employee) -> Colleague {
+  (client, id) = invited(name, role)
+  Colleague { client, id }
+}
