@@ -1,0 +1,82 @@
+// The running balance, and when it was last back at zero.
+import time { Date }
+import ../share/dates { days_after, weeks_after }
+import ../share/terms { Terms }
+
+// How many more minutes were worked on a day than were due.
+pub data Movement { date: Date, minutes: Int }
+
+pub data DayEnd { date: Date, balance: Int, is_crossing: Bool }
+
+pub data Ledger {
+  days: List<DayEnd>,
+  balance: Int,
+  last_crossing: Date?,
+  deadline: Date,  // The last day on which the next crossing is in time.
+}
+
+// The movements are in the order of their dates.
+pub fn ledger(terms: Terms, movements: [Movement]) -> Ledger {
+  spec opening = terms.opening_balance.minutes
+  claim result.balance == opening + movements.sum(it => it.minutes)
+
+  days = day_ends(terms.opening_balance.minutes, movements)
+  crossed_on = last_crossing(days).map(at => days[at].date)
+  Ledger {
+    balance: days.last()?.balance else terms.opening_balance.minutes,
+    last_crossing: crossed_on,
+    deadline: weeks_after(crossed_on else days_after(terms.first_week, -1), terms.week_limit),
+    days,
+  }
+}
+
+// The brief's "touch or cross": the day ends at zero, or zero lies between its two ends.
+spec fn reaches_zero(start: Int, end: Int) -> Bool {
+  end == 0 or min(start, end) < 0 < max(start, end)
+}
+
+spec fn follows(day: DayEnd, start: Int, movement: Movement) -> Bool {
+  day.date == movement.date
+    and day.balance == start + movement.minutes
+    and day.is_crossing == reaches_zero(start, day.balance)
+}
+
+spec fn balance_before(opening: Int, days: [DayEnd], at: Int) -> Int {
+  if 0 < at <= days.size { days[at - 1].balance } else { opening }
+}
+
+fn day_ends(opening: Int, movements: [Movement]) -> List<DayEnd> {
+  claim result.size == movements.size
+  claim every i in 0..result.size {
+    follows(result[i], balance_before(opening, result, i), movements[i])
+  }
+
+  claim balance_before(opening, result, result.size) == opening + movements.sum(it => it.minutes)
+
+  // Nobody goes from a surplus to a shortfall, or back, without being given a crossing.
+  claim every i in 1..result.size {
+    result[i].is_crossing or result[i - 1].balance * result[i].balance >= 0
+  }
+
+  var days = List<DayEnd>(), balance = opening
+  for movement in movements {
+    start = balance
+    balance += movement.minutes
+    is_crossing = balance == 0 or (start < 0 and balance > 0) or (start > 0 and balance < 0)
+    days.push(DayEnd { date: movement.date, balance, is_crossing })
+  }
+
+  days
+}
+
+fn last_crossing(days: [DayEnd]) -> Size? {
+  claim if result is some(at) {
+    at < days.size
+      and days[at].is_crossing
+      and every i in at + 1..days.size { not days[i].is_crossing }
+  } else {
+    every day in days { not day.is_crossing }
+  }
+
+  days.find_last_where(day => day.is_crossing)
+}
