@@ -1,0 +1,44 @@
+import ../share/dates { days_after }
+import ./office { day }
+
+// Plans over three weeks of eight-hour days, from Monday, March 1.
+fn changes(balance: Int, deadline: Str) -> List<Int>? {
+  weekdays = day("2027-03-01").through(day("2027-03-21")).filter(date => date.weekday() <= 5)
+  days = try plan(balance, weekdays.map(date => Workday { date, due: 480 }), day(deadline))
+  days.map(it => it.change)
+}
+
+test "a surplus shortens each day up to the deadline, and a shortfall lengthens it" {
+  expect changes(100, "2027-03-03") == [-34, -33, -33]
+  expect changes(-100, "2027-03-03") == [34, 33, 33]
+}
+
+test "a balance that only just fits is still cleared by the deadline" {
+  expect changes(960, "2027-03-02") == [-480, -480]
+  expect changes(-240, "2027-03-02") == [120, 120]
+}
+
+test "a minute more runs on to the end of the week" {
+  expect changes(961, "2027-03-02") == [-193, -192, -192, -192, -192]
+  expect changes(-241, "2027-03-02") == [49, 48, 48, 48, 48]
+}
+
+test "after the deadline, the plan takes as few weeks as it can" {
+  expect changes(-600, "2027-02-10")?.size == 5
+  expect changes(-601, "2027-02-10")?.size == 10
+  expect changes(-1801, "2027-02-10") is none
+}
+
+test "a long shift can be an hour longer" {
+  shift = [Workday { date: day("2027-03-01"), due: 720 }]
+  expect plan(-60, shift, day("2027-03-01")) is some([PlannedDay { change: 60, .. }])
+  expect plan(-61, shift, day("2027-03-01")) is none
+}
+
+test "a plan has every workday up to the deadline" (balance: i16, dues: List<u8>, days_left: i8) {
+  start = day("2027-03-01")
+  workdays = List.filled_by(dues.size, i => Workday { date: days_after(start, i), due: dues[i] })
+  days = plan(balance, workdays, days_after(start, days_left)) else return
+  expect days.size >= min(workdays.size, Int(days_left) + 1)
+  expect days.map(it => Workday { date: it.date, due: it.due }) == workdays[..days.size]
+}
