@@ -9,3 +9,9 @@ pub fn days_after(date: Date, days: Int) -> Date {
 pub fn weeks_after(date: Date, weeks: Int) -> Date { days_after(date, weeks * 7) }
 
 pub fn sunday_of(date: Date) -> Date { days_after(date.monday(), 6) }
+
+pub const weekday_names: [Str] = [
+  "Monday", "Tuesday", "Wednesday", "Thursday", "Friday", "Saturday", "Sunday",
+]
+
+pub fn weekday_name(date: Date) -> Str { weekday_names[date.weekday() - 1] }

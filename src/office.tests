@@ -3,6 +3,7 @@ import time { Date }
 import server/scenarios { TestClient }
 import ../share/hours { DayHours, Hours }
 import ../share/terms { OpeningBalance, Schedule, Terms, WeekLimit }
+import ../share/week { DayEntry, Entries }
 import ./agreements { NewAgreement }
 import ./people { invited }
 import ./roles { Role }
@@ -18,6 +19,21 @@ pub fn day_hours(text: Str) -> DayHours {
 // Takes the hours of each day, as in "8 8 8 8 6:30 0 0".
 pub fn schedule_of(text: Str) -> Schedule {
   Schedule.of(text.split(' ').list().map(word => day_hours(word))) else panic("not seven days")
+}
+
+// Takes the days from Monday on, as in "8 7:30 off _ 9", where _ is left blank.
+pub fn entries_of(text: Str) -> Entries {
+  var entries = Entries {}
+  for i, word in text.split(' ').list() {
+    entries.days[i] = match word {
+      "_" => DayEntry {}
+      "off" => DayEntry { time_off: :whole_day }
+      "half" => DayEntry { time_off: :half_day }
+      else => DayEntry { worked: day_hours(word) }
+    }
+  }
+
+  entries
 }
 
 pub fn full_time(

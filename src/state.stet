@@ -1,20 +1,37 @@
 // What the server saves, and the rules that it follows. Rows are held in memory, and each change is
 // synced to a log on disk before the reply is sent.
+import time { Date }
 import server/members
 import server/private_rows { Private, read_as }
 import server/saved_state
 import server/store
 import ../share/terms { Agreement }
 import ./roles { Role }
+import ./sheet { Party, Sheet, may_change }
 
 // A form shows the message that follows each `where`.
 pub type UserName = Text
   where not it.is_blank() and it.char_count() <= 100, "Enter a name of up to 100 characters."
 
+// An employee's id, and a week's Monday.
+pub type SheetKey = (Text, Date)
+
+// These find an employee's weeks that have a status, by the employee's id.
+pub data SheetIndexes { handed_in: store.Index<Text>, accepted: store.Index<Text> }
+
+pub SheetIndexes is store.Indexes<SheetKey, Private<Sheet>> {
+  fn add_keys(edit self, key: SheetKey, row: Private<Sheet>) {
+    if row.read_for_index(@handed_in).status is :handed_in { @handed_in.add(key.0) }
+    if row.read_for_index(@accepted).status is :accepted { @accepted.add(key.0) }
+  }
+}
+
+// No balance is saved. It's worked out from the accepted sheets, so it can't drift from them.
 pub type State {
   // By user id. Show these to others, and not email addresses.
   pub names: store.Table<Text, UserName> = store.Table(),
   pub agreements: store.Table<Text, Private<Agreement>> = store.Table(),  // by employee id
+  pub sheets: store.Table<SheetKey, Private<Sheet>, store.InMemory, SheetIndexes> = store.Table(),
 }
 
 pub State is store.Tables
@@ -36,11 +53,10 @@ pub State is saved_state.Stored {
   keeps_jobs = true
   staff_role = Role.lead.rank()  // The lowest rank for an export that takes `Staff`.
 
-  // This runs after every change, whichever mutation, job or sign-up made it. If a rule is broken,
-  // nothing is saved. To add a rule, copy one of these, and test it in state.tests.
+  // This runs after every change, and nothing is saved if a rule is broken. Each `proved require`
+  // shows that no mutation breaks its rule.
   fn rules(before: State, after: State, edit tx: saved_state.Tx) {
-    // A new table won't compile until it's listed here. Give it a rule, or write `name: _`.
-    State { names, agreements } = after
+    State { names, agreements, sheets } = after
 
     only_own_name = names.all_changes(before.names, (member_id, _, _) => member_id == tx.user_id)
     tx.guard_rule(
@@ -48,11 +64,64 @@ pub State is saved_state.Stored {
       only_own_name or tx.role >= Role.lead.rank(),
     )
 
+    // Any lead can take on someone who has none.
     by_their_lead = agreements.all_changes(before.agreements, (id, old_row, _) => {
-      lead_id = old_row?.read(read_as(id))?.terms.lead_id else tx.user_id
-      roles.oversees(tx.user_id, tx.role, id, lead_id)
+      roles.oversees(tx.user_id, tx.role, id, inside(old_row)?.terms.lead_id else tx.user_id)
     })
 
-    tx.guard_rule("only their lead or an admin writes someone's agreement", by_their_lead)
+    kept_agreements =
+      tx.keeps_rule("only their lead or an admin writes someone's agreement", by_their_lead)
+    proved require kept_agreements
+
+    start_is_fixed = agreements.all_changes(before.agreements, (id, old_row, new_row) => {
+      if old_row is none { return true }
+      start_of(inside(old_row)) == start_of(inside(new_row)) or not before.has_accepted_week(id)
+    })
+
+    kept_start =
+      tx.keeps_rule("a balance's start is fixed while any week is accepted", start_is_fixed)
+    proved require kept_start
+
+    in_turn = sheets.all_changes(before.sheets, (key, old_row, new_row) => {
+      party = before.party(tx.user_id, tx.role, key.0)
+      may_change(party, inside(old_row) else Sheet {}, inside(new_row) else Sheet {})
+    })
+
+    kept_turns = tx.keeps_rule("an employee fills in a week, and their lead decides on it", in_turn)
+    proved require kept_turns
+
+    leaves_a_trace = sheets.all_changes(before.sheets, (_, old_row, new_row) => {
+      inside(new_row) is some(changed) and changed.is_successor_of(inside(old_row) else Sheet {})
+    })
+
+    kept_trace = tx.keeps_rule(
+      "a week and its history stay, and each change is a new revision",
+      leaves_a_trace,
+    )
+    proved require kept_trace
   }
+}
+
+pub fn State.has_accepted_week(self, employee_id: Str) -> Bool {
+  @sheets.count_by(it => it.accepted, employee_id) > 0
+}
+
+fn State.party(self, user_id: Str, rank: Int, employee_id: Str) -> Party {
+  agreement = inside(@agreements.get(employee_id)) else return :outsider
+  if user_id == employee_id { return :employee }
+  if roles.oversees(user_id, rank, employee_id, agreement.terms.lead_id) {
+    :lead
+  } else {
+    :outsider
+  }
+}
+
+fn start_of(agreement: Agreement?) -> (Date, Int)? {
+  agreement.map(it => (it.terms.first_week, it.terms.opening_balance.minutes))
+}
+
+// The rules look inside everyone's rows. A claim in main.stet keeps other code from using this.
+fn inside<T: Copy + Owned>(row: Private<T>?) -> T? {
+  stored = try row
+  copy try stored.read(read_as(stored.owner))
 }

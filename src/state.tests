@@ -1,6 +1,7 @@
 // These tests break each rule in `State.rules` on purpose. The mutations never do, so nothing else
 // would notice if a rule were weakened or removed.
-import ./office { full_time }
+import ./office { day, entries_of, full_time }
+import ./sheet { Event, Status }
 
 table role_of(user_id: Str) -> Role {
   "admin"        => :admin
@@ -43,4 +44,71 @@ test "only their lead or an admin writes someone's agreement" {
   expect who_may(sample(), db => put_agreement(edit db, "admin", "max")) == "lea"
   expect who_may(sample(), db => put_agreement(edit db, "bo", "max")) == "lea max admin"
   expect who_may(sample(), db => put_agreement(edit db, "max", "lea")) == "lea admin"
+}
+
+fn sheet_at(status: Status, revision: Int, hours: Str = "8 8 8 8 9") -> Sheet {
+  Sheet {
+    entries: entries_of(hours),
+    status,
+    accepted_schedule: if status is :accepted { full_time("lea").schedule } else { none },
+    history: [Event { step: :handed_in, by_id: "ann", at: Moment.epoch() }],
+    revision,
+  }
+}
+
+fn put_sheet(edit db: State, saved: Sheet, employee_id: Str = "ann") {
+  db.sheets.put((employee_id, day("2027-02-01")), Private(employee_id, saved))
+}
+
+fn with_sheet(status: Status, employee_id: Str = "ann") -> State {
+  var db = sample()
+  put_sheet(edit db, sheet_at(status, 1), employee_id)
+  db
+}
+
+fn who_may_move(from: Status, to: Status) -> Text {
+  who_may(with_sheet(from), db => put_sheet(edit db, sheet_at(to, 2)))
+}
+
+test "a balance's start is fixed while any week is accepted" {
+  for status in Status.all {
+    allowed = who_may(with_sheet(status), db => put_agreement(edit db, "ann", "lea", opening: 60))
+    expect allowed == if status is :accepted { "" } else { "lea admin" }
+  }
+}
+
+test "an employee hands in a week, and their lead decides on it" {
+  expect who_may_move(each(:draft, :returned), :handed_in) == "ann"
+  expect who_may_move(:handed_in, :draft) == "ann"
+  expect who_may_move(:handed_in, each(:accepted, :returned)) == "lea admin"
+  expect who_may_move(:accepted, :returned) == "lea admin"
+  expect who_may_move(each(:draft, :returned, :accepted), :accepted) == ""
+  expect who_may_move(:accepted, each(:draft, :handed_in)) == ""
+}
+
+test "not even an admin accepts their own week" {
+  before = with_sheet(:handed_in, "admin")
+  expect who_may(before, db => put_sheet(edit db, sheet_at(:accepted, 2), "admin")) == "lea"
+}
+
+test "someone with no agreement has no weeks" {
+  expect who_may(sample(), db => put_sheet(edit db, sheet_at(:draft, 1), "bo")) == ""
+}
+
+test "only an employee changes their hours, and only while they have the week" {
+  for from in Status.all {
+    for to in Status.all {
+      allowed = who_may(with_sheet(from), db => put_sheet(edit db, sheet_at(to, 2, "9 9 9 9 9")))
+      is_theirs = from is :draft | :returned and (to == from or to is :handed_in)
+      expect allowed == if is_theirs { "ann" } else { "" }
+    }
+  }
+}
+
+test "a week and its history stay, and each change is a new revision" {
+  before = with_sheet(:draft)
+  expect who_may(before, db => db.sheets.remove(("ann", day("2027-02-01")))) == ""
+  expect who_may(before, db => put_sheet(edit db, sheet_at(:draft, 1, "9 9 9 9 9"))) == ""
+  expect who_may(before, db => put_sheet(edit db, Sheet { ..sheet_at(:draft, 2), history: [] }))
+    == ""
 }

@@ -1,0 +1,41 @@
+// What an employee enters for a week, and what that comes to.
+import time { Date }
+import ./dates { days_after }
+import ./hours { DayHours }
+import ./terms { Schedule }
+
+pub table TimeOff | label: Str {
+  no_time_off     | "None"
+  half_day        | "Half day"
+  whole_day       | "Whole day"
+}
+
+pub data DayEntry { worked: DayHours? = none, time_off: TimeOff = :no_time_off }
+
+pub type DayEntries = List<DayEntry> where it.size == 7, "A week has seven days."
+pub type Note = Text where it.char_count() <= 500, "Keep the note to 500 characters."
+
+pub data Entries { days: DayEntries = List.filled(7, DayEntry {}), note: Note = "" }
+
+// A day's entry beside what was due, in minutes.
+pub data Day { key date: Date, due: Size, worked: Int? }
+
+pub fn Day.new(date: Date, entry: DayEntry, contracted: DayHours) -> Day {
+  due = match entry.time_off {
+    :no_time_off => contracted.minutes
+    :half_day => contracted.minutes / 2
+    :whole_day => 0
+  }
+
+  Day { date, due, worked: entry.worked?.minutes }
+}
+
+// Whether work is due, and its hours have yet to be entered.
+pub fn Day.is_open(self) -> Bool { @worked is none and @due > 0 }
+
+// A blank day makes no difference, whereas 0 hours is a whole day's shortfall.
+pub fn Day.difference(self) -> Int { (@worked else @due) - @due }
+
+pub fn days_of(monday: Date, entries: Entries, schedule: Schedule) -> List<Day> {
+  List.filled_by(7, i => Day(days_after(monday, i), entries.days[i], schedule[i]))
+}
