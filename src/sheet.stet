@@ -1,5 +1,6 @@
 // One employee's week as it's saved, and the ways in which it may change.
-import ../share/terms { Schedule }
+import time { Date }
+import ../share/terms { Agreement, Schedule }
 import ../share/week { Entries }
 
 pub type Status = draft | handed_in | returned | accepted
@@ -16,6 +17,11 @@ pub data Sheet {
 } where (status is :accepted) == (accepted_schedule is not none)
 
 pub fn Sheet.is_editable(self) -> Bool { @status is :draft | :returned }
+
+// The contracted hours that this week is measured against.
+pub fn Sheet.schedule(self, agreement: Agreement, monday: Date) -> Schedule {
+  @accepted_schedule else agreement.schedule_for(monday)
+}
 
 // Who someone is to the employee whose week it is.
 pub type Party = employee | lead | outsider

@@ -1,4 +1,4 @@
-import ./office { day, full_time }
+import ../src/office { day, full_time }
 
 // The days run on from Monday, February 1, and six weeks are agreed.
 fn ledger_of(opening: Int, minutes: [Int]) -> Ledger {

@@ -1,7 +1,7 @@
 // The running balance, and when it was last back at zero.
 import time { Date }
-import ../share/dates { days_after, weeks_after }
-import ../share/terms { Terms }
+import ./dates { days_after, weeks_after }
+import ./terms { Terms }
 
 // How many more minutes were worked on a day than were due.
 pub data Movement { date: Date, minutes: Int }

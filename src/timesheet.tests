@@ -1,0 +1,85 @@
+import ../share/terms { ScheduleChange }
+import ./office { day, entries_of, full_time, schedule_of }
+
+// The weeks run on from Monday, February 1, with eight hours due on each weekday.
+pub fn timesheet_on(today: Str, weeks: [(Status, Str)]) -> Timesheet {
+  agreed = full_time("lea")
+  var sheets = Map<Date, Sheet>()
+  for i, (status, hours) in weeks {
+    accepted_schedule = if status is :accepted { some(agreed.schedule) } else { none }
+    sheets[weeks_after(agreed.terms.first_week, i)] = Sheet {
+      entries: entries_of(hours),
+      status,
+      accepted_schedule,
+    }
+  }
+
+  Timesheet {
+    agreement: Agreement { terms: agreed.terms, first_schedule: agreed.schedule },
+    sheets,
+    today: day(today),
+  }
+}
+
+fn accepted(timesheet: Timesheet) -> Ledger {
+  accepted_ledger(timesheet.agreement.terms, timesheet.weeks_so_far(), timesheet.today)
+}
+
+fn preview(timesheet: Timesheet) -> Ledger {
+  preview_ledger(timesheet.agreement.terms, timesheet.weeks_so_far(), timesheet.today)
+}
+
+test "only accepted weeks move the balance, and the preview adds all but returned ones" {
+  timesheet = timesheet_on("2027-03-02", [
+    (:accepted, "8:01 8 8 8 8"),
+    (:returned, "8:02 8 8 8 8"),
+    (:accepted, "8:04 8 8 8 8"),
+    (:handed_in, "8:08 8 8 8 8"),
+    (:draft, "8:16"),
+  ])
+  expect accepted(timesheet).balance == 5 and preview(timesheet).balance == 29
+}
+
+test "a crossing in the middle of a week counts, though the week ends on the side where it began" {
+  timesheet = timesheet_on("2027-03-01", [(:accepted, "9 8 8 8 8"), (:accepted, "8 6 8 11 8")])
+  expect accepted(timesheet).balance == 120
+  expect accepted(timesheet).last_crossing == day("2027-02-11")
+}
+
+test "time off costs nothing, a day of 0 hours costs all of it, and a weekend's work is surplus" {
+  expect accepted(timesheet_on("2027-03-01", [(:accepted, "off 0 8 8 8 3")])).balance == -300
+}
+
+test "a day that hasn't ended isn't a crossing, unless its hours are accepted" {
+  weeks = [(Status.accepted, "9 8 8 8 7")]
+  expect accepted(timesheet_on("2027-02-05", weeks)).last_crossing == day("2027-02-05")
+  expect accepted(timesheet_on("2027-02-07", weeks)).last_crossing == day("2027-02-06")
+}
+
+test "handing in nothing doesn't keep a balance touching zero" {
+  timesheet = timesheet_on("2027-06-01", [(:accepted, "8 8 8 8 8")])
+  expect accepted(timesheet).deadline == day("2027-03-21")
+  expect preview(timesheet) == accepted(timesheet)
+}
+
+test "an accepted week keeps its contracted hours" {
+  var timesheet = timesheet_on("2027-03-01", [(:accepted, "8 8 8 8 8"), (:handed_in, "8 8 8 8 8")])
+  timesheet.agreement.changes.push(ScheduleChange {
+    from_week: day("2027-02-01"),
+    schedule: schedule_of("7 7 7 7 7 0 0"),
+  })
+
+  expect accepted(timesheet).balance == 0 and preview(timesheet).balance == 300
+}
+
+test "the remaining workdays leave out the past, entered days, time off and weekends" {
+  workdays = timesheet_on("2027-02-02", [(:draft, "_ 8 off half")]).remaining_workdays()
+  expect workdays[..3].map(it => "{it.date} {it.due}")
+    == ["2027-02-04 240", "2027-02-05 480", "2027-02-08 480"]
+}
+
+test "today is a remaining workday, unless the agreement has yet to start" {
+  expect timesheet_on("2027-02-02", []).remaining_workdays()[0].date == day("2027-02-02")
+  expect timesheet_on("2027-01-12", []).remaining_workdays()[0].date == day("2027-02-01")
+  expect timesheet_on("2027-01-12", []).weeks_so_far().is_empty()
+}
