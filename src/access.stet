@@ -1,7 +1,59 @@
-// Who may see and do what. Agreements are private rows, so every export gets them from here.
+// Who may see and do what. Agreements and weeks are private rows, so every export gets them here.
 import calls
-import server/backend { Tx }
+import time { Date }
+import server/backend { Tx, User }
+import server/private_rows { Reader }
+import ../share/terms { Agreement }
+import ./account
+import ./roles
+import ./sheet { Sheet }
 import ./state { State }
+
+// An employee whom the caller may see. Only this module can make one.
+pub check Employee {
+  pub readonly id: Text,
+  pub readonly name: Text,
+  pub readonly agreement: Agreement,
+  pub readonly is_caller: Bool,
+  reader: Reader,
+}
+
+fn find(db: State, user_id: Str, rank: Int, id: Str) -> Employee? {
+  // People see themselves, leads see their team, and admins see everyone.
+  claim if result is some(found) {
+    found.id == id
+      and found.reader.owner == id
+      and (user_id == id or roles.oversees(user_id, rank, id, found.agreement.terms.lead_id))
+  }
+
+  reader = private_rows.read_as(id)
+  stored = try db.agreements.get(id)
+  agreement = try stored.read(reader)
+  is_caller = user_id == id
+  if not is_caller and not roles.oversees(user_id, rank, id, agreement.terms.lead_id) {
+    return none
+  }
+
+  Employee { id, name: account.name_of(db, id), agreement, is_caller, reader }
+}
+
+const not_yours = "There are no hours here that you can see."
+
+pub fn visible(db: State, user: User, id: Str) -> Employee {
+  find(db, user.id, user.role, id) else fail calls.not_found(not_yours)
+}
+
+// The caller, who is changing their own hours.
+pub fn author(db: State, tx: Tx) -> Employee {
+  find(db, tx.user_id, tx.role, tx.user_id)
+    else fail calls.forbidden("A team lead has to set up your hours first.")
+}
+
+// An employee whose week or agreement the caller is deciding on.
+pub fn overseen(db: State, tx: Tx, id: Str) -> Employee {
+  if id == tx.user_id { fail calls.forbidden("That's for your team lead to decide.") }
+  find(db, tx.user_id, tx.role, id) else fail calls.not_found(not_yours)
+}
 
 // Any lead can take on someone who has no agreement.
 pub fn check_may_set_up(db: State, tx: Tx, employee_id: Str) {
@@ -13,4 +65,10 @@ pub fn check_may_set_up(db: State, tx: Tx, employee_id: Str) {
   if db.agreements.has(employee_id) {
     fail calls.invalid("Someone has already set up their hours.")
   }
+}
+
+// A week that was never saved is a blank draft.
+pub fn Employee.sheet(self, db: State, monday: Date) -> Sheet {
+  stored = db.sheets.get((@id, monday)) else return Sheet {}
+  stored.read(@reader) else panic("a week belongs to the employee that it's saved under")
 }

@@ -1,4 +1,5 @@
 // The people and the dates that the scenes share. A scene starts on Monday, March 1, 2027.
+import calls { Edit }
 import time { Date }
 import server/scenarios { TestClient }
 import ../share/hours { DayHours, Hours }
@@ -7,6 +8,7 @@ import ../share/week { DayEntry, Entries }
 import ./agreements { NewAgreement }
 import ./people { invited }
 import ./roles { Role }
+import ./weeks { Intent, ShownWeek }
 
 pub data Colleague { client: TestClient, id: Text }
 
@@ -53,3 +55,27 @@ pub fn colleague(name: Str, role: Role = :employee) -> Colleague {
   (client, id) = invited(name, role)
   Colleague { client, id }
 }
+
+pub fn Colleague.hire(self, name: Str, opening: Int = 0) -> Colleague {
+  employee = colleague(name)
+  @client.send(Server.agreements.set_up(employee.id, full_time(@id, opening: opening)))
+  employee
+}
+
+// Lea leads Ann, who has had eight hours due on each weekday since February 1.
+pub fn lea_and_ann() -> (Colleague, Colleague) {
+  lea = colleague("Lea", :lead)
+  ann = lea.hire("Ann")
+  (lea, ann)
+}
+
+pub fn Colleague.week(self, date: Str) -> ShownWeek {
+  @client.send(Server.weeks.show(@id, day(date)))
+}
+
+pub fn Colleague.save(self, date: Str, hours: Str, intent: Intent = :keep) {
+  change = Edit.of(@week(date).entries, entries_of(hours))
+  _ = @client.send(Server.weeks.save(day(date), change, intent))
+}
+
+pub fn Colleague.hand_in(self, date: Str, hours: Str) { @save(date, hours, :hand_in) }

@@ -1,0 +1,154 @@
+// One week, and what its employee does with it.
+import calls { Edit, Seen }
+import time { Date }
+import server/backend { Now, ServerZone, Tx, User }
+import server/private_rows { Private }
+import ../share/dates { weekday_name, weeks_after }
+import ../share/terms { Schedule }
+import ../share/week { Day, Entries, days_of }
+import ./access { Employee }
+import ./account
+import ./sheet { Event, Sheet, Status, Step }
+import ./state { State }
+import ./timesheet { last_open_week }
+import ./today { today_in }
+
+// Names a week as it stood at one time. The hours and the contract can't change without it.
+pub data Version { employee_id: Text, monday: Date, revision: Int, schedule: Schedule }
+
+pub fn Version.new(employee: Employee, monday: Date, saved: Sheet) -> Version {
+  schedule = saved.schedule(employee.agreement, monday)
+  Version { employee_id: employee.id, monday, revision: saved.revision, schedule }
+}
+
+pub data HistoryLine { step: Step, name: Text, at: Moment, reason: Text }
+
+pub data ShownWeek {
+  version: Version,
+  employee_name: Text,
+  is_own: Bool,
+  status: Status,
+  entries: Entries,
+  history: List<HistoryLine>,
+  today: Date,
+  previous: Date?,
+  next: Date?,
+}
+
+// Gives the week that `date` is in.
+export query show(
+  user: User,
+  db: State,
+  now: Now,
+  zone: ServerZone,
+  employee_id: Text,
+  date: Date,
+) -> ShownWeek {
+  (employee, monday, today) =
+    (access.visible(db, user, employee_id), date.monday(), today_in(zone, now))
+  check_in_range(employee, monday, today)
+  saved = employee.sheet(db, monday)
+  ShownWeek {
+    version: Version(employee, monday, saved),
+    employee_name: employee.name,
+    is_own: employee.is_caller,
+    status: saved.status,
+    entries: saved.entries,
+    history: saved.history.map(event => history_line(db, event)),
+    today,
+    previous: if monday > employee.agreement.terms.first_week {
+      weeks_after(monday, -1)
+    } else {
+      none
+    },
+    next: if monday < last_open_week(today) { weeks_after(monday, 1) } else { none },
+  }
+}
+
+fn history_line(db: State, event: Event) -> HistoryLine {
+  Event { step, by_id, at, reason } = event
+  HistoryLine { step, name: account.name_of(db, by_id), at, reason }
+}
+
+pub type Intent = keep | hand_in
+
+export mutation save(
+  edit db: State,
+  edit tx: Tx,
+  zone: ServerZone,
+  date: Date,
+  change: Edit<Entries>,
+  intent: Intent,
+) -> Entries {
+  (employee, monday, today) = (access.author(db, tx), date.monday(), today_in(zone, tx.now))
+  check_in_range(employee, monday, today)
+  var saved = employee.sheet(db, monday)
+  if not saved.is_editable() { fail calls.invalid(why_locked(saved.status)) }
+
+  entries = change.over(saved.entries)
+  days = days_of(monday, entries, employee.agreement.schedule_for(monday))
+  check_nothing_ahead(days, today)
+  saved.entries = entries
+  if intent is :hand_in {
+    check_complete(days, today)
+    saved.status = :handed_in
+    saved.history.push(Event { step: :handed_in, by_id: tx.user_id, at: tx.now })
+  }
+
+  put_revision(edit db, employee, monday, saved)
+  entries
+}
+
+export mutation take_back(edit db: State, edit tx: Tx, seen: Seen<Version>) {
+  (employee, monday) = (access.author(db, tx), seen.value.monday)
+  var saved = employee.sheet(db, monday)
+  if saved.is_editable() { fail calls.invalid("You already have this week back.") }
+  if saved.status is :accepted { fail calls.invalid(why_locked(saved.status)) }
+  seen.check_unchanged(Version(employee, monday, saved))
+
+  saved.status = :draft
+  saved.history.push(Event { step: :taken_back, by_id: tx.user_id, at: tx.now })
+  put_revision(edit db, employee, monday, saved)
+}
+
+pub fn put_revision(edit db: State, employee: Employee, monday: Date, take changed: Sheet) {
+  changed.revision += 1
+  db.sheets.put((employee.id, monday), Private(employee.id, changed))
+}
+
+table why_locked(status: Status) -> Str {
+  :accepted => "This week has been accepted. To change it, ask your lead to reopen it."
+  else      => "This week is handed in. To change it, take it back first."
+}
+
+fn check_in_range(employee: Employee, monday: Date, today: Date) {
+  if monday < employee.agreement.terms.first_week {
+    fail calls.invalid("That week is before the agreement starts.")
+  }
+
+  if monday > last_open_week(today) { fail calls.invalid("That week is over a year away.") }
+}
+
+// Someone who hands in on Friday may well type 0 for the weekend, which changes nothing.
+fn check_nothing_ahead(days: [Day], today: Date) {
+  for day in days {
+    if day.date > today and day.worked is some(minutes) and (minutes > 0 or day.due > 0) {
+      fail calls.invalid("{weekday_name(day.date)} hasn't come yet, so leave its hours blank.")
+    }
+  }
+}
+
+fn check_complete(days: [Day], today: Date) {
+  if days[0].date > today {
+    fail calls.invalid("You can't hand in a week before it has begun.")
+  }
+
+  open = days.first_where(day => day.is_open()) else return
+  if days.last_where(day => day.is_open() and day.date > today) is some(last) {
+    fail calls.invalid("You can hand this week in on {weekday_name(last.date)}, its last workday.")
+  }
+
+  fail calls.invalid(
+    "Enter {weekday_name(open.date)}'s hours, even if that's 0, or mark it as time off."
+  )
+}

@@ -1,0 +1,98 @@
+import server/scenarios { kill, start, wait }
+import ./main { play }
+import ./office { colleague, day, entries_of, lea_and_ann }
+
+with scenarios
+
+test "a week is saved, handed in, taken back and changed" {
+  play(() => {
+    (_, ann) = lea_and_ann()
+    ann.save("2027-02-01", "8 9")
+    expect ann.week("2027-02-04").entries == entries_of("8 9")
+    ann.hand_in("2027-02-01", "8 9 8 8 off")
+    expect ann.save("2027-02-01", "9") fails e and e.message.contains("take it back first")
+
+    seen = Seen.of(ann.week("2027-02-01").version)
+    ann.client.send(Server.weeks.take_back(seen))
+    expect ann.client.send(Server.weeks.take_back(seen)) fails e
+      and e.message == "You already have this week back."
+    ann.hand_in("2027-02-01", "9 9 8 8 off")
+    expect ann.client.send(Server.weeks.take_back(seen)) fails e and e.code == "changed_elsewhere"
+    expect ann.week("2027-02-01").history.map(it => it.step)
+      == [:handed_in, :taken_back, :handed_in]
+  })
+}
+
+test "any date in a week stands for that week, so no day is counted twice" {
+  play(() => {
+    (_, ann) = lea_and_ann()
+    ann.hand_in("2027-02-03", "8 8 8 8 8")
+    expect ann.week("2027-02-01").status is :handed_in
+  })
+}
+
+test "a week with a blank workday can't be handed in" {
+  play(() => {
+    (_, ann) = lea_and_ann()
+    for hours in ["8 8 _ 8 8", "8 8 half 8 8"] {
+      expect ann.hand_in("2027-02-01", hours) fails e
+        and e.message.starts_with("Enter Wednesday's hours")
+    }
+  })
+}
+
+test "hours wait for their day, but time off can be entered ahead" {
+  play(() => {
+    (_, ann) = lea_and_ann()
+    for hours in ["8 8", "8 0"] {
+      expect ann.save("2027-03-01", hours) fails e
+        and e.message.starts_with("Tuesday hasn't come yet")
+    }
+
+    expect ann.hand_in("2027-03-01", "8") fails e
+      and e.message.contains("hand this week in on Friday")
+    ann.save("2027-03-08", "off off off off off")
+    expect ann.hand_in("2027-03-08", "off off off off off") fails e
+      and e.message.contains("before it has begun")
+    wait(96h)
+    ann.hand_in("2027-03-01", "8 8 8 8 8 0 0")
+  })
+}
+
+test "there are no weeks outside an agreement, or without one" {
+  play(() => {
+    (_, ann) = lea_and_ann()
+    change = Edit.of(Entries {}, entries_of("off"))
+    for date in ["0000-01-01", "2027-01-31", "2028-03-06", "9999-12-31"] {
+      expect ann.client.send(Server.weeks.save(day(date), change, :keep)) fails e
+        and e.message.starts_with("That week is")
+    }
+
+    expect colleague("Bo").client.send(Server.weeks.save(day("2027-02-01"), change, :keep)) fails e
+      and e.message == "A team lead has to set up your hours first."
+  })
+}
+
+test "a device that's behind can't overwrite newer hours" {
+  play(() => {
+    (_, ann) = lea_and_ann()
+    ann.save("2027-02-01", "8 9")
+    stale = Server.weeks.save(day("2027-02-01"), Edit.of(Entries {}, entries_of("7")), :keep)
+    expect ann.client.send(stale) fails e and e.code == "changed_elsewhere"
+  })
+}
+
+test "a week is handed in once, even if it's sent again after the server is killed" {
+  play(() => {
+    (_, ann) = lea_and_ann()
+    same_call = ann.client.with_header("idempotency-key", "k1")
+    handing_in =
+      Server.weeks.save(day("2027-02-01"), Edit.of(Entries {}, entries_of("8 8 8 8 9")), :hand_in)
+    _ = same_call.send(handing_in)
+    kill()
+    start([])
+    _ = same_call.send(handing_in)
+    expect ann.week("2027-02-01").history.size == 1
+    expect ann.week("2027-02-01").entries == entries_of("8 8 8 8 9")
+  })
+}
