@@ -1,5 +1,5 @@
 // The people and the dates that the scenes share. A scene starts on Monday, March 1, 2027.
-import calls { Edit }
+import calls { Edit, Seen }
 import time { Date }
 import server/scenarios { TestClient }
 import ../share/hours { DayHours, Hours }
@@ -7,6 +7,7 @@ import ../share/terms { OpeningBalance, Schedule, Terms, WeekLimit }
 import ../share/week { DayEntry, Entries }
 import ./agreements { NewAgreement }
 import ./people { invited }
+import ./reviews
 import ./roles { Role }
 import ./weeks { Intent, ShownWeek }
 
@@ -79,3 +80,8 @@ pub fn Colleague.save(self, date: Str, hours: Str, intent: Intent = :keep) {
 }
 
 pub fn Colleague.hand_in(self, date: Str, hours: Str) { @save(date, hours, :hand_in) }
+
+pub fn Colleague.accept(self, employee: Colleague, date: Str) {
+  week = @client.send(Server.weeks.show(employee.id, day(date)))
+  @client.send(Server.reviews.accept(Seen.of(week.version)))
+}

@@ -6,6 +6,7 @@ import ./account_mail
 import ./agreements
 import ./people
 import ./reset
+import ./reviews
 import ./state { database }
 import ./weeks
 
@@ -22,6 +23,7 @@ pub fn add(edit router: backend.Router) {
   agreements.add_routes(edit router)
   people.add_routes(edit router)
   reset.add_routes(edit router)
+  reviews.add_routes(edit router)
   weeks.add_routes(edit router)
   backend.add_sign_out(edit router, database)
   router.background(() => account_mail.send_codes(database))

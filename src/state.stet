@@ -106,6 +106,11 @@ pub fn State.has_accepted_week(self, employee_id: Str) -> Bool {
   @sheets.count_by(it => it.accepted, employee_id) > 0
 }
 
+// This is for claims, and never runs.
+pub spec fn State.saved_sheet(self, employee_id: Text, monday: Date) -> Sheet? {
+  inside(@sheets.row((employee_id, monday)))
+}
+
 fn State.party(self, user_id: Str, rank: Int, employee_id: Str) -> Party {
   agreement = inside(@agreements.get(employee_id)) else return :outsider
   if user_id == employee_id { return :employee }

@@ -121,7 +121,7 @@ table why_locked(status: Status) -> Str {
   else      => "This week is handed in. To change it, take it back first."
 }
 
-fn check_in_range(employee: Employee, monday: Date, today: Date) {
+pub fn check_in_range(employee: Employee, monday: Date, today: Date) {
   if monday < employee.agreement.terms.first_week {
     fail calls.invalid("That week is before the agreement starts.")
   }

@@ -1,0 +1,140 @@
+import tasks
+import server/scenarios { anonymous }
+import ./account { signed_in }
+import ./main { play }
+import ./office { Colleague, colleague, day, entries_of, full_time, lea_and_ann }
+import ./people
+import ./agreements
+
+with scenarios
+
+fn opened(employee: Colleague) -> Seen<Version> { Seen.of(employee.week("2027-02-01").version) }
+
+test "a week is returned, corrected, accepted and reopened" {
+  play(() => {
+    (lea, ann) = lea_and_ann()
+    ann.hand_in("2027-02-01", "8 8 8 8 18")
+    lea.client.send(Server.reviews.send_back(opened(ann), "Friday?"))
+    ann.hand_in("2027-02-01", "8 8 8 8 8")
+    lea.accept(ann, "2027-02-01")
+    expect ann.save("2027-02-01", "9") fails e and e.message.contains("ask your lead to reopen it")
+    expect ann.client.send(Server.weeks.take_back(opened(ann))) fails e
+      and e.message.contains("has been accepted")
+
+    lea.client.send(Server.reviews.reopen(opened(ann), "Monday was a holiday."))
+    ann.save("2027-02-01", "off 8 8 8 8")
+    expect ann.week("2027-02-01").history.map(it => "{it.name} {it.step.name} {it.reason}") == [
+      "Ann handed_in ",
+      "Lea returned Friday?",
+      "Ann handed_in ",
+      "Lea accepted ",
+      "Lea reopened Monday was a holiday.",
+    ]
+  })
+}
+
+test "a lead can't decide on a week that changed after they opened it, even if it changed back" {
+  play(() => {
+    (lea, ann) = lea_and_ann()
+    ann.hand_in("2027-02-01", "8 8 8 8 8")
+    seen = opened(ann)
+    for hours in ["8 8 8 8 12", "8 8 8 8 8"] {
+      ann.client.send(Server.weeks.take_back(opened(ann)))
+      expect lea.client.send(Server.reviews.accept(seen)) fails e
+        and e.message.contains("taken back")
+      ann.hand_in("2027-02-01", hours)
+      for decision in [Server.reviews.accept(seen), Server.reviews.send_back(seen, "No.")] {
+        expect lea.client.send(decision) fails e
+          and e.message.contains("changed after you opened it")
+      }
+    }
+  })
+}
+
+test "a week is decided on once, and only an accepted one is reopened" {
+  play(() => {
+    (lea, ann) = lea_and_ann()
+    ann.hand_in("2027-02-01", "8 8 8 8 8")
+    expect lea.client.send(Server.reviews.reopen(opened(ann), "No.")) fails e
+      and e.message.contains("waiting")
+    lea.accept(ann, "2027-02-01")
+    for decision in [
+      Server.reviews.accept(opened(ann)),
+      Server.reviews.send_back(opened(ann), "No."),
+    ] {
+      expect lea.client.send(decision) fails e
+        and e.message == "This week has already been accepted."
+    }
+  })
+}
+
+test "only their lead or an admin sees someone's week, or decides on it" {
+  play(() => {
+    (lea, ann) = lea_and_ann()
+    ann.hand_in("2027-02-01", "8 8 8 8 8")
+    (bo, max, admin, seen) =
+      (lea.hire("Bo"), colleague("Max", :lead), signed_in("admin"), opened(ann))
+    admin.send(Server.people.set_role(lea.id, :employee))
+    for outsider in [copy bo, copy max, copy lea] {
+      expect outsider.client.send(Server.weeks.show(ann.id, day("2027-02-01"))) fails e
+        and e.kind is :not_found
+    }
+
+    for decision in [
+      Server.reviews.accept(seen),
+      Server.reviews.send_back(seen, "No."),
+      Server.reviews.reopen(seen, "No."),
+    ] {
+      expect anonymous().send(decision) fails e and e.kind is :signed_out
+      expect max.client.send(decision) fails e and e.kind is :not_found
+      for employee in [copy ann, copy bo, copy lea] {
+        expect employee.client.send(decision) fails e and e.kind is :forbidden
+      }
+    }
+
+    admin.send(Server.reviews.accept(seen))
+  })
+}
+
+test "an admin can't accept their own week" {
+  play(() => {
+    (lea, ada) = (colleague("Lea", :lead), colleague("Ada", :admin))
+    lea.client.send(Server.agreements.set_up(ada.id, full_time(lea.id)))
+    ada.hand_in("2027-02-01", "8 8 8 8 8")
+    expect ada.accept(ada, "2027-02-01") fails e
+      and e.message == "That's for your team lead to decide."
+  })
+}
+
+test "when three people act on a week at once, exactly one succeeds" {
+  play(() => {
+    (lea, ann) = lea_and_ann()
+    ann.hand_in("2027-02-01", "8 8 8 8 9")
+    (admin, seen) = (signed_in("admin"), opened(ann))
+    replies = simulate(only: [], () => tasks.map_index(3, i => match i {
+      0 => lea.client.post_call(Server.reviews.accept(seen))
+      1 => admin.post_call(Server.reviews.send_back(seen, "No."))
+      else => ann.client.post_call(Server.weeks.take_back(seen))
+    }))
+
+    week = ann.week("2027-02-01")
+    outcomes: [Status] = [:accepted, :returned, :draft]
+    expect replies.map(reply => reply.status() == 200) == outcomes.map(it => it == week.status)
+    expect week.history.size == 2
+  })
+}
+
+test "a week is accepted once, even if the server crashes or its disk fails" {
+  play(() => {
+    (lea, ann) = lea_and_ann()
+    ann.hand_in("2027-02-01", "8 8 8 8 9")
+    (same_call, accepting) =
+      (lea.client.with_header("idempotency-key", "k1"), Server.reviews.accept(opened(ann)))
+    _ = simulate(() => same_call.post_call(accepting))
+    same_call.send(accepting)
+
+    week = ann.week("2027-02-01")
+    expect week.status is :accepted and week.history.size == 2
+    expect week.entries == entries_of("8 8 8 8 9")
+  })
+}
