@@ -29,4 +29,16 @@ pub fn Agreement.schedule_for(self, monday: Date) -> Schedule {
   @changes.last_where(change => change.from_week <= monday)?.schedule else @first_schedule
 }
 
+// The new schedule applies from `monday` onward, so it replaces any that was to start later.
+pub fn Agreement.with_schedule(self, monday: Date, schedule: Schedule) -> Agreement {
+  if monday <= @terms.first_week { return Agreement { terms: @terms, first_schedule: schedule } }
+
+  var changed = Agreement { ..self, changes: @changes.filter(change => change.from_week < monday) }
+  if changed.schedule_for(monday) != schedule {
+    changed.changes.push(ScheduleChange { from_week: monday, schedule })
+  }
+
+  changed
+}
+
 pub fn weekly_minutes(schedule: Schedule) -> Int { schedule.sum(day => day.minutes) }

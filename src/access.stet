@@ -37,6 +37,7 @@ fn find(db: State, user_id: Str, rank: Int, id: Str) -> Employee? {
   Employee { id, name: account.name_of(db, id), agreement, is_caller, reader }
 }
 
+const for_your_lead = "That's for your team lead to decide."
 const not_yours = "There are no hours here that you can see."
 
 pub fn visible(db: State, user: User, id: Str) -> Employee {
@@ -51,8 +52,15 @@ pub fn author(db: State, tx: Tx) -> Employee {
 
 // An employee whose week or agreement the caller is deciding on.
 pub fn overseen(db: State, tx: Tx, id: Str) -> Employee {
-  if id == tx.user_id { fail calls.forbidden("That's for your team lead to decide.") }
+  if id == tx.user_id { fail calls.forbidden(for_your_lead) }
   find(db, tx.user_id, tx.role, id) else fail calls.not_found(not_yours)
+}
+
+// Returns none for someone whom any lead can take on.
+pub fn agreement_to_edit(db: State, lead: User, id: Str) -> Agreement? {
+  if id == lead.id { fail calls.forbidden(for_your_lead) }
+  if db.names.has(id) and not db.agreements.has(id) { return none }
+  visible(db, lead, id).agreement
 }
 
 // Any lead can take on someone who has no agreement.
@@ -71,4 +79,8 @@ pub fn check_may_set_up(db: State, tx: Tx, employee_id: Str) {
 pub fn Employee.sheet(self, db: State, monday: Date) -> Sheet {
   stored = db.sheets.get((@id, monday)) else return Sheet {}
   stored.read(@reader) else panic("a week belongs to the employee that it's saved under")
+}
+
+pub fn Employee.accepted_weeks(self, db: State) -> List<Date> {
+  db.sheets.all_with_key(it => it.accepted, @id).keys().map(key => key.1)
 }

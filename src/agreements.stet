@@ -1,13 +1,39 @@
-// How a lead sets up someone's flexible hours.
-import calls
+// How a lead sets up someone's flexible hours, and changes them.
+import calls { Edit, Seen }
 import time { Date }
-import server/backend { Now, ServerZone, Staff, Tx }
+import server/backend { Now, ServerZone, Staff, Tx, User }
 import server/private_rows { Private }
-import ../share/terms { Agreement, Schedule, Terms }
+import ../share/terms { Agreement, Schedule, ScheduleChange, Terms }
 import ./access
+import ./account
 import ./roles { Role }
 import ./state { State }
 import ./today { is_within_a_year, today_in }
+
+// The earliest of the `schedules` comes first, and starts with the first week.
+pub data Agreed { terms: Terms, schedules: List<ScheduleChange> }
+
+fn Agreed.new(saved: Agreement) -> Agreed {
+  first_week = saved.terms.first_week
+  var schedules = saved.changes.filter(change => change.from_week > first_week)
+  schedules.insert(0, ScheduleChange {
+    from_week: first_week,
+    schedule: saved.schedule_for(first_week),
+  })
+
+  Agreed { terms: saved.terms, schedules }
+}
+
+// `agreed` is none for someone whose hours have yet to be set up.
+pub data ShownAgreement { name: Text, agreed: Agreed?, is_start_fixed: Bool }
+
+export query show(staff: Staff, db: State, employee_id: Text) -> ShownAgreement {
+  ShownAgreement {
+    agreed: access.agreement_to_edit(db, User.of_staff(staff), employee_id).map(it => Agreed(it)),
+    name: account.name_of(db, employee_id),
+    is_start_fixed: db.has_accepted_week(employee_id),
+  }
+}
 
 pub data NewAgreement { terms: Terms, schedule: Schedule }
 
@@ -28,6 +54,64 @@ export mutation set_up(
   }
 
   db.agreements.insert(employee_id, Private(employee_id, agreement))
+}
+
+export mutation change_terms(
+  _: Staff,
+  edit db: State,
+  edit tx: Tx,
+  zone: ServerZone,
+  employee_id: Text,
+  change: Edit<Terms>,
+) -> Terms {
+  employee = access.overseen(db, tx, employee_id)
+  saved = employee.agreement.terms
+  var changed = change.over(saved)
+  if changed.lead_id != saved.lead_id { check_lead(tx, employee_id, changed.lead_id) }
+  if changed.first_week != saved.first_week {
+    changed.first_week = week_near(changed.first_week, today_in(zone, tx.now))
+  }
+
+  moves_start =
+    changed.first_week != saved.first_week or changed.opening_balance != saved.opening_balance
+  if moves_start and db.has_accepted_week(employee_id) {
+    fail calls.invalid(
+      "The first week and the opening balance are fixed while any week is accepted."
+    )
+  }
+
+  db.agreements.put(employee_id, Private(employee_id, Agreement {
+    ..employee.agreement,
+    terms: changed,
+  }))
+
+  changed
+}
+
+export mutation change_schedule(
+  _: Staff,
+  edit db: State,
+  edit tx: Tx,
+  zone: ServerZone,
+  employee_id: Text,
+  seen: Seen<Agreed>,
+  from_week: Date,
+  schedule: Schedule,
+) {
+  employee = access.overseen(db, tx, employee_id)
+  seen.check_unchanged(Agreed(employee.agreement))
+  monday = week_near(from_week, today_in(zone, tx.now))
+  if employee.accepted_weeks(db).any(accepted => accepted >= monday) {
+    fail calls.invalid(
+      "Accepted weeks keep their hours. Choose a week after the last accepted one.",
+      field: "from_week",
+    )
+  }
+
+  db.agreements.put(
+    employee_id,
+    Private(employee_id, employee.agreement.with_schedule(monday, schedule)),
+  )
 }
 
 fn check_lead(tx: Tx, employee_id: Str, lead_id: Str) {

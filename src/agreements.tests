@@ -1,6 +1,7 @@
 import server/scenarios
 import ./main { play }
-import ./office { colleague, full_time }
+import ./office { Colleague, colleague, day, full_time, lea_and_ann, schedule_of }
+import ./reviews
 
 with scenarios
 
@@ -30,5 +31,120 @@ test "an agreement needs a real person, a lead who is someone else, and a week n
         Server.agreements.set_up(ann.id, full_time(lea.id, first_week))
       ) fails e and e.message == "Choose a week within a year of today."
     }
+  })
+}
+
+fn agreement_of(lead: Colleague, employee: Colleague) -> Agreed {
+  lead.client.send(Server.agreements.show(employee.id)).agreed else panic("it's set up")
+}
+
+pub fn set_terms(lead: Colleague, employee: Colleague, changed: Terms) {
+  change = Edit.of(agreement_of(lead, employee).terms, changed)
+  _ = lead.client.send(Server.agreements.change_terms(employee.id, change))
+}
+
+pub fn set_schedule(lead: Colleague, employee: Colleague, from_week: Str, hours: Str) {
+  seen = Seen.of(agreement_of(lead, employee))
+  lead.client.send(
+    Server.agreements.change_schedule(employee.id, seen, day(from_week), schedule_of(hours))
+  )
+}
+
+test "the start can be corrected until a week is accepted, and the limit at any time" {
+  play(() => {
+    (lea, ann) = lea_and_ann()
+    set_terms(lea, ann, full_time(lea.id, "2027-02-10", opening: 30).terms)
+    ann.hand_in("2027-02-08", "8 8 8 8 8")
+    lea.accept(ann, "2027-02-08")
+    for moved in [full_time(lea.id, "2027-02-08"), full_time(lea.id, opening: 30)] {
+      expect set_terms(lea, ann, moved.terms) fails e and e.message.contains("are fixed")
+    }
+
+    set_terms(lea, ann, full_time(lea.id, "2027-02-08", week_limit: 9, opening: 30).terms)
+  })
+}
+
+test "new contracted hours apply from their week on, and never to an accepted one" {
+  play(() => {
+    (lea, ann) = lea_and_ann()
+    ann.hand_in("2027-02-08", "8 8 8 8 8")
+    lea.accept(ann, "2027-02-08")
+    expect set_schedule(lea, ann, "2027-02-14", "6 6 6 6 0 0 0") fails e
+      and e.message.starts_with("Accepted weeks keep their hours")
+
+    set_schedule(lea, ann, "2027-03-15", "1 1 1 1 0 0 0")
+    set_schedule(lea, ann, "2027-02-24", "6 6 6 6 0 0 0")
+    set_schedule(lea, ann, "2027-03-22", "5 5 5 5 0 0 0")
+    mondays = ["2027-02-15", "2027-02-22", "2027-03-15", "2027-03-22"]
+    expect mondays.map(monday => "{ann.week(monday).version.schedule[0]}")
+      == ["8:00", "6:00", "6:00", "5:00"]
+  })
+}
+
+test "a week can't be accepted unseen, or incomplete, after its contract has changed" {
+  play(() => {
+    (lea, ann) = lea_and_ann()
+    ann.hand_in("2027-02-01", "8 8 8 8 8")
+    seen = Seen.of(ann.week("2027-02-01").version)
+    set_schedule(lea, ann, "2027-02-01", "7 7 7 7 7 5 0")
+    expect lea.client.send(Server.reviews.accept(seen)) fails e
+      and e.message.contains("changed after you opened it")
+    expect lea.accept(ann, "2027-02-01") fails e and e.message.contains("now due on Saturday")
+  })
+}
+
+test "a week that's now before the agreement can't be accepted" {
+  play(() => {
+    (lea, ann) = lea_and_ann()
+    ann.hand_in("2027-02-01", "8 8 8 8 8")
+    seen = Seen.of(ann.week("2027-02-01").version)
+    set_terms(lea, ann, full_time(lea.id, "2027-02-08").terms)
+    expect lea.client.send(Server.reviews.accept(seen)) fails e
+      and e.message.contains("before the agreement starts")
+  })
+}
+
+test "someone who is handed to another lead is out of the first one's reach" {
+  play(() => {
+    ((lea, ann), max) = (lea_and_ann(), colleague("Max", :lead))
+    ann.hand_in("2027-02-01", "8 8 8 8 8")
+    set_terms(lea, ann, full_time(max.id).terms)
+
+    saved = agreement_of(max, ann)
+    taking_back =
+      Server.agreements.change_terms(ann.id, Edit.of(saved.terms, full_time(lea.id).terms))
+    rescheduling = Server.agreements.change_schedule(
+      ann.id,
+      Seen.of(saved),
+      day("2027-03-01"),
+      schedule_of("1 1 1 1 1 0 0"),
+    )
+    expect agreement_of(lea, ann) fails e and e.kind is :not_found
+    expect lea.client.send(taking_back) fails e and e.kind is :not_found
+    expect lea.client.send(rescheduling) fails e and e.kind is :not_found
+    expect ann.client.send(rescheduling) fails e and e.kind is :forbidden
+    max.accept(ann, "2027-02-01")
+  })
+}
+
+test "a screen that's behind can't undo a newer agreement" {
+  play(() => {
+    (lea, ann) = lea_and_ann()
+    stale = agreement_of(lea, ann)
+    set_terms(lea, ann, full_time(lea.id, week_limit: 9).terms)
+
+    editing = Server.agreements.change_terms(ann.id, Edit.of(stale.terms, Terms {
+      ..stale.terms,
+      week_limit: 2,
+    }))
+
+    rescheduling = Server.agreements.change_schedule(
+      ann.id,
+      Seen.of(stale),
+      day("2027-03-01"),
+      schedule_of("1 1 1 1 1 0 0"),
+    )
+    expect lea.client.send(editing) fails e and e.code == "changed_elsewhere"
+    expect lea.client.send(rescheduling) fails e and e.code == "changed_elsewhere"
   })
 }
