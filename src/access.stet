@@ -2,12 +2,13 @@
 import calls
 import time { Date }
 import server/backend { Tx, User }
-import server/private_rows { Reader }
+import server/private_rows { Private, Reader }
 import ../share/terms { Agreement }
 import ./account
 import ./roles
 import ./sheet { Sheet }
 import ./state { State }
+import ./timesheet { Timesheet }
 
 // An employee whom the caller may see. Only this module can make one.
 pub check Employee {
@@ -44,6 +45,18 @@ pub fn visible(db: State, user: User, id: Str) -> Employee {
   find(db, user.id, user.role, id) else fail calls.not_found(not_yours)
 }
 
+pub fn myself(db: State, user: User) -> Employee? { find(db, user.id, user.role, user.id) }
+
+// Everyone else whom the caller may see.
+pub fn team(db: State, user: User) -> List<Employee> {
+  others = db.agreements.all().keys().filter(id => id != user.id)
+  others.filter_map(id => find(db, user.id, user.role, id))
+}
+
+pub fn newcomer_ids(db: State, lead: User) -> List<Text> {
+  db.names.all().keys().filter(id => id != lead.id and not db.agreements.has(id))
+}
+
 // The caller, who is changing their own hours.
 pub fn author(db: State, tx: Tx) -> Employee {
   find(db, tx.user_id, tx.role, tx.user_id)
@@ -78,6 +91,16 @@ pub fn check_may_set_up(db: State, tx: Tx, employee_id: Str) {
 // A week that was never saved is a blank draft.
 pub fn Employee.sheet(self, db: State, monday: Date) -> Sheet {
   stored = db.sheets.get((@id, monday)) else return Sheet {}
+  @open(stored)
+}
+
+pub fn Employee.timesheet(self, db: State, today: Date) -> Timesheet {
+  var sheets = Map<Date, Sheet>()
+  for row in db.sheets.all().under(@id) { sheets[row.key().1] = @open(row.value()) }
+  Timesheet { agreement: @agreement, sheets, today }
+}
+
+fn Employee.open(self, stored: Private<Sheet>) -> Sheet {
   stored.read(@reader) else panic("a week belongs to the employee that it's saved under")
 }
 

@@ -4,10 +4,12 @@ import server/http
 import ./account
 import ./account_mail
 import ./agreements
+import ./balances
 import ./people
 import ./reset
 import ./reviews
 import ./state { database }
+import ./team
 import ./weeks
 
 // To keep one user from filling the server, add `calls_per_tenant` (`stet doc OVERLOAD`).
@@ -21,9 +23,11 @@ pub fn config() -> http.Config {
 pub fn add(edit router: backend.Router) {
   account.add_routes(edit router)
   agreements.add_routes(edit router)
+  balances.add_routes(edit router)
   people.add_routes(edit router)
   reset.add_routes(edit router)
   reviews.add_routes(edit router)
+  team.add_routes(edit router)
   weeks.add_routes(edit router)
   backend.add_sign_out(edit router, database)
   router.background(() => account_mail.send_codes(database))
