@@ -107,3 +107,8 @@ fn Employee.open(self, stored: Private<Sheet>) -> Sheet {
 pub fn Employee.accepted_weeks(self, db: State) -> List<Date> {
   db.sheets.all_with_key(it => it.accepted, @id).keys().map(key => key.1)
 }
+
+pub fn Employee.weeks_waiting(self, db: State) -> Int {
+  handed_in = db.sheets.all_with_key(it => it.handed_in, @id).keys()
+  handed_in.count(key => key.1 >= @agreement.terms.first_week)
+}

@@ -6,7 +6,7 @@ import server/private_rows { Private }
 import ../share/terms { Agreement, Schedule, ScheduleChange, Terms }
 import ./access
 import ./account
-import ./roles { Role }
+import ./people { can_lead }
 import ./state { State }
 import ./today { is_within_a_year, today_in }
 
@@ -116,10 +116,7 @@ export mutation change_schedule(
 
 fn check_lead(tx: Tx, employee_id: Str, lead_id: Str) {
   if lead_id == employee_id { fail calls.invalid("Nobody can be their own team lead.") }
-  if tx.members.get(lead_id) is some(lead) and lead.role >= Role.lead.rank() and not lead.disabled {
-    return
-  }
-
+  if tx.members.get(lead_id) is some(lead) and can_lead(lead) { return }
   fail calls.invalid("That person isn't a team lead.")
 }
 

@@ -1,5 +1,6 @@
 // The people and the dates that the scenes share. A scene starts on Monday, March 1, 2027.
 import calls { Edit, Seen }
+import test_tabs { BrowserTab, css }
 import time { Date }
 import server/scenarios { TestClient }
 import ../share/hours { DayHours, Hours }
@@ -84,4 +85,12 @@ pub fn Colleague.hand_in(self, date: Str, hours: Str) { @save(date, hours, :hand
 pub fn Colleague.accept(self, employee: Colleague, date: Str) {
   week = @client.send(Server.weeks.show(employee.id, day(date)))
   @client.send(Server.reviews.accept(Seen.of(week.version)))
+}
+
+// Reads the screen's table, with a line for each row.
+pub fn rows_of(tab: BrowserTab, columns: Int) -> List<Text> {
+  var lines = List<Text>()
+  cells = tab.texts(css("tbody td, tbody th"))
+  for row in cells.chunks(columns) { lines.push(row.join(" | ")) }
+  lines
 }

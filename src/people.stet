@@ -1,4 +1,4 @@
-// What staff and admins do to other people's accounts. Each can change those of a lower rank, and
+// What leads and admins do to other people's accounts. Each can change those of a lower rank, and
 // admins can also demote or disable each other. Nobody can change their own, so an admin is always
 // left.
 //
@@ -33,7 +33,12 @@ pub data Person {
   role: Role,
   is_invited: Bool,
   is_disabled: Bool,
+  can_lead: Bool,
   may_change: Bool,
+}
+
+pub fn can_lead(member: members.Member) -> Bool {
+  member.role >= Role.lead.rank() and not member.disabled
 }
 
 export query list(staff: Staff) -> List<Person> {
@@ -44,6 +49,7 @@ export query list(staff: Staff) -> List<Person> {
     role: roles.with_rank(member.role),
     is_invited: member.invited,
     is_disabled: member.disabled,
+    can_lead: can_lead(member),
     may_change: member.role < staff.role
       or (member.role == staff.role and staff.role >= Role.admin.rank() and member.id != staff.id),
   })

@@ -5,6 +5,7 @@ import ./account
 import ./account_mail
 import ./agreements
 import ./balances
+import ./navigation
 import ./people
 import ./reset
 import ./reviews
@@ -24,6 +25,7 @@ pub fn add(edit router: backend.Router) {
   account.add_routes(edit router)
   agreements.add_routes(edit router)
   balances.add_routes(edit router)
+  navigation.add_routes(edit router)
   people.add_routes(edit router)
   reset.add_routes(edit router)
   reviews.add_routes(edit router)

@@ -48,6 +48,7 @@ export query show(staff: Staff, db: State, now: Now, zone: ServerZone) -> Team {
     }
   }
 
+  team.members.sort_by(member => member.deadline)
   team.waiting.sort_by(it => (it.week.monday, it.name[..]))
   team
 }

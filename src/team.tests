@@ -1,8 +1,10 @@
+import test_tabs { css }
 import server/scenarios { wait }
 import ./account { signed_in }
 import ./balances
 import ./main { play }
-import ./office { colleague, lea_and_ann }
+import ./people
+import ./office { colleague, lea_and_ann, rows_of }
 
 with scenarios
 
@@ -32,5 +34,39 @@ test "an employee and their lead get the same balance, which moves when a week i
     expect lea.client.send(Server.team.show()).members[0].balance == 75
     expect ann.client.send(Server.balances.mine())?.accepted.ledger.balance == 75
     expect lea.client.send(Server.balances.mine()) is none
+  })
+}
+
+test "the team's screen lists the oldest week and the most pressing balance first" with test_tabs {
+  play(() => {
+    (lea, ann) = lea_and_ann()
+    (bo, _) = (lea.hire("Bo", opening: -1500), colleague("Cy"))
+    ann.hand_in("2027-02-01", "7 10 8 8 8")
+    lea.accept(ann, "2027-02-01")
+    ann.hand_in("2027-02-15", "off 8 8 8 7:20")
+    bo.hand_in("2027-02-08", "9 9 8 8 8")
+
+    tab = lea.client.open_tab("/")
+    expect tab.address() == "/team" and tab.texts(css("nav .badge")) == ["2 waiting"]
+    expect tab.texts(css(".waiting b")) == ["Bo", "Ann"]
+    expect tab.texts(css(".waiting small"))
+      == ["Feb 8 – Feb 14 · 42:00 of 40:00", "Feb 15 – Feb 21 · 31:20 of 32:00"]
+    expect tab.texts(css(".waiting .signed")) == ["+2:00", "−0:40"]
+    expect rows_of(tab, 7) == [
+      "Bo | Out of reach | −25:00 | None yet | Mar 14, 2027 | 3 weeks | Lea",
+      "Ann | On track | +1:00 | Feb 2, 2027 | Mar 16, 2027 | 2 weeks | Lea",
+    ]
+    expect tab.texts(css(".newcomers b")) == ["Admin", "Cy"]
+  })
+}
+
+test "an admin sees who has left, and who has lost their lead" with test_tabs {
+  play(() => {
+    ((lea, ann), admin) = (lea_and_ann(), signed_in("admin"))
+    for id in [lea.id, ann.id] { admin.send(Server.people.set_disabled(id, true)) }
+    tab = admin.open_tab("/team")
+    expect rows_of(tab, 7)
+      == ["Ann | Has left | 0:00 | None yet | Mar 14, 2027 | 4 weeks | Needs a lead"]
+    expect tab.is_visible("Nothing is waiting for you.") and tab.count(css(".newcomers")) == 0
   })
 }

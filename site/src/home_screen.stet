@@ -1,10 +1,25 @@
-// The first screen.
-import ../../src/account
-import ./layout { Layout }
+// The first screen, which depends on who has signed in.
+import icons { Icon }
+import router
+import ../../src/navigation
+import ./layout { Shell }
 
-view HomeScreen() at "/" in Layout {
-  live name = await Server.account.my_name()
+view HomeScreen() at "/" in Shell {
+  live me = await Server.navigation.show()
 
-  <h1>"Welcome, {@name}"</h1>
-  <button on.click={Server.sign_out("/")}>"Sign out"</button>
+  if @me.is_lead {
+    <GoToTeam/>
+  } else {
+    <div class="empty">
+      <Icon name={icons.hourglass}/>
+      <h1>"Welcome, {@me.name}"</h1>
+      <p>"Ask your team lead to set up your hours. Your balance will then appear here."</p>
+    </div>
+  }
+}
+
+view GoToTeam() {
+  task leave { router.replace("/team") }
+
+  <a href="/team">"Go to your team"</a>
 }

@@ -1,0 +1,27 @@
+// How figures, weeks and states are put into words, the same way on every screen.
+import locale
+import time { Date }
+import ../../share/dates { sunday_of }
+import ../../share/hours { signed }
+import ../../src/standing { Outlook }
+
+pub fn short_date(date: Date) -> Text { locale.date(date, :month_and_day) }
+
+pub fn week_span(monday: Date) -> Text { "{short_date(monday)} – {short_date(sunday_of(monday))}" }
+
+// A balance or a difference, in the color of its side of zero.
+pub view Signed(minutes: Int) {
+  <span class="signed" class.surplus={minutes > 0} class.shortfall={minutes < 0}>
+    {signed(minutes)}
+  </span>
+}
+
+pub view OutlookBadge(outlook: Outlook) {
+  match outlook {
+    :overdue => <span class="badge danger">"Overdue"</span>
+    :out_of_reach => <span class="badge danger">"Out of reach"</span>
+    :due_soon => <span class="badge warning">"Due soon"</span>
+    :on_track => <span class="badge">"On track"</span>
+    :at_zero => <span class="badge success">"At zero"</span>
+  }
+}
