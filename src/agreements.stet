@@ -25,13 +25,20 @@ fn Agreed.new(saved: Agreement) -> Agreed {
 }
 
 // `agreed` is none for someone whose hours have yet to be set up.
-pub data ShownAgreement { name: Text, agreed: Agreed?, is_start_fixed: Bool }
+pub data ShownAgreement { name: Text, agreed: Agreed?, is_start_fixed: Bool, today: Date }
 
-export query show(staff: Staff, db: State, employee_id: Text) -> ShownAgreement {
+export query show(
+  staff: Staff,
+  db: State,
+  now: Now,
+  zone: ServerZone,
+  employee_id: Text,
+) -> ShownAgreement {
   ShownAgreement {
     agreed: access.agreement_to_edit(db, User.of_staff(staff), employee_id).map(it => Agreed(it)),
     name: account.name_of(db, employee_id),
     is_start_fixed: db.has_accepted_week(employee_id),
+    today: today_in(zone, now),
   }
 }
 

@@ -1,3 +1,4 @@
+import test_tabs { css }
 import server/scenarios
 import ./main { play }
 import ./office { Colleague, colleague, day, full_time, lea_and_ann, schedule_of }
@@ -146,5 +147,51 @@ test "a screen that's behind can't undo a newer agreement" {
     )
     expect lea.client.send(editing) fails e and e.code == "changed_elsewhere"
     expect lea.client.send(rescheduling) fails e and e.code == "changed_elsewhere"
+  })
+}
+
+// ## Through the page
+
+test "a lead sets up a part-timer, and is told of each slip" with test_tabs {
+  play(() => {
+    (lea, ann) = (colleague("Lea", :lead), colleague("Ann"))
+    tab = lea.client.open_tab("/team")
+    tab.click("Set up hours for Ann")
+    tab.type("Weeks to get back to zero", "0")
+    tab.type("Friday", "25")
+    tab.click("Start flexible hours")
+    expect tab.is_visible("Choose from 1 to 52 weeks.")
+      and tab.is_visible("A day has 0 to 24 hours.")
+
+    tab.type("Weeks to get back to zero", "4")
+    tab.type("Friday", "3.5")
+    tab.type("First week", "2027-02-18")
+    tab.type("Opening balance", "-2:15")
+    expect tab.is_visible("That's 35:30 hours a week.")
+    tab.click("Start flexible hours")
+    expect tab.address() == "/team"
+    expect agreement_of(lea, ann).terms == full_time(lea.id, "2027-02-15", 4, -135).terms
+    expect ann.week("2027-02-15").version.schedule == schedule_of("8 8 8 8 3:30 0 0")
+  })
+}
+
+test "a lead changes the terms and the hours, and then hands someone over" with test_tabs {
+  play(() => {
+    ((lea, ann), max) = (lea_and_ann(), colleague("Max", :lead))
+    ann.hand_in("2027-02-01", "8 8 8 8 8")
+    lea.accept(ann, "2027-02-01")
+    tab = lea.client.open_tab("/team/{ann.id}/agreement")
+    expect tab.is_disabled("First week") and tab.is_disabled("Opening balance")
+    tab.type("Weeks to get back to zero", "10")
+    tab.click("Save terms")
+    tab.type("Friday", "0")
+    tab.click("Change hours")
+    expect tab.texts(css(".list b")) == ["From Feb 1, 2027", "From Mar 8, 2027"]
+    expect tab.texts(css(".list span")) == ["40:00 a week", "32:00 a week"]
+
+    tab.type("Team lead", "Max")
+    tab.click("Save terms")
+    expect tab.address() == "/team"
+    expect agreement_of(max, ann).terms == full_time(max.id, week_limit: 10).terms
   })
 }
