@@ -45,7 +45,7 @@ spec fn balance_before(opening: Int, days: [DayEnd], at: Int) -> Int {
   if 0 < at <= days.size { days[at - 1].balance } else { opening }
 }
 
-fn day_ends(opening: Int, movements: [Movement]) -> List<DayEnd> {
+pub fn day_ends(opening: Int, movements: [Movement]) -> List<DayEnd> {
   claim result.size == movements.size
   claim every i in 0..result.size {
     follows(result[i], balance_before(opening, result, i), movements[i])

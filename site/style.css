@@ -18,6 +18,19 @@
 .short-form { max-width: 30rem }
 .list b { font-weight: 550 }
 
+.note { white-space: pre-wrap; overflow-wrap: anywhere }
+
+/* A week's days */
+.day-name b { font-weight: 550 }
+.day-name[aria-current] b { color: var(--primary-text) }
+tr:has(.day-name[aria-current]) { --row-background: color-mix(in srgb, var(--primary) 6%, var(--background)) }
+.day-balance { display: inline-flex; align-items: center; gap: 0.4rem }
+.day-balance .crossing { display: flex; color: var(--primary-text) }
+.hours-field { display: flex; flex-wrap: wrap; align-items: center; gap: 0.15rem 0.6rem }
+.hours-field input { width: 5rem; text-align: end; font-variant-numeric: tabular-nums }
+.hours-field .field-error { white-space: normal }
+.days select { width: 8rem }
+
 /* Signing in */
 .sign-in { width: 100%; max-width: 24rem; margin-inline: auto }
 .signed-out { visibility: hidden }

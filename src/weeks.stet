@@ -8,9 +8,11 @@ import ../share/terms { Schedule }
 import ../share/week { Day, Entries, days_of }
 import ./access { Employee }
 import ./account
+import ./plan { PlannedDay }
 import ./sheet { Event, Sheet, Status, Step }
+import ./standing
 import ./state { State }
-import ./timesheet { last_open_week }
+import ./timesheet { Timesheet, accepted_ledger, last_open_week }
 import ./today { today_in }
 
 // Names a week as it stood at one time. The hours and the contract can't change without it.
@@ -30,6 +32,9 @@ pub data ShownWeek {
   status: Status,
   entries: Entries,
   history: List<HistoryLine>,
+  balance_before: Int,  // This counts the earlier weeks that are accepted.
+  unaccepted_before: Int,
+  suggestions: List<PlannedDay>,
   today: Date,
   previous: Date?,
   next: Date?,
@@ -48,6 +53,8 @@ export query show(
     (access.visible(db, user, employee_id), date.monday(), today_in(zone, now))
   check_in_range(employee, monday, today)
   saved = employee.sheet(db, monday)
+  timesheet = employee.timesheet(db, today)
+  earlier = timesheet.weeks_so_far().filter(week => week.monday < monday)
   ShownWeek {
     version: Version(employee, monday, saved),
     employee_name: employee.name,
@@ -55,6 +62,9 @@ export query show(
     status: saved.status,
     entries: saved.entries,
     history: saved.history.map(event => history_line(db, event)),
+    balance_before: accepted_ledger(employee.agreement.terms, earlier, today).balance,
+    unaccepted_before: earlier.count(week => week.status is not :accepted),
+    suggestions: suggestions_for(timesheet, monday),
     today,
     previous: if monday > employee.agreement.terms.first_week {
       weeks_after(monday, -1)
@@ -63,6 +73,13 @@ export query show(
     },
     next: if monday < last_open_week(today) { weeks_after(monday, 1) } else { none },
   }
+}
+
+// These follow the preview. Otherwise someone who kept to Monday's suggestion would be asked for
+// the same minutes again on Tuesday.
+fn suggestions_for(timesheet: Timesheet, monday: Date) -> List<PlannedDay> {
+  planned = standing.preview(timesheet).plan else return []
+  planned.filter(day => day.date.monday() == monday and day.change != 0)
 }
 
 fn history_line(db: State, event: Event) -> HistoryLine {

@@ -3,6 +3,7 @@ import locale
 import time { Date }
 import ../../share/dates { sunday_of }
 import ../../share/hours { signed }
+import ../../src/sheet { Status }
 import ../../src/standing { Outlook }
 
 pub fn short_date(date: Date) -> Text { locale.date(date, :month_and_day) }
@@ -14,6 +15,15 @@ pub view Signed(minutes: Int) {
   <span class="signed" class.surplus={minutes > 0} class.shortfall={minutes < 0}>
     {signed(minutes)}
   </span>
+}
+
+pub view StatusBadge(status: Status) {
+  match status {
+    :draft => <span class="badge">"Not handed in"</span>
+    :handed_in => <span class="badge primary">"Handed in"</span>
+    :returned => <span class="badge warning">"Returned"</span>
+    :accepted => <span class="badge success">"Accepted"</span>
+  }
 }
 
 pub view OutlookBadge(outlook: Outlook) {

@@ -1,0 +1,89 @@
+// Where an employee enters a week's hours.
+import editing { Draft }
+import form_state
+import router
+import widgets/toasts
+import ../../share/dates { days_after, weekday_names }
+import ../../share/hours { DayHours, Hours, clock }
+import ../../share/week { DayEntry, Entries, TimeOff, days_of }
+import ../../src/weeks { ShownWeek }
+import ./day_table { DayTable }
+
+pub view WeekForm(week: ShownWeek) {
+  var draft = Draft.of(week.entries)
+  live monday = week.version.monday
+  live typed = readable_part(@draft)
+
+  task keep_unsaved_hours {
+    run while form_state.is_dirty("week")
+
+    await router.ask_before_leaving("Leave without saving these hours?")
+  }
+
+  fn fill_blank_days() {
+    for i, day in days_of(@monday, @typed, week.version.schedule) {
+      is_blank = @draft.days[i].worked.text().is_blank()
+      if is_blank and day.due > 0 and day.date <= week.today {
+        @draft.days[i].worked.set(DayHours.of(Hours { minutes: day.due }))
+      }
+    }
+  }
+
+  <form
+    id="week"
+    edits={edit @draft}
+    key="{@monday}"
+    on.submit={
+      await Server.weeks.save(@monday, form)
+      toasts.show("Your hours are saved.", kind: :success)
+    }
+  >
+    <DayTable week={week} entries={@typed}>
+      view worked(i) {
+        <div class="hours-field">
+          <input
+            aria-label="Hours on {weekday_names[i]}"
+            inputmode="decimal"
+            autocomplete="off"
+            value={edit @draft.days[i].worked}
+          />
+          if week.suggestions.first_where(it => it.date == days_after(@monday, i)) is some(day) {
+            <small class="suggested muted">"Aim for {clock(day.due + day.change)}"</small>
+          }
+        </div>
+      }
+      view time_off(i) {
+        <select aria-label="Time off on {weekday_names[i]}" value={edit @draft.days[i].time_off}>
+          for choice in TimeOff.all { <option value={choice.name}>{choice.label}</option> }
+        </select>
+      }
+    </DayTable>
+    <small class="muted">
+      "Type hours as 7:30 or 7.5. Time off is for holidays and sickness, so enter 0 for a day that you take from your balance."
+      if not week.suggestions.is_empty() {
+        " What to aim for counts all your saved hours as if they were accepted."
+      }
+    </small>
+    <label>"Note for your lead" <textarea value={edit @draft.note}></textarea></label>
+    <footer>
+      <button type="button" class="ghost" on.click={fill_blank_days()}>
+        "Fill blank days as due"
+      </button>
+      <button name="intent" value="keep">"Save"</button>
+      <button name="intent" value="hand_in" class="primary">"Hand in"</button>
+    </footer>
+  </form>
+}
+
+// The totals follow the typing, and take hours that can't be read yet for a blank.
+fn readable_part(draft: Draft<Entries>) -> Entries {
+  var entries = Entries {}
+  for i, day in draft.days {
+    entries.days[i] = DayEntry {
+      worked: day.worked.value(),
+      time_off: day.time_off.value() else :no_time_off,
+    }
+  }
+
+  entries
+}
