@@ -9,6 +9,7 @@ import ./day_table { DayTable }
 import ./labels { StatusBadge, week_span }
 import ./layout { Shell }
 import ./week_form { WeekForm }
+import ./week_review { Review }
 
 view WeekScreen(id: Text, date: Date) at "/weeks/{id}/{date}" in Shell {
   live week = await Server.weeks.show(id, date)
@@ -22,6 +23,7 @@ view WeekScreen(id: Text, date: Date) at "/weeks/{id}/{date}" in Shell {
     <WeekForm week={@week}/>
   } else {
     <EnteredWeek week={@week}/>
+    if not @week.is_own { <Review week={@week}/> }
     if @week.is_own and @week.status is :handed_in { <TakeBack week={@week}/> }
   }
   if not @week.history.is_empty() { <History lines={@week.history}/> }
