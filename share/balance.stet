@@ -9,21 +9,29 @@ pub data Movement { date: Date, minutes: Int }
 pub data DayEnd { date: Date, balance: Int, is_crossing: Bool }
 
 pub data Ledger {
+  opening: Int,
   days: List<DayEnd>,
   balance: Int,
   last_crossing: Date?,
   deadline: Date,  // The last day on which the next crossing is in time.
 }
 
+// The balance at the end of any date. It stays level through the days that aren't in the ledger.
+pub fn Ledger.balance_on(self, date: Date) -> Int {
+  count = @days.partition_point(day => day.date <= date)
+  if count == 0 { @opening } else { @days[count - 1].balance }
+}
+
 // The movements are in the order of their dates.
 pub fn ledger(terms: Terms, movements: [Movement]) -> Ledger {
-  spec opening = terms.opening_balance.minutes
-  claim result.balance == opening + movements.sum(it => it.minutes)
+  claim result.balance == terms.opening_balance.minutes + movements.sum(it => it.minutes)
 
-  days = day_ends(terms.opening_balance.minutes, movements)
+  opening = terms.opening_balance.minutes
+  days = day_ends(opening, movements)
   crossed_on = last_crossing(days).map(at => days[at].date)
   Ledger {
-    balance: days.last()?.balance else terms.opening_balance.minutes,
+    opening,
+    balance: days.last()?.balance else opening,
     last_crossing: crossed_on,
     deadline: weeks_after(crossed_on else days_after(terms.first_week, -1), terms.week_limit),
     days,

@@ -87,10 +87,10 @@ pub fn Colleague.accept(self, employee: Colleague, date: Str) {
   @client.send(Server.reviews.accept(Seen.of(week.version)))
 }
 
-// Reads the screen's table, with a line for each row.
-pub fn rows_of(tab: BrowserTab, columns: Int) -> List<Text> {
+// Reads a table, with a line for each row.
+pub fn rows_of(tab: BrowserTab, columns: Int, within: Str = "main") -> List<Text> {
   var lines = List<Text>()
-  cells = tab.texts(css("tbody td, tbody th"))
+  cells = tab.texts(css("{within} tbody td, {within} tbody th"))
   for row in cells.chunks(columns) { lines.push(row.join(" | ")) }
   lines
 }

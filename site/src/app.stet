@@ -4,6 +4,7 @@ import site
 import ./layout { Porch }
 import ./account_screen
 import ./agreement_screen
+import ./balance_screen
 import ./home_screen
 import ./people_screen
 import ./reset_screens

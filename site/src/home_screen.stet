@@ -1,13 +1,18 @@
 // The first screen, which depends on who has signed in.
 import icons { Icon }
 import router
+import ../../src/balances
 import ../../src/navigation
+import ./balance_screen { Balance }
 import ./layout { Shell }
 
 view HomeScreen() at "/" in Shell {
   live me = await Server.navigation.show()
+  live mine = await Server.balances.mine()
 
-  if @me.is_lead {
+  if @mine is some(overview) {
+    <Balance overview={overview}/>
+  } else if @me.is_lead {
     <GoToTeam/>
   } else {
     <div class="empty">

@@ -1,0 +1,128 @@
+// One employee's balance, as they and their lead see it.
+import locale
+import time { Date }
+import ../../share/hours { clock }
+import ../../src/balances { Overview }
+import ./labels { OutlookBadge, Signed, short_date, week_span }
+import ./layout { Shell }
+import ./week_list { WeekList }
+
+view MemberScreen(id: Text) at "/team/{id}" in Shell {
+  live overview = await Server.balances.show(id)
+
+  <Balance overview={@overview}/>
+}
+
+pub view Balance(overview: Overview) {
+  live heading: Text = if overview.is_own { "My balance" } else { overview.name }
+  live current_week = max(overview.today.monday(), overview.terms.first_week)
+  live limit = overview.terms.week_limit.with_noun("week", "weeks")
+
+  <title>{@heading}</title>
+  <header>
+    <hgroup>
+      <h1 class="row">{@heading}<OutlookBadge outlook={overview.accepted.outlook}/></h1>
+      <p>
+        "{clock(overview.weekly_minutes)} a week · Back to zero within {@limit} · Led by {overview.lead_name}"
+      </p>
+    </hgroup>
+    if overview.is_own {
+      <a class="button primary" href="/weeks/{overview.employee_id}/{@current_week}">
+        "Enter hours"
+      </a>
+    } else {
+      <a class="button" href="/team/{overview.employee_id}/agreement">"Edit agreement"</a>
+    }
+  </header>
+  <Figures overview={overview}/>
+  <Notices overview={overview}/>
+  <WeekList overview={overview}/>
+}
+
+view Figures(overview: Overview) {
+  live ledger = overview.accepted.ledger
+  live uncounted = overview.weeks.count(
+    week => week.status is not :accepted and week.monday < overview.today.monday()
+  )
+
+  <dl class="stats">
+    <div>
+      <dt>"Balance"</dt>
+      <dd><Signed minutes={@ledger.balance}/></dd>
+      <dd>
+        if @uncounted == 0 {
+          "Up to date"
+        } else {
+          "{@uncounted.with_noun("past week", "past weeks")} not accepted yet"
+        }
+      </dd>
+    </div>
+    <div>
+      <dt>"Last crossing"</dt>
+      if @ledger.last_crossing is some(date) {
+        <dd>{short_date(date)}</dd>
+        <dd>{distance(date, overview.today)}</dd>
+      } else {
+        <dd>"None yet"</dd>
+        <dd>"Counting from {short_date(overview.terms.first_week)}"</dd>
+      }
+    </div>
+    <div>
+      <dt>"Deadline"</dt>
+      <dd>{short_date(@ledger.deadline)}</dd>
+      <dd class.danger={overview.today > @ledger.deadline}>
+        {distance(@ledger.deadline, overview.today)}
+      </dd>
+    </div>
+  </dl>
+}
+
+fn distance(date: Date, today: Date) -> Text {
+  days = time.days_between(today, date)
+  match days {
+    -1 => "Yesterday"
+    0 => "Today"
+    1 => "Tomorrow"
+    else => if days > 0 { "In {days} days" } else { "{-days} days ago" }
+  }
+}
+
+view Notices(overview: Overview) {
+  live deadline = overview.accepted.ledger.deadline
+  live owed = overview.weeks.filter(
+    week => week.status is :returned
+      or (week.status is :draft and week.monday < overview.today.monday())
+  )
+
+  <div class="stack notices">
+    if overview.accepted.outlook is :overdue {
+      <p class="alert danger">
+        "The balance had to reach zero by {locale.date(@deadline)}, and no accepted week shows that it did."
+      </p>
+    } else if overview.accepted.outlook is :out_of_reach {
+      <p class="alert danger">
+        "Too few workdays are left to clear this balance by {locale.date(@deadline)}."
+      </p>
+    }
+    if overview.preview is some(preview) and preview.ledger.deadline != @deadline {
+      <p class="alert primary">
+        "If the hours entered so far are accepted, the deadline will move to {locale.date(preview.ledger.deadline)}."
+      </p>
+    }
+    if @owed.first() is some(oldest) {
+      <p class="alert warning">
+        <span>
+          <a href="/weeks/{overview.employee_id}/{oldest.monday}">
+            "The week of {short_date(oldest.monday)}"
+          </a>
+          if oldest.status is :returned { " was returned" } else { " hasn't been handed in" }
+          if @owed.size > 1 {
+            ", and {(@owed.size - 1).with_noun("more is", "more are")} outstanding."
+          } else {
+            "."
+          }
+        </span>
+      </p>
+    }
+  </div>
+}
