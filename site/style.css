@@ -31,6 +31,16 @@ tr:has(.day-name[aria-current]) { --row-background: color-mix(in srgb, var(--pri
 .hours-field .field-error { white-space: normal }
 .days select { width: 8rem }
 
+/* The balance */
+.notices:empty { display: none }
+.notices { --gap: 0.5rem }
+.way-back { display: grid; gap: 0.4rem; grid-template-columns: minmax(0, 1fr) }
+.advice { font-size: 1.15rem }
+.planned-day { display: flex; flex-wrap: wrap; align-items: baseline; gap: 0 0.5rem; font-variant-numeric: tabular-nums }
+.planned-day small { width: 100% }
+.planned-day b { font-size: 1.05rem; font-weight: 600 }
+.planned-day .signed { font-size: 0.8rem; font-weight: 500 }
+
 /* Signing in */
 .sign-in { width: 100%; max-width: 24rem; margin-inline: auto }
 .signed-out { visibility: hidden }

@@ -29,7 +29,7 @@ test "an employee and their lead see the same figures, from accepted weeks alone
     start([])
     for tab in [ann.client.open_tab("/"), lea.client.open_tab("/team/{ann.id}")] {
       expect tab.is_visible("40:00 a week · Back to zero within 6 weeks · Led by Lea")
-      expect tab.texts(css(".stats dd"))[..6].join(" | ")
+      expect tab.texts(css(".stats dd")).join(" | ")
         == "−2:04 | 2 past weeks not accepted yet | Feb 2 | 27 days ago | Mar 16 | In 15 days"
       expect tab.texts(css(".notices p")) == [
         "If the hours entered so far are accepted, the deadline will move to Apr 6, 2027.",
@@ -52,7 +52,7 @@ test "an open screen follows an acceptance" {
     tab = ann.client.open_tab("/")
     lea.accept(ann, "2027-02-22")
     wait(4s)
-    expect tab.texts(css(".stats dd"))[..6].join(" | ")
+    expect tab.texts(css(".stats dd")).join(" | ")
       == "+0:56 | 1 past week not accepted yet | Feb 23 | 6 days ago | Apr 6 | In 36 days"
   })
 }
@@ -81,10 +81,62 @@ test "a newcomer waits for their lead, and then starts with an empty sheet" {
     expect tab.is_visible("Welcome, Ann") and tab.count(css("nav a")) == 0
     lea.client.send(Server.agreements.set_up(ann.id, full_time(lea.id, "2027-03-08")))
     expect becomes_true(4s, () => tab.is_visible("The first week hasn't begun yet."))
-    expect tab.texts(css(".stats dd"))[..6].join(" | ")
+    expect tab.texts(css(".stats dd")).join(" | ")
       == "0:00 | Up to date | None yet | Counting from Mar 8 | Apr 18 | In 48 days"
     wait(1s)
     tab.click("Enter hours")
     expect tab.address() == "/weeks/{ann.id}/2027-03-08"
+  })
+}
+
+test "the suggestion skips time off, and adds up to the balance" {
+  play(() => {
+    (_, ann) = anns_february()
+    ann.save("2027-03-08", "off off off off half")
+    tab = ann.client.open_tab("/")
+
+    // That's 124 minutes over eight days.
+    expect tab.is_visible("Work 15 to 16 minutes more on each of the next 8 workdays.")
+    expect tab.is_visible("That adds up to +2:04, and reaches zero on Mar 16, 2027.")
+    expect rows_of(tab, 6, ".way-back") == [
+      "Mar 1 8:16 +0:16 | Mar 2 8:16 +0:16 | Mar 3 8:16 +0:16 | Mar 4 8:16 +0:16 | Mar 5 8:15 +0:15 | +1:19",
+      " |  |  |  | Mar 12 4:15 +0:15 | +0:15",
+      "Mar 15 8:15 +0:15 | Mar 16 8:15 +0:15 |  |  |  | +0:30",
+    ]
+
+    // The preview has 56 minutes to clear, over 23 days.
+    tab.click("Preview with entered hours")
+    expect tab.is_visible("Work 2 to 3 minutes less on each of the next 23 workdays.")
+    expect tab.is_visible("That adds up to −0:56, and reaches zero on Apr 6, 2027.")
+    expect tab.texts(css(".stats dd"))[0] == "−2:04"
+  })
+}
+
+test "someone who works just what's suggested is at zero on its last day" {
+  play(() => {
+    lea = colleague("Lea", :lead)
+    ann = lea.hire("Ann", opening: each(217, -433))
+    first_tab = ann.client.open_tab("/")
+    lengths = first_tab.texts(css(".planned-day b"))
+    first_tab.close()
+
+    wait(24h * 11)
+    ann.hand_in("2027-03-01", lengths[..5].join(" "))
+    ann.hand_in("2027-03-08", lengths[5..].join(" "))
+    for monday in ["2027-03-08", "2027-03-01"] { lea.accept(ann, monday) }
+    tab = ann.client.open_tab("/")
+    expect tab.texts(css(".stats dd"))[2..6].join(" | ") == "Mar 12 | Today | Apr 23 | In 42 days"
+    expect tab.is_visible("At zero") and tab.is_visible("There's nothing to clear.")
+  })
+}
+
+test "a shortfall that can't be cleared in time says so" {
+  play(() => {
+    lea = colleague("Lea", :lead)
+    late = lea.hire("Ann", opening: -1500).client.open_tab("/")
+    expect late.is_visible("Work 100 minutes more on each of the next 15 workdays.")
+    expect late.has_text(css(".way-back"), "on Mar 19, 2027, which is after the deadline.")
+    hopeless = lea.hire("Bo", opening: -60_000).client.open_tab("/")
+    expect hopeless.is_visible("The coming year has too few workdays to clear this balance.")
   })
 }

@@ -1,10 +1,12 @@
 // One employee's balance, as they and their lead see it.
 import locale
 import time { Date }
+import widgets/tabs
 import ../../share/hours { clock }
 import ../../src/balances { Overview }
 import ./labels { OutlookBadge, Signed, short_date, week_span }
 import ./layout { Shell }
+import ./way_back { WayBack }
 import ./week_list { WeekList }
 
 view MemberScreen(id: Text) at "/team/{id}" in Shell {
@@ -36,7 +38,38 @@ pub view Balance(overview: Overview) {
   </header>
   <Figures overview={overview}/>
   <Notices overview={overview}/>
+  <Course overview={overview}/>
   <WeekList overview={overview}/>
+}
+
+table Basis | label: Str {
+  accepted  | "Accepted weeks"
+  preview   | "Preview with entered hours"
+}
+
+// Where the balance has been and where it has to go, with or without the hours still to be
+// accepted.
+view Course(overview: Overview) {
+  var basis = Basis.accepted
+
+  if overview.preview is some(preview) {
+    <div>
+      <tabs.Tabs
+        id="basis"
+        aria-label="What to count"
+        items={Basis.all}
+        selected={@basis}
+        on.select={@basis = value}
+      >
+        view label(choice) { {choice.label} }
+      </tabs.Tabs>
+      <tabs.Panel id="basis">
+        <WayBack standing={if @basis is :preview { preview } else { overview.accepted }}/>
+      </tabs.Panel>
+    </div>
+  } else {
+    <WayBack standing={overview.accepted}/>
+  }
 }
 
 view Figures(overview: Overview) {
