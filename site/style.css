@@ -34,6 +34,7 @@ tr:has(.day-name[aria-current]) { --row-background: color-mix(in srgb, var(--pri
 /* The balance */
 .notices:empty { display: none }
 .notices { --gap: 0.5rem }
+.course { display: grid; gap: 1.75rem; grid-template-columns: minmax(0, 1fr) }
 .way-back { display: grid; gap: 0.4rem; grid-template-columns: minmax(0, 1fr) }
 .advice { font-size: 1.15rem }
 .planned-day { display: flex; flex-wrap: wrap; align-items: baseline; gap: 0 0.5rem; font-variant-numeric: tabular-nums }

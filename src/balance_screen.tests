@@ -1,5 +1,5 @@
 import calls { Seen }
-import test_tabs { css }
+import test_tabs { BrowserTab, css }
 import server/scenarios { becomes_true, kill, start, wait }
 import ./agreements
 import ./main { play }
@@ -138,5 +138,53 @@ test "a shortfall that can't be cleared in time says so" {
     expect late.has_text(css(".way-back"), "on Mar 19, 2027, which is after the deadline.")
     hopeless = lea.hire("Bo", opening: -60_000).client.open_tab("/")
     expect hopeless.is_visible("The coming year has too few workdays to clear this balance.")
+  })
+}
+
+fn drawn(tab: BrowserTab, selector: Str, attribute: Str) -> Text {
+  tab.attribute(css(selector), attribute) else panic("it's drawn")
+}
+
+// A point is the days since January 31, and then the minutes below zero.
+test "the chart draws each accepted day, the crossing, the deadline and the way back" {
+  play(() => {
+    (_, ann) = anns_february()
+    ann.save("2027-03-08", "off off off off half")
+    tab = ann.client.open_tab("/")
+    first_week = "1,-90 2,30 3,30 4,30 5,30 6,30 7,30"
+    third_week = "15,30 16,90 17,90 18,90 19,124 20,124 21,124"
+    for side in [".above polyline", ".below polyline"] {
+      expect drawn(tab, side, "points") == "0,-60 {first_week} 14,30 {third_week}"
+    }
+
+    expect drawn(tab, ".suggestion polyline", "points")
+      == "21,124 28,124 29,108 30,92 31,76 32,60 33,45 39,45 40,30 42,30 43,15 44,0"
+
+    // The chart is 46 days wide, and runs from +2:00 down to −3:00.
+    expect tab.texts(css(".level")) == ["+2:00", "+1:00", "0:00", "−1:00", "−2:00", "−3:00"]
+    expect tab.texts(css(".date")) == ["Feb 1", "Feb 15", "Mar 1", "Mar 15"]
+    expect drawn(tab, ".above", "viewBox") == "0 -120 46 120"
+    expect drawn(tab, ".below", "viewBox") == "0 0 46 180"
+    expect drawn(tab, ".suggestion", "viewBox") == "0 -120 46 300"
+    expect drawn(tab, ".zero", "style").contains("top: 40")
+    expect drawn(tab, ".dot", "style").contains("left: 4.35%; top: 50")
+    expect drawn(tab, ".today", "style").contains("left: 63.04%")
+    expect drawn(tab, ".deadline", "style").contains("left: 95.65%")
+  })
+}
+
+test "a long history is charted from three months back, unless all of it is asked for" {
+  play(() => {
+    (lea, ann) = (colleague("Lea", :lead), colleague("Ann"))
+    lea.client.send(Server.agreements.set_up(ann.id, full_time(lea.id, "2026-06-01")))
+    ann.hand_in("2026-06-01", "9 8 8 8 8")
+    ann.hand_in("2027-02-22", "6 8 8 8 8")
+    for monday in ["2026-06-01", "2027-02-22"] { lea.accept(ann, monday) }
+
+    tab = ann.client.open_tab("/")
+    expect tab.texts(css(".date"))[0] == "Nov 30"
+    expect drawn(tab, ".above polyline", "points").starts_with("0,-60 83,-60 84,60")
+    tab.click("All")
+    expect tab.texts(css(".date"))[0] == "Jun 1"
   })
 }

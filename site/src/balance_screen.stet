@@ -4,6 +4,8 @@ import time { Date }
 import widgets/tabs
 import ../../share/hours { clock }
 import ../../src/balances { Overview }
+import ../../src/standing { Standing }
+import ./balance_chart { BalanceChart }
 import ./labels { OutlookBadge, Signed, short_date, week_span }
 import ./layout { Shell }
 import ./way_back { WayBack }
@@ -64,12 +66,26 @@ view Course(overview: Overview) {
         view label(choice) { {choice.label} }
       </tabs.Tabs>
       <tabs.Panel id="basis">
-        <WayBack standing={if @basis is :preview { preview } else { overview.accepted }}/>
+        <ChartAndPlan
+          overview={overview}
+          standing={if @basis is :preview { preview } else { overview.accepted }}
+        />
       </tabs.Panel>
     </div>
   } else {
-    <WayBack standing={overview.accepted}/>
+    <ChartAndPlan overview={overview} standing={overview.accepted}/>
   }
+}
+
+view ChartAndPlan(overview: Overview, standing: Standing) {
+  <div class="course">
+    <BalanceChart
+      standing={standing}
+      first_week={overview.terms.first_week}
+      today={overview.today}
+    />
+    <WayBack standing={standing}/>
+  </div>
 }
 
 view Figures(overview: Overview) {
