@@ -16,6 +16,11 @@
 .account { display: flex; align-items: center; gap: 0.5rem; color: inherit; text-decoration: none }
 .field { display: grid; gap: 0.25rem; align-content: start }
 .short-form { max-width: 30rem }
+.wide-form, .alert { max-width: none }
+h1 .badge { letter-spacing: normal }
+main section { border-top: 1px solid var(--border) }
+.list > li > :is(.signed, .button) { align-self: center }
+.list small { white-space: normal; overflow-wrap: anywhere }
 .list b { font-weight: 550 }
 
 .note { white-space: pre-wrap; overflow-wrap: anywhere }
@@ -24,25 +29,53 @@
 .day-name b { font-weight: 550 }
 .day-name[aria-current] b { color: var(--primary-text) }
 tr:has(.day-name[aria-current]) { --row-background: color-mix(in srgb, var(--primary) 6%, var(--background)) }
-.day-balance { display: inline-flex; align-items: center; gap: 0.4rem }
+.day-balance { display: inline-flex; vertical-align: middle; align-items: center; gap: 0.4rem }
 .day-balance .crossing { display: flex; color: var(--primary-text) }
 .hours-field { display: flex; flex-wrap: wrap; align-items: center; gap: 0.15rem 0.6rem }
 .hours-field input { width: 5rem; text-align: end; font-variant-numeric: tabular-nums }
 .hours-field .field-error { white-space: normal }
 .days select { width: 8rem }
+.days :is(th, td):nth-child(2) { width: 24% }
+.week-header, .week-steps { flex-wrap: nowrap }
 
 /* The balance */
 .notices:empty { display: none }
 .notices { --gap: 0.5rem }
 .course { display: grid; gap: 1.75rem; grid-template-columns: minmax(0, 1fr) }
-.way-back { display: grid; gap: 0.4rem; grid-template-columns: minmax(0, 1fr) }
+.basis { margin-block: 0.75rem }
+.way-back { display: grid; gap: 0.4rem; grid-template-columns: minmax(0, 1fr); border: 0 }
+.way-back > :is(h2, p) { margin: 0 }
 .advice { font-size: 1.15rem }
 .planned-day { display: flex; flex-wrap: wrap; align-items: baseline; gap: 0 0.5rem; font-variant-numeric: tabular-nums }
 .planned-day small { width: 100% }
 .planned-day b { font-size: 1.05rem; font-weight: 600 }
 .planned-day .signed { font-size: 0.8rem; font-weight: 500 }
 
+/* The team */
+.balances > header > :last-child { flex: 0 1 15rem }
+.balance-bar { display: inline-flex; align-items: center; gap: 0.5rem }
+.balance-bar .signed { min-width: 3.5rem }
+.track { position: relative; width: 8rem; height: 1rem; background: linear-gradient(var(--muted-foreground) 0 0) center / 1px 100% no-repeat }
+.track > span { position: absolute; inset-block: 0.2rem; background: currentColor; opacity: 0.75 }
+.track > .surplus { left: 50%; border-radius: 0 3px 3px 0 }
+.track > .shortfall { right: 50%; border-radius: 3px 0 0 3px }
+
+@media (max-width: 40rem) {
+  /* A phone has no room for each day's Due and Balance. */
+  .days :is(th, td):is(:nth-child(4), :nth-child(6)) { display: none }
+  .days :is(th, td):is(:nth-child(2), :nth-child(3)) { padding-inline: 0.2rem }
+  .days select { width: 7rem; padding-inline: 0.4rem 1.6rem }
+  .hours-field input { width: 4.5rem }
+  .hours-field .suggested { font-size: 0.72rem }
+  .figures { grid-template-columns: repeat(3, 1fr); column-gap: 0.75rem }
+  .stats dd:first-of-type { font-size: 1.4rem }
+}
+
 /* Signing in */
+.porch { padding-top: 10vh }
+.emblem line { stroke: var(--muted-foreground) }
+.emblem path { stroke: currentColor; stroke-width: 2; stroke-linejoin: round; fill: currentColor; fill-opacity: 0.14 }
+.emblem circle { fill: var(--primary-text) }
 .sign-in { width: 100%; max-width: 24rem; margin-inline: auto }
 .signed-out { visibility: hidden }
 .sign-in-again { width: 26rem; border: 0; background: none; box-shadow: none }

@@ -105,7 +105,9 @@ test "the suggestion skips time off, and adds up to the balance" {
     ]
 
     // The preview has 56 minutes to clear, over 23 days.
+    expect tab.is_visible("This leaves out +3:00 that's entered, but isn't accepted yet.")
     tab.click("Preview with entered hours")
+    expect tab.is_visible("This counts +3:00 that isn't accepted yet, for a balance of +0:56.")
     expect tab.is_visible("Work 2 to 3 minutes less on each of the next 23 workdays.")
     expect tab.is_visible("That adds up to −0:56, and reaches zero on Apr 6, 2027.")
     expect tab.texts(css(".stats dd"))[0] == "−2:04"

@@ -56,6 +56,8 @@ test "the team's screen lists the oldest week and the most pressing balance firs
       "Bo | Out of reach | −25:00 | None yet | Mar 14, 2027 | 3 weeks | Lea",
       "Ann | On track | +1:00 | Feb 2, 2027 | Mar 16, 2027 | 2 weeks | Lea",
     ]
+    expect tab.attribute(css(".track .shortfall"), "style")?.contains("width: 50%") == true
+    expect tab.attribute(css(".track .surplus"), "style")?.contains("width: 2%") == true
     expect tab.texts(css(".newcomers b")) == ["Admin", "Cy"]
   })
 }

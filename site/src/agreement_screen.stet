@@ -49,7 +49,7 @@ view SetUpForm(id: Text, usual: NewAgreement, leads: [Person]) {
   var draft = Draft.of(usual)
 
   <form
-    class="card"
+    class="card wide-form"
     edits={edit @draft}
     key={id}
     on.submit={
@@ -70,7 +70,7 @@ view TermsForm(id: Text, saved: Terms, leads: [Person], is_start_fixed: Bool) {
   var draft = Draft.of(saved)
 
   <form
-    class="card"
+    class="card wide-form"
     edits={edit @draft}
     key={id}
     on.submit={
@@ -92,7 +92,7 @@ view ScheduleForm(id: Text, agreed: Agreed, today: Date) {
   var draft = Draft.of((agreed.schedules.last() else panic("there's always a first")).schedule)
 
   <form
-    class="card"
+    class="card wide-form"
     edits={edit @draft}
     key={id}
     on.submit={

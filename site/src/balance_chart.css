@@ -7,7 +7,7 @@ figcaption { gap: 0.25rem 1.25rem }
 .key.planned::before { border-top: 2px dashed var(--primary-text) }
 .key.crossing::before, .dot { width: 9px; height: 9px; border: 2px solid var(--primary-text); border-radius: 50%; background: var(--background) }
 
-.plot { position: relative; height: clamp(13rem, 28vw, 18rem); margin: 2.25rem 1rem 2rem 3.25rem; direction: ltr; white-space: nowrap }
+.plot { position: relative; height: clamp(13rem, 28vw, 18rem); margin: 2.25rem 1rem 1.75rem 3rem; direction: ltr; white-space: nowrap }
 .plot > * { position: absolute }
 
 .level { left: 0; right: 0; border-top: 1px solid var(--border) }
@@ -32,3 +32,7 @@ polyline { fill: none; stroke: currentColor; stroke-width: 2.25; stroke-linejoin
 .dot.latest { width: 12px; height: 12px; background: var(--primary-text); box-shadow: 0 0 0 4px color-mix(in srgb, var(--primary-text) 22%, transparent) }
 .day { top: 0; bottom: 0; translate: -50% }
 .day:hover { background: color-mix(in srgb, var(--foreground) 8%, transparent) }
+
+@media (max-width: 40rem) {
+  figure { padding-inline: 0.75rem; font-size: 0.72rem }
+}

@@ -19,7 +19,7 @@ pub view BalanceChart(standing: Standing, first_week: Date, today: Date) {
   live start = if @shows_all { @beginning } else { max(@beginning, @recent_start) }
   live chart = Chart(@ledger, standing.plan else [], @start, today)
 
-  <figure>
+  <figure class="card">
     <figcaption class="row">
       <span class="key past">"Balance at the end of each day"</span>
       if not @chart.planned.is_empty() { <span class="key planned">"Suggested"</span> }

@@ -2,7 +2,7 @@
 import locale
 import time { Date }
 import widgets/tabs
-import ../../share/hours { clock }
+import ../../share/hours { clock, signed }
 import ../../src/balances { Overview }
 import ../../src/standing { Standing }
 import ./balance_chart { BalanceChart }
@@ -66,6 +66,14 @@ view Course(overview: Overview) {
         view label(choice) { {choice.label} }
       </tabs.Tabs>
       <tabs.Panel id="basis">
+        pending = signed(preview.ledger.balance - overview.accepted.ledger.balance)
+        <p class="muted basis">
+          if @basis is :preview {
+            "This counts {pending} that isn't accepted yet, for a balance of {signed(preview.ledger.balance)}."
+          } else {
+            "This leaves out {pending} that's entered, but isn't accepted yet."
+          }
+        </p>
         <ChartAndPlan
           overview={overview}
           standing={if @basis is :preview { preview } else { overview.accepted }}
@@ -94,7 +102,7 @@ view Figures(overview: Overview) {
     week => week.status is not :accepted and week.monday < overview.today.monday()
   )
 
-  <dl class="stats">
+  <dl class="stats figures">
     <div>
       <dt>"Balance"</dt>
       <dd><Signed minutes={@ledger.balance}/></dd>

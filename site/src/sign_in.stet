@@ -8,6 +8,7 @@ pub view SignInForm() {
   var is_joining = false
 
   <div class="card stack sign-in">
+    <Emblem/>
     <hgroup>
       <h1>"Back to Zero"</h1>
       <p>"Run ahead or behind, as long as your hours come back to zero in time."</p>
@@ -35,6 +36,17 @@ pub view SignInForm() {
       </button>
     }
   </div>
+}
+
+// A balance that runs ahead, falls behind and comes back to zero.
+view Emblem() {
+  <svg class="emblem" viewBox="0 0 340 76" aria-hidden="true">
+    <line x1="0" y1="42" x2="340" y2="42"/>
+    <path class="surplus" d="M2 42 30 22 52 26 84 4 112 16 132 14 166 42"/>
+    <path class="shortfall" d="M166 42 190 62 212 58 240 73 272 58 296 60 332 42"/>
+    <circle cx="166" cy="42" r="4"/>
+    <circle cx="332" cy="42" r="6"/>
+  </svg>
 }
 
 // The server first answers by mailing a code. The form is then sent again with that.

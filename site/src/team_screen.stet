@@ -120,6 +120,7 @@ view Balances(rows: List<BalanceRow>) {
     data_table.column("weeks_behind", "Not handed in", searchable: false),
     data_table.column("lead", "Lead", cell_class: "wide-only"),
   ]
+  live largest = rows.map(row => row.balance.abs()).max() else 0
   live table = data_table.table(rows, row => row.id, @columns, default_sort: "outlook")
 
   <section class="balances">
@@ -137,7 +138,7 @@ view Balances(rows: List<BalanceRow>) {
           } else {
             <span class="muted">"Has left"</span>
           }
-          "balance" => <Signed minutes={row.balance}/>
+          "balance" => <BalanceBar minutes={row.balance} largest={@largest}/>
           "last_crossing" => if row.last_crossing is some(date) {
             {locale.date(date)}
           } else {
@@ -155,4 +156,19 @@ view Balances(rows: List<BalanceRow>) {
     </data_table.Table>
     if @table.page_count > 1 { <data_table.Footer table={@table}/> }
   </section>
+}
+
+// A bar to the left or the right of zero, on a scale that the whole team shares.
+view BalanceBar(minutes: Int, largest: Int) {
+  live width = (minutes.abs() * 50).ceil_div(max(largest, 1))
+
+  <span class="balance-bar">
+    <span class="track wide-only">
+      <span
+        class={if minutes < 0 { "shortfall" } else { "surplus" }}
+        style.width="{@width}%"
+      ></span>
+    </span>
+    <Signed minutes={minutes}/>
+  </span>
 }

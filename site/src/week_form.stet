@@ -31,6 +31,7 @@ pub view WeekForm(week: ShownWeek) {
 
   <form
     id="week"
+    class="wide-form"
     edits={edit @draft}
     key="{@monday}"
     on.submit={
@@ -43,7 +44,6 @@ pub view WeekForm(week: ShownWeek) {
         <div class="hours-field">
           <input
             aria-label="Hours on {weekday_names[i]}"
-            inputmode="decimal"
             autocomplete="off"
             value={edit @draft.days[i].worked}
           />

@@ -33,7 +33,7 @@ view WeekHeader(week: ShownWeek) {
   live id = week.version.employee_id
   live numbered = week.version.monday.iso_week()
 
-  <header>
+  <header class="week-header">
     <hgroup>
       <h1 class="row">{week_span(week.version.monday)}<StatusBadge status={week.status}/></h1>
       <p>
@@ -41,26 +41,28 @@ view WeekHeader(week: ShownWeek) {
         "Week {@numbered.1} of {@numbered.0}"
       </p>
     </hgroup>
-    if week.previous is some(monday) {
-      <a
-        class="button icon"
-        href="/weeks/{@id}/{monday}"
-        aria-label="Previous week"
-        data-tip="Previous week"
-      >
-        <Icon name={icons.chevron_left}/>
-      </a>
-    }
-    if week.next is some(monday) {
-      <a
-        class="button icon"
-        href="/weeks/{@id}/{monday}"
-        aria-label="Next week"
-        data-tip="Next week"
-      >
-        <Icon name={icons.chevron_right}/>
-      </a>
-    }
+    <div class="row week-steps">
+      if week.previous is some(monday) {
+        <a
+          class="button icon"
+          href="/weeks/{@id}/{monday}"
+          aria-label="Previous week"
+          data-tip="Previous week"
+        >
+          <Icon name={icons.chevron_left}/>
+        </a>
+      }
+      if week.next is some(monday) {
+        <a
+          class="button icon"
+          href="/weeks/{@id}/{monday}"
+          aria-label="Next week"
+          data-tip="Next week"
+        >
+          <Icon name={icons.chevron_right}/>
+        </a>
+      }
+    </div>
   </header>
 }
 
