@@ -88,6 +88,12 @@ pub fn check_may_set_up(db: State, tx: Tx, employee_id: Str) {
   }
 }
 
+pub fn check_may_remove(db: State, tx: Tx, id: Str) {
+  _ = overseen(db, tx, id) catch _ {
+    fail calls.forbidden("Only their own lead or an admin can remove them.")
+  }
+}
+
 // A week that was never saved is a blank draft.
 pub fn Employee.sheet(self, db: State, monday: Date) -> Sheet {
   stored = db.sheets.get((@id, monday)) else return Sheet {}

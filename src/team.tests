@@ -1,10 +1,11 @@
 import test_tabs { css }
 import server/scenarios { wait }
 import ./account { signed_in }
+import ./agreements
 import ./balances
 import ./main { play }
 import ./people
-import ./office { colleague, lea_and_ann, rows_of }
+import ./office { colleague, full_time, lea_and_ann, rows_of }
 
 with scenarios
 
@@ -34,6 +35,20 @@ test "an employee and their lead get the same balance, which moves when a week i
     expect lea.client.send(Server.team.show()).members[0].balance == 75
     expect ann.client.send(Server.balances.mine())?.accepted.ledger.balance == 75
     expect lea.client.send(Server.balances.mine()) is none
+  })
+}
+
+test "withdrawing an invitation takes that person off their lead's team" {
+  play(() => {
+    (lea, max) = (colleague("Lea", :lead), colleague("Max", :lead))
+    lea.client.send(Server.people.invite("Ann", "ann@example.com", :employee))
+    id = copy (lea.client.send(Server.people.list()).last() else panic("she's listed")).id
+    lea.client.send(Server.agreements.set_up(id, full_time(lea.id)))
+
+    expect max.client.send(Server.people.withdraw(id)) fails e
+      and e.message == "Only their own lead or an admin can remove them."
+    lea.client.send(Server.people.withdraw(id))
+    expect lea.client.send(Server.team.show()).members.is_empty()
   })
 }
 
