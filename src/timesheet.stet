@@ -90,13 +90,14 @@ pub fn preview_ledger(terms: Terms, weeks: [Week], today: Date) -> Ledger {
   ledger(terms, movements)
 }
 
-// A week can be accepted on its Friday. Its blank weekend isn't judged until those days have ended.
+// A week can be accepted on its Friday. Its free weekend isn't judged until those days have ended.
 fn add_movements(edit movements: List<Movement>, days: [Day], today: Date) {
   claim movements.sum(it => it.minutes)
     == (old movements).sum(it => it.minutes) + days.sum(extra_minutes)
 
   for day in days {
-    if day.date < today or day.worked is not none {
+    has_ended = day.date < today or (day.date == today and day.worked is not none)
+    if has_ended or day.difference() != 0 {
       movements.push(Movement { date: day.date, minutes: day.difference() })
     }
   }

@@ -56,6 +56,11 @@ test "a day that hasn't ended isn't a crossing, unless its hours are accepted" {
   expect accepted(timesheet_on("2027-02-07", weeks)).last_crossing == day("2027-02-06")
 }
 
+test "a weekend that's typed as 0 on Friday isn't a crossing yet" {
+  timesheet = timesheet_on("2027-02-05", [(:accepted, "9 8 8 8 7 0 0")])
+  expect accepted(timesheet).last_crossing == day("2027-02-05")
+}
+
 test "handing in nothing doesn't keep a balance touching zero" {
   timesheet = timesheet_on("2027-06-01", [(:accepted, "8 8 8 8 8")])
   expect accepted(timesheet).deadline == day("2027-03-21")
