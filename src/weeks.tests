@@ -59,6 +59,16 @@ test "hours wait for their day, but time off can be entered ahead" {
   })
 }
 
+test "today is the date in the server's time zone" {
+  play(() => {
+    (_, ann) = lea_and_ann()
+    start(["TZ=HST10"])
+    expect ann.save("2027-03-01", "8") fails e and e.message.starts_with("Monday hasn't come yet")
+    wait(1h)
+    ann.save("2027-03-01", "8")
+  })
+}
+
 test "there are no weeks outside an agreement, or without one" {
   play(() => {
     (_, ann) = lea_and_ann()
