@@ -19,7 +19,13 @@ test "the totals follow the typing, and stay the same once the week is handed in
     tab.type("Hours on Tuesday", "3:10")
     tab.type("Time off on Wednesday", "Whole day")
     tab.click("Fill blank days as due")
-    totals: List<Text> = ["26:40", "28:00", "−1:20", "−0:20"]
+    totals: List<Text> = [
+      "26:40",
+      "28:00",
+      "−1:20",
+      "−0:20",
+      "Without 1 earlier week not accepted yet",
+    ]
     expect tab.texts(css(".stats dd")) == totals
 
     tab.click("Hand in")
@@ -34,7 +40,6 @@ test "the totals follow the typing, and stay the same once the week is handed in
       "Sunday Feb 21 | – |  | 0:00 |  | ",
     ]
     expect tab.attribute(css(".crossing"), "aria-label") == "Reaches zero on Tuesday"
-    expect tab.is_visible("These balances leave out 1 earlier week that isn't accepted.")
 
     tab.click("Take back to edit")
     expect tab.value("Hours on Monday") == "7:30"

@@ -46,7 +46,7 @@ fn usual_agreement(lead_id: Str, today: Date) -> NewAgreement {
 }
 
 view SetUpForm(id: Text, usual: NewAgreement, leads: [Person]) {
-  var draft = Draft.of(usual)
+  var draft = Draft<NewAgreement>.blank().preset((edit new) => new.set(usual))
 
   <form
     class="card wide-form"
@@ -89,6 +89,8 @@ view TermsForm(id: Text, saved: Terms, leads: [Person], is_start_fixed: Bool) {
 
 view ScheduleForm(id: Text, agreed: Agreed, today: Date) {
   live decision = calls.deciding_on(agreed)
+
+  // allow(unchecked-edit): this adds a schedule, and `decision` catches anyone else's change.
   var draft = Draft.of((agreed.schedules.last() else panic("there's always a first")).schedule)
 
   <form

@@ -24,6 +24,7 @@ polyline { fill: none; stroke: currentColor; stroke-width: 2.25; stroke-linejoin
 
 .marker { top: 0; bottom: 0; border-left: 1px solid }
 .marker span { position: absolute; right: 0.4rem }
+.marker.early span { right: auto; left: 0.4rem }
 .today { border-left-style: dotted }
 .today span { bottom: 0.15rem }
 .deadline { top: -1.4rem; color: var(--foreground); font-weight: 600 }

@@ -47,7 +47,11 @@ pub view BalanceChart(standing: Standing, first_week: Date, today: Date) {
           <span>"Today"</span>
         </div>
       }
-      <div class="marker deadline" style.left="{@chart.percent_across(@ledger.deadline)}%">
+      <div
+        class="marker deadline"
+        class.early={@chart.percent_across(@ledger.deadline) < 40.0}
+        style.left="{@chart.percent_across(@ledger.deadline)}%"
+      >
         <span>"Deadline {short_date(@ledger.deadline)}"</span>
       </div>
       <Days chart={@chart} last_crossing={@ledger.last_crossing}/>

@@ -1,4 +1,4 @@
-// A week's seven days, with what each does to the balance.
+// The parts of a table of a week's seven days, with what each does to the balance.
 import fields
 import icons { Icon }
 import time { Date }
@@ -10,19 +10,26 @@ import ../../share/week { Day, Entries, days_of }
 import ../../src/weeks { ShownWeek }
 import ./labels { Signed, short_date }
 
-data DayRow { index: Int, date: Date, due: Int, difference: Int?, balance: Int, is_crossing: Bool }
+pub data DayRow {
+  index: Int,
+  date: Date,
+  is_today: Bool,
+  due: Int,
+  difference: Int?,
+  balance: Int,
+  is_crossing: Bool,
+}
 
-DayRow is fields.Fields
+pub DayRow is fields.Fields
 
-fn day_rows(days: [Day], balance_before: Int) -> List<DayRow> {
-  ends = day_ends(balance_before, days.map(day => Movement {
-    date: day.date,
-    minutes: day.difference(),
-  }))
-
+pub fn day_rows(week: ShownWeek, entries: Entries) -> List<DayRow> {
+  days = days_of(week.version.monday, entries, week.version.schedule)
+  movements = days.map(day => Movement { date: day.date, minutes: day.difference() })
+  ends = day_ends(week.balance_before, movements)
   List.filled_by(days.size, index => DayRow {
     index,
     date: days[index].date,
+    is_today: days[index].date == week.today,
     due: days[index].due,
     difference: if days[index].worked is none { none } else { days[index].difference() },
     balance: ends[index].balance,
@@ -30,10 +37,8 @@ fn day_rows(days: [Day], balance_before: Int) -> List<DayRow> {
   })
 }
 
-// `worked` and `time_off` draw those parts of a day, given its place in the week.
-pub view DayTable(week: ShownWeek, entries: Entries, worked: view(Int), time_off: view(Int)) {
-  live days = days_of(week.version.monday, entries, week.version.schedule)
-  live columns = [
+pub fn day_columns() -> List<data_table.Column> {
+  [
     data_table.column("date", "Day", sortable: false),
     data_table.column("worked", "Worked", has_data: false),
     data_table.column("time_off", "Time off", has_data: false),
@@ -41,37 +46,28 @@ pub view DayTable(week: ShownWeek, entries: Entries, worked: view(Int), time_off
     data_table.column("difference", "Difference", sortable: false),
     data_table.column("balance", "Balance", sortable: false),
   ]
-  live table = data_table.table(day_rows(@days, week.balance_before), row => "{row.date}", @columns)
+}
 
-  <Totals week={week} days={@days}/>
-  <data_table.Table table={@table} label="Days" class="days" cards={false}>
-    view cell(row, field) {
-      match field {
-        "date" => <DayName date={row.date} is_today={row.date == week.today}/>
-        "worked" => worked(row.index)
-        "time_off" => time_off(row.index)
-        "due" => "{clock(row.due)}"
-        "difference" => if row.difference is some(minutes) { <Signed minutes={minutes}/> }
-        else => if row.difference is not none { <DayBalance row={row}/> }
-      }
-    }
-  </data_table.Table>
-  if week.unaccepted_before > 0 {
-    <small class="muted">
-      "These balances leave out {week.unaccepted_before.with_noun("earlier week that isn't", "earlier weeks that aren't")} accepted."
-    </small>
+// Draws the cells that look the same whether or not the week can be edited.
+pub view DayCell(row: DayRow, field: Str) {
+  match field {
+    "date" => <DayName date={row.date} is_today={row.is_today}/>
+    "due" => "{clock(row.due)}"
+    "difference" => if row.difference is some(minutes) { <Signed minutes={minutes}/> }
+    else => if row.difference is not none { <DayBalance row={row}/> }
   }
 }
 
-view Totals(week: ShownWeek, days: [Day]) {
-  live difference = days.sum(day => day.difference())
+pub view Totals(week: ShownWeek, entries: Entries) {
+  live days = days_of(week.version.monday, entries, week.version.schedule)
+  live difference = @days.sum(day => day.difference())
 
   <dl class="stats">
-    <div><dt>"Worked"</dt><dd>{clock(days.sum(day => day.worked else 0))}</dd></div>
-    <div><dt>"Due"</dt><dd>{clock(days.sum(day => day.due))}</dd></div>
+    <div><dt>"Worked"</dt><dd>{clock(@days.sum(day => day.worked else 0))}</dd></div>
+    <div><dt>"Due"</dt><dd>{clock(@days.sum(day => day.due))}</dd></div>
     <div>
       <dt>
-        if days.any(day => day.is_open()) { "Difference so far" } else { "Difference" }
+        if @days.any(day => day.is_open()) { "Difference so far" } else { "Difference" }
       </dt>
       <dd><Signed minutes={@difference}/></dd>
     </div>
@@ -80,6 +76,11 @@ view Totals(week: ShownWeek, days: [Day]) {
         if week.status is :accepted { "Balance afterward" } else { "Balance if accepted" }
       </dt>
       <dd><Signed minutes={week.balance_before + @difference}/></dd>
+      if week.unaccepted_before > 0 {
+        <dd>
+          "Without {week.unaccepted_before.with_noun("earlier week", "earlier weeks")} not accepted yet"
+        </dd>
+      }
     </div>
   </dl>
 }

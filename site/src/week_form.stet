@@ -2,17 +2,21 @@
 import editing { Draft }
 import form_state
 import router
+import time { Date }
+import extra/data_table
 import widgets/toasts
-import ../../share/dates { days_after, weekday_names }
+import ../../share/dates { weekday_name }
 import ../../share/hours { DayHours, Hours, clock }
 import ../../share/week { DayEntry, Entries, TimeOff, days_of }
+import ../../src/plan { PlannedDay }
 import ../../src/weeks { ShownWeek }
-import ./day_table { DayTable }
+import ./day_table { DayCell, Totals, day_columns, day_rows }
 
 pub view WeekForm(week: ShownWeek) {
   var draft = Draft.of(week.entries)
   live monday = week.version.monday
   live typed = readable_part(@draft)
+  live table = data_table.table(day_rows(week, @typed), row => "{row.date}", day_columns())
 
   task keep_unsaved_hours {
     run while form_state.is_dirty("week")
@@ -39,25 +43,25 @@ pub view WeekForm(week: ShownWeek) {
       toasts.show("Your hours are saved.", kind: :success)
     }
   >
-    <DayTable week={week} entries={@typed}>
-      view worked(i) {
-        <div class="hours-field">
-          <input
-            aria-label="Hours on {weekday_names[i]}"
-            autocomplete="off"
-            value={edit @draft.days[i].worked}
+    <Totals week={week} entries={@typed}/>
+    <data_table.Table table={@table} label="Days" class="days" cards={false}>
+      view cell(row, field) {
+        match field {
+          // allow(old-index): the seven days never move.
+          "worked" => <HoursField
+            hours={edit @draft.days[row.index].worked}
+            date={row.date}
+            plan={week.suggestions}
           />
-          if week.suggestions.first_where(it => it.date == days_after(@monday, i)) is some(day) {
-            <small class="suggested muted">"Aim for {clock(day.due + day.change)}"</small>
-          }
-        </div>
+          // allow(old-index): the seven days never move.
+          "time_off" => <TimeOffField
+            time_off={edit @draft.days[row.index].time_off}
+            date={row.date}
+          />
+          else => <DayCell row={row} field={field}/>
+        }
       }
-      view time_off(i) {
-        <select aria-label="Time off on {weekday_names[i]}" value={edit @draft.days[i].time_off}>
-          for choice in TimeOff.all { <option value={choice.name}>{choice.label}</option> }
-        </select>
-      }
-    </DayTable>
+    </data_table.Table>
     <small class="muted">
       "Type hours as 7:30 or 7.5. Time off is for holidays and sickness, so enter 0 for a day that you take from your balance."
       if not week.suggestions.is_empty() {
@@ -73,6 +77,21 @@ pub view WeekForm(week: ShownWeek) {
       <button name="intent" value="hand_in" class="primary">"Hand in"</button>
     </footer>
   </form>
+}
+
+view HoursField(edit hours: Draft<DayHours?>, date: Date, plan: [PlannedDay]) {
+  <div class="hours-field">
+    <input aria-label="Hours on {weekday_name(date)}" autocomplete="off" value={edit @hours}/>
+    if plan.first_where(it => it.date == date) is some(day) {
+      <small class="suggested muted">"Aim for {clock(day.due + day.change)}"</small>
+    }
+  </div>
+}
+
+view TimeOffField(edit time_off: Draft<TimeOff>, date: Date) {
+  <select aria-label="Time off on {weekday_name(date)}" value={edit @time_off}>
+    for choice in TimeOff.all { <option value={choice.name}>{choice.label}</option> }
+  </select>
 }
 
 // The totals follow the typing, and take hours that can't be read yet for a blank.

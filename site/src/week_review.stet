@@ -16,6 +16,9 @@ pub view Review(week: ShownWeek) {
   var opened = week
   var is_asking_why = false
 
+  // allow(unchecked-edit): a refresh never changes `opened`, and only the lead's own click does.
+  live seen = Seen.of(@opened.version)
+
   fn finish(outcome: Str) {
     toasts.show(
       "{outcome} {week.employee_name}'s week, {week_span(week.version.monday)}.",
@@ -32,7 +35,7 @@ pub view Review(week: ShownWeek) {
       <button
         class="primary"
         on.click={
-          await Server.reviews.accept(Seen.of(@opened.version))
+          await Server.reviews.accept(@seen)
           finish("Accepted")
         }
       >
@@ -53,7 +56,7 @@ pub view Review(week: ShownWeek) {
       verb="Reopen"
       on.close={@is_asking_why = false}
       on.send={
-        await Server.reviews.reopen(Seen.of(@opened.version), value)
+        await Server.reviews.reopen(@seen, value)
         finish("Reopened")
       }
     />
@@ -62,7 +65,7 @@ pub view Review(week: ShownWeek) {
       verb="Return"
       on.close={@is_asking_why = false}
       on.send={
-        await Server.reviews.send_back(Seen.of(@opened.version), value)
+        await Server.reviews.send_back(@seen, value)
         finish("Returned")
       }
     />

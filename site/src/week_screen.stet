@@ -3,9 +3,10 @@ import calls
 import icons { Icon }
 import locale
 import time { Date }
+import extra/data_table
 import ../../src/sheet { Step }
 import ../../src/weeks { HistoryLine, ShownWeek }
-import ./day_table { DayTable }
+import ./day_table { DayCell, Totals, day_columns, day_rows }
 import ./labels { StatusBadge, week_span }
 import ./layout { Shell }
 import ./week_form { WeekForm }
@@ -67,18 +68,21 @@ view WeekHeader(week: ShownWeek) {
 }
 
 view EnteredWeek(week: ShownWeek) {
-  live days = week.entries.days
+  live table = data_table.table(day_rows(week, week.entries), row => "{row.date}", day_columns())
 
-  <DayTable week={week} entries={week.entries}>
-    view worked(i) {
-      if @days[i].worked is some(hours) { "{hours}" } else { "–" }
-    }
-    view time_off(i) {
-      if @days[i].time_off is not :no_time_off {
-        <span class="badge">{@days[i].time_off.label}</span>
+  <Totals week={week} entries={week.entries}/>
+  <data_table.Table table={@table} label="Days" class="days" cards={false}>
+    view cell(row, field) {
+      entry = week.entries.days[row.index]
+      match field {
+        "worked" => if entry.worked is some(hours) { "{hours}" } else { "–" }
+        "time_off" => if entry.time_off is not :no_time_off {
+          <span class="badge">{entry.time_off.label}</span>
+        }
+        else => <DayCell row={row} field={field}/>
       }
     }
-  </DayTable>
+  </data_table.Table>
   if not week.entries.note.is_blank() {
     <p class="note"><b>"{week.employee_name}'s note: "</b>{week.entries.note}</p>
   }
