@@ -25,10 +25,15 @@ pub fn Ledger.balance_on(self, date: Date) -> Int {
 // The movements are in the order of their dates.
 pub fn ledger(terms: Terms, movements: [Movement]) -> Ledger {
   claim result.balance == terms.opening_balance.minutes + movements.sum(it => it.minutes)
+  claim (result.last_crossing is none) == result.days.all(day => not day.is_crossing)
+  claim every i in 0..result.days.size {
+    is_last = every later in i + 1..result.days.size { not result.days[later].is_crossing }
+    if result.days[i].is_crossing and is_last { result.last_crossing == result.days[i].date }
+  }
 
   opening = terms.opening_balance.minutes
   days = day_ends(opening, movements)
-  crossed_on = last_crossing(days).map(at => days[at].date)
+  crossed_on = days.last_where(day => day.is_crossing)?.date
   Ledger {
     opening,
     balance: days.last()?.balance else opening,
@@ -75,16 +80,4 @@ pub fn day_ends(opening: Int, movements: [Movement]) -> List<DayEnd> {
   }
 
   days
-}
-
-fn last_crossing(days: [DayEnd]) -> Size? {
-  claim if result is some(at) {
-    at < days.size
-      and days[at].is_crossing
-      and every i in at + 1..days.size { not days[i].is_crossing }
-  } else {
-    every day in days { not day.is_crossing }
-  }
-
-  days.find_last_where(day => day.is_crossing)
 }
