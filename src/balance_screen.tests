@@ -2,6 +2,7 @@ import calls { Seen }
 import test_tabs { BrowserTab, css }
 import server/scenarios { becomes_true, kill, start, wait }
 import ./agreements
+import ./agreements { set_schedule }
 import ./main { play }
 import ./office { Colleague, colleague, full_time, lea_and_ann, rows_of }
 import ./reviews
@@ -54,6 +55,17 @@ test "an open screen follows an acceptance" {
     wait(4s)
     expect tab.texts(css(".stats dd")).join(" | ")
       == "+0:56 | 1 past week not accepted yet | Feb 23 | 6 days ago | Apr 6 | In 36 days"
+  })
+}
+
+test "the heading and the suggestion follow new contracted hours" {
+  play(() => {
+    (lea, ann) = anns_february()
+    set_schedule(lea, ann, "2027-03-01", "0 6 0 0 0 4 0")
+    tab = ann.client.open_tab("/")
+    expect tab.has_text(css("main > header"), "10:00 a week")
+    expect tab.texts(css(".way-back thead th")) == ["Tue", "Sat", "Week"]
+    expect tab.texts(css(".planned-day b")) == ["6:25", "4:25", "6:25", "4:25", "6:24"]
   })
 }
 
@@ -169,7 +181,7 @@ test "the chart draws each accepted day, the crossing, the deadline and the way 
     expect drawn(tab, ".below", "viewBox") == "0 0 46 180"
     expect drawn(tab, ".suggestion", "viewBox") == "0 -120 46 300"
     expect drawn(tab, ".zero", "style").contains("top: 40")
-    expect drawn(tab, ".dot", "style").contains("left: 4.35%; top: 50")
+    expect drawn(tab, ".dot.latest", "style").contains("left: 4.35%; top: 50")
     expect drawn(tab, ".today", "style").contains("left: 63.04%")
     expect drawn(tab, ".deadline", "style").contains("left: 95.65%")
   })

@@ -77,6 +77,21 @@ test "an Accept that a change overtakes is refused" {
   })
 }
 
+test "a week that changes while a lead writes their reason isn't returned" {
+  play(() => {
+    (lea, ann) = lea_and_ann()
+    ann.hand_in("2027-02-01", "8 8 8 8 18")
+    tab = lea.client.open_tab("/weeks/{ann.id}/2027-02-01")
+    tab.click("Return…")
+    tab.type("What needs changing?", "Friday?")
+    hand_in_again(ann, "8 8 8 8 8")
+    wait(4s)
+    tab.click("Return week")
+    expect tab.has_text(css("dialog"), "This week changed after you opened it.")
+    expect ann.week("2027-02-01").status is :handed_in
+  })
+}
+
 test "reopening a week takes it out of the balance" {
   play(() => {
     (lea, ann) = lea_and_ann()

@@ -64,6 +64,15 @@ test "a mistake is explained, and what was typed stays" {
   })
 }
 
+test "filling blank days stops at today" {
+  play(() => {
+    (_, ann) = lea_and_ann()
+    tab = ann.client.open_tab("/weeks/{ann.id}/2027-03-01")
+    tab.click("Fill blank days as due")
+    expect tab.value("Hours on Monday") == "8:00" and tab.value("Hours on Tuesday") == ""
+  })
+}
+
 test "what to aim for takes in each day as it's saved" {
   play(() => {
     (lea, ann) = lea_and_ann()
