@@ -144,6 +144,14 @@ test "someone who works just what's suggested is at zero on its last day" {
   })
 }
 
+test "a few minutes are cleared before the deadline" {
+  play(() => {
+    tab = colleague("Lea", :lead).hire("Ann", opening: 3).client.open_tab("/")
+    expect tab.is_visible("Work up to 1 minute less on each of the next 10 workdays.")
+    expect tab.is_visible("That adds up to −0:03, and reaches zero on Mar 3, 2027.")
+  })
+}
+
 test "a shortfall that can't be cleared in time says so" {
   play(() => {
     lea = colleague("Lea", :lead)

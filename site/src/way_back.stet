@@ -14,7 +14,8 @@ pub view WayBack(standing: Standing) {
     <h2>"The way back to zero"</h2>
     if standing.ledger.balance == 0 {
       <p class="advice">"There's nothing to clear."</p>
-    } else if standing.plan is some(days) and days.last() is some(last) {
+    } else if standing.plan is some(days)
+        and days.last_where(day => day.change != 0) is some(last) {
       <p class="advice">{advice(days)}</p>
       <p class="muted">
         "That adds up to {signed(days.sum(day => day.change))}, and reaches zero on {locale.date(last.date)}"
