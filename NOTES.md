@@ -13,6 +13,7 @@ The brief leaves these open. Each has the answer that the app gives today.
 ### Who may see and do what
 - An **employee** sees their own agreement, weeks and balance, and nobody else's. Only they can enter their hours, hand in a week or take it back.
 - A **team lead** also sees those of the people they lead, including drafts. They accept, return and reopen those people's weeks, and change their agreements. They can set up an agreement for anyone who has none.
+- Any lead sees every account's name and email address, and can invite or disable an employee.
 - An **admin** can do for everyone what a lead does for their team, and gives out the roles.
 - Nobody decides on their own week or writes their own agreement, not even an admin.
 - A lead who loses the role, or hands someone to another lead, loses sight of them at once.
@@ -42,4 +43,6 @@ The brief leaves these open. Each has the answer that the app gives today.
 - Returning or reopening a week takes a reason. A reopened week goes back to its employee, and leaves the balance.
 - A remaining workday is one from today on that has work due and no hours entered. The suggestion is spread evenly over them, and earlier days get the odd minutes.
 - If the balance can't be cleared by the deadline, the suggestion runs to the end of the first week by which it can, up to a year from today.
-- The preview leaves out returned weeks.
+- The preview leaves out returned weeks. The hours to aim for on a week's form follow the preview, so that minutes which were already made up aren't asked for again.
+- A balance is "due soon" from seven days before its deadline, and "out of reach" if the workdays up to it are too few.
+- Withdrawing an invitation removes that person's agreement. A disabled account keeps its weeks.
