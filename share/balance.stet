@@ -1,5 +1,5 @@
 // The running balance, and when it was last back at zero.
-import time { Date }
+import time { Date, epoch_day }
 import ./dates { days_after, weeks_after }
 import ./terms { Terms }
 
@@ -18,18 +18,63 @@ pub data Ledger {
 
 // The balance at the end of any date. It stays level through the days that aren't in the ledger.
 pub fn Ledger.balance_on(self, date: Date) -> Int {
+  claim if @is_in_order() {
+    every i in 0..=@days.size {
+      has_passed = i == 0 or @days[i - 1].date <= date
+      is_to_come = i == @days.size or date < @days[i].date
+      if has_passed and is_to_come { result == @start_of(i) }
+    }
+  }
+
   count = @days.partition_point(day => day.date <= date)
   if count == 0 { @opening } else { @days[count - 1].balance }
+}
+
+// The earliest day comes first, and none comes twice.
+pub spec fn Ledger.is_in_order(self) -> Bool {
+  every i in 0..@days.size {
+    every j in 0..i { @days[j].date < @days[i].date }
+  }
+}
+
+// The balance with which a day began.
+pub spec fn Ledger.start_of(self, at: Int) -> Int { balance_before(@opening, @days, at) }
+
+// What the terms make of a ledger's days, whichever days those are.
+pub spec fn Ledger.keeps(self, terms: Terms) -> Bool {
+  @opening == terms.opening_balance.minutes
+    and @balance == @start_of(@days.size)
+    and @marks_each_crossing()
+    and @names_last_crossing()
+    and @has_deadline_of(terms)
+}
+
+spec fn Ledger.marks_each_crossing(self) -> Bool {
+  every i, day in @days { day.is_crossing == reaches_zero(@start_of(i), day.balance) }
+}
+
+spec fn Ledger.names_last_crossing(self) -> Bool {
+  (@last_crossing is none) == @days.all(day => not day.is_crossing) and every i, day in @days {
+    is_last = every later in i + 1..@days.size { not @days[later].is_crossing }
+    if day.is_crossing and is_last { @last_crossing == day.date }
+  }
+}
+
+// Until there's a crossing, the first week is the first of the agreed weeks.
+spec fn Ledger.has_deadline_of(self, terms: Terms) -> Bool {
+  if @last_crossing is some(crossed_on) {
+    epoch_day(@deadline) == epoch_day(crossed_on) + 7 * terms.week_limit
+  } else {
+    epoch_day(@deadline) + 1 == epoch_day(terms.first_week) + 7 * terms.week_limit
+  }
 }
 
 // The movements are in the order of their dates.
 pub fn ledger(terms: Terms, movements: [Movement]) -> Ledger {
   claim result.balance == terms.opening_balance.minutes + movements.sum(it => it.minutes)
-  claim (result.last_crossing is none) == result.days.all(day => not day.is_crossing)
-  claim every i in 0..result.days.size {
-    is_last = every later in i + 1..result.days.size { not result.days[later].is_crossing }
-    if result.days[i].is_crossing and is_last { result.last_crossing == result.days[i].date }
-  }
+  claim result.days.size == movements.size
+  claim every i, day in result.days { follows(day, result.start_of(i), movements[i]) }
+  claim result.keeps(terms)
 
   opening = terms.opening_balance.minutes
   days = day_ends(opening, movements)

@@ -45,3 +45,9 @@ test "the balance stays on one side after the last crossing" (opening: i8, steps
   since = found.days.filter(it => it.date > (found.last_crossing else day("2027-01-31")))
   expect since.all(it => it.balance > 0) or since.all(it => it.balance < 0)
 }
+
+test "the deadline counts whole weeks, over a year's end and a leap day" {
+  crossing = [Movement { date: day("2027-12-31"), minutes: 0 }]
+  expect ledger(full_time("lea", week_limit: 1).terms, crossing).deadline == day("2028-01-07")
+  expect ledger(full_time("lea", week_limit: 52).terms, crossing).deadline == day("2028-12-29")
+}

@@ -1,8 +1,10 @@
 // Steps through the calendar. The server takes only dates that are within years of today, so none
 // of these can run off its end.
-import time { Date }
+import time { Date, epoch_day }
 
 pub fn days_after(date: Date, days: Int) -> Date {
+  claim epoch_day(result) == epoch_day(date) + days
+
   date.plus_days(days) else panic("the date is near today")
 }
 
