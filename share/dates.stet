@@ -10,7 +10,11 @@ pub fn days_after(date: Date, days: Int) -> Date {
 
 pub fn weeks_after(date: Date, weeks: Int) -> Date { days_after(date, weeks * 7) }
 
-pub fn sunday_of(date: Date) -> Date { days_after(date.monday(), 6) }
+pub fn sunday_of(date: Date) -> Date {
+  claim time.weekday_of(result) == 7 and 0 <= epoch_day(result) - epoch_day(date) < 7
+
+  days_after(date, 7 - date.weekday())
+}
 
 pub const weekday_names: [Str] = [
   "Monday", "Tuesday", "Wednesday", "Thursday", "Friday", "Saturday", "Sunday",

@@ -29,6 +29,18 @@ test "after the deadline, the plan takes as few weeks as it can" {
   expect changes(-1801, "2027-02-10") is none
 }
 
+test "a late plan takes in a workday on Sunday, and skips a week that has none" {
+  dates = ["2027-03-13", "2027-03-14", "2027-03-15"]
+  workdays = dates.map(date => Workday { date: day(date), due: 480 })
+  expect plan(60, workdays, day("2027-03-02"))?.map(it => "{it.date} {it.change}")
+    == ["2027-03-13 -30", "2027-03-14 -30"]
+}
+
+test "with no workdays, only a balance of zero has a plan" {
+  expect plan(0, [], day("2027-03-01"))?.size == 0
+  expect plan(each(1, -1), [], day("2027-03-01")) is none
+}
+
 test "a long shift can be an hour longer" {
   shift = [Workday { date: day("2027-03-01"), due: 720 }]
   expect plan(-60, shift, day("2027-03-01")) is some([PlannedDay { change: 60, .. }])

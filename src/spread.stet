@@ -7,7 +7,9 @@ pub fn spread(amount: Int, rooms: [Size]) -> List<Int> {
   claim result.size == rooms.size and result.sum() == amount
   claim every i in 0..rooms.size { 0 <= result[i] <= rooms[i] }
   claim every i in 0..rooms.size {
-    result[i] == rooms[i] or every j in 0..rooms.size { result[j] <= result[i] + 1 }
+    result[i] == rooms[i] or every j in 0..rooms.size {
+      result[j] <= result[i] + if j < i { 1 } else { 0 }
+    }
   }
 
   level = even_level(amount, rooms)
@@ -20,6 +22,11 @@ pub fn spread(amount: Int, rooms: [Size]) -> List<Int> {
 
     invariant shares.sum() + odd_minutes + rooms[i..].sum(it => min(it, level)) == amount
     invariant odd_minutes == 0 or shares.sum() == rooms[..i].sum(it => min(it, level + 1))
+    invariant every j in 0..i {
+      if shares[j] < min(rooms[j], level + 1) {
+        odd_minutes == 0 and every later in j..i { shares[later] <= level }
+      }
+    }
 
     if odd_minutes > 0 and room > level {
       shares.push(level + 1)
