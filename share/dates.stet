@@ -10,6 +10,12 @@ pub fn days_after(date: Date, days: Int) -> Date {
 
 pub fn weeks_after(date: Date, weeks: Int) -> Date { days_after(date, weeks * 7) }
 
+pub fn monday_of(date: Date) -> Date {
+  claim time.weekday_of(result) == 1 and 0 <= epoch_day(date) - epoch_day(result) < 7
+
+  days_after(date, 1 - date.weekday())
+}
+
 pub fn sunday_of(date: Date) -> Date {
   claim time.weekday_of(result) == 7 and 0 <= epoch_day(result) - epoch_day(date) < 7
 

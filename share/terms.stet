@@ -25,12 +25,21 @@ pub data Agreement {
   changes: List<ScheduleChange> = [],  // The earliest comes first.
 }
 
+pub fn Agreement.starts_on_monday(self) -> Bool { @terms.first_week.weekday() == 1 }
+
 pub fn Agreement.schedule_for(self, monday: Date) -> Schedule {
   @changes.last_where(change => change.from_week <= monday)?.schedule else @first_schedule
 }
 
 // The new schedule applies from `monday` onward, so it replaces any that was to start later.
 pub fn Agreement.with_schedule(self, monday: Date, schedule: Schedule) -> Agreement {
+  claim result.terms == @terms
+  claim every week: Date {
+    if week >= @terms.first_week {
+      result.schedule_for(week) == if week >= monday { schedule } else { @schedule_for(week) }
+    }
+  }
+
   if monday <= @terms.first_week { return Agreement { terms: @terms, first_schedule: schedule } }
 
   var changed = Agreement { ..self, changes: @changes.filter(change => change.from_week < monday) }

@@ -27,6 +27,8 @@ fn find(db: State, user_id: Str, rank: Int, id: Str) -> Employee? {
       and (user_id == id or roles.oversees(user_id, rank, id, found.agreement.terms.lead_id))
   }
 
+  claim if result is some(found) { db.saved_agreement(found.id) == some(found.agreement) }
+
   reader = private_rows.read_as(id)
   stored = try db.agreements.get(id)
   agreement = try stored.read(reader)

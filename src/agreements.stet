@@ -3,6 +3,7 @@ import calls { Edit, Seen }
 import time { Date }
 import server/backend { Now, ServerZone, Staff, Tx, User }
 import server/private_rows { Private }
+import ../share/dates { monday_of }
 import ../share/terms { Agreement, Schedule, ScheduleChange, Terms }
 import ./access
 import ./account
@@ -71,6 +72,8 @@ export mutation change_terms(
   employee_id: Text,
   change: Edit<Terms>,
 ) -> Terms {
+  claim if succeeds and (old db).is_valid() { db.is_valid() }
+
   employee = access.overseen(db, tx, employee_id)
   saved = employee.agreement.terms
   var changed = change.over(saved)
@@ -92,6 +95,9 @@ export mutation change_terms(
     terms: changed,
   }))
 
+  prove db.saved_agreement(employee_id)?.terms == changed
+  prove if (old db).is_valid() { saved.first_week.weekday() == 1 }
+  prove if (old db).is_valid() { changed.first_week.weekday() == 1 }
   changed
 }
 
@@ -105,6 +111,12 @@ export mutation change_schedule(
   from_week: Date,
   schedule: Schedule,
 ) {
+  claim if succeeds {
+    db.saved_agreement(employee_id)?.terms == (old db).saved_agreement(employee_id)?.terms
+  }
+
+  claim if succeeds and (old db).is_valid() { db.is_valid() }
+
   employee = access.overseen(db, tx, employee_id)
   seen.check_unchanged(Agreed(employee.agreement))
   monday = week_near(from_week, today_in(zone, tx.now))
@@ -133,5 +145,5 @@ fn week_near(date: Date, today: Date) -> Date {
     fail calls.invalid("Choose a week within a year of today.")
   }
 
-  date.monday()
+  monday_of(date)
 }

@@ -100,13 +100,78 @@ pub State is saved_state.Stored {
     )
     proved require kept_trace
   }
+
+  // A balance finds its weeks by their Mondays, from the first week on, so it would silently leave
+  // out any that broke these. A new release also tests them on all the saved rows as it starts.
+  fn invariants(before: State, after: State, edit checks: saved_state.Checks) {
+    State { names: _, agreements, sheets } = after
+
+    start_on_monday = agreements.all_changes(before.agreements, (id, _, new_row) => {
+      row = new_row else return true
+      is_sound(id, row)
+    })
+
+    checks.guard_rule("an agreement is its employee's, and starts on a Monday", start_on_monday)
+
+    are_in_place = sheets.all_changes(before.sheets, (key, _, new_row) => {
+      row = new_row else return true
+      after.is_in_place(key, row)
+    })
+
+    checks.guard_rule("a week is saved where its employee's balance looks for it", are_in_place)
+
+    none_left_out = agreements.all_changes(before.agreements, (id, old_row, new_row) => {
+      if old_row is none { return true }
+      start_of(inside(old_row)) == start_of(inside(new_row)) or not after.has_accepted_week(id)
+    })
+
+    checks.guard_rule("an agreement doesn't move away from its accepted weeks", none_left_out)
+    proved require if before.is_valid() and checks.have_passed() { after.is_valid() }
+  }
+}
+
+// What's true of the rows whenever a query reads them.
+pub spec fn State.is_valid(self) -> Bool {
+  all_sound = every id: Text {
+    if @agreements.row(id) is some(row) { is_sound(id, row) }
+  }
+
+  all_in_place = every key: SheetKey {
+    if @sheets.row(key) is some(row) { @is_in_place(key, row) }
+  }
+
+  all_sound and all_in_place
+}
+
+pub proof fn new_state_is_valid() { claim State {}.is_valid() }
+
+fn is_sound(employee_id: Str, row: Private<Agreement>) -> Bool {
+  row.read(read_as(employee_id)) is some(agreed) and agreed.starts_on_monday()
+}
+
+// A week is under its own employee and a Monday, and an accepted one isn't before the first week.
+fn State.is_in_place(self, key: SheetKey, row: Private<Sheet>) -> Bool {
+  reader = read_as(key.0)
+  saved = row.read(reader) else return false
+  if key.1.weekday() != 1 { return false }
+  if saved.status is not :accepted { return true }
+  stored = @agreements.get(key.0) else return false
+  stored.read(reader) is some(agreed) and agreed.terms.first_week <= key.1
 }
 
 pub fn State.has_accepted_week(self, employee_id: Str) -> Bool {
+  claim result == any key: SheetKey {
+    key.0 == employee_id and inside(@sheets.row(key))?.status == :accepted
+  }
+
   @sheets.count_by(it => it.accepted, employee_id) > 0
 }
 
-// This is for claims, and never runs.
+// These two are for claims, and never run.
+pub spec fn State.saved_agreement(self, employee_id: Text) -> Agreement? {
+  inside(@agreements.row(employee_id))
+}
+
 pub spec fn State.saved_sheet(self, employee_id: Text, monday: Date) -> Sheet? {
   inside(@sheets.row((employee_id, monday)))
 }

@@ -112,3 +112,41 @@ test "a week and its history stay, and each change is a new revision" {
   expect who_may(before, db => put_sheet(edit db, Sheet { ..sheet_at(:draft, 2), history: [] }))
     == ""
 }
+
+fn put_first_week(edit db: State, employee_id: Str, first_week: Str, owner: Str) {
+  agreed = full_time("lea", first_week)
+  agreement = Agreement { terms: agreed.terms, first_schedule: agreed.schedule }
+  db.agreements.put(employee_id, Private(owner, agreement))
+}
+
+test "an agreement is its employee's, and starts on a Monday" {
+  expect allows(sample(), "lea", db => put_first_week(edit db, "bo", "2027-02-08", owner: "bo"))
+  expect not allows(sample(), "lea", db => put_first_week(edit db, "bo", "2027-02-09", owner: "bo"))
+  expect not allows(
+    sample(),
+    "lea",
+    db => put_first_week(edit db, "bo", "2027-02-08", owner: "lea"),
+  )
+}
+
+test "a week is saved under a Monday, and under the employee who owns it" {
+  for (date, owner, allowed) in [
+    ("2027-02-08", "ann", "ann"),
+    ("2027-02-09", "ann", ""),
+    ("2027-02-08", "bo", ""),
+  ] {
+    row = Private(owner, sheet_at(:draft, 1))
+    expect who_may(sample(), db => db.sheets.put(("ann", day(date)), row)) == allowed
+  }
+}
+
+test "no accepted week is before the first week" {
+  var starts_later = with_sheet(:handed_in)
+  put_first_week(edit starts_later, "ann", "2027-02-08", owner: "ann")
+  expect who_may(starts_later, db => put_sheet(edit db, sheet_at(:returned, 2))) == "lea admin"
+  expect who_may(starts_later, db => put_sheet(edit db, sheet_at(:accepted, 2))) == ""
+
+  before = with_sheet(:accepted)
+  expect who_may(before, db => put_first_week(edit db, "ann", "2027-02-08", owner: "ann")) == ""
+  expect who_may(before, db => db.agreements.remove("ann")) == ""
+}
