@@ -32,6 +32,12 @@ export mutation accept(
       and after.accepted_schedule == seen.value.schedule
   }
 
+  // Nor one whose contracted hours aren't those that they saw.
+  claim if succeeds {
+    (old db).saved_agreement(seen.value.employee_id) is some(agreed)
+      and agreed.schedule_for(seen.value.monday) == seen.value.schedule
+  }
+
   (employee, monday) = (access.overseen(db, tx, seen.value.employee_id), seen.value.monday)
   var saved = sheet_as_seen(db, employee, seen, :handed_in)
   (schedule, today) = (seen.value.schedule, today_in(zone, tx.now))

@@ -90,6 +90,15 @@ pub State is saved_state.Stored {
     kept_turns = tx.keeps_rule("an employee fills in a week, and their lead decides on it", in_turn)
     proved require kept_turns
 
+    as_contracted = sheets.all_changes(before.sheets, (key, _, new_row) => {
+      schedule = inside(new_row)?.accepted_schedule else return true
+      inside(before.agreements.get(key.0)) is some(agreed)
+        and schedule == agreed.schedule_for(key.1)
+    })
+
+    kept_contract = tx.keeps_rule("a week is accepted with its contracted hours", as_contracted)
+    proved require kept_contract
+
     leaves_a_trace = sheets.all_changes(before.sheets, (_, old_row, new_row) => {
       inside(new_row) is some(changed) and changed.is_successor_of(inside(old_row) else Sheet {})
     })

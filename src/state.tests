@@ -1,6 +1,6 @@
 // These tests break each rule in `State.rules` on purpose. The mutations never do, so nothing else
 // would notice if a rule were weakened or removed.
-import ./office { day, entries_of, full_time }
+import ./office { day, entries_of, full_time, schedule_of }
 import ./sheet { Event, Status }
 
 table role_of(user_id: Str) -> Role {
@@ -89,6 +89,11 @@ test "an employee hands in a week, and their lead decides on it" {
 test "not even an admin accepts their own week" {
   before = with_sheet(:handed_in, "admin")
   expect who_may(before, db => put_sheet(edit db, sheet_at(:accepted, 2), "admin")) == "lea"
+}
+
+test "a week is accepted with its contracted hours" {
+  part_time = Sheet { ..sheet_at(:accepted, 2), accepted_schedule: schedule_of("8 8 8 8 0 0 0") }
+  expect who_may(with_sheet(:handed_in), db => put_sheet(edit db, part_time)) == ""
 }
 
 test "someone with no agreement has no weeks" {
