@@ -1,11 +1,14 @@
 // All of one employee's weeks as they stand today, and the balance that they come to.
-import time { Date }
+import time { Date, epoch_day, weekday_of }
 import ../share/balance { Ledger, Movement, ledger }
-import ../share/dates { weeks_after }
+import ../share/dates { monday_of, weeks_after }
+import ../share/hours { DayHours }
 import ../share/terms { Agreement, Terms }
-import ../share/week { Day, days_of }
-import ./plan { Workday }
+import ../share/week { Day, DayEntry, days_of }
+import ./plan { Workday, are_in_order }
 import ./sheet { Sheet, Status }
+
+part timesheet_rules, timesheet_lemmas
 
 // `sheets` has the weeks that were ever saved, by their Mondays.
 pub data Timesheet { agreement: Agreement, sheets: Map<Date, Sheet>, today: Date }
@@ -15,6 +18,9 @@ pub data Week { monday: Date, status: Status, days: List<Day> }
 pub fn Week.difference(self) -> Int { @days.sum(day => day.difference()) }
 
 fn Timesheet.week(self, monday: Date) -> Week {
+  claim result.monday == monday
+  claim if weekday_of(monday) == 1 { @has_week(result) }
+
   blank = Sheet {}
   saved = @sheets.get(monday) else blank
   Week {
@@ -25,8 +31,20 @@ fn Timesheet.week(self, monday: Date) -> Week {
 }
 
 fn Timesheet.weeks_between(self, first: Date, last: Date) -> List<Week> {
+  spec start = max(first, @agreement.terms.first_week)
+  claim if weekday_of(start) == 1 { @has_weeks(result, start, last) }
+
   var weeks = List<Week>(), monday = max(first, @agreement.terms.first_week)
   while monday <= last {
+    invariant epoch_day(monday) == epoch_day(start) + 7 * weeks.size
+    invariant every i, week in weeks {
+      epoch_day(week.monday) == epoch_day(start) + 7 * i and week.monday <= last
+    }
+
+    invariant if weekday_of(start) == 1 {
+      every week in weeks { @has_week(week) }
+    }
+
     weeks.push(@week(monday))
     monday = weeks_after(monday, 1)
   }
@@ -42,14 +60,33 @@ pub fn Timesheet.weeks_so_far(self) -> List<Week> {
 pub fn last_open_week(today: Date) -> Date { weeks_after(today.monday(), 52) }
 
 pub fn Timesheet.remaining_workdays(self) -> List<Workday> {
+  claim if @agreement.starts_on_monday() { @has_workdays(result, @end_of_planning()) }
+
   var workdays = List<Workday>()
-  for week in @weeks_between(@today.monday(), last_open_week(@today)) {
-    if week.status is :handed_in | :accepted { continue }
-    for day in week.days {
+  spec start = epoch_day(max(@today.monday(), @agreement.terms.first_week))
+  weeks = @weeks_between(monday_of(@today), last_open_week(@today))
+  for i, week in weeks {
+    invariant if @agreement.starts_on_monday() { @has_workdays(workdays, start + 7 * i) }
+
+    if week.status is :handed_in | :accepted {
+      proof if @agreement.starts_on_monday() { passes_week(self, workdays, week) }
+      continue
+    }
+
+    for j, day in week.days {
+      invariant if @agreement.starts_on_monday() { @has_workdays(workdays, start + 7 * i + j) }
+
+      spec earlier = workdays
       if day.date >= @today and day.is_open() {
         workdays.push(Workday { date: day.date, due: day.due })
       }
+
+      proof if @agreement.starts_on_monday() { passes_day(self, earlier, workdays, day) }
     }
+  }
+
+  proof if @agreement.starts_on_monday() {
+    has_all_workdays(self, workdays, start + 7 * weeks.size)
   }
 
   workdays

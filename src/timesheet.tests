@@ -88,3 +88,13 @@ test "today is a remaining workday, unless the agreement has yet to start" {
   expect timesheet_on("2027-01-12", []).remaining_workdays()[0].date == day("2027-02-01")
   expect timesheet_on("2027-01-12", []).weeks_so_far().is_empty()
 }
+
+test "the remaining workdays end with the last week that can be entered" {
+  expect timesheet_on(each("2027-02-01", "2027-02-07"), []).remaining_workdays().last()?.date
+    == day("2028-02-04")
+}
+
+test "a week that's handed in has no remaining workdays, even if work has since become due in it" {
+  timesheet = timesheet_on("2027-02-04", [(:handed_in, "8 8 8 8")])
+  expect timesheet.remaining_workdays()[0].date == day("2027-02-08")
+}

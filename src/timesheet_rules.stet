@@ -1,0 +1,78 @@
+// What the rules in NOTES.md make of any one date, straight from the saved weeks. This is for
+// claims, and never runs. Don't merge it with the code that it checks.
+part of timesheet
+
+// The week that a date is in, if that was ever saved.
+spec fn Timesheet.sheet_on(self, date: Date) -> Sheet? { @sheets.get(date.monday()) }
+
+spec fn Timesheet.status_on(self, date: Date) -> Status { @sheet_on(date)?.status else :draft }
+
+spec fn Timesheet.entry_on(self, date: Date) -> DayEntry {
+  if @sheet_on(date) is some(saved) {
+    saved.entries.days[weekday_of(date) - 1]
+  } else {
+    DayEntry {}
+  }
+}
+
+// An accepted week keeps the contracted hours that it was accepted with.
+spec fn Timesheet.due_on(self, date: Date) -> Int {
+  schedule = @sheet_on(date)?.accepted_schedule else @agreement.schedule_for(date.monday())
+  minutes_due(@entry_on(date), schedule[weekday_of(date) - 1])
+}
+
+spec fn minutes_due(entry: DayEntry, contracted: DayHours) -> Int {
+  match entry.time_off {
+    :no_time_off => contracted.minutes
+    :half_day => contracted.minutes / 2
+    :whole_day => 0
+  }
+}
+
+spec fn Timesheet.has_day(self, day: Day) -> Bool {
+  day.due == @due_on(day.date) and day.worked == @entry_on(day.date).worked?.minutes
+}
+
+spec fn Timesheet.has_week(self, week: Week) -> Bool {
+  week.days.size == 7 and every i, day in week.days {
+    epoch_day(day.date) == epoch_day(week.monday) + i
+      and @status_on(day.date) == week.status
+      and @has_day(day)
+  }
+}
+
+// These are all the weeks that begin from `first` to `last`, in order.
+spec fn Timesheet.has_weeks(self, weeks: [Week], first: Date, last: Date) -> Bool {
+  epoch_day(first) + 7 * weeks.size > epoch_day(last) and every i, week in weeks {
+    epoch_day(week.monday) == epoch_day(first) + 7 * i and week.monday <= last and @has_week(week)
+  }
+}
+
+// ## The remaining workdays
+
+// They run to the end of the 52nd week after this one.
+spec fn Timesheet.end_of_planning(self) -> Int { epoch_day(@today.monday()) + 53 * 7 }
+
+spec fn Timesheet.is_remaining(self, date: Date) -> Bool {
+  date >= @today
+    and date >= @agreement.terms.first_week
+    and epoch_day(date) < @end_of_planning()
+    and @status_on(date) is :draft | :returned
+    and @due_on(date) > 0
+    and @entry_on(date).worked is none
+}
+
+// These are all the remaining workdays before an epoch day, in order, and no others.
+spec fn Timesheet.has_workdays(self, workdays: [Workday], end: Int) -> Bool {
+  opaque
+
+  are_in_order(workdays)
+    and (every day in workdays {
+      epoch_day(day.date) < end and @is_remaining(day.date) and day.due == @due_on(day.date)
+    })
+    and every date: Date {
+      if epoch_day(date) < end and @is_remaining(date) {
+        any day in workdays { day.date == date }
+      }
+    }
+}
