@@ -2,7 +2,7 @@
 import time { Date }
 import ../share/balance { Ledger }
 import ./plan { PlannedDay, plan }
-import ./timesheet { Timesheet, accepted_ledger, preview_ledger }
+import ./timesheet { Timesheet, preview_ledger }
 
 // The most pressing comes first.
 pub type Outlook = overdue | out_of_reach | due_soon | on_track | at_zero
@@ -13,10 +13,7 @@ pub data Standing { ledger: Ledger, plan: List<PlannedDay>?, outlook: Outlook }
 const days_of_warning = 7
 
 pub fn accepted(timesheet: Timesheet) -> Standing {
-  Standing(
-    timesheet,
-    accepted_ledger(timesheet.agreement.terms, timesheet.weeks_so_far(), timesheet.today),
-  )
+  Standing(timesheet, timesheet.ledger())
 }
 
 pub fn preview(timesheet: Timesheet) -> Standing {

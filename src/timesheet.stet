@@ -92,12 +92,25 @@ pub fn Timesheet.remaining_workdays(self) -> List<Workday> {
   workdays
 }
 
+pub fn Timesheet.ledger(self) -> Ledger {
+  claim if @agreement.starts_on_monday() { @has_ledger(result) }
+  claim if @is_valid() { result.balance == @accepted_balance() }
+
+  weeks = @weeks_so_far()
+  proof if @agreement.starts_on_monday() { judges_weeks(self, weeks, weeks.size) }
+  proof if @is_valid() { adds_up_balance(self, weeks) }
+  accepted_ledger(@agreement.terms, weeks, @today)
+}
+
 pub fn accepted_ledger(terms: Terms, weeks: [Week], today: Date) -> Ledger {
   // Only accepted weeks move the balance, and each does so by exactly its difference.
   claim result.balance == terms.opening_balance.minutes + weeks.sum(accepted_minutes)
+  claim result.keeps(terms) and lists(result, judged_days(weeks, today))
 
   var movements = List<Movement>()
-  for week in weeks {
+  for i, week in weeks {
+    invariant are_movements_of(movements, judged_days(weeks[..i], today))
+
     if week.status is :accepted { add_movements(edit movements, week.days, today) }
   }
 
@@ -110,6 +123,32 @@ spec fn extra_minutes(day: Day) -> Int {
 
 spec fn accepted_minutes(week: Week) -> Int {
   if week.status is :accepted { week.days.sum(extra_minutes) } else { 0 }
+}
+
+// A day is judged once it's over, or its hours are in. One that moves the balance always is.
+spec fn is_judged(date: Date, worked: Int?, due: Int, today: Date) -> Bool {
+  date < today or (worked is some(minutes) and (date == today or minutes != due))
+}
+
+spec fn judged(days: [Day], today: Date) -> [Day] {
+  days.filter(day => is_judged(day.date, day.worked, day.due, today))
+}
+
+spec fn judged_days(weeks: [Week], today: Date) -> [Day] {
+  weeks.flat_map(week => if week.status is :accepted { judged(week.days, today) } else { [] })
+}
+
+// The ledger has just these days, in this order, and each moves it by its extra minutes.
+spec fn lists(found: Ledger, days: [Day]) -> Bool {
+  found.days.size == days.size and every i, day in found.days {
+    day.date == days[i].date and day.balance == found.start_of(i) + extra_minutes(days[i])
+  }
+}
+
+spec fn are_movements_of(movements: [Movement], days: [Day]) -> Bool {
+  movements.size == days.size and every i, movement in movements {
+    movement.date == days[i].date and movement.minutes == extra_minutes(days[i])
+  }
 }
 
 // What the ledger would be if every hour that's entered were accepted, except in returned weeks.
@@ -131,8 +170,16 @@ pub fn preview_ledger(terms: Terms, weeks: [Week], today: Date) -> Ledger {
 fn add_movements(edit movements: List<Movement>, days: [Day], today: Date) {
   claim movements.sum(it => it.minutes)
     == (old movements).sum(it => it.minutes) + days.sum(extra_minutes)
+  spec count = (old movements).size
+  claim movements.size >= count
+    and movements[..count] == old movements
+    and are_movements_of(movements[count..], judged(days, today))
 
-  for day in days {
+  for i, day in days {
+    invariant movements.size >= count
+      and movements[..count] == old movements
+      and are_movements_of(movements[count..], judged(days[..i], today))
+
     has_ended = day.date < today or (day.date == today and day.worked is not none)
     if has_ended or day.difference() != 0 {
       movements.push(Movement { date: day.date, minutes: day.difference() })

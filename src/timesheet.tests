@@ -21,9 +21,7 @@ pub fn timesheet_on(today: Str, weeks: [(Status, Str)]) -> Timesheet {
   }
 }
 
-fn accepted(timesheet: Timesheet) -> Ledger {
-  accepted_ledger(timesheet.agreement.terms, timesheet.weeks_so_far(), timesheet.today)
-}
+fn accepted(timesheet: Timesheet) -> Ledger { timesheet.ledger() }
 
 fn preview(timesheet: Timesheet) -> Ledger {
   preview_ledger(timesheet.agreement.terms, timesheet.weeks_so_far(), timesheet.today)
@@ -44,6 +42,18 @@ test "a crossing in the middle of a week counts, though the week ends on the sid
   timesheet = timesheet_on("2027-03-01", [(:accepted, "9 8 8 8 8"), (:accepted, "8 6 8 11 8")])
   expect accepted(timesheet).balance == 120
   expect accepted(timesheet).last_crossing == day("2027-02-11")
+}
+
+test "the ledger skips the days of a week that's still waiting, and they can move its deadline" {
+  first = (Status.accepted, "9 8 8 8 8")
+  third = (Status.accepted, "7 9 8 8 8")
+  waiting = accepted(timesheet_on("2027-03-01", [first, (:handed_in, "9 8 8 8 8"), third]))
+  expect waiting.days.map(it => it.date)
+    == day("2027-02-01").through(day("2027-02-07")) + day("2027-02-15").through(day("2027-02-21"))
+  expect waiting.deadline == day("2027-03-29")
+
+  filled = accepted(timesheet_on("2027-03-01", [first, (:accepted, "9 8 8 8 8"), third]))
+  expect filled.last_crossing is none and filled.deadline == day("2027-03-14")
 }
 
 test "time off costs nothing, a day of 0 hours costs all of it, and a weekend's work is surplus" {

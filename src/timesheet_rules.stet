@@ -48,6 +48,59 @@ spec fn Timesheet.has_weeks(self, weeks: [Week], first: Date, last: Date) -> Boo
   }
 }
 
+// ## The balance
+
+// `State.invariants` sees to this for every timesheet that's read from the store.
+pub spec fn Timesheet.is_valid(self) -> Bool {
+  @agreement.starts_on_monday() and every monday, saved in @sheets {
+    weekday_of(monday) == 1
+      and (saved.status is not :accepted or monday >= @agreement.terms.first_week)
+  }
+}
+
+// An accepted week can only be after today if the server's clock or time zone has been set back.
+pub spec fn Timesheet.accepted_balance(self) -> Int {
+  @agreement.terms.opening_balance.minutes + @sheets.entry_list()
+    .sum(it => if it.key <= @today { minutes_as_accepted(it.value) } else { 0 })
+}
+
+// This reads only the saved week, so no change to the agreement can alter it.
+spec fn minutes_as_accepted(saved: Sheet) -> Int {
+  schedule = saved.accepted_schedule else return 0
+  range_list(0, 7).sum(i => {
+    entry = saved.entries.days[i]
+    if entry.worked is some(worked) { worked.minutes - minutes_due(entry, schedule[i]) } else { 0 }
+  })
+}
+
+// ## The ledger
+
+// It has each judged date once, in order, and no other. Each moves the balance by what was worked
+// beyond what was due, and the crossings and the deadline follow from those.
+pub spec fn Timesheet.has_ledger(self, found: Ledger) -> Bool {
+  only_judged = every i, day in found.days {
+    @judges(day.date) and day.balance == found.start_of(i) + @extra_on(day.date)
+  }
+
+  all_judged = every date: Date {
+    if @judges(date) {
+      any day in found.days { day.date == date }
+    }
+  }
+
+  only_judged and all_judged and found.is_in_order() and found.keeps(@agreement.terms)
+}
+
+spec fn Timesheet.judges(self, date: Date) -> Bool {
+  @status_on(date) is :accepted
+    and @agreement.terms.first_week <= date.monday() <= @today
+    and is_judged(date, @entry_on(date).worked?.minutes, @due_on(date), @today)
+}
+
+spec fn Timesheet.extra_on(self, date: Date) -> Int {
+  if @entry_on(date).worked is some(worked) { worked.minutes - @due_on(date) } else { 0 }
+}
+
 // ## The remaining workdays
 
 // They run to the end of the 52nd week after this one.
