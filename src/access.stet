@@ -28,6 +28,7 @@ fn find(db: State, user_id: Str, rank: Int, id: Str) -> Employee? {
   }
 
   claim if result is some(found) { db.saved_agreement(found.id) == some(found.agreement) }
+  claim if db.is_valid() and may_see(db, user_id, rank, id) { result is not none }
 
   reader = private_rows.read_as(id)
   stored = try db.agreements.get(id)
@@ -38,6 +39,12 @@ fn find(db: State, user_id: Str, rank: Int, id: Str) -> Employee? {
   }
 
   Employee { id, name: account.name_of(db, id), agreement, is_caller, reader }
+}
+
+// Queries claim this of their caller, so none can pass `find` someone else.
+pub spec fn may_see(db: State, user_id: Str, rank: Int, id: Text) -> Bool {
+  db.saved_agreement(id) is some(agreed)
+    and (user_id == id or roles.oversees(user_id, rank, id, agreed.terms.lead_id))
 }
 
 const for_your_lead = "That's for your team lead to decide."
@@ -103,8 +110,21 @@ pub fn Employee.sheet(self, db: State, monday: Date) -> Sheet {
 }
 
 pub fn Employee.timesheet(self, db: State, today: Date) -> Timesheet {
+  claim result.agreement == @agreement and result.today == today
+  claim every monday: Date { result.sheets.get(monday) == db.saved_sheet(@id, monday) }
+
+  claim if db.is_valid() and db.saved_agreement(@id) == @agreement { result.is_valid() }
+
   var sheets = Map<Date, Sheet>()
-  for row in db.sheets.all().under(@id) { sheets[row.key().1] = @open(row.value()) }
+  for row in db.sheets.all().under(@id) {
+    invariant every monday: Date {
+      sheets.get(monday)
+        == if _rest.rows_left().has((@id, monday)) { none } else { db.saved_sheet(@id, monday) }
+    }
+
+    sheets[row.key().1] = @open(row.value())
+  }
+
   Timesheet { agreement: @agreement, sheets, today }
 }
 

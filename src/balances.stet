@@ -9,7 +9,7 @@ import ./sheet { Status }
 import ./standing
 import ./standing { Standing }
 import ./state { State }
-import ./timesheet { Week }
+import ./timesheet { Timesheet, Week }
 import ./today { today_in }
 
 // `worked` is none if no hours are entered.
@@ -39,8 +39,36 @@ pub data Overview {
   weeks: List<WeekSummary>,
 }
 
+// The standing is that of this employee's agreement and all of their weeks, just as they're saved.
+pub spec fn is_as_saved(db: State, employee_id: Text, today: Date, shown: Standing) -> Bool {
+  any timesheet: Timesheet {
+    is_saved_timesheet(db, employee_id, today, timesheet) and shown.is_accepted_in(timesheet)
+  }
+}
+
+pub spec fn is_saved_timesheet(
+  db: State,
+  employee_id: Text,
+  today: Date,
+  timesheet: Timesheet,
+) -> Bool {
+  timesheet.today == today
+    and db.saved_agreement(employee_id) == timesheet.agreement
+    and every monday: Date {
+      timesheet.sheets.get(monday) == db.saved_sheet(employee_id, monday)
+    }
+}
+
 // Gives none until a lead has set up the caller's hours.
 export query mine(user: User, db: State, now: Now, zone: ServerZone) -> Overview? {
+  claim if succeeds and result is some(shown) and db.is_valid() {
+    shown.employee_id == user.id and is_as_saved(db, user.id, today_in(zone, now), shown.accepted)
+  }
+
+  claim if db.is_valid() {
+    succeeds and (result is none) == (db.saved_agreement(user.id) is none)
+  }
+
   access.myself(db, user).map(employee => overview(db, employee, today_in(zone, now)))
 }
 
@@ -51,10 +79,22 @@ export query show(
   zone: ServerZone,
   employee_id: Text,
 ) -> Overview {
+  claim if db.is_valid() {
+    succeeds == access.may_see(db, user.id, user.role, employee_id)
+  }
+
+  claim if succeeds and db.is_valid() {
+    is_as_saved(db, employee_id, today_in(zone, now), result.accepted)
+  }
+
   overview(db, access.visible(db, user, employee_id), today_in(zone, now))
 }
 
 fn overview(db: State, employee: Employee, today: Date) -> Overview {
+  proved require db.saved_agreement(employee.id) == employee.agreement
+  claim result.employee_id == employee.id
+  claim if db.is_valid() { is_as_saved(db, employee.id, today, result.accepted) }
+
   timesheet = employee.timesheet(db, today)
   (accepted, preview) = (standing.accepted(timesheet), standing.preview(timesheet))
   terms = employee.agreement.terms
