@@ -28,7 +28,7 @@ fn find(db: State, user_id: Str, rank: Int, id: Str) -> Employee? {
   }
 
   claim if result is some(found) { db.saved_agreement(found.id) == some(found.agreement) }
-  claim if db.is_valid() and may_see(db, user_id, rank, id) { result is not none }
+  claim if db.is_valid() and is_in_sight(db, user_id, rank, id) { result is not none }
 
   reader = private_rows.read_as(id)
   stored = try db.agreements.get(id)
@@ -42,7 +42,11 @@ fn find(db: State, user_id: Str, rank: Int, id: Str) -> Employee? {
 }
 
 // Queries claim this of their caller, so none can pass `find` someone else.
-pub spec fn may_see(db: State, user_id: Str, rank: Int, id: Text) -> Bool {
+pub spec fn may_see(db: State, user: User, id: Text) -> Bool {
+  is_in_sight(db, user.id, user.role, id)
+}
+
+spec fn is_in_sight(db: State, user_id: Str, rank: Int, id: Text) -> Bool {
   db.saved_agreement(id) is some(agreed)
     and (user_id == id or roles.oversees(user_id, rank, id, agreed.terms.lead_id))
 }
@@ -58,6 +62,10 @@ pub fn myself(db: State, user: User) -> Employee? { find(db, user.id, user.role,
 
 // Everyone else whom the caller may see.
 pub fn team(db: State, user: User) -> List<Employee> {
+  claim every found in result {
+    may_see(db, user, found.id) and db.saved_agreement(found.id) == found.agreement
+  }
+
   others = db.agreements.all().keys().filter(id => id != user.id)
   others.filter_map(id => find(db, user.id, user.role, id))
 }

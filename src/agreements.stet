@@ -35,6 +35,10 @@ export query show(
   zone: ServerZone,
   employee_id: Text,
 ) -> ShownAgreement {
+  claim if succeeds and db.saved_agreement(employee_id) is not none {
+    access.may_see(db, User.of_staff(staff), employee_id)
+  }
+
   ShownAgreement {
     agreed: access.agreement_to_edit(db, User.of_staff(staff), employee_id).map(it => Agreed(it)),
     name: account.name_of(db, employee_id),

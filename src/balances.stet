@@ -79,9 +79,7 @@ export query show(
   zone: ServerZone,
   employee_id: Text,
 ) -> Overview {
-  claim if db.is_valid() {
-    succeeds == access.may_see(db, user.id, user.role, employee_id)
-  }
+  claim if db.is_valid() { succeeds == access.may_see(db, user, employee_id) }
 
   claim if succeeds and db.is_valid() {
     is_as_saved(db, employee_id, today_in(zone, now), result.accepted)

@@ -5,9 +5,9 @@ import server/backend { Now, ServerZone, Staff, User }
 import ./access
 import ./access { Employee }
 import ./account
-import ./balances { WeekSummary }
+import ./balances { WeekSummary, is_saved_timesheet }
 import ./standing
-import ./standing { Outlook }
+import ./standing { Outlook, Standing }
 import ./state { State }
 import ./timesheet { Timesheet }
 import ./today { today_in }
@@ -31,21 +31,51 @@ pub data Team {
   newcomer_ids: List<Text>,
 }
 
+// A lead is shown the same figures as the employee is.
+spec fn TeamMember.is_from(self, timesheet: Timesheet) -> Bool {
+  opaque
+
+  any accepted: Standing {
+    accepted.is_accepted_in(timesheet)
+      and @balance == accepted.ledger.balance
+      and @last_crossing == accepted.ledger.last_crossing
+      and @deadline == accepted.ledger.deadline
+      and @outlook == accepted.outlook
+  }
+}
+
+spec fn TeamMember.is_as_saved(self, db: State, today: Date) -> Bool {
+  any timesheet: Timesheet {
+    is_saved_timesheet(db, @id, today, timesheet) and @is_from(timesheet)
+  }
+}
+
 export query show(staff: Staff, db: State, now: Now, zone: ServerZone) -> Team {
+  claim if succeeds {
+    every member in result.members { access.may_see(db, User.of_staff(staff), member.id) }
+  }
+
+  claim if succeeds {
+    every week in result.waiting { access.may_see(db, User.of_staff(staff), week.employee_id) }
+  }
+
+  claim if succeeds and db.is_valid() {
+    every member in result.members { member.is_as_saved(db, today_in(zone, now)) }
+  }
+
   lead = User.of_staff(staff)
   var team = Team { newcomer_ids: access.newcomer_ids(db, lead) }
   for employee in access.team(db, lead) {
-    timesheet = employee.timesheet(db, today_in(zone, now))
-    team.members.push(team_member(employee, timesheet))
-    for week in timesheet.weeks_so_far() {
-      if week.status is :handed_in {
-        team.waiting.push(WaitingWeek {
-          employee_id: employee.id,
-          name: employee.name,
-          week: WeekSummary(week),
-        })
-      }
+    invariant every week in team.waiting { access.may_see(db, lead, week.employee_id) }
+    invariant if db.is_valid() {
+      every member in team.members { member.is_as_saved(db, today_in(zone, now)) }
     }
+
+    timesheet = employee.timesheet(db, today_in(zone, now))
+    added = team_member(employee, timesheet)
+    prove if db.is_valid() { added.is_as_saved(db, timesheet.today) }
+    team.members.push(added)
+    team.waiting.append(waiting_weeks(employee, timesheet))
   }
 
   team.members.sort_by(member => member.deadline)
@@ -53,7 +83,21 @@ export query show(staff: Staff, db: State, now: Now, zone: ServerZone) -> Team {
   team
 }
 
+fn waiting_weeks(employee: Employee, timesheet: Timesheet) -> List<WaitingWeek> {
+  claim every week in result { week.employee_id == employee.id }
+
+  handed_in = timesheet.weeks_so_far().filter(week => week.status is :handed_in)
+  handed_in.map(week => WaitingWeek {
+    employee_id: employee.id,
+    name: employee.name,
+    week: WeekSummary(week),
+  })
+}
+
 fn team_member(employee: Employee, timesheet: Timesheet) -> TeamMember {
+  claim result.id == employee.id
+  claim if timesheet.is_valid() { result.is_from(timesheet) }
+
   accepted = standing.accepted(timesheet)
   this_week = timesheet.today.monday()
   TeamMember {

@@ -49,6 +49,16 @@ export query show(
   employee_id: Text,
   date: Date,
 ) -> ShownWeek {
+  claim if succeeds { access.may_see(db, user, employee_id) }
+
+  // The version that a lead sends back to accept a week names the very hours that they were shown.
+  claim if succeeds and db.saved_sheet(employee_id, date.monday()) is some(saved) {
+    result.version.employee_id == employee_id
+      and result.version.monday == date.monday()
+      and result.version.revision == saved.revision
+      and result.entries == saved.entries
+  }
+
   (employee, monday, today) =
     (access.visible(db, user, employee_id), date.monday(), today_in(zone, now))
   check_in_range(employee, monday, today)
