@@ -1,13 +1,13 @@
 import calls { Edit, Seen }
 import server/access_test { Customer }
-import server/scenarios { anonymous }
+import server/scenarios { TestClient, anonymous }
 import server/two_worlds
 import ../share/week { Entries, Note }
 import ./account { joined, signed_in }
 import ./agreements
 import ./balances
 import ./main { play }
-import ./office { colleague, day, entries_of, full_time, lea_and_ann }
+import ./office { Colleague, colleague, day, entries_of, full_time, lea_and_ann }
 import ./people { invited }
 import ./reviews
 import ./weeks
@@ -27,13 +27,19 @@ test "each route keeps users apart" with scenarios {
 test "only leads can tell what an employee's email address is" with scenarios {
   set_time_limit(5m)
   two_worlds.run(play, worlds => {
-    (admin, (bo, _)) = (signed_in("admin"), invited("bo"))
+    (admin, lea) = (signed_in("admin"), colleague("Lea", :lead))
+    bo = lea.hire("Bo")
     _ = worlds.secretly_either(
       owner: admin,
-      outsiders: [bo, anonymous()],
+      outsiders: [copy bo.client, anonymous()],
       () => admin.post_call(Server.people.invite("Ann", "ann@example.com", :employee)),
       () => admin.post_call(Server.people.invite("Ann", "amy@example.com", :employee)),
     )
+
+    ann_id = copy (admin.send(Server.people.list()).last() else panic("she's listed")).id
+    lea.client.send(Server.agreements.set_up(ann_id, full_time(lea.id)))
+    for outsider in [copy bo.client, anonymous()] { try_each_write(outsider, lea, ann_id) }
+    go_through_own_week(bo)
   })
 }
 
@@ -42,7 +48,8 @@ test "nothing that a teammate or another lead reads or does tells them someone's
   set_time_limit(5m)
   two_worlds.run(play, worlds => {
     (lea, ann) = lea_and_ann()
-    outsiders = [copy lea.hire("Bo").client, copy colleague("Max", :lead).client, anonymous()]
+    bo = lea.hire("Bo")
+    outsiders = [copy bo.client, copy colleague("Max", :lead).client, anonymous()]
     (monday, change) = (day("2027-02-01"), Edit.of(Entries {}, entries_of("9 off 8 8 8")))
     _ = worlds.secretly(
       owner: ann.client,
@@ -50,22 +57,34 @@ test "nothing that a teammate or another lead reads or does tells them someone's
       () => ann.client.post_call(Server.weeks.save(monday, change, :hand_in)),
     )
 
-    // These are the calls that would work for her or her lead.
-    seen = Seen.of(weeks.Version { ..ann.week("2027-02-01").version, revision: 1 })
-    agreed = lea.client.send(Server.agreements.show(ann.id)).agreed else panic("it's set up")
-    for outsider in outsiders {
-      _ = outsider.post_call(Server.weeks.show(ann.id, monday))
-      _ = outsider.post_call(Server.weeks.take_back(seen))
-      _ = outsider.post_call(Server.weeks.save(monday, change, :keep))
-      _ = outsider.post_call(Server.reviews.accept(seen))
-      _ = outsider.post_call(Server.reviews.send_back(seen, "No."))
-      _ = outsider.post_call(Server.reviews.reopen(seen, "No."))
-      _ = outsider.post_call(Server.agreements.set_up(ann.id, full_time(lea.id)))
-      _ = outsider.post_call(
-        Server.agreements.change_schedule(ann.id, Seen.of(agreed), monday, seen.value.schedule)
-      )
-    }
+    for outsider in outsiders { try_each_write(outsider, lea, ann.id) }
+    go_through_own_week(bo)
   })
+}
+
+// These are the calls that would work for an employee or their lead, once February 1's week had
+// been handed in.
+fn try_each_write(outsider: TestClient, lead: Colleague, employee_id: Str) {
+  (monday, change) = (day("2027-02-01"), Edit.of(Entries {}, entries_of("9 off 8 8 8")))
+  schedule = full_time(lead.id).schedule
+  seen = Seen.of(weeks.Version { employee_id, monday, revision: 1, schedule })
+  agreed = lead.client.send(Server.agreements.show(employee_id)).agreed else panic("it's set up")
+  _ = outsider.post_call(Server.weeks.show(employee_id, monday))
+  _ = outsider.post_call(Server.weeks.take_back(seen))
+  _ = outsider.post_call(Server.weeks.save(monday, change, :keep))
+  _ = outsider.post_call(Server.reviews.accept(seen))
+  _ = outsider.post_call(Server.reviews.send_back(seen, "No."))
+  _ = outsider.post_call(Server.reviews.reopen(seen, "No."))
+  _ = outsider.post_call(Server.agreements.set_up(employee_id, full_time(lead.id)))
+  _ = outsider.post_call(
+    Server.agreements.change_schedule(employee_id, Seen.of(agreed), monday, schedule)
+  )
+}
+
+// A write that's refused at once gets no chance to leak, so a teammate also makes some that work.
+fn go_through_own_week(teammate: Colleague) {
+  teammate.hand_in("2027-02-01", "9 off 8 8 8")
+  teammate.client.send(Server.weeks.take_back(Seen.of(teammate.week("2027-02-01").version)))
 }
 
 // List what a lower role may use after `except`, so that a route that's added later is refused too.
@@ -79,19 +98,100 @@ const only_for_admins = """
 fn set_up_users(name: Str) -> Customer {
   (signed_out, admin) = (joined("old-{name}"), signed_in("admin"))
   expect signed_out.post("/_calls/sign_out", "").status() == 204
-  ((clerk, _), (leaver, leaver_id)) =
-    (invited("clerk-{name}", :lead), invited("left-{name}", :lead))
-  user = office.Colleague { client: leaver, id: leaver_id }.hire(name)
+  ((clerk, _), lead) = (invited("clerk-{name}", :lead), colleague("lead-{name}", :lead))
+  user = lead.hire(name)
   note = Note.of("A note from {name}") else panic("it's short")
   change = Edit.of(Entries {}, Entries { ..entries_of("9 8 8 8 8"), note })
   _ = user.client.send(Server.weeks.save(day("2027-02-01"), change, :hand_in))
   _ = user.client.send(Server.balances.show(user.id))
   user.client.send(Server.weeks.take_back(Seen.of(user.week("2027-02-01").version)))
+
+  // Setting up someone's hours only works once, so this leaves a newcomer to try that on.
+  _ = lead.client.send(Server.agreements.show(colleague("new-{name}").id))
   Customer {
     people: [user.client],
     staff: [copy admin, copy clerk],  // They may see every user's data.
     staff_only: ["/_calls/people/*", "/_calls/agreements/*", "/_calls/reviews/*", "/_calls/team/*"],
     refused: [(signed_out, "/_calls/navigation/show"), (clerk, only_for_admins)],
-    leavers: [(leaver, admin.new_call(Server.people.set_disabled(leaver_id, true)))],
   }
+}
+
+// Staff may see every user above, so here each customer is a whole team, with its own lead.
+test "each route keeps teams apart, and refuses a team's former leads" with scenarios {
+  set_time_limit(5m)
+  access_test.run(play, set_up_team, [
+    :shared("/_calls/account/join"),
+    :shared("/_calls/reset/*"),
+    :shared("/_calls/people/*"),  // Any lead sees every account, and can disable an employee.
+    :shared_input("/_calls/agreements/*", "lead_id"),  // They can hand someone to any other lead.
+    :shared_input("/_calls/agreements/set_up", "employee_id"),  // They can take on any newcomer.
+  ])
+}
+
+const all_but_signing_in = """
+  /_calls/* except /_calls/account/join /_calls/account/sign_in /_calls/reset/* /_calls/session
+  /_calls/sign_out
+  """
+
+const about_someones_hours = """
+  /_calls/* except /_calls/account/* /_calls/reset/* /_calls/session /_calls/sign_out
+  /_calls/people/* /_calls/navigation/show /_calls/team/show /_calls/balances/mine
+  /_calls/weeks/save /_calls/weeks/take_back /_calls/agreements/set_up
+  """
+
+fn set_up_team(name: Str) -> Customer {
+  // As an admin, the leaver would still reach everyone if being disabled didn't stop them.
+  (admin, leaver) = (signed_in("admin"), colleague("left-{name}", :admin))
+  admin.send(Server.people.set_disabled(leaver.id, true))
+
+  (lead, replaced) = (colleague("lead-{name}"), colleague("replaced-{name}", :lead))
+  admin.send(Server.people.set_role(lead.id, :lead))
+  user = colleague(name)
+
+  // This leaves an invitee to set up or withdraw.
+  lead.client.send(Server.people.invite("new-{name}", "new-{name}@example.com", :employee))
+
+  for id in [lead.id, user.id] {
+    replaced.client.send(Server.agreements.set_up(id, full_time(replaced.id)))
+  }
+
+  agreements.set_terms(replaced, user, full_time(lead.id).terms)
+
+  agreements.set_schedule(lead, user, "2027-03-01", "6 6 6 6 6 0 0")
+  for monday in ["2027-02-01", "2027-02-08", "2027-02-15"] { user.hand_in(monday, "9 8 8 8 8") }
+  _ = lead.client.send(Server.balances.show(user.id))
+  lead.accept(user, "2027-02-01")
+  lead.client.send(Server.reviews.reopen(Seen.of(user.week("2027-02-01").version), "No."))
+  lead.client.send(Server.reviews.send_back(Seen.of(user.week("2027-02-08").version), "No."))
+  user.client.send(Server.weeks.take_back(Seen.of(user.week("2027-02-15").version)))
+  Customer {
+    people: [lead.client, user.client],
+    refused: [(leaver.client, all_but_signing_in), (replaced.client, about_someones_hours)],
+  }
+}
+
+// `leavers` looks for a team's texts in replies and mail, but it doesn't count an account's id as a
+// record's, and this app has no other ids. So it's the test above that has every route refuse a
+// leaver, including the ones that are left out here.
+test "a lead who has left is sent nothing more about their team" with scenarios {
+  set_time_limit(5m)
+  access_test.run(play, set_up_leaver, [
+    :shared("/_calls/account/join"),
+    :shared("/_calls/reset/*"),
+    :shared("/_calls/people/*"),
+    :shared_input("/_calls/agreements/*", "lead_id"),
+    :shared("/_calls/agreements/change_schedule"),
+    :shared("/_calls/reviews/*"),
+    :shared("/_calls/weeks/save"),
+    :shared("/_calls/weeks/take_back"),
+  ])
+}
+
+fn set_up_leaver(name: Str) -> Customer {
+  (lead, their_lead) = (colleague("lead-{name}", :lead), colleague("head-{name}", :lead))
+  their_lead.client.send(Server.agreements.set_up(lead.id, full_time(their_lead.id)))
+  user = lead.hire(name)
+  _ = lead.client.send(Server.balances.show(user.id))
+  leaving = signed_in("admin").new_call(Server.people.set_disabled(lead.id, true))
+  Customer { people: [copy lead.client, user.client], leavers: [(lead.client, leaving)] }
 }
