@@ -1,0 +1,150 @@
+// Compares the server with a plain model, which shares no code with it. This covers what the
+// proofs leave out: that a fair request works, the preview, and the smaller figures on each screen.
+import calls { Seen }
+import server/scenarios { kill, start }
+import ./agreements { set_schedule }
+import ./main { play }
+import ./navigation
+import ./office { Colleague, day, lea_and_ann }
+import ./reviews
+import ./team
+import ./weeks
+
+// All three weeks are over when a scene starts.
+table Monday | text: Str {
+  first      | "2027-02-01"
+  second     | "2027-02-08"
+  third      | "2027-02-15"
+}
+
+// These are so close together that a balance often touches or crosses zero.
+type Length = Int where 7 <= it <= 9
+data Worked { monday: Length, other_days: Length }
+
+// An action may take a week through several steps, so that a short list reaches the later ones.
+type Action =
+  | save(Monday, Worked)
+  | hand_in(Monday, Worked)
+  | hand_in_and_accept(Monday, Worked)
+  | take_back(Monday)
+  | accept(Monday)
+  | send_back(Monday)
+  | reopen(Monday)
+  | contract(Monday, Length)
+  | restart
+
+type Actions = List<Action> where it.size <= 12
+
+// `worked` and `due` are the hours of each weekday.
+data PlainWeek { status: Status = :draft, worked: List<Int> = [], due: Int = 8 }
+
+fn PlainWeek.minutes(self) -> Int { @worked.sum(hours => (hours - @due) * 60) }
+
+data Office { lea: Colleague, ann: Colleague, model: List<PlainWeek> }
+
+fn Office.enter(edit self, monday: Monday, worked: Worked, intent: weeks.Intent) {
+  hours = List.filled_by(5, i => Int(if i == 0 { worked.monday } else { worked.other_days }))
+  edit week = @model[Int(monday)]
+  if week.status is :handed_in | :accepted {
+    expect @ann.save(monday.text, hours.map(n => "{n}").join(" "), intent) fails e
+      and e.kind is :invalid
+    return
+  }
+
+  @ann.save(monday.text, hours.map(n => "{n}").join(" "), intent)
+  week.worked = hours
+  if intent is :hand_in { week.status = :handed_in }
+}
+
+fn Office.move(edit self, monday: Monday, from: Status, to: Status) {
+  seen = Seen.of(@ann.week(monday.text).version)
+  reply = match (from, to) {
+    (_, :draft) => @ann.client.post_call(Server.weeks.take_back(seen))
+    (_, :accepted) => @lea.client.post_call(Server.reviews.accept(seen))
+    (:accepted, _) => @lea.client.post_call(Server.reviews.reopen(seen, "No."))
+    else => @lea.client.post_call(Server.reviews.send_back(seen, "No."))
+  }
+
+  edit week = @model[Int(monday)]
+  expect reply.status() == if week.status == from { 200 } else { 400 }
+  if week.status == from { week.status = to }
+}
+
+fn Office.change_contract(edit self, monday: Monday, due: Length) {
+  schedule = "{due} ".repeat(5) + "0 0"
+  if @model[Int(monday)..].any(week => week.status is :accepted) {
+    expect set_schedule(@lea, @ann, monday.text, schedule) fails e and e.kind is :invalid
+    return
+  }
+
+  set_schedule(@lea, @ann, monday.text, schedule)
+  for i in Int(monday)..@model.size { @model[i].due = due }
+}
+
+fn Office.act(edit self, action: Action) {
+  match action {
+    :save(monday, worked) => @enter(monday, worked, :keep)
+    :hand_in(monday, worked) => @enter(monday, worked, :hand_in)
+    :hand_in_and_accept(monday, worked) => {
+      @enter(monday, worked, :hand_in)
+      @move(monday, :handed_in, :accepted)
+    }
+    :take_back(monday) => @move(monday, :handed_in, :draft)
+    :accept(monday) => @move(monday, :handed_in, :accepted)
+    :send_back(monday) => @move(monday, :handed_in, :returned)
+    :reopen(monday) => @move(monday, :accepted, :returned)
+    :contract(monday, due) => @change_contract(monday, due)
+    :restart => {
+      kill()
+      start([])
+    }
+  }
+}
+
+// Returns the balance and the deadline. A draft only counts for the days that have hours.
+fn Office.figures(self, counted: [Status]) -> (Int, Date?) {
+  var balance = 0, crossed_on = 0  // That's a day of February.
+  for i, week in @model {
+    if not counted.has(week.status) { continue }
+    for weekday in 0..if week.status is :draft { week.worked.size } else { 7 } {
+      before = balance
+      if weekday < 5 { balance += (week.worked[weekday] - week.due) * 60 }
+      if balance == 0 or before * balance < 0 { crossed_on = 7 * i + weekday + 1 }
+    }
+  }
+
+  (balance, day("2027-01-31").plus_days(crossed_on + 42))
+}
+
+fn Office.compare(self) {
+  shown = @ann.client.send(Server.balances.show(@ann.id))
+  (accepted, preview) = (shown.accepted.ledger, (shown.preview else shown.accepted).ledger)
+  expect (accepted.balance, some(accepted.deadline)) == @figures([:accepted])
+  expect (preview.balance, some(preview.deadline)) == @figures([:accepted, :handed_in, :draft])
+  expect shown.weeks[..3].map(it => (it.status, it.difference, it.due))
+    == @model.map(it => (it.status, it.minutes(), it.due * 5 * 60))
+
+  third = @ann.week(Monday.third.text)
+  earlier = @model[..2].filter(week => week.status is :accepted)
+  expect third.balance_before == earlier.sum(week => week.minutes())
+  expect third.unaccepted_before == 2 - earlier.size
+
+  led = @lea.client.send(Server.team.show())
+  waiting = @model.count(week => week.status is :handed_in)
+  expect (led.members[0].balance, some(led.members[0].deadline)) == @figures([:accepted])
+  expect led.members[0].weeks_behind == 1 + @model.count(week => week.status is :draft | :returned)
+  expect led.waiting.size == waiting
+  expect @lea.client.send(Server.navigation.show()).weeks_waiting == waiting
+}
+
+test "the server agrees with a plain model of three weeks" (actions: Actions) with scenarios {
+  set_time_limit(5m)
+  play(() => {
+    (lea, ann) = lea_and_ann()
+    var workplace = Office { lea, ann, model: List.filled(3, PlainWeek {}) }
+    for action in actions {
+      workplace.act(action)
+      workplace.compare()
+    }
+  })
+}
