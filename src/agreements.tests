@@ -94,6 +94,17 @@ test "a week can't be accepted unseen, or incomplete, after its contract has cha
   })
 }
 
+test "a contract that's changed and changed back doesn't stop a week being accepted as it was seen" {
+  play(() => {
+    (lea, ann) = lea_and_ann()
+    ann.hand_in("2027-02-01", "8 8 8 8 8")
+    seen = Seen.of(ann.week("2027-02-01").version)
+    for hours in ["7 7 7 7 7 0 0", "8 8 8 8 8 0 0"] { set_schedule(lea, ann, "2027-02-01", hours) }
+    lea.client.send(Server.reviews.accept(seen))
+    expect ann.week("2027-02-01").version.schedule == seen.value.schedule
+  })
+}
+
 test "a week that's now before the agreement can't be accepted" {
   play(() => {
     (lea, ann) = lea_and_ann()

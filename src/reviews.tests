@@ -2,7 +2,7 @@ import tasks
 import server/scenarios { anonymous }
 import ./account { signed_in }
 import ./main { play }
-import ./office { Colleague, colleague, day, entries_of, full_time, lea_and_ann }
+import ./office { Colleague, colleague, day, entries_of, full_time, lea_and_ann, schedule_of }
 import ./people
 import ./agreements
 
@@ -121,6 +121,27 @@ test "when three people act on a week at once, exactly one succeeds" {
     outcomes: [Status] = [:accepted, :returned, :draft]
     expect replies.map(reply => reply.status() == 200) == outcomes.map(it => it == week.status)
     expect week.history.size == 2
+  })
+}
+
+test "when a week is accepted just as its contract changes, exactly one of those succeeds" {
+  play(() => {
+    (lea, ann) = lea_and_ann()
+    ann.hand_in("2027-02-01", "8 8 8 8 9")
+    (admin, seen) = (signed_in("admin"), opened(ann))
+    agreed = admin.send(Server.agreements.show(ann.id)).agreed else panic("it's set up")
+    part_time = schedule_of("6 6 6 6 6 0 0")
+    changing =
+      Server.agreements.change_schedule(ann.id, Seen.of(agreed), day("2027-02-01"), part_time)
+    replies = simulate(only: [], () => tasks.map_index(2, i => match i {
+      0 => lea.client.post_call(Server.reviews.accept(seen))
+      else => admin.post_call(changing)
+    }))
+
+    week = ann.week("2027-02-01")
+    is_accepted = week.status is :accepted
+    expect replies.map(reply => reply.status() == 200) == [is_accepted, not is_accepted]
+    expect week.version.schedule == if is_accepted { seen.value.schedule } else { part_time }
   })
 }
 
