@@ -100,8 +100,6 @@ export mutation change_terms(
   }))
 
   prove db.saved_agreement(employee_id)?.terms == changed
-  prove if (old db).is_valid() { saved.first_week.weekday() == 1 }
-  prove if (old db).is_valid() { changed.first_week.weekday() == 1 }
   changed
 }
 

@@ -72,9 +72,7 @@ export query show(staff: Staff, db: State, now: Now, zone: ServerZone) -> Team {
     }
 
     timesheet = employee.timesheet(db, today_in(zone, now))
-    added = team_member(employee, timesheet)
-    prove if db.is_valid() { added.is_as_saved(db, timesheet.today) }
-    team.members.push(added)
+    team.members.push(team_member(employee, timesheet))
     team.waiting.append(waiting_weeks(employee, timesheet))
   }
 

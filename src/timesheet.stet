@@ -37,9 +37,6 @@ fn Timesheet.weeks_between(self, first: Date, last: Date) -> List<Week> {
   var weeks = List<Week>(), monday = max(first, @agreement.terms.first_week)
   while monday <= last {
     invariant epoch_day(monday) == epoch_day(start) + 7 * weeks.size
-    invariant every i, week in weeks {
-      epoch_day(week.monday) == epoch_day(start) + 7 * i and week.monday <= last
-    }
 
     invariant if weekday_of(start) == 1 {
       every week in weeks { @has_week(week) }

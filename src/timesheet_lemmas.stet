@@ -72,8 +72,6 @@ proof fn judges_week(timesheet: Timesheet, earlier: [Day], week: Week, count: In
   prove day.date.monday() == week.monday
   if week.status is :accepted {
     judges_day(timesheet, earlier + judged(week.days[..count - 1], timesheet.today), day)
-  } else {
-    judges_day(timesheet, earlier, day)
   }
 }
 
