@@ -7,6 +7,7 @@ The brief leaves these open. Each has the answer that the app gives today.
 - **May a week be accepted before an earlier one?** Yes. The earlier week counts for nothing until it's accepted too, and the balance's screen says that it's missing. Accepting it can move the last crossing, and so the deadline.
 - **Does a balance that rests at zero through weeks that aren't accepted keep touching zero?** No. Only the days of accepted weeks are judged, so handing in nothing doesn't put off a deadline.
 - **Which balance does the suggestion clear?** The accepted one. A preview, which is marked as such, also counts the hours that have been entered since.
+- **Has a week changed if its contracted hours were changed, and then changed back?** No, so its lead can still accept it, with just the hours and the contract that they saw.
 
 ## Rules that always hold
 
@@ -20,9 +21,10 @@ The brief leaves these open. Each has the answer that the app gives today.
 - Someone who has only joined sees nobody's hours.
 
 ### Weeks
-- A lead can't accept a week that changed after they opened it, even if it was changed back. A change to its contracted hours counts too.
+- A lead can't accept a week that changed after they opened it, even if it was changed back. A change to its contracted hours counts too, unless that has been undone (see the open questions).
 - Only a week that's handed in can be accepted, and it's accepted with the hours that were handed in.
 - An accepted week never changes, unless a lead reopens it. It keeps the contracted hours that it was accepted with.
+- Every week is saved under its Monday, and no accepted week is before its agreement's first week.
 - No week is deleted, and its history is only added to.
 
 ### The balance
@@ -35,14 +37,15 @@ The brief leaves these open. Each has the answer that the app gives today.
 ## Other rules
 - A week runs from Monday to Sunday. Today is the date in the server's time zone.
 - Until there's a crossing, the agreed weeks are counted from the start of the first week.
+- A week can be accepted before it's over. Its free days are only judged once they've ended, or today's once its hours are entered.
 - A new number of agreed weeks, from 1 to 52, applies at once. New contracted hours apply from a chosen week onward, which has to come after the last accepted one.
 - An agreement's first week is within a year of the day that it's chosen.
 - Time off, such as a holiday or sickness, takes away all or half of what's due that day. Half is rounded in the employee's favor. A day that's taken off against the balance is entered as 0 hours.
 - Time off can be entered a year ahead, but hours can't be entered for a day that hasn't come.
 - A week can be handed in once it has begun and every day on which work is due has its hours.
 - Returning or reopening a week takes a reason. A reopened week goes back to its employee, and leaves the balance.
-- A remaining workday is one from today on that has work due and no hours entered. The suggestion is spread evenly over them, and earlier days get the odd minutes.
-- If the balance can't be cleared by the deadline, the suggestion runs to the end of the first week by which it can, up to a year from today.
+- A remaining workday is one from today on that has work due and no hours entered, in a week that isn't handed in or accepted. The suggestion is spread evenly over them, and earlier days get the odd minutes.
+- If the balance can't be cleared by the deadline, the suggestion runs to the end of the first week by which it can, up to the 52nd week after this one.
 - The preview leaves out returned weeks. The hours to aim for on a week's form follow the preview, so that minutes which were already made up aren't asked for again.
 - A balance is "due soon" from seven days before its deadline, and "out of reach" if the workdays up to it are too few.
 - Withdrawing an invitation removes that person's agreement. A disabled account keeps its weeks.

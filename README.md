@@ -20,18 +20,24 @@ People can also join by themselves, unless share/joining.stet says otherwise. Ad
 ## What's proved, and what's only tested
 | Proved | Only tested |
 |-|-|
-| The balance is the opening balance plus the hours worked beyond what was due, or short of it, in accepted weeks alone (src/timesheet.stet) | Gathering someone's weeks, what's due on a day, and the preview |
-| A day is a crossing exactly when it ends at zero, or on the other side of zero from where it began. The last crossing is the last of those (share/balance.stet) | Which days are judged and in what order, the deadline, and warnings such as Overdue |
-| A suggestion adds up exactly to the balance beside it. It never goes the wrong way, below no work at all, or above ten hours or an hour over what's due, whichever is more (src/plan.stet, src/standing.stet) | Finding the remaining workdays, how many of them are used, and when there's no suggestion |
-| Accepting succeeds only for the revision that the lead sends, and keeps its hours. No mutation changes a week without making a new revision (src/reviews.stet, src/state.stet) | That the page sends the revision that was opened, that a changed contract stops it too, and that an unchanged week is accepted |
-| In every mutation, only an employee changes their own hours. Only their lead or an admin accepts or reopens a week or changes an agreement, and never their own (src/state.stet) | The rules' lookup of who someone's lead is, the checks on dates and blank days, and the refusals' words |
-| In every mutation, an accepted week changes only by being reopened, no week or history is lost, and a balance's start stays fixed while a week is accepted (src/state.stet) | The index that finds accepted weeks, and crashes, restarts, lost replies and races |
-| Apart from the store's rules, only `access.find` opens someone's saved hours. It does so only for that person, their lead or an admin (src/access.stet) | That each query passes it the real caller, and that no reply gives away a colleague's hours |
+| The balance that's sent to the balance's screen and the team's is the opening balance, plus what each saved week that's accepted comes to against the contracted hours that it was accepted with. A week that begins after today is left out, which can only happen if the server's clock is set back (src/balances.stet, src/team.stet, src/timesheet_rules.stet) | The preview, each week's own totals, the balance on a week's form, and which date today is |
+| Its days are those of accepted weeks alone, each once and in order, and none that has ended is missing. A day is a crossing exactly when it ends at zero, or on the other side of zero from where it began. The last crossing is the last of those (src/timesheet_rules.stet, share/balance.stet) | The chart |
+| The deadline is the agreed number of weeks after the last crossing, or from the first week's start if there's none. Overdue, Out of reach and Due soon are each given exactly when they apply (share/balance.stet, src/standing.stet) | Who is listed on a team's screen and in what order, and the counts of weeks that are waiting or behind |
+| A suggestion adds up exactly to the balance beside it, and is spread evenly. It never goes the wrong way, below no work at all, or above ten hours or an hour over what's due, whichever is more (src/plan.stet, src/standing.stet) | The hours to aim for on a week's form |
+| Its days are the remaining workdays, with none skipped and with what's due on each. It ends by the deadline whenever it can, and otherwise with the first week by which it can. There's none only if a year of workdays is too few (src/plan.stet, src/timesheet_rules.stet) | Looking up which contracted hours apply to a week, which the claims share with the code |
+| Accepting succeeds only for the revision and the contracted hours that the lead sends, and keeps both its hours and that contract. A saved week is shown along with its own revision, and no mutation changes a week without making a new one (src/reviews.stet, src/weeks.stet, src/state.stet) | That the page sends the revision that was opened, and that an unchanged week is accepted |
+| In every mutation, only an employee changes their own hours. Only their lead or an admin accepts or reopens a week or changes an agreement, and never their own (src/state.stet) | The rules' lookup of who someone's lead is, that fair requests succeed, the checks on dates and blank days, and the refusals' words |
+| In every mutation, an accepted week changes only by being reopened, no week or history is lost, and a balance's start stays fixed while a week is accepted (src/state.stet) | Crashes, restarts, lost replies and races. The gate tries each race in only a few orders, and `stet test src/reviews.tests --for 1m` tries many more |
+| The queries for a balance, a week, an agreement and a team only answer about the caller, or someone whom they lead or are an admin over. Apart from the store's rules, only `access.find` opens saved hours (src/access.stet) | That no other reply, count or refusal gives away a colleague's hours, and that someone who has left is refused everywhere |
 
-The proofs take Stet's store on trust, and go by accounts, so they can't tell that two are the same person. Nothing about the page is proved. Its tests read back the figures, the tables and the chart.
+These are checked at run time, and a change that breaks one isn't saved (src/state.stet):
+- An agreement starts on a Monday. A week is saved under its employee and a Monday, and no accepted week is before the first week. A new release checks the saved rows too. It's proved that these checks keep all the rows that way, and the proofs of what the screens are sent rely on it.
+- Only a lead can set someone else's name.
+
+The proofs take Stet's store on trust, and say nothing of a call that panics. They go by accounts, so they can't tell that two are the same person. They stop at a query's result, so nothing about the page is proved. Its tests read back the figures, the tables and the chart, and src/balances.tests compares the server with a plain model.
 
 ## Finding your way
-- src/ is the server. Start with state.stet, sheet.stet and access.stet.
+- src/ is the server. Start with state.stet, sheet.stet and access.stet. timesheet_rules.stet has the rules that a balance is proved to follow.
 - share/ has the sums that the page needs too.
 - site/ is the page, which starts in site/src/app.stet.
 
