@@ -144,6 +144,28 @@ test "someone who works just what's suggested is at zero on its last day" {
   })
 }
 
+test "someone who keeps to the suggestion, and saves each day, isn't told that it's too late" {
+  play(() => {
+    lea = colleague("Lea", :lead)
+    ann = lea.hire("Ann", opening: -1200)
+    tab = ann.client.open_tab("/")
+    expect tab.is_visible("Work 120 minutes more on each of the next 10 workdays.")
+    expect tab.count(css(".way-back .alert")) == 0
+
+    ann.save("2027-03-01", "10")
+    wait(4s)
+    expect tab.texts(css("h1 .badge")) == ["On track"] and tab.count(css(".notices .danger")) == 0
+    expect lea.client.open_tab("/team").texts(css(".balances .badge")) == ["On track"]
+
+    // The accepted balance's suggestion asks for Monday's minutes again, and so runs late.
+    expect tab.texts(css(".way-back .alert"))
+      == ["This doesn't allow for the +2:00 that's already entered, so go by the preview instead."]
+    tab.click("Preview with entered hours")
+    expect tab.is_visible("Work 120 minutes more on each of the next 9 workdays.")
+    expect tab.count(css(".way-back .alert")) == 0
+  })
+}
+
 test "a few minutes are cleared before the deadline" {
   play(() => {
     tab = colleague("Lea", :lead).hire("Ann", opening: 3).client.open_tab("/")
