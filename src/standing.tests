@@ -1,3 +1,8 @@
+import ../share/dates { days_after }
+import ../share/hours { clock }
+import ../share/terms { Agreement }
+import ./office { day, day_hours, full_time, schedule_of }
+import ./sheet { Sheet }
 import ./timesheet { timesheet_on }
 
 // With no crossing, the deadline is Sunday, March 14.
@@ -20,4 +25,43 @@ test "a shortfall is out of reach once the days left can't be long enough" {
 test "a balance at zero is overdue too, once no accepted week has shown that for too long" {
   expect outlook_on("2027-03-21", "8 8 8 8 8") is :at_zero
   expect outlook_on("2027-03-22", "8 8 8 8 8") is :overdue
+}
+
+type FewWeeks = Int where 1 <= it <= 3
+type Contracted = Int where 1 <= it <= 12
+type Opening = Int where -2400 <= it <= 2400
+
+// Their lead accepts nothing in the meantime.
+test "whoever starts within reach, and works what their form says, stays so and is in time" (
+  opening: Opening,
+  week_limit: FewWeeks,
+  monday: Contracted,
+  other_days: Contracted,
+  hands_in: Bool,
+) {
+  terms = full_time("lea", week_limit: week_limit, opening: opening).terms
+  first_schedule = schedule_of("{monday} " + "{other_days} ".repeat(4) + "0 0")
+  var timesheet = Timesheet {
+    agreement: Agreement { terms, first_schedule },
+    sheets: Map(),
+    today: terms.first_week,
+  }
+
+  at_first = accepted(timesheet)
+  if at_first.outlook is :out_of_reach { return }
+  while timesheet.today <= at_first.ledger.deadline {
+    work_as_suggested(edit timesheet, hands_in)
+    expect accepted(timesheet).outlook is :on_track | :due_soon | :at_zero
+    timesheet.today = days_after(timesheet.today, 1)
+  }
+
+  expect preview(timesheet).ledger.last_crossing is some(date) and date <= at_first.ledger.deadline
+}
+
+fn work_as_suggested(edit timesheet: Timesheet, hands_in: Bool) {
+  (today, planned) = (timesheet.today, preview(timesheet).plan else panic("it's within reach"))
+  aim = planned.first_where(it => it.date == today) else return
+  edit week = timesheet.sheets.get_or_insert(today.monday(), Sheet {})
+  week.entries.days[today.weekday() - 1].worked = day_hours(clock(aim.due + aim.change))
+  if hands_in and today.weekday() == 5 { week.status = :handed_in }
 }
