@@ -3,10 +3,10 @@
 ## Open questions
 The brief leaves these open. Each has the answer that the app gives today.
 
+- **Which balance should the first suggestion clear?** It clears the accepted one, as the brief seems to ask. So until a week is accepted, it asks again for minutes that were already made up, and it can then slow to a pace that misses a deadline which was within reach. It says to go by the preview, which also counts the entered hours, whenever those change the balance. The screen could open on the preview instead.
 - **What follows a missed deadline?** Nothing is forfeited, and weeks can still be handed in. The employee and their lead both see that it's overdue, until an accepted week reaches zero.
 - **May a week be accepted before an earlier one?** Yes. The earlier week counts for nothing until it's accepted too, and the balance's screen says that it's missing. Accepting it can move the last crossing, and so the deadline.
 - **Does a balance that rests at zero through weeks that aren't accepted keep touching zero?** No. Only the days of accepted weeks are judged, so handing in nothing doesn't put off a deadline.
-- **Which balance does the suggestion clear?** The accepted one. A preview, which is marked as such, also counts the hours that have been entered since.
 - **Has a week changed if its contracted hours were changed, and then changed back?** No, so its lead can still accept it, with just the hours and the contract that they saw.
 
 ## Rules that always hold
@@ -47,5 +47,5 @@ The brief leaves these open. Each has the answer that the app gives today.
 - A remaining workday is one from today on that has work due and no hours entered, in a week that isn't handed in or accepted. The suggestion is spread evenly over them, and earlier days get the odd minutes.
 - If the balance can't be cleared by the deadline, the suggestion runs to the end of the first week by which it can, up to the 52nd week after this one.
 - The preview leaves out returned weeks. The hours to aim for on a week's form follow the preview, so that minutes which were already made up aren't asked for again.
-- A balance is "due soon" from seven days before its deadline, and "out of reach" if the workdays up to it are too few.
+- A balance that isn't zero is "due soon" from seven days before its deadline. It's "out of reach" if the workdays up to then are too few, and the preview doesn't get to zero in time either.
 - Withdrawing an invitation removes that person's agreement. A disabled account keeps its weeks.

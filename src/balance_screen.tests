@@ -74,7 +74,7 @@ test "a deadline is missed the day after it, and a late acceptance makes that go
     (lea, ann) = anns_february()
     wait(24h * 15)
     on_the_day = ann.client.open_tab("/")
-    expect on_the_day.is_visible("Too few workdays are left to clear this balance by Mar 16, 2027.")
+    expect on_the_day.texts(css("h1 .badge")) == ["Due soon"]
     on_the_day.close()
 
     wait(24h)
@@ -178,6 +178,7 @@ test "a shortfall that can't be cleared in time says so" {
   play(() => {
     lea = colleague("Lea", :lead)
     late = lea.hire("Ann", opening: -1500).client.open_tab("/")
+    expect late.is_visible("Too few workdays are left to clear this balance by Mar 14, 2027.")
     expect late.is_visible("Work 100 minutes more on each of the next 15 workdays.")
     expect late.has_text(css(".way-back"), "on Mar 19, 2027, which is after the deadline.")
     hopeless = lea.hire("Bo", opening: -60_000).client.open_tab("/")

@@ -33,7 +33,7 @@ pub fn plan(balance: Int, workdays: [Workday], deadline: Date) -> List<PlannedDa
     ends_when_it_should(balance, workdays, deadline, days.size)
   }
 
-  // Nobody who could still meet their deadline misses it by following the plan.
+  // If these workdays can clear this balance in time, the plan does.
   claim if are_in_order(workdays) and can_clear_by(balance, workdays, epoch_day(deadline)) {
     result is some(days) and every day in days { day.date <= deadline }
   }

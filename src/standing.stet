@@ -2,7 +2,7 @@
 import time { Date, epoch_day }
 import ../share/balance { Ledger }
 import ./plan { PlannedDay, can_clear_by, plan }
-import ./timesheet { Timesheet, preview_ledger }
+import ./timesheet { Timesheet }
 
 // The most pressing comes first.
 pub type Outlook = overdue | out_of_reach | due_soon | on_track | at_zero
@@ -36,19 +36,16 @@ spec fn outlook_for(timesheet: Timesheet, ledger: Ledger) -> Outlook {
   days_left = last_day - epoch_day(timesheet.today)
   if days_left < 0 { return :overdue }
   if ledger.balance == 0 { return :at_zero }
-  if not can_clear_by(ledger.balance, timesheet.remaining_workdays(), last_day) {
-    return :out_of_reach
-  }
 
+  (workdays, entered) = (timesheet.remaining_workdays(), timesheet.preview_ledger())
+  is_within_reach = can_clear_by(ledger.balance, workdays, last_day)
+    or entered.deadline > ledger.deadline
+    or can_clear_by(entered.balance, workdays, epoch_day(entered.deadline))
+  if not is_within_reach { return :out_of_reach }
   if days_left <= 7 { :due_soon } else { :on_track }
 }
 
-pub fn preview(timesheet: Timesheet) -> Standing {
-  Standing(
-    timesheet,
-    preview_ledger(timesheet.agreement.terms, timesheet.weeks_so_far(), timesheet.today),
-  )
-}
+pub fn preview(timesheet: Timesheet) -> Standing { Standing(timesheet, timesheet.preview_ledger()) }
 
 fn Standing.new(timesheet: Timesheet, take ledger: Ledger) -> Standing {
   // The plan clears the very balance that's shown beside it.
@@ -57,13 +54,28 @@ fn Standing.new(timesheet: Timesheet, take ledger: Ledger) -> Standing {
   claim if timesheet.is_valid() { result.outlook == outlook_for(timesheet, result.ledger) }
 
   planned = plan(ledger.balance, timesheet.remaining_workdays(), ledger.deadline)
-  Standing { outlook: outlook(ledger, planned, timesheet.today), plan: planned, ledger }
+  Standing { outlook: outlook(timesheet, ledger, planned), plan: planned, ledger }
 }
 
-fn outlook(ledger: Ledger, planned: List<PlannedDay>?, today: Date) -> Outlook {
-  if today > ledger.deadline { return :overdue }
+fn outlook(timesheet: Timesheet, ledger: Ledger, planned: List<PlannedDay>?) -> Outlook {
+  (today, deadline) = (timesheet.today, ledger.deadline)
+  if today > deadline { return :overdue }
   if ledger.balance == 0 { return :at_zero }
-  days = planned else return :out_of_reach
-  if days.any(day => day.date > ledger.deadline) { return :out_of_reach }
-  if time.days_between(today, ledger.deadline) <= days_of_warning { :due_soon } else { :on_track }
+  if not ends_by(planned, deadline) and not is_in_reach_as_entered(timesheet, deadline) {
+    return :out_of_reach
+  }
+
+  if time.days_between(today, deadline) <= days_of_warning { :due_soon } else { :on_track }
+}
+
+// A day that's entered is no longer in any plan, so what was made up on it has to count instead.
+fn is_in_reach_as_entered(timesheet: Timesheet, deadline: Date) -> Bool {
+  entered = timesheet.preview_ledger()
+  has_crossed = entered.deadline > deadline
+  planned = plan(entered.balance, timesheet.remaining_workdays(), entered.deadline)
+  has_crossed or ends_by(planned, entered.deadline)
+}
+
+fn ends_by(planned: List<PlannedDay>?, deadline: Date) -> Bool {
+  planned is some(days) and days.all(day => day.date <= deadline)
 }

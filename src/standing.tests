@@ -2,7 +2,7 @@ import ../share/dates { days_after }
 import ../share/hours { clock }
 import ../share/terms { Agreement }
 import ./office { day, day_hours, full_time, schedule_of }
-import ./sheet { Sheet }
+import ./sheet { Sheet, Status }
 import ./timesheet { timesheet_on }
 
 // With no crossing, the deadline is Sunday, March 14.
@@ -20,6 +20,18 @@ test "the outlook worsens as the deadline nears, and is only overdue the day aft
 test "a shortfall is out of reach once the days left can't be long enough" {
   expect outlook_on("2027-03-12", "6 8 8 8 8") is :due_soon
   expect outlook_on("2027-03-12", "5:59 8 8 8 8") is :out_of_reach
+}
+
+test "entered hours keep a balance within reach, unless they're too few or were returned" {
+  for (status, hours, expected) in [
+    (Status.draft, "8:01", Outlook.due_soon),
+    (:draft, "8", :out_of_reach),
+    (:handed_in, "11 0 8 8 8", :due_soon),
+    (:returned, "11 0 8 8 8", :out_of_reach),
+  ] {
+    timesheet = timesheet_on("2027-03-12", [(:accepted, "5:59 8 8 8 8"), (status, hours)])
+    expect accepted(timesheet).outlook == expected
+  }
 }
 
 test "a balance at zero is overdue too, once no accepted week has shown that for too long" {

@@ -149,18 +149,18 @@ spec fn are_movements_of(movements: [Movement], days: [Day]) -> Bool {
 }
 
 // What the ledger would be if every hour that's entered were accepted, except in returned weeks.
-pub fn preview_ledger(terms: Terms, weeks: [Week], today: Date) -> Ledger {
+pub fn Timesheet.preview_ledger(self) -> Ledger {
   var movements = List<Movement>()
-  for week in weeks {
+  for week in @weeks_so_far() {
     match week.status {
-      :accepted | :handed_in => add_movements(edit movements, week.days, today)
+      :accepted | :handed_in => add_movements(edit movements, week.days, @today)
       :draft =>
-        add_movements(edit movements, week.days.filter(day => day.worked is not none), today)
+        add_movements(edit movements, week.days.filter(day => day.worked is not none), @today)
       :returned => {}
     }
   }
 
-  ledger(terms, movements)
+  ledger(@agreement.terms, movements)
 }
 
 // A week can be accepted on its Friday. Its free weekend isn't judged until those days have ended.

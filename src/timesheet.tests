@@ -23,9 +23,7 @@ pub fn timesheet_on(today: Str, weeks: [(Status, Str)]) -> Timesheet {
 
 fn accepted(timesheet: Timesheet) -> Ledger { timesheet.ledger() }
 
-fn preview(timesheet: Timesheet) -> Ledger {
-  preview_ledger(timesheet.agreement.terms, timesheet.weeks_so_far(), timesheet.today)
-}
+fn preview(timesheet: Timesheet) -> Ledger { timesheet.preview_ledger() }
 
 test "only accepted weeks move the balance, and the preview adds all but returned ones" {
   timesheet = timesheet_on("2027-03-02", [

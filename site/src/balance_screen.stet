@@ -86,13 +86,15 @@ view Course(overview: Overview) {
 }
 
 view ChartAndPlan(overview: Overview, standing: Standing) {
+  live entered = (overview.preview else overview.accepted).ledger.balance
+
   <div class="course">
     <BalanceChart
       standing={standing}
       first_week={overview.terms.first_week}
       today={overview.today}
     />
-    <WayBack standing={standing}/>
+    <WayBack standing={standing} left_out={@entered - standing.ledger.balance}/>
   </div>
 }
 

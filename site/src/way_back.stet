@@ -9,9 +9,15 @@ import ../../src/plan { PlannedDay }
 import ../../src/standing { Standing }
 import ./labels { Signed, short_date }
 
-pub view WayBack(standing: Standing) {
+// `left_out` is the entered minutes that the standing doesn't count.
+pub view WayBack(standing: Standing, left_out: Int) {
   <section class="way-back">
     <h2>"The way back to zero"</h2>
+    if left_out != 0 {
+      <p class="alert warning">
+        "This doesn't allow for the {signed(left_out)} that's already entered, so go by the preview instead."
+      </p>
+    }
     if standing.ledger.balance == 0 {
       <p class="advice">"There's nothing to clear."</p>
     } else if standing.plan is some(days)
