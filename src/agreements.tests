@@ -1,5 +1,5 @@
 import test_tabs { css }
-import server/scenarios
+import server/scenarios { wait }
 import ./main { play }
 import ./office { Colleague, colleague, day, full_time, lea_and_ann, schedule_of }
 import ./reviews
@@ -91,6 +91,21 @@ test "a week can't be accepted unseen, or incomplete, after its contract has cha
     expect lea.client.send(Server.reviews.accept(seen)) fails e
       and e.message.contains("changed after you opened it")
     expect lea.accept(ann, "2027-02-01") fails e and e.message.contains("now due on Saturday")
+  })
+}
+
+test "a 0 that's typed for a free day to come doesn't become a shortfall when work falls due" {
+  play(() => {
+    (lea, ann) = lea_and_ann()
+    wait(96h)
+    ann.hand_in("2027-03-01", "8 8 8 8 8 0 0")
+    set_schedule(lea, ann, "2027-03-01", "8 8 8 8 8 5 0")
+
+    // That's Friday, and then the Monday after.
+    for _ in 0..2 {
+      expect lea.accept(ann, "2027-03-01") fails e and e.message.contains("now due on Saturday")
+      wait(72h)
+    }
   })
 }
 
