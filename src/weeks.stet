@@ -1,6 +1,6 @@
 // One week, and what its employee does with it.
 import calls { Edit, Seen }
-import time { Date }
+import time { Date, epoch_day }
 import server/backend { Now, ServerZone, Tx, User }
 import server/private_rows { Private }
 import ../share/dates { weekday_name, weeks_after }
@@ -107,6 +107,14 @@ export mutation save(
   change: Edit<Entries>,
   intent: Intent,
 ) -> Entries {
+  claim if succeeds { db.saved_sheet(tx.user_id, date.monday())?.entries == result }
+
+  // No hours are saved for a day that hasn't come, whatever is due on it.
+  spec days_gone = epoch_day(today_in(zone, (old tx).now)) - epoch_day(date.monday())
+  claim if succeeds {
+    every i, entry in result.days { i <= days_gone or entry.worked is none }
+  }
+
   (employee, monday, today) = (access.author(db, tx), date.monday(), today_in(zone, tx.now))
   check_in_range(employee, monday, today)
   var saved = employee.sheet(db, monday)
