@@ -41,7 +41,7 @@ The brief leaves these open. Each has the answer that the app gives today.
 - A new number of agreed weeks, from 1 to 52, applies at once. New contracted hours apply from a chosen week onward, which has to come after the last accepted one.
 - An agreement's first week is within a year of the day that it's chosen.
 - Time off, such as a holiday or sickness, takes away all or half of what's due that day. Half is rounded in the employee's favor. A day that's taken off against the balance is entered as 0 hours.
-- Time off can be entered a year ahead, but hours can't be entered for a day that hasn't come.
+- Time off can be entered a year ahead, but hours can't be entered for a day that hasn't come. A 0 for such a day is saved as a blank if nothing is due on it.
 - A week can be handed in once it has begun and every day on which work is due has its hours.
 - Returning or reopening a week takes a reason. A reopened week goes back to its employee, and leaves the balance.
 - A remaining workday is one from today on that has work due and no hours entered, in a week that isn't handed in or accepted. The suggestion is spread evenly over them, and earlier days get the odd minutes.

@@ -73,6 +73,18 @@ test "filling blank days stops at today" {
   })
 }
 
+test "a 0 for a free day to come is saved as a blank, and leaves nothing unsaved" {
+  play(() => {
+    (_, ann) = lea_and_ann()
+    tab = ann.client.open_tab("/weeks/{ann.id}/2027-03-01")
+    for name in ["Monday", "Sunday"] { tab.type("Hours on {name}", "0") }
+    tab.click("Save")
+    expect tab.value("Hours on Sunday") == "" and ann.week("2027-03-01").entries == entries_of("0")
+    tab.click("Next week")
+    expect tab.address() == "/weeks/{ann.id}/2027-03-08"
+  })
+}
+
 test "what to aim for takes in each day as it's saved" {
   play(() => {
     (lea, ann) = lea_and_ann()

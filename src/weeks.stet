@@ -120,9 +120,10 @@ export mutation save(
   var saved = employee.sheet(db, monday)
   if not saved.is_editable() { fail calls.invalid(why_locked(saved.status)) }
 
-  entries = change.over(saved.entries)
-  days = days_of(monday, entries, employee.agreement.schedule_for(monday))
+  typed = change.over(saved.entries)
+  days = days_of(monday, typed, employee.agreement.schedule_for(monday))
   check_nothing_ahead(days, today)
+  entries = without_hours_ahead(typed, monday, today)
   saved.entries = entries
   if intent is :hand_in {
     check_complete(days, today)
@@ -147,6 +148,8 @@ export mutation take_back(edit db: State, edit tx: Tx, seen: Seen<Version>) {
 }
 
 pub fn put_revision(edit db: State, employee: Employee, monday: Date, take changed: Sheet) {
+  claim db.saved_sheet(employee.id, monday)?.entries == (old changed).entries
+
   changed.revision += 1
   db.sheets.put((employee.id, monday), Private(employee.id, changed))
 }
@@ -164,13 +167,29 @@ pub fn check_in_range(employee: Employee, monday: Date, today: Date) {
   if monday > last_open_week(today) { fail calls.invalid("That week is over a year away.") }
 }
 
-// Someone who hands in on Friday may well type 0 for the weekend, which changes nothing.
+// Someone who hands in on Friday may well type 0 for the weekend, so that isn't refused.
 fn check_nothing_ahead(days: [Day], today: Date) {
   for day in days {
     if day.date > today and day.worked is some(minutes) and (minutes > 0 or day.due > 0) {
       fail calls.invalid("{weekday_name(day.date)} hasn't come yet, so leave its hours blank.")
     }
   }
+}
+
+// A 0 for a free day to come would turn into a shortfall if work fell due on that day.
+fn without_hours_ahead(typed: Entries, monday: Date, today: Date) -> Entries {
+  claim result.note == typed.note and every i, entry in result.days {
+    has_come = epoch_day(monday) + i <= epoch_day(today)
+    entry.time_off == typed.days[i].time_off
+      and if has_come { entry.worked == typed.days[i].worked } else { entry.worked is none }
+  }
+
+  var kept = copy typed
+  for i in 0..7 {
+    if i > time.days_between(monday, today) { kept.days[i].worked = none }
+  }
+
+  kept
 }
 
 fn check_complete(days: [Day], today: Date) {

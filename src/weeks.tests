@@ -56,6 +56,7 @@ test "hours wait for their day, but time off can be entered ahead" {
       and e.message.contains("before it has begun")
     wait(96h)
     ann.hand_in("2027-03-01", "8 8 8 8 8 0 0")
+    expect ann.week("2027-03-01").entries == entries_of("8 8 8 8 8")
   })
 }
 
