@@ -101,6 +101,21 @@ test "a newcomer waits for their lead, and then starts with an empty sheet" {
   })
 }
 
+test "an agreement that starts a year from now has a way back, and a first week that opens" {
+  play(() => {
+    (lea, ann) = (colleague("Lea", :lead), colleague("Ann"))
+    wait(24h * 5)
+    agreed = full_time(lea.id, "2028-03-06", opening: -300)
+    lea.client.send(Server.agreements.set_up(ann.id, agreed))
+
+    tab = ann.client.open_tab("/")
+    expect tab.texts(css("h1 .badge")) == ["On track"]
+    expect tab.is_visible("Work 10 minutes more on each of the next 30 workdays.")
+    tab.click("Enter hours")
+    expect tab.is_visible("Week 10 of 2028")
+  })
+}
+
 test "the suggestion skips time off, and adds up to the balance" {
   play(() => {
     (_, ann) = anns_february()
