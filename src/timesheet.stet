@@ -93,6 +93,9 @@ pub fn Timesheet.ledger(self) -> Ledger {
   claim if @agreement.starts_on_monday() { @has_ledger(result) }
   claim if @is_valid() { result.balance == @accepted_balance() }
 
+  // No workday up to the deadline is too far off to be planned.
+  claim if @agreement.starts_on_monday() { epoch_day(result.deadline) < @end_of_planning() }
+
   weeks = @weeks_so_far()
   proof if @agreement.starts_on_monday() { judges_weeks(self, weeks, weeks.size) }
   proof if @is_valid() { adds_up_balance(self, weeks) }
