@@ -41,11 +41,11 @@ The brief leaves these open. Each has the answer that the app gives today.
 - A new number of agreed weeks, from 1 to 52, applies at once. New contracted hours apply from a chosen week onward, which has to come after the last accepted one.
 - An agreement's first week is within a year of the day that it's chosen.
 - Time off, such as a holiday or sickness, takes away all or half of what's due that day. Half is rounded in the employee's favor. A day that's taken off against the balance is entered as 0 hours.
-- Time off can be entered a year ahead, but hours can't be entered for a day that hasn't come. A 0 for such a day is saved as a blank if nothing is due on it.
+- Time off can be entered as far ahead as a suggestion can run, but hours can't be entered for a day that hasn't come. A 0 for such a day is saved as a blank if nothing is due on it.
 - A week can be handed in once it has begun and every day on which work is due has its hours.
 - Returning or reopening a week takes a reason. A reopened week goes back to its employee, and leaves the balance.
 - A remaining workday is one from today on that has work due and no hours entered, in a week that isn't handed in or accepted. The suggestion is spread evenly over them, and earlier days get the odd minutes.
-- If the balance can't be cleared by the deadline, the suggestion runs to the end of the first week by which it can, up to the 52nd week after this one.
+- If the balance can't be cleared by the deadline, the suggestion runs to the end of the first week by which it can, up to the 52nd week after this one, or after a first week that's still to come.
 - The preview leaves out returned weeks. The hours to aim for on a week's form follow the preview, so that minutes which were already made up aren't asked for again.
 - A balance that isn't zero is "due soon" from seven days before its deadline. It's "out of reach" if the workdays up to then are too few, and the preview doesn't get to zero in time either.
 - Withdrawing an invitation removes that person's agreement. A disabled account keeps its weeks.

@@ -54,14 +54,16 @@ pub fn Timesheet.weeks_so_far(self) -> List<Week> {
 }
 
 // The furthest week ahead that can be entered or planned.
-pub fn last_open_week(today: Date) -> Date { weeks_after(today.monday(), 52) }
+pub fn last_open_week(terms: Terms, today: Date) -> Date {
+  weeks_after(max(today.monday(), terms.first_week), 52)
+}
 
 pub fn Timesheet.remaining_workdays(self) -> List<Workday> {
   claim if @agreement.starts_on_monday() { @has_workdays(result, @end_of_planning()) }
 
   var workdays = List<Workday>()
   spec start = epoch_day(max(@today.monday(), @agreement.terms.first_week))
-  weeks = @weeks_between(monday_of(@today), last_open_week(@today))
+  weeks = @weeks_between(monday_of(@today), last_open_week(@agreement.terms, @today))
   for i, week in weeks {
     invariant if @agreement.starts_on_monday() { @has_workdays(workdays, start + 7 * i) }
 
@@ -99,7 +101,9 @@ pub fn Timesheet.ledger(self) -> Ledger {
   weeks = @weeks_so_far()
   proof if @agreement.starts_on_monday() { judges_weeks(self, weeks, weeks.size) }
   proof if @is_valid() { adds_up_balance(self, weeks) }
-  accepted_ledger(@agreement.terms, weeks, @today)
+  found = accepted_ledger(@agreement.terms, weeks, @today)
+  proof if @agreement.starts_on_monday() { plans_to_deadline(self, found) }
+  found
 }
 
 pub fn accepted_ledger(terms: Terms, weeks: [Week], today: Date) -> Ledger {

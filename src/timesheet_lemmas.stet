@@ -144,3 +144,14 @@ proof fn adds_up_balance(timesheet: Timesheet, weeks: [Week]) {
     it.value.status is not :accepted or (epoch_day(it.key) < end) == (it.key <= timesheet.today)
   }
 }
+
+proof fn plans_to_deadline(timesheet: Timesheet, found: Ledger) {
+  require timesheet.has_ledger(found)
+  claim epoch_day(found.deadline) < timesheet.end_of_planning()
+
+  prove every day in found.days {
+    epoch_day(day.date) < epoch_day(timesheet.today.monday()) + 7
+  }
+
+  prove found.last_crossing == found.days.last_where(day => day.is_crossing)?.date
+}

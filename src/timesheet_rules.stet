@@ -103,8 +103,10 @@ spec fn Timesheet.extra_on(self, date: Date) -> Int {
 
 // ## The remaining workdays
 
-// They run to the end of the 52nd week after this one.
-spec fn Timesheet.end_of_planning(self) -> Int { epoch_day(@today.monday()) + 53 * 7 }
+// They run to the end of the 52nd week after this one, or after a first week that's still to come.
+spec fn Timesheet.end_of_planning(self) -> Int {
+  max(epoch_day(@today.monday()), epoch_day(@agreement.terms.first_week)) + 53 * 7
+}
 
 spec fn Timesheet.is_remaining(self, date: Date) -> Bool {
   date >= @today

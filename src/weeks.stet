@@ -63,7 +63,7 @@ export query show(
     (access.visible(db, user, employee_id), date.monday(), today_in(zone, now))
   check_in_range(employee, monday, today)
   saved = employee.sheet(db, monday)
-  timesheet = employee.timesheet(db, today)
+  (timesheet, terms) = (employee.timesheet(db, today), employee.agreement.terms)
   earlier = timesheet.weeks_so_far().filter(week => week.monday < monday)
   ShownWeek {
     version: Version(employee, monday, saved),
@@ -72,16 +72,12 @@ export query show(
     status: saved.status,
     entries: saved.entries,
     history: saved.history.map(event => history_line(db, event)),
-    balance_before: accepted_ledger(employee.agreement.terms, earlier, today).balance,
+    balance_before: accepted_ledger(terms, earlier, today).balance,
     unaccepted_before: earlier.count(week => week.status is not :accepted),
     suggestions: suggestions_for(timesheet, monday),
     today,
-    previous: if monday > employee.agreement.terms.first_week {
-      weeks_after(monday, -1)
-    } else {
-      none
-    },
-    next: if monday < last_open_week(today) { weeks_after(monday, 1) } else { none },
+    previous: if monday > terms.first_week { weeks_after(monday, -1) } else { none },
+    next: if monday < last_open_week(terms, today) { weeks_after(monday, 1) } else { none },
   }
 }
 
@@ -164,7 +160,9 @@ pub fn check_in_range(employee: Employee, monday: Date, today: Date) {
     fail calls.invalid("That week is before the agreement starts.")
   }
 
-  if monday > last_open_week(today) { fail calls.invalid("That week is over a year away.") }
+  if monday > last_open_week(employee.agreement.terms, today) {
+    fail calls.invalid("That week is over a year away.")
+  }
 }
 
 // Someone who hands in on Friday may well type 0 for the weekend, so that isn't refused.
