@@ -51,6 +51,23 @@ test "a lead can't decide on a week that changed after they opened it, even if i
   })
 }
 
+test "after fifty times, only a lead can give a week back, and it can still be corrected" {
+  play(() => {
+    (lea, ann) = lea_and_ann()
+    ann.hand_in("2027-02-01", "8 8 8 8 8")
+    for _ in 0..50 {
+      ann.client.send(Server.weeks.take_back(opened(ann)))
+      ann.hand_in("2027-02-01", "8 8 8 8 8")
+    }
+
+    expect ann.client.send(Server.weeks.take_back(opened(ann))) fails e
+      and e.message.contains("ask your lead to return it")
+    lea.client.send(Server.reviews.send_back(opened(ann), "As you asked."))
+    ann.hand_in("2027-02-01", "9 8 8 8 8")
+    lea.accept(ann, "2027-02-01")
+  })
+}
+
 test "a week is decided on once, and only an accepted one is reopened" {
   play(() => {
     (lea, ann) = lea_and_ann()
