@@ -53,3 +53,9 @@ pub fn Sheet.is_successor_of(self, before: Sheet) -> Bool {
     and @history.size >= before.history.size
     and @history[..before.history.size] == before.history
 }
+
+// Each change rewrites the whole history. So once that's this long, it only grows by a lead's
+// decisions, and one hand-in after each.
+pub const long_history = 100
+
+pub fn Sheet.lines_once_handed_in(self) -> Int { @history.size + if @is_editable() { 1 } else { 0 } }

@@ -7,7 +7,7 @@ import server/saved_state
 import server/store
 import ../share/terms { Agreement }
 import ./roles { Role }
-import ./sheet { Party, Sheet, may_change }
+import ./sheet { Party, Sheet, long_history, may_change }
 
 // A form shows the message that follows each `where`.
 pub type UserName = Text
@@ -108,6 +108,14 @@ pub State is saved_state.Stored {
       leaves_a_trace,
     )
     proved require kept_trace
+
+    stays_small = sheets.all_changes(before.sheets, (key, old_row, new_row) => {
+      most = max(long_history + 1, (inside(old_row) else Sheet {}).lines_once_handed_in())
+      key.0 != tx.user_id or (inside(new_row) else Sheet {}).lines_once_handed_in() <= most
+    })
+
+    kept_small = tx.keeps_rule("nobody grows their own week's history without end", stays_small)
+    proved require kept_small
   }
 
   // A balance finds its weeks by their Mondays, from the first week on, so it would silently leave

@@ -118,6 +118,14 @@ test "a week and its history stay, and each change is a new revision" {
     == ""
 }
 
+test "nobody grows their own week's history without end" {
+  for (lines, allowed) in [(100, "ann"), (101, "")] {
+    var taken_back = sheet_at(:draft, 2)
+    taken_back.history = List.filled(lines, taken_back.history[0])
+    expect who_may(with_sheet(:handed_in), db => put_sheet(edit db, taken_back)) == allowed
+  }
+}
+
 fn put_first_week(edit db: State, employee_id: Str, first_week: Str, owner: Str) {
   agreed = full_time("lea", first_week)
   agreement = Agreement { terms: agreed.terms, first_schedule: agreed.schedule }
