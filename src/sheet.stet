@@ -58,4 +58,6 @@ pub fn Sheet.is_successor_of(self, before: Sheet) -> Bool {
 // decisions, and one hand-in after each.
 pub const long_history = 100
 
-pub fn Sheet.lines_once_handed_in(self) -> Int { @history.size + if @is_editable() { 1 } else { 0 } }
+pub fn Sheet.lines_once_handed_in(self) -> Int {
+  @history.size + if @is_editable() { 1 } else { 0 }
+}

@@ -9,7 +9,7 @@ import ../share/week { Day, Entries, days_of }
 import ./access { Employee }
 import ./account
 import ./plan { PlannedDay }
-import ./sheet { Event, Sheet, Status, Step }
+import ./sheet { Event, Sheet, Status, Step, long_history }
 import ./standing
 import ./state { State }
 import ./timesheet { Timesheet, accepted_ledger, last_open_week }
@@ -103,7 +103,17 @@ export mutation save(
   change: Edit<Entries>,
   intent: Intent,
 ) -> Entries {
-  claim if succeeds { db.saved_sheet(tx.user_id, date.monday())?.entries == result }
+  spec before = (old db).saved_sheet((old tx).user_id, date.monday()) else Sheet {}
+  claim if succeeds {
+    before.is_editable()
+      and db.saved_sheet(tx.user_id, date.monday()) is some(after)
+      and after.entries == result
+      and after.status == (if intent is :hand_in { Status.handed_in } else { before.status })
+      and after.is_successor_of(before)
+      and after.lines_once_handed_in() == before.lines_once_handed_in()
+  }
+
+  claim if succeeds and (old db).is_valid() { db.is_valid() }
 
   // No hours are saved for a day that hasn't come, whatever is due on it.
   spec days_gone = epoch_day(today_in(zone, (old tx).now)) - epoch_day(date.monday())
@@ -114,6 +124,7 @@ export mutation save(
   (employee, monday, today) = (access.author(db, tx), date.monday(), today_in(zone, tx.now))
   check_in_range(employee, monday, today)
   var saved = employee.sheet(db, monday)
+  prove saved == before
   if not saved.is_editable() { fail calls.invalid(why_locked(saved.status)) }
 
   typed = change.over(saved.entries)
@@ -137,6 +148,11 @@ export mutation take_back(edit db: State, edit tx: Tx, seen: Seen<Version>) {
   if saved.is_editable() { fail calls.invalid("You already have this week back.") }
   if saved.status is :accepted { fail calls.invalid(why_locked(saved.status)) }
   seen.check_unchanged(Version(employee, monday, saved))
+  if saved.history.size >= long_history {
+    fail calls.invalid(
+      "This week has gone back and forth too often, so ask your lead to return it."
+    )
+  }
 
   saved.status = :draft
   saved.history.push(Event { step: :taken_back, by_id: tx.user_id, at: tx.now })
@@ -144,7 +160,9 @@ export mutation take_back(edit db: State, edit tx: Tx, seen: Seen<Version>) {
 }
 
 pub fn put_revision(edit db: State, employee: Employee, monday: Date, take changed: Sheet) {
-  claim db.saved_sheet(employee.id, monday)?.entries == (old changed).entries
+  claim db.saved_sheet(employee.id, monday) is some(saved)
+    and saved.revision == (old changed).revision + 1
+    and saved == Sheet { ..old changed, revision: saved.revision }
 
   changed.revision += 1
   db.sheets.put((employee.id, monday), Private(employee.id, changed))
