@@ -33,7 +33,7 @@ test "an employee and their lead see the same figures, from accepted weeks alone
       expect tab.texts(css(".stats dd")).join(" | ")
         == "−2:04 | 2 past weeks not accepted yet | Feb 2 | 27 days ago | Mar 16 | In 15 days"
       expect tab.texts(css(".notices p")) == [
-        "If the hours entered so far are accepted, the deadline will move to Apr 6, 2027.",
+        "If the hours entered so far are accepted, the deadline will move to Apr 6, 2027. That leaves out returned weeks, which may change it.",
         "The week of Feb 8 was returned.",
       ]
       expect rows_of(tab, 6, ".weeks") == [
