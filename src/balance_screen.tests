@@ -47,6 +47,34 @@ test "an employee and their lead see the same figures, from accepted weeks alone
   })
 }
 
+test "a promised deadline comes true, unless the screen said what it left out" {
+  play(() => {
+    lea = colleague("Lea", :lead)
+    ann = lea.hire("Ann", opening: 60)
+    ann.hand_in("2027-02-15", "6 8 8 8 8")
+
+    // The earlier week is left as a draft, handed in, accepted or reopened.
+    (hours, steps) = (each("8 8 8 8 8", "8 8 8 8 11", "5 8 8 8 8"), each(0..4))
+    ann.save("2027-02-08", hours, if steps > 0 { :hand_in } else { :keep })
+    if steps > 1 { lea.accept(ann, "2027-02-08") }
+    if steps > 2 {
+      lea.client.send(Server.reviews.reopen(Seen.of(ann.week("2027-02-08").version), "Sure?"))
+    }
+
+    tab = ann.client.open_tab("/")
+    promise = copy (tab.texts(css(".notices .primary")).first() else return)
+    if ann.week("2027-02-08").status is :draft | :returned { ann.hand_in("2027-02-08", hours) }
+    for monday in ["2027-02-08", "2027-02-15"] {
+      if ann.week(monday).status is :handed_in { lea.accept(ann, monday) }
+    }
+
+    wait(4s)
+    deadline = tab.texts(css(".stats dd"))[4]
+    expect promise.contains("move to {deadline},") or promise.contains("leaves out")
+    expect steps == 3 or not promise.contains("leaves out")
+  })
+}
+
 test "an open screen follows an acceptance" {
   play(() => {
     (lea, ann) = anns_february()
