@@ -166,6 +166,9 @@ view Notices(overview: Overview) {
     if overview.preview is some(preview) and preview.ledger.deadline != @deadline {
       <p class="alert primary">
         "If the hours entered so far are accepted, the deadline will move to {locale.date(preview.ledger.deadline)}."
+        if overview.weeks.any(week => week.status is :returned) {
+          " That leaves out returned weeks, which may change it."
+        }
       </p>
     }
     if @owed.first() is some(oldest) {

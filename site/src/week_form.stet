@@ -65,7 +65,7 @@ pub view WeekForm(week: ShownWeek) {
     <small class="muted">
       "Type hours as 7:30 or 7.5. Time off is for holidays and sickness, so enter 0 for a day that you take from your balance."
       if not week.suggestions.is_empty() {
-        " What to aim for counts all your saved hours as if they were accepted."
+        " What to aim for counts your saved hours as if they were accepted, except in returned weeks."
       }
     </small>
     <label>"Note for your lead" <textarea value={edit @draft.note}></textarea></label>
