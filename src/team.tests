@@ -52,6 +52,19 @@ test "withdrawing an invitation takes that person off their lead's team" {
   })
 }
 
+test "someone whose lead's invitation is withdrawn is told that they need a lead" with test_tabs {
+  play(() => {
+    (admin, ann) = (signed_in("admin"), colleague("Ann"))
+    admin.send(Server.people.invite("Lea", "lea@example.com", :lead))
+    id = copy (admin.send(Server.people.list()).last() else panic("she's listed")).id
+    admin.send(Server.agreements.set_up(ann.id, full_time(id)))
+    admin.send(Server.people.withdraw(id))
+
+    tab = ann.client.open_tab("/")
+    expect tab.is_visible("40:00 a week · Back to zero within 6 weeks · Needs a lead")
+  })
+}
+
 test "the team's screen lists the oldest week and the most pressing balance first" with test_tabs {
   play(() => {
     (lea, ann) = lea_and_ann()
