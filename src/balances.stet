@@ -4,7 +4,6 @@ import server/backend { Now, ServerZone, User }
 import ../share/terms { Terms, weekly_minutes }
 import ./access
 import ./access { Employee }
-import ./account
 import ./sheet { Status }
 import ./standing
 import ./standing { Standing }
@@ -30,7 +29,7 @@ pub data Overview {
   employee_id: Text,
   name: Text,
   is_own: Bool,
-  lead_name: Text,
+  lead_name: Text?,  // It's none if their lead's invitation was withdrawn.
   terms: Terms,
   weekly_minutes: Int,
   today: Date,
@@ -100,7 +99,7 @@ fn overview(db: State, employee: Employee, today: Date) -> Overview {
     employee_id: employee.id,
     name: employee.name,
     is_own: employee.is_caller,
-    lead_name: account.name_of(db, terms.lead_id),
+    lead_name: db.names.get(terms.lead_id),
     terms,
     weekly_minutes: weekly_minutes(
       employee.agreement.schedule_for(max(today.monday(), terms.first_week))

@@ -27,7 +27,8 @@ pub view Balance(overview: Overview) {
     <hgroup>
       <h1 class="row">{@heading}<OutlookBadge outlook={overview.accepted.outlook}/></h1>
       <p>
-        "{clock(overview.weekly_minutes)} a week · Back to zero within {@limit} · Led by {overview.lead_name}"
+        "{clock(overview.weekly_minutes)} a week · Back to zero within {@limit} · "
+        if overview.lead_name is some(name) { "Led by {name}" } else { "Needs a lead" }
       </p>
     </hgroup>
     if overview.is_own {
