@@ -46,6 +46,18 @@ test "the totals follow the typing, and stay the same once the week is handed in
   })
 }
 
+test "a crossing's mark is explained without a mouse" {
+  play(() => {
+    (_, ann) = lea_and_ann()
+    tab = ann.client.open_tab("/weeks/{ann.id}/2027-02-01")
+    expect not tab.is_visible("Touches or crosses zero")
+    for button in ["Fill blank days as due", "Hand in"] {
+      tab.click(button)
+      expect tab.is_visible("Touches or crosses zero")
+    }
+  })
+}
+
 test "a mistake is explained, and what was typed stays" {
   play(() => {
     tab = lea_and_ann().1.client.open_tab("/")
