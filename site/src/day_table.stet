@@ -94,15 +94,19 @@ view DayName(date: Date, is_today: Bool) {
 view DayBalance(row: DayRow) {
   <span class="day-balance">
     if row.is_crossing {
-      <span
-        class="crossing"
-        role="img"
-        aria-label="Reaches zero on {weekday_name(row.date)}"
-        data-tip="Touches or crosses zero"
-      >
+      <span class="crossing" role="img" aria-label="Reaches zero on {weekday_name(row.date)}">
         <Icon name={icons.circle_dot}/>
       </span>
     }
     <Signed minutes={row.balance}/>
   </span>
+}
+
+// A phone shows no balances, and so no marks.
+pub view CrossingKey(rows: [DayRow]) {
+  if rows.any(row => row.is_crossing and row.difference is not none) {
+    <p class="muted wide-only">
+      <small class="day-balance"><Icon name={icons.circle_dot}/>"Touches or crosses zero"</small>
+    </p>
+  }
 }

@@ -10,13 +10,14 @@ import ../../share/hours { DayHours, Hours, clock }
 import ../../share/week { DayEntry, Entries, TimeOff, days_of }
 import ../../src/plan { PlannedDay }
 import ../../src/weeks { ShownWeek }
-import ./day_table { DayCell, Totals, day_columns, day_rows }
+import ./day_table { CrossingKey, DayCell, Totals, day_columns, day_rows }
 
 pub view WeekForm(week: ShownWeek) {
   var draft = Draft.of(week.entries)
   live monday = week.version.monday
   live typed = readable_part(@draft)
-  live table = data_table.table(day_rows(week, @typed), row => "{row.date}", day_columns())
+  live rows = day_rows(week, @typed)
+  live table = data_table.table(@rows, row => "{row.date}", day_columns())
 
   task keep_unsaved_hours {
     run while form_state.is_dirty("week")
@@ -62,6 +63,7 @@ pub view WeekForm(week: ShownWeek) {
         }
       }
     </data_table.Table>
+    <CrossingKey rows={@rows}/>
     <small class="muted">
       "Type hours as 7:30 or 7.5. Time off is for holidays and sickness, so enter 0 for a day that you take from your balance."
       if not week.suggestions.is_empty() {

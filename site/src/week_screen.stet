@@ -6,7 +6,7 @@ import time { Date }
 import extra/data_table
 import ../../src/sheet { Step }
 import ../../src/weeks { HistoryLine, ShownWeek }
-import ./day_table { DayCell, Totals, day_columns, day_rows }
+import ./day_table { CrossingKey, DayCell, Totals, day_columns, day_rows }
 import ./labels { StatusBadge, week_span }
 import ./layout { Shell }
 import ./week_form { WeekForm }
@@ -68,7 +68,8 @@ view WeekHeader(week: ShownWeek) {
 }
 
 view EnteredWeek(week: ShownWeek) {
-  live table = data_table.table(day_rows(week, week.entries), row => "{row.date}", day_columns())
+  live rows = day_rows(week, week.entries)
+  live table = data_table.table(@rows, row => "{row.date}", day_columns())
 
   <Totals week={week} entries={week.entries}/>
   <data_table.Table table={@table} label="Days" class="days" cards={false}>
@@ -83,6 +84,7 @@ view EnteredWeek(week: ShownWeek) {
       }
     }
   </data_table.Table>
+  <CrossingKey rows={@rows}/>
   if not week.entries.note.is_blank() {
     <p class="note"><b>"{week.employee_name}'s note: "</b>{week.entries.note}</p>
   }
