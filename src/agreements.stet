@@ -39,6 +39,10 @@ export query show(
     access.may_see(db, User.of_staff(staff), employee_id)
   }
 
+  claim if succeeds {
+    result.agreed?.terms == db.saved_agreement(employee_id)?.terms
+  }
+
   ShownAgreement {
     agreed: access.agreement_to_edit(db, User.of_staff(staff), employee_id).map(it => Agreed(it)),
     name: account.name_of(db, employee_id),

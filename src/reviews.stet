@@ -7,7 +7,7 @@ import ../share/week { Day, days_of }
 import ./access
 import ./access { Employee }
 import ./sheet { Event, Sheet, Status }
-import ./state { State }
+import ./state { SheetKey, State }
 import ./today { today_in }
 import ./weeks { Version, check_in_range, put_revision }
 
@@ -36,6 +36,14 @@ export mutation accept(
   claim if succeeds {
     (old db).saved_agreement(seen.value.employee_id) is some(agreed)
       and agreed.schedule_for(seen.value.monday) == seen.value.schedule
+  }
+
+  // Nor any other week along with it.
+  claim if succeeds {
+    every key: SheetKey {
+      key == (seen.value.employee_id, seen.value.monday)
+        or db.saved_sheet(key.0, key.1) == (old db).saved_sheet(key.0, key.1)
+    }
   }
 
   (employee, monday) = (access.overseen(db, tx, seen.value.employee_id), seen.value.monday)

@@ -52,7 +52,8 @@ export query show(
   claim if succeeds { access.may_see(db, user, employee_id) }
 
   // The version that a lead sends back to accept a week names the very hours that they were shown.
-  claim if succeeds and db.saved_sheet(employee_id, date.monday()) is some(saved) {
+  claim if succeeds {
+    saved = db.saved_sheet(employee_id, date.monday()) else Sheet {}
     result.version.employee_id == employee_id
       and result.version.monday == date.monday()
       and result.version.revision == saved.revision
