@@ -4,17 +4,21 @@
 The brief leaves these open. Each has the answer that the app gives today.
 
 - **Which balance should the first suggestion clear?** It clears the accepted one, as the brief seems to ask. So until a week is accepted, it asks again for minutes that were already made up, and it can then slow to a pace that misses a deadline which was within reach. It says to go by the preview, which also counts the entered hours, whenever those change the balance. The screen could open on the preview instead.
-- **What follows a missed deadline?** Nothing is forfeited, and weeks can still be handed in. The employee and their lead both see that it's overdue, until an accepted week reaches zero.
-- **May a week be accepted before an earlier one?** Yes. The earlier week counts for nothing until it's accepted too, and the balance's screen says that it's missing. Accepting it can move the last crossing, and so the deadline.
+- **What follows a missed deadline?** Nothing is forfeited, and weeks can still be handed in. The employee and their lead both see that it's overdue, until an accepted week reaches zero. Nothing then shows that it was missed.
+- **May a week be accepted before an earlier one?** Yes. The earlier week counts for nothing until it's accepted too, and the balance's screen says that it's missing. Accepting it can move the last crossing, and so the deadline. But someone who never hands in a week of −40:00 can stay "At zero", with a deadline that keeps moving. Weeks could have to be accepted in order instead.
 - **Does a balance that rests at zero through weeks that aren't accepted keep touching zero?** No. Only the days of accepted weeks are judged, so handing in nothing doesn't put off a deadline.
 - **Has a week changed if its contracted hours were changed, and then changed back?** No, so its lead can still accept it, with just the hours and the contract that they saw.
+- **How long may a suggestion make a short day?** Up to ten hours, like any other, even if half of it is time off. It could be held to two hours over what's due instead.
+- **Who may disable or enable an employee?** Any lead, even for another team's employee, or one whom an admin disabled. It could be just their own lead or an admin.
+- **May a leaver's week be reopened?** Yes, though it then stays out of their balance until they're enabled and hand it in again. That could be refused instead.
+- **May the first week move past a week that's handed in?** Yes, with no warning. That week is kept, but nobody sees it unless the first week moves back. That could be refused instead.
 
 ## Rules that always hold
 
 ### Who may see and do what
 - An **employee** sees their own agreement, weeks and balance, and nobody else's. Only they can enter their hours, hand in a week or take it back.
 - A **team lead** also sees those of the people they lead, including drafts. They accept, return and reopen those people's weeks, and change their agreements. They can set up an agreement for anyone who has none.
-- Any lead sees every account's name and email address, and can invite or disable an employee.
+- Any lead sees every account's name and email address, and can invite, disable or enable an employee.
 - An **admin** can do for everyone what a lead does for their team, and gives out the roles.
 - Nobody decides on their own week or writes their own agreement, not even an admin.
 - A lead who loses the role, or hands someone to another lead, loses sight of them at once.
@@ -49,4 +53,4 @@ The brief leaves these open. Each has the answer that the app gives today.
 - If the balance can't be cleared by the deadline, the suggestion runs to the end of the first week by which it can, up to the 52nd week after this one, or after a first week that's still to come.
 - The preview leaves out returned weeks. The hours to aim for on a week's form follow the preview, so that minutes which were already made up aren't asked for again.
 - A balance that isn't zero is "due soon" from seven days before its deadline. It's "out of reach" if the workdays up to then are too few, and the preview doesn't get to zero in time either.
-- Withdrawing an invitation removes that person's agreement. A disabled account keeps its weeks.
+- Withdrawing an invitation removes that person's agreement. Anyone whom they were to lead is told that they need a lead. A disabled account keeps its weeks.

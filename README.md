@@ -22,13 +22,14 @@ People can also join by themselves, unless share/joining.stet says otherwise. Ad
 |-|-|
 | The balance that's sent to the balance's screen and the team's is the opening balance, plus what each saved week that's accepted comes to against the contracted hours that it was accepted with. A week that begins after today is left out, which can only happen if the server's clock is set back (src/balances.stet, src/team.stet, src/timesheet_rules.stet) | The preview, each week's own totals, the balance on a week's form, and which date today is |
 | Its days are those of accepted weeks alone, each once and in order, and none that has ended is missing. A day is a crossing exactly when it ends at zero, or on the other side of zero from where it began. The last crossing is the last of those (src/timesheet_rules.stet, share/balance.stet) | The chart |
-| The deadline is the agreed number of weeks after the last crossing, or from the first week's start if there's none. Overdue, Out of reach and Due soon are each given exactly when they apply (share/balance.stet, src/standing.stet) | Who is listed on a team's screen and in what order, and the counts of weeks that are waiting or behind |
-| A suggestion adds up exactly to the balance beside it, and is spread evenly. It never goes the wrong way, below no work at all, or above ten hours or an hour over what's due, whichever is more (src/plan.stet, src/standing.stet) | The hours to aim for on a week's form |
-| Its days are the remaining workdays, with none skipped and with what's due on each. It ends by the deadline whenever it can, and otherwise with the first week by which it can. There's none only if a year of workdays is too few (src/plan.stet, src/timesheet_rules.stet) | Looking up which contracted hours apply to a week, which the claims share with the code |
-| Accepting succeeds only for the revision and the contracted hours that the lead sends, and keeps both its hours and that contract. A saved week is shown along with its own revision, and no mutation changes a week without making a new one (src/reviews.stet, src/weeks.stet, src/state.stet) | That the page sends the revision that was opened, and that an unchanged week is accepted |
-| In every mutation, only an employee changes their own hours. Only their lead or an admin accepts or reopens a week or changes an agreement, and never their own (src/state.stet) | The rules' lookup of who someone's lead is, that fair requests succeed, the checks on dates and blank days, and the refusals' words |
-| In every mutation, an accepted week changes only by being reopened, no week or history is lost, and a balance's start stays fixed while a week is accepted (src/state.stet) | Crashes, restarts, lost replies and races. The gate tries each race in only a few orders, and `stet test src/reviews.tests --for 1m` tries many more |
-| The queries for a balance, a week, an agreement and a team only answer about the caller, or someone whom they lead or are an admin over. Apart from the store's rules, only `access.find` opens saved hours (src/access.stet) | That no other reply, count or refusal gives away a colleague's hours, and that someone who has left is refused everywhere |
+| The deadline is the agreed number of weeks after the last crossing, or from the first week's start if there's none. Overdue, Out of reach and Due soon follow NOTES.md's rules, and no workday up to the deadline is too far off to count (share/balance.stet, src/standing.stet, src/timesheet.stet) | The preview's balance and deadline, which Out of reach depends on. Who is listed on a team's screen and in what order, and the counts of weeks that are waiting or behind |
+| A suggestion adds up exactly to the balance that it's for, and is spread evenly. It never goes the wrong way, below no work at all, or above ten hours or an hour over what's due, whichever is more (src/plan.stet, src/standing.stet) | The hours to aim for on a week's form, and that keeping to them day by day meets the deadline |
+| Its days are the remaining workdays, with none skipped and with what's due on each. It ends by the deadline whenever those days can clear that balance, and otherwise with the first week by which it can. There's none only if a year of workdays is too few (src/plan.stet, src/timesheet_rules.stet) | Looking up which contracted hours apply to a week, which the claims share with the code |
+| Accepting succeeds only for the revision and the contracted hours that the lead sends, keeps both its hours and that contract, and changes no other week. A week is shown along with its own revision, and no mutation changes a week without making a new one (src/reviews.stet, src/weeks.stet, src/state.stet) | That the page sends the revision that was opened, that an unchanged week is accepted, and that no other mutation accepts one |
+| Saving a week never stores hours for a day that hasn't come (src/weeks.stet) | That what's saved is what was typed |
+| In every mutation, only an employee changes their own hours. Only their lead or an admin accepts or reopens a week or changes an agreement, and never their own (src/state.stet) | The roles' ranks, the rules' lookup of who someone's lead is, that fair requests succeed, the checks on dates and blank days, and the refusals' words |
+| In every mutation, an accepted week changes only by being reopened, no week or history is lost, nobody grows their own week's history without end, and a balance's start stays fixed while a week is accepted (src/state.stet) | Crashes, restarts, lost replies and races. The gate tries each race in only a few orders, and `stet test src/reviews.tests --for 1m` tries many more |
+| The queries for a balance, a week, an agreement and a team only give the accepted balance, a week's entries or the terms of the caller, or of someone whom they lead or are an admin over. Apart from the store's rules, only `access.find` opens saved hours (src/access.stet) | That nothing else in a reply or a refusal gives away a colleague's hours, and that someone who has left is refused everywhere |
 
 These are checked at run time, and a change that breaks one isn't saved (src/state.stet):
 - An agreement starts on a Monday. A week is saved under its employee and a Monday, and no accepted week is before the first week. A new release checks the saved rows too. It's proved that these checks keep all the rows that way, and the proofs of what the screens are sent rely on it.
@@ -53,6 +54,6 @@ For a hosting service, run `stet release --verify --target x86_64-linux-gnu` and
 - HOST=0.0.0.0 serves other machines, and PORT is 8080 by default. HOSTS lists the names that people call it by, separated by commas, such as notes.example.com or a router's nas.lan or nas.fritz.box. The server refuses any other, apart from an address or a local name such as localhost.
 - STET_BEHIND_PROXY=https says that a proxy in front of it handles TLS. With no proxy, as on a local network, set it to `none`. Passwords and cookies then travel unencrypted.
 - DATA is the folder that it saves in, which has to be on a disk that lasts. After the first start, set DATA_THERE=1, so that it won't start empty if that disk is missing. Back it up with `out/backup --from FOLDER --to NEW_FOLDER`, and never with cp.
-- TZ is the workplace's time zone, such as Europe/Berlin, which decides when a day ends. It needs that zone's file on the machine. Without it, the server uses the machine's own zone.
+- TZ is the workplace's time zone, such as Europe/Berlin, which decides when a day ends. The server won't start if the machine has no file for that zone. If TZ isn't set, it uses the machine's own zone.
 - ADMIN_EMAIL and ADMIN_PASSWORD add an admin. Use an address that's yours, since its mail can reset the password. If no admin can sign in, a new address adds another.
 - SMTP is the mail relay's HOST:PORT, and SMTP_LOGIN is user:password@HOST if it needs a login. MAIL_FROM is the sender's address, and SITE_URL is where a mail's links lead.
