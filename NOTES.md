@@ -4,10 +4,7 @@
 The brief leaves these open. Each has the answer that the app gives today.
 
 - **Which balance should the first suggestion clear?** It clears the accepted one, as the brief seems to ask. So until a week is accepted, it asks again for minutes that were already made up, and it can then slow to a pace that misses a deadline which was within reach. It says to go by the preview, which also counts the entered hours, whenever those change the balance. The screen could open on the preview instead.
-- **What follows a missed deadline?** Nothing is forfeited, and weeks can still be handed in. The employee and their lead both see that it's overdue, until an accepted week reaches zero. Nothing then shows that it was missed.
 - **May a week be accepted before an earlier one?** Yes. The earlier week counts for nothing until it's accepted too, and the balance's screen says that it's missing. Accepting it can move the last crossing, and so the deadline. But someone who never hands in a week of −40:00 can stay "At zero", with a deadline that keeps moving. Weeks could have to be accepted in order instead.
-- **Does a balance that rests at zero through weeks that aren't accepted keep touching zero?** No. Only the days of accepted weeks are judged, so handing in nothing doesn't put off a deadline.
-- **Has a week changed if its contracted hours were changed, and then changed back?** No, so its lead can still accept it, with just the hours and the contract that they saw.
 - **How long may a suggestion make a short day?** Up to ten hours, like any other, even if half of it is time off. It could be held to two hours over what's due instead.
 - **Who may disable or enable an employee?** Any lead, even for another team's employee, or one whom an admin disabled. It could be just their own lead or an admin.
 - **May a leaver's week be reopened?** Yes, though it then stays out of their balance until they're enabled and hand it in again. That could be refused instead.
@@ -25,7 +22,7 @@ The brief leaves these open. Each has the answer that the app gives today.
 - Someone who has only joined sees nobody's hours.
 
 ### Weeks
-- A lead can't accept a week that changed after they opened it, even if it was changed back. A change to its contracted hours counts too, unless that has been undone (see the open questions).
+- A lead can't accept a week that changed after they opened it, even if it was changed back. A change to its contracted hours counts too, but a contract that's changed and changed back doesn't stop them.
 - Only a week that's handed in can be accepted, and it's accepted with the hours that were handed in.
 - An accepted week never changes, unless a lead reopens it. It keeps the contracted hours that it was accepted with.
 - Every week is saved under its Monday, and no accepted week is before its agreement's first week.
@@ -34,12 +31,15 @@ The brief leaves these open. Each has the answer that the app gives today.
 ### The balance
 - Only accepted weeks move the balance. The first week and the opening balance can't be changed while any week is accepted.
 - A crossing is judged at the end of each day: the balance is then exactly zero, or on the other side of zero from the day before.
+- Only the days of accepted weeks can be crossings, so handing in nothing doesn't put off a deadline.
 - The deadline is the agreed number of weeks after the last crossing. A crossing on that day is in time.
+- A missed deadline is only flagged, and forfeits nothing. The employee and their lead see that it's overdue, until a crossing moves it.
 - The suggested minutes add up exactly to the balance being cleared.
 - Nobody is told to work less than nothing, or more than ten hours in a day. If over nine are due, the limit is one hour more than what's due.
 
 ## Other rules
 - A week runs from Monday to Sunday. Today is the date in the server's time zone.
+- If the server's clock or time zone is set back to before an accepted week, the balance leaves that week out until it begins again.
 - Until there's a crossing, the agreed weeks are counted from the start of the first week.
 - A week can be accepted before it's over. Its free days are only judged once they've ended, or today's once its hours are entered.
 - A new number of agreed weeks, from 1 to 52, applies at once. New contracted hours apply from a chosen week onward, which has to come after the last accepted one.
