@@ -3,10 +3,12 @@ import calls { Edit, Seen }
 import test_tabs { BrowserTab, css }
 import time { Date }
 import server/scenarios { TestClient }
+import ../share/balance { Ledger }
 import ../share/hours { DayHours, Hours }
 import ../share/terms { OpeningBalance, Schedule, Terms, WeekLimit }
 import ../share/week { DayEntry, Entries }
 import ./agreements { NewAgreement }
+import ./balances
 import ./people { invited }
 import ./reviews
 import ./roles { Role }
@@ -85,6 +87,15 @@ pub fn Colleague.hand_in(self, date: Str, hours: Str) { @save(date, hours, :hand
 pub fn Colleague.accept(self, employee: Colleague, date: Str) {
   week = @client.send(Server.weeks.show(employee.id, day(date)))
   @client.send(Server.reviews.accept(Seen.of(week.version)))
+}
+
+pub fn Colleague.reopen(self, employee: Colleague, date: Str) {
+  week = @client.send(Server.weeks.show(employee.id, day(date)))
+  @client.send(Server.reviews.reopen(Seen.of(week.version), "Is that right?"))
+}
+
+pub fn Colleague.ledger_of(self, employee: Colleague) -> Ledger {
+  @client.send(Server.balances.show(employee.id)).accepted.ledger
 }
 
 // Reads a table, with a line for each row.

@@ -92,6 +92,27 @@ test "a week that changes while a lead writes their reason isn't returned" {
   })
 }
 
+test "a week's row and its screen name the week in its way, until that one is accepted" {
+  play(() => {
+    (lea, ann) = lea_and_ann()
+    ann.save("2027-02-01", "0 0 0 0 0")
+    ann.hand_in("2027-02-08", "8 8 8 8 8")
+    notice = "The week of Feb 1 has to be accepted first."
+    tab = lea.client.open_tab("/team")
+    expect tab.has_text(css(".waiting li"), notice)
+    tab.click("Review Ann, Feb 8 – Feb 14")
+    expect tab.is_visible(notice) and tab.is_visible("Return…") and not tab.is_visible("Accept")
+    expect tab.attribute("The week of Feb 1", "href") == "/weeks/{ann.id}/2027-02-01"
+
+    ann.hand_in("2027-02-01", "0 0 0 0 0")
+    lea.accept(ann, "2027-02-01")
+    wait(4s)
+    expect not tab.is_visible(notice)
+    tab.click("Accept")
+    expect tab.texts(css(".balances .signed")) == ["−40:00"]
+  })
+}
+
 test "reopening a week takes it out of the balance" {
   play(() => {
     (lea, ann) = lea_and_ann()

@@ -5,6 +5,7 @@ import ./main { play }
 import ./office { Colleague, colleague, day, entries_of, full_time, lea_and_ann, schedule_of }
 import ./people
 import ./agreements
+import ./agreements { set_schedule }
 
 with scenarios
 
@@ -82,6 +83,74 @@ test "a week is decided on once, and only an accepted one is reopened" {
       expect lea.client.send(decision) fails e
         and e.message == "This week has already been accepted."
     }
+  })
+}
+
+test "a bad week can't be left out by accepting the ones after it" {
+  play(() => {
+    (lea, ann) = lea_and_ann()
+    ann.save("2027-02-01", "0 0 0 0 0")
+    ann.hand_in("2027-02-08", "8 8 8 8 8")
+    accepting = Server.reviews.accept(Seen.of(ann.week("2027-02-08").version))
+    refusal = "The week of Feb 1 has to be accepted first."
+    for client in [copy lea.client, signed_in("admin")] {
+      expect client.send(accepting) fails e and e.message == refusal
+    }
+
+    ann.hand_in("2027-02-01", "0 0 0 0 0")
+    expect lea.client.send(accepting) fails e and e.message == refusal
+    lea.accept(ann, "2027-02-01")
+    lea.client.send(accepting)
+
+    ledger = lea.ledger_of(ann)
+    expect ledger.balance == -40 * 60
+    expect ledger.last_crossing is none and ledger.deadline == day("2027-03-14")
+  })
+}
+
+test "a reopened week holds up the next, but accepted weeks after it still count" {
+  play(() => {
+    (lea, ann) = lea_and_ann()
+    mondays = ["2027-02-01", "2027-02-08", "2027-02-15", "2027-02-22"]
+    for monday in reverse mondays { ann.hand_in(monday, "9 8 8 8 8") }
+    for monday in mondays[..3] { lea.accept(ann, monday) }
+    lea.reopen(ann, "2027-02-08")
+    expect lea.ledger_of(ann).balance == 2 * 60
+    expect lea.accept(ann, "2027-02-22") fails e
+      and e.message == "The week of Feb 8 has to be accepted first."
+
+    ann.hand_in("2027-02-08", "9 8 8 8 8")
+    for monday in ["2027-02-08", "2027-02-22"] { lea.accept(ann, monday) }
+    expect lea.ledger_of(ann).balance == 4 * 60
+  })
+}
+
+test "a week with no contracted hours holds nothing up, so long as it's a draft" {
+  play(() => {
+    lea = colleague("Lea", :lead)
+    bo = lea.hire("Bo")
+    set_schedule(lea, bo, "2027-02-01", "0 0 0 0 0 0 0")
+    set_schedule(lea, bo, "2027-02-15", "8 8 8 8 8 0 0")
+    for monday in ["2027-02-15", "2027-02-22"] { bo.hand_in(monday, "8 8 8 8 8") }
+    lea.accept(bo, "2027-02-15")
+
+    bo.hand_in("2027-02-01", "2")
+    expect lea.accept(bo, "2027-02-22") fails e and e.message.contains("week of Feb 1 ")
+    lea.client.send(Server.reviews.send_back(opened(bo), "Weren't you on leave?"))
+    expect lea.accept(bo, "2027-02-22") fails e and e.message.contains("week of Feb 1 ")
+
+    bo.hand_in("2027-02-01", "2")
+    bo.client.send(Server.weeks.take_back(opened(bo)))
+    lea.accept(bo, "2027-02-22")
+  })
+}
+
+test "a week of time off still has contracted hours, so it has to be accepted" {
+  play(() => {
+    (lea, ann) = lea_and_ann()
+    ann.save("2027-02-01", "off off off off off")
+    ann.hand_in("2027-02-15", "8 8 8 8 8")
+    expect lea.accept(ann, "2027-02-15") fails e and e.message.contains("week of Feb 1 ")
   })
 }
 
