@@ -99,6 +99,14 @@ pub State is saved_state.Stored {
     kept_contract = tx.keeps_rule("a week is accepted with its contracted hours", as_contracted)
     proved require kept_contract
 
+    // This isn't an invariant, since reopening a week leaves a gap, and older data may have one.
+    in_order = sheets.all_changes(before.sheets, (key, _, new_row) => {
+      inside(new_row)?.status != :accepted or not after.is_held_up(key)
+    })
+
+    kept_order = tx.keeps_rule("no week is accepted while an earlier one is in the way", in_order)
+    proved require kept_order
+
     leaves_a_trace = sheets.all_changes(before.sheets, (_, old_row, new_row) => {
       inside(new_row) is some(changed) and changed.is_successor_of(inside(old_row) else Sheet {})
     })
@@ -174,6 +182,19 @@ fn State.is_in_place(self, key: SheetKey, row: Private<Sheet>) -> Bool {
   if saved.status is not :accepted { return true }
   stored = @agreements.get(key.0) else return false
   stored.read(reader) is some(agreed) and agreed.terms.first_week <= key.1
+}
+
+// Each earlier week has to be accepted, or else be a draft with no contracted hours.
+fn State.is_held_up(self, key: SheetKey) -> Bool {
+  agreed = inside(@agreements.get(key.0)) else return false
+  agreed.terms.first_week.through(key.1).any(date => {
+    if date.weekday() != 1 or date == key.1 { return false }
+    match inside(@sheets.get((key.0, date)))?.status else :draft {
+      :accepted => false
+      :handed_in | :returned => true
+      :draft => agreed.schedule_for(date).any(day => day.minutes > 0)
+    }
+  })
 }
 
 pub fn State.has_accepted_week(self, employee_id: Str) -> Bool {

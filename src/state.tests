@@ -56,8 +56,8 @@ fn sheet_at(status: Status, revision: Int, hours: Str = "8 8 8 8 9") -> Sheet {
   }
 }
 
-fn put_sheet(edit db: State, saved: Sheet, employee_id: Str = "ann") {
-  db.sheets.put((employee_id, day("2027-02-01")), Private(employee_id, saved))
+fn put_sheet(edit db: State, saved: Sheet, employee_id: Str = "ann", monday: Str = "2027-02-01") {
+  db.sheets.put((employee_id, day(monday)), Private(employee_id, saved))
 }
 
 fn with_sheet(status: Status, employee_id: Str = "ann") -> State {
@@ -94,6 +94,32 @@ test "not even an admin accepts their own week" {
 test "a week is accepted with its contracted hours" {
   part_time = Sheet { ..sheet_at(:accepted, 2), accepted_schedule: schedule_of("8 8 8 8 0 0 0") }
   expect who_may(with_sheet(:handed_in), db => put_sheet(edit db, part_time)) == ""
+}
+
+test "no week is accepted while an earlier one is in the way" {
+  (earlier, is_on_leave) = (each(Status.draft, :handed_in, :returned, :accepted), each(false, true))
+  var before = with_sheet(earlier)
+  put_sheet(edit before, sheet_at(:accepted, 1), monday: "2027-02-08")
+  put_sheet(edit before, sheet_at(:handed_in, 1), monday: "2027-02-15")
+  first_schedule = schedule_of(if is_on_leave { "0 0 0 0 0 0 0" } else { "0 0 0 0 0 0 0:01" })
+  agreement = Agreement { terms: full_time("lea").terms, first_schedule }.with_schedule(
+    day("2027-02-08"),
+    full_time("lea").schedule,
+  )
+  before.agreements.put("ann", Private("ann", agreement))
+
+  allowed = who_may(before, db => put_sheet(edit db, sheet_at(:accepted, 2), monday: "2027-02-15"))
+  is_clear = earlier is :accepted or (earlier is :draft and is_on_leave)
+  expect allowed == if is_clear { "lea admin" } else { "" }
+}
+
+test "a week that was never saved is in the way of accepting, but not of returning" {
+  var before = sample()
+  put_sheet(edit before, sheet_at(:handed_in, 1), monday: "2027-02-08")
+  for (status, allowed) in [(Status.accepted, ""), (:returned, "lea admin")] {
+    decided = sheet_at(status, 2)
+    expect who_may(before, db => put_sheet(edit db, decided, monday: "2027-02-08")) == allowed
+  }
 }
 
 test "someone with no agreement has no weeks" {
