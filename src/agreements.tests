@@ -68,8 +68,7 @@ test "the start can be corrected until a week is accepted, and the limit at any 
 test "new contracted hours apply from their week on, and never to an accepted one" {
   play(() => {
     (lea, ann) = lea_and_ann()
-    ann.hand_in("2027-02-08", "8 8 8 8 8")
-    lea.accept(ann, "2027-02-08")
+    lea.accept_as_due(ann, ["2027-02-01", "2027-02-08"])
     expect set_schedule(lea, ann, "2027-02-14", "6 6 6 6 0 0 0") fails e
       and e.message.starts_with("Accepted weeks keep their hours")
 

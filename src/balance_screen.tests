@@ -1,16 +1,14 @@
-import calls { Seen }
 import test_tabs { BrowserTab, css }
 import server/scenarios { becomes_true, kill, start, wait }
 import ./agreements
 import ./agreements { set_schedule }
 import ./main { play }
 import ./office { Colleague, colleague, full_time, lea_and_ann, rows_of }
-import ./reviews
 
 with scenarios, test_tabs
 
 // Ann opens at +1:00, crosses to −0:30 on February 2, and ends her accepted weeks at −2:04. Her
-// second week was returned, and her fourth, which would cross on February 23, is waiting.
+// second week was reopened, and her fourth, which would cross on February 23, is waiting.
 fn anns_february() -> (Colleague, Colleague) {
   lea = colleague("Lea", :lead)
   ann = lea.hire("Ann", opening: 60)
@@ -18,8 +16,8 @@ fn anns_february() -> (Colleague, Colleague) {
   ann.hand_in("2027-02-08", "8 8 8 8 18")
   ann.hand_in("2027-02-15", "off 7 8 8 7:26")
   ann.hand_in("2027-02-22", "9 10 8 8 8")
-  for monday in ["2027-02-01", "2027-02-15"] { lea.accept(ann, monday) }
-  lea.client.send(Server.reviews.send_back(Seen.of(ann.week("2027-02-08").version), "Friday?"))
+  for monday in ["2027-02-01", "2027-02-08", "2027-02-15"] { lea.accept(ann, monday) }
+  lea.reopen(ann, "2027-02-08")
   (lea, ann)
 }
 
@@ -51,15 +49,14 @@ test "a promised deadline comes true, unless the screen said what it left out" {
   play(() => {
     lea = colleague("Lea", :lead)
     ann = lea.hire("Ann", opening: 60)
+    lea.accept_as_due(ann, ["2027-02-01"])
     ann.hand_in("2027-02-15", "6 8 8 8 8")
 
     // The earlier week is left as a draft, handed in, accepted or reopened.
     (hours, steps) = (each("8 8 8 8 8", "8 8 8 8 11", "5 8 8 8 8"), each(0..4))
     ann.save("2027-02-08", hours, if steps > 0 { :hand_in } else { :keep })
     if steps > 1 { lea.accept(ann, "2027-02-08") }
-    if steps > 2 {
-      lea.client.send(Server.reviews.reopen(Seen.of(ann.week("2027-02-08").version), "Sure?"))
-    }
+    if steps > 2 { lea.reopen(ann, "2027-02-08") }
 
     tab = ann.client.open_tab("/")
     promise = copy (tab.texts(css(".notices .primary")).first() else return)
@@ -79,10 +76,12 @@ test "an open screen follows an acceptance" {
   play(() => {
     (lea, ann) = anns_february()
     tab = ann.client.open_tab("/")
+    lea.accept_as_due(ann, ["2027-02-08"])
+    expect becomes_true(4s, () => tab.is_visible("1 past week not accepted yet"))
     lea.accept(ann, "2027-02-22")
     wait(4s)
     expect tab.texts(css(".stats dd")).join(" | ")
-      == "+0:56 | 1 past week not accepted yet | Feb 23 | 6 days ago | Apr 6 | In 36 days"
+      == "+0:56 | Up to date | Feb 23 | 6 days ago | Apr 6 | In 36 days"
   })
 }
 
@@ -109,6 +108,7 @@ test "a deadline is missed the day after it, and a late acceptance makes that go
     tab = ann.client.open_tab("/")
     expect tab.is_visible("Overdue")
       and tab.has_text(css(".notices"), "had to reach zero by Mar 16")
+    lea.accept_as_due(ann, ["2027-02-08"])
     lea.accept(ann, "2027-02-22")
     expect becomes_true(4s, () => tab.is_visible("On track"))
   })
@@ -180,7 +180,8 @@ test "someone who works just what's suggested is at zero on its last day" {
     wait(24h * 11)
     ann.hand_in("2027-03-01", lengths[..5].join(" "))
     ann.hand_in("2027-03-08", lengths[5..].join(" "))
-    for monday in ["2027-03-08", "2027-03-01"] { lea.accept(ann, monday) }
+    lea.accept_as_due(ann, ["2027-02-01", "2027-02-08", "2027-02-15", "2027-02-22"])
+    for monday in ["2027-03-01", "2027-03-08"] { lea.accept(ann, monday) }
     tab = ann.client.open_tab("/")
     expect tab.texts(css(".stats dd"))[2..6].join(" | ") == "Mar 12 | Today | Apr 23 | In 42 days"
     expect tab.is_visible("At zero") and tab.is_visible("There's nothing to clear.")
@@ -265,6 +266,8 @@ test "a long history is charted from three months back, unless all of it is aske
   play(() => {
     (lea, ann) = (colleague("Lea", :lead), colleague("Ann"))
     lea.client.send(Server.agreements.set_up(ann.id, full_time(lea.id, "2026-06-01")))
+    set_schedule(lea, ann, "2026-06-08", "0 0 0 0 0 0 0")
+    set_schedule(lea, ann, "2027-02-22", "8 8 8 8 8 0 0")
     ann.hand_in("2026-06-01", "9 8 8 8 8")
     ann.hand_in("2027-02-22", "6 8 8 8 8")
     for monday in ["2026-06-01", "2027-02-22"] { lea.accept(ann, monday) }

@@ -89,6 +89,14 @@ pub fn Colleague.accept(self, employee: Colleague, date: Str) {
   @client.send(Server.reviews.accept(Seen.of(week.version)))
 }
 
+// Gets full-time weeks out of a later one's way, without moving the balance.
+pub fn Colleague.accept_as_due(self, employee: Colleague, mondays: [Str]) {
+  for monday in mondays {
+    employee.hand_in(monday, "8 8 8 8 8")
+    @accept(employee, monday)
+  }
+}
+
 pub fn Colleague.reopen(self, employee: Colleague, date: Str) {
   week = @client.send(Server.weeks.show(employee.id, day(date)))
   @client.send(Server.reviews.reopen(Seen.of(week.version), "Is that right?"))

@@ -9,9 +9,15 @@ test "the totals follow the typing, and stay the same once the week is handed in
   play(() => {
     (lea, ann) = lea_and_ann()
     ann.hand_in("2027-02-01", "9 8 8 8 8")
-    ann.hand_in("2027-02-08", "12 8 8 8 8")
+    lea.accept(ann, "2027-02-01")
+    lea.accept_as_due(ann, ["2027-02-08", "2027-02-15"])
     ann.hand_in("2027-02-22", "10 8 8 8 8")
-    for monday in ["2027-02-01", "2027-02-22"] { lea.accept(ann, monday) }
+    lea.accept(ann, "2027-02-22")
+
+    // This leaves a blank week between one that's waiting and one that's accepted.
+    for monday in ["2027-02-08", "2027-02-15"] { lea.reopen(ann, monday) }
+    ann.hand_in("2027-02-08", "12 8 8 8 8")
+    ann.save("2027-02-15", "_")
 
     tab = ann.client.open_tab("/weeks/{ann.id}/2027-02-15")
     tab.type("Hours on Monday", "7.5")
