@@ -4,7 +4,6 @@
 The brief leaves these open. Each has the answer that the app gives today.
 
 - **Which balance should the first suggestion clear?** It clears the accepted one, as the brief seems to ask. So until a week is accepted, it asks again for minutes that were already made up, and it can then slow to a pace that misses a deadline which was within reach. It says to go by the preview, which also counts the entered hours, whenever those change the balance. The screen could open on the preview instead.
-- **May a week be accepted before an earlier one?** Yes. The earlier week counts for nothing until it's accepted too, and the balance's screen says that it's missing. Accepting it can move the last crossing, and so the deadline. But someone who never hands in a week of −40:00 can stay "At zero", with a deadline that keeps moving. Weeks could have to be accepted in order instead.
 - **How long may a suggestion make a short day?** Up to ten hours, like any other, even if half of it is time off. It could be held to two hours over what's due instead.
 - **Who may disable or enable an employee?** Any lead, even for another team's employee, or one whom an admin disabled. It could be just their own lead or an admin.
 - **May a leaver's week be reopened?** Yes, though it then stays out of their balance until they're enabled and hand it in again. That could be refused instead.
@@ -24,6 +23,8 @@ The brief leaves these open. Each has the answer that the app gives today.
 ### Weeks
 - A lead can't accept a week that changed after they opened it, even if it was changed back. A change to its contracted hours counts too, but a contract that's changed and changed back doesn't stop them.
 - Only a week that's handed in can be accepted, and it's accepted with the hours that were handed in.
+- No week becomes accepted while an earlier one is in the way, whoever asks. From the first week on, every week is in the way until it's accepted, except a draft with no contracted hours. Time off doesn't take away contracted hours.
+- Accepted weeks after a gap, whether from reopening or from older data, stay accepted and still count.
 - An accepted week never changes, unless a lead reopens it. It keeps the contracted hours that it was accepted with.
 - Every week is saved under its Monday, and no accepted week is before its agreement's first week.
 - No week is deleted, and its history is only added to.
@@ -47,6 +48,7 @@ The brief leaves these open. Each has the answer that the app gives today.
 - Time off, such as a holiday or sickness, takes away all or half of what's due that day. Half is rounded in the employee's favor. A day that's taken off against the balance is entered as 0 hours.
 - Time off can be entered as far ahead as a suggestion can run, but hours can't be entered for a day that hasn't come. A 0 for such a day is saved as a blank if nothing is due on it.
 - A week can be handed in once it has begun and every day on which work is due has its hours.
+- Handing in, returning and reopening work in any order. If a week can't be accepted yet, the refusal, its row under "Weeks to review" and its screen all name the earliest week in the way.
 - Once a week's history has 100 lines, as after fifty take-backs, its employee can't take it back. Their lead can still return it.
 - Returning or reopening a week takes a reason. A reopened week goes back to its employee, and leaves the balance.
 - A remaining workday is one from today on that has work due and no hours entered, in a week that isn't handed in or accepted. The suggestion is spread evenly over them, and earlier days get the odd minutes.

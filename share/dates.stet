@@ -27,3 +27,8 @@ pub const weekday_names: [Str] = [
 ]
 
 pub fn weekday_name(date: Date) -> Str { weekday_names[date.weekday() - 1] }
+
+// Writes Feb 1, for the server's refusals. The page writes its own dates in the reader's locale.
+pub fn month_and_day(date: Date) -> Text {
+  "{time.month_names[date.month - 1].first_bytes(3)} {date.day}"
+}

@@ -25,7 +25,7 @@ data Worked { monday: Length, other_days: Length }
 type Action =
   | save(Monday, Worked)
   | hand_in(Monday, Worked)
-  | hand_in_and_accept(Monday, Worked)
+  | hand_in_and_accept_up_to(Monday, Worked)
   | take_back(Monday)
   | accept(Monday)
   | send_back(Monday)
@@ -65,9 +65,16 @@ fn Office.move(edit self, monday: Monday, from: Status, to: Status) {
     else => @lea.client.post_call(Server.reviews.send_back(seen, "No."))
   }
 
-  edit week = @model[Int(monday)]
-  expect reply.status() == if week.status == from { 200 } else { 400 }
-  if week.status == from { week.status = to }
+  is_held_up = to is :accepted and @in_the_way(monday) is not none
+  is_allowed = @model[Int(monday)].status == from and not is_held_up
+  expect reply.status() == if is_allowed { 200 } else { 400 }
+  if is_allowed { @model[Int(monday)].status = to }
+}
+
+// Every week here has contracted hours.
+fn Office.in_the_way(self, monday: Monday) -> Date? {
+  at = try @model[..Int(monday)].find_where(week => week.status is not :accepted)
+  day(Monday.all[at].text)
 }
 
 fn Office.change_contract(edit self, monday: Monday, due: Length) {
@@ -85,9 +92,11 @@ fn Office.act(edit self, action: Action) {
   match action {
     :save(monday, worked) => @enter(monday, worked, :keep)
     :hand_in(monday, worked) => @enter(monday, worked, :hand_in)
-    :hand_in_and_accept(monday, worked) => {
-      @enter(monday, worked, :hand_in)
-      @move(monday, :handed_in, :accepted)
+    :hand_in_and_accept_up_to(last, worked) => {
+      for monday in Monday.all[..Int(last) + 1] {
+        @enter(monday, worked, :hand_in)
+        @move(monday, :handed_in, :accepted)
+      }
     }
     :take_back(monday) => @move(monday, :handed_in, :draft)
     :accept(monday) => @move(monday, :handed_in, :accepted)
@@ -128,12 +137,15 @@ fn Office.compare(self) {
   earlier = @model[..2].filter(week => week.status is :accepted)
   expect third.balance_before == earlier.sum(week => week.minutes())
   expect third.unaccepted_before == 2 - earlier.size
+  expect third.in_the_way == @in_the_way(:third)
 
   led = @lea.client.send(Server.team.show())
   waiting = @model.count(week => week.status is :handed_in)
   expect (led.members[0].balance, some(led.members[0].deadline)) == @figures([:accepted])
   expect led.members[0].weeks_behind == 1 + @model.count(week => week.status is :draft | :returned)
   expect led.waiting.size == waiting
+  expect led.waiting.map(it => it.in_the_way)
+    == Monday.all.filter(it => @model[Int(it)].status is :handed_in).map(it => @in_the_way(it))
   expect @lea.client.send(Server.navigation.show()).weeks_waiting == waiting
 }
 

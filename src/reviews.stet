@@ -2,12 +2,13 @@
 import calls { Seen }
 import time { Date }
 import server/backend { ServerZone, Staff, Tx }
-import ../share/dates { weekday_name }
+import ../share/dates { month_and_day, weekday_name }
 import ../share/week { Day, days_of }
 import ./access
 import ./access { Employee }
 import ./sheet { Event, Sheet, Status }
 import ./state { SheetKey, State }
+import ./timesheet { Timesheet }
 import ./today { today_in }
 import ./weeks { Version, check_in_range, put_revision }
 
@@ -38,6 +39,11 @@ export mutation accept(
       and agreed.schedule_for(seen.value.monday) == seen.value.schedule
   }
 
+  // Nor one that an earlier week is in the way of.
+  claim if succeeds {
+    not db.is_held_up((seen.value.employee_id, seen.value.monday))
+  }
+
   // Nor any other week along with it.
   claim if succeeds {
     every key: SheetKey {
@@ -52,6 +58,7 @@ export mutation accept(
 
   // The agreement may have changed since the week was handed in.
   check_in_range(employee, monday, today)
+  check_in_order(employee.timesheet(db, today), monday)
   check_still_complete(days_of(monday, saved.entries, schedule), today)
 
   saved.history.push(Event { step: :accepted, by_id: tx.user_id, at: tx.now })
@@ -60,6 +67,11 @@ export mutation accept(
     status: :accepted,
     accepted_schedule: schedule,
   })
+}
+
+fn check_in_order(timesheet: Timesheet, monday: Date) {
+  earlier = timesheet.week_in_the_way(monday) else return
+  fail calls.invalid("The week of {month_and_day(earlier)} has to be accepted first.")
 }
 
 fn check_still_complete(days: [Day], today: Date) {

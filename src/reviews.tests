@@ -231,6 +231,25 @@ test "when a week is accepted just as its contract changes, exactly one of those
   })
 }
 
+test "a week isn't accepted once the one before has been reopened, even at the same moment" {
+  play(() => {
+    (lea, ann) = lea_and_ann()
+    lea.accept_as_due(ann, ["2027-02-01"])
+    ann.hand_in("2027-02-08", "8 8 8 8 9")
+    (admin, first, second) =
+      (signed_in("admin"), opened(ann), Seen.of(ann.week("2027-02-08").version))
+    replies = simulate(only: [], () => tasks.map_index(2, i => match i {
+      0 => lea.client.post_call(Server.reviews.accept(second))
+      else => admin.post_call(Server.reviews.reopen(first, "No."))
+    }))
+
+    (reopened, later) = (ann.week("2027-02-01"), ann.week("2027-02-08"))
+    is_accepted = later.status is :accepted
+    expect replies.map(reply => reply.status()) == [if is_accepted { 200 } else { 400 }, 200]
+    expect not is_accepted or later.history[1].at <= reopened.history[2].at
+  })
+}
+
 test "a week is accepted once, even if the server crashes or its disk fails" {
   play(() => {
     (lea, ann) = lea_and_ann()

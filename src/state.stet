@@ -185,10 +185,11 @@ fn State.is_in_place(self, key: SheetKey, row: Private<Sheet>) -> Bool {
 }
 
 // Each earlier week has to be accepted, or else be a draft with no contracted hours.
-fn State.is_held_up(self, key: SheetKey) -> Bool {
+pub fn State.is_held_up(self, key: SheetKey) -> Bool {
   agreed = inside(@agreements.get(key.0)) else return false
-  agreed.terms.first_week.through(key.1).any(date => {
-    if date.weekday() != 1 or date == key.1 { return false }
+  first_week = agreed.terms.first_week
+  first_week.through(key.1).any(date => {
+    if date.weekday() != first_week.weekday() or date == key.1 { return false }
     match inside(@sheets.get((key.0, date)))?.status else :draft {
       :accepted => false
       :handed_in | :returned => true

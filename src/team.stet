@@ -23,7 +23,8 @@ pub data TeamMember {
   weeks_behind: Int,  // Weeks that are over, and have yet to be handed in.
 }
 
-pub data WaitingWeek { employee_id: Text, name: Text, week: WeekSummary }
+// `in_the_way` is the earliest week that has to be accepted before this one.
+pub data WaitingWeek { employee_id: Text, name: Text, week: WeekSummary, in_the_way: Date? }
 
 pub data Team {
   members: List<TeamMember> = [],
@@ -89,6 +90,7 @@ fn waiting_weeks(employee: Employee, timesheet: Timesheet) -> List<WaitingWeek> 
     employee_id: employee.id,
     name: employee.name,
     week: WeekSummary(week),
+    in_the_way: timesheet.week_in_the_way(week.monday),
   })
 }
 

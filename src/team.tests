@@ -77,8 +77,12 @@ test "the team's screen lists the oldest week and the most pressing balance firs
     tab = lea.client.open_tab("/")
     expect tab.address() == "/team" and tab.texts(css("nav .badge")) == ["2 waiting"]
     expect tab.texts(css(".waiting b")) == ["Bo", "Ann"]
-    expect tab.texts(css(".waiting small"))
-      == ["Feb 8 – Feb 14 · 42:00 of 40:00", "Feb 15 – Feb 21 · 31:20 of 32:00"]
+    expect tab.texts(css(".waiting small")) == [
+      "Feb 8 – Feb 14 · 42:00 of 40:00",
+      "The week of Feb 1 has to be accepted first.",
+      "Feb 15 – Feb 21 · 31:20 of 32:00",
+      "The week of Feb 8 has to be accepted first.",
+    ]
     expect tab.texts(css(".waiting .signed")) == ["+2:00", "−0:40"]
     expect rows_of(tab, 7) == [
       "Bo | Out of reach | −25:00 | None yet | Mar 14, 2027 | 3 weeks | Lea",

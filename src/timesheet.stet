@@ -3,7 +3,7 @@ import time { Date, epoch_day, weekday_of }
 import ../share/balance { Ledger, Movement, ledger }
 import ../share/dates { monday_of, weeks_after }
 import ../share/hours { DayHours }
-import ../share/terms { Agreement, Terms }
+import ../share/terms { Agreement, Terms, weekly_minutes }
 import ../share/week { Day, DayEntry, days_of }
 import ./plan { Workday, are_in_order }
 import ./sheet { Sheet, Status }
@@ -51,6 +51,30 @@ fn Timesheet.weeks_between(self, first: Date, last: Date) -> List<Week> {
 
 pub fn Timesheet.weeks_so_far(self) -> List<Week> {
   @weeks_between(@agreement.terms.first_week, @today)
+}
+
+// The earliest week that has to be accepted before this one can be.
+pub fn Timesheet.week_in_the_way(self, monday: Date) -> Date? {
+  claim if result is some(found) { found < monday and @holds_up_later_weeks(found) }
+  claim every date: Date {
+    if date < (result else monday) { not @holds_up_later_weeks(date) }
+  }
+
+  var earlier = @agreement.terms.first_week
+  while earlier < monday {
+    invariant weekday_of(earlier) == weekday_of(@agreement.terms.first_week)
+    invariant earlier >= @agreement.terms.first_week
+    invariant every date: Date {
+      if date < earlier { not @holds_up_later_weeks(date) }
+    }
+
+    status = @sheets.get(earlier)?.status else :draft
+    is_on_leave = status is :draft and weekly_minutes(@agreement.schedule_for(earlier)) == 0
+    if status is not :accepted and not is_on_leave { return earlier }
+    earlier = weeks_after(earlier, 1)
+  }
+
+  none
 }
 
 // The furthest week ahead that can be entered or planned.

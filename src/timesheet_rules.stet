@@ -48,6 +48,15 @@ spec fn Timesheet.has_weeks(self, weeks: [Week], first: Date, last: Date) -> Boo
   }
 }
 
+// ## The order of accepting
+
+pub spec fn Timesheet.holds_up_later_weeks(self, date: Date) -> Bool {
+  (first_week, status) = (@agreement.terms.first_week, @sheets.get(date)?.status else :draft)
+  begins_a_week = date >= first_week and weekday_of(date) == weekday_of(first_week)
+  has_contracted_hours = @agreement.schedule_for(date).any(day => day.minutes > 0)
+  begins_a_week and (status is :handed_in | :returned or (status is :draft and has_contracted_hours))
+}
+
 // ## The balance
 
 // `State.invariants` sees to this for every timesheet that's read from the store.

@@ -34,6 +34,7 @@ pub data ShownWeek {
   history: List<HistoryLine>,
   balance_before: Int,  // This counts the earlier weeks that are accepted.
   unaccepted_before: Int,
+  in_the_way: Date?,  // The earliest week that has to be accepted before this one.
   suggestions: List<PlannedDay>,
   today: Date,
   previous: Date?,
@@ -75,6 +76,7 @@ export query show(
     history: saved.history.map(event => history_line(db, event)),
     balance_before: accepted_ledger(terms, earlier, today).balance,
     unaccepted_before: earlier.count(week => week.status is not :accepted),
+    in_the_way: timesheet.week_in_the_way(monday),
     suggestions: suggestions_for(timesheet, monday),
     today,
     previous: if monday > terms.first_week { weeks_after(monday, -1) } else { none },

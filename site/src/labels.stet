@@ -17,6 +17,11 @@ pub view Signed(minutes: Int) {
   </span>
 }
 
+pub view WeekInTheWay(employee_id: Text, monday: Date) {
+  <a href="/weeks/{employee_id}/{monday}">"The week of {short_date(monday)}"</a>
+  " has to be accepted first."
+}
+
 pub view StatusBadge(status: Status) {
   match status {
     :draft => <span class="badge">"Not handed in"</span>

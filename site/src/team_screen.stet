@@ -9,7 +9,7 @@ import ../../share/hours { clock }
 import ../../src/people { Person }
 import ../../src/standing { Outlook }
 import ../../src/team { TeamMember, WaitingWeek }
-import ./labels { OutlookBadge, Signed, week_span }
+import ./labels { OutlookBadge, Signed, WeekInTheWay, week_span }
 import ./layout { Shell }
 
 view TeamScreen() at "/team" in Shell {
@@ -54,6 +54,9 @@ view WaitingRow(waiting: WaitingWeek) {
       <small>
         "{week_span(@week.monday)} · {clock(@week.worked else 0)} of {clock(@week.due)}"
       </small>
+      if waiting.in_the_way is some(monday) {
+        <small><WeekInTheWay employee_id={waiting.employee_id} monday={monday}/></small>
+      }
     </div>
     <Signed minutes={@week.difference}/>
     <a

@@ -8,7 +8,7 @@ import ../../share/hours { clock }
 import ../../share/week { days_of }
 import ../../src/reviews { Reason }
 import ../../src/weeks { ShownWeek }
-import ./labels { week_span }
+import ./labels { WeekInTheWay, week_span }
 
 // The screen follows the employee's changes, which a lead could easily miss. So a decision is
 // always about the week as it was `opened`, until the lead says that they've seen the new one.
@@ -32,15 +32,19 @@ pub view Review(week: ShownWeek) {
   } else if week.status is :handed_in {
     <div class="row">
       <button class="end" on.click={@is_asking_why = true}>"Return…"</button>
-      <button
-        class="primary"
-        on.click={
-          await Server.reviews.accept(@seen)
-          finish("Accepted")
-        }
-      >
-        "Accept"
-      </button>
+      if week.in_the_way is some(monday) {
+        <p><WeekInTheWay employee_id={week.version.employee_id} monday={monday}/></p>
+      } else {
+        <button
+          class="primary"
+          on.click={
+            await Server.reviews.accept(@seen)
+            finish("Accepted")
+          }
+        >
+          "Accept"
+        </button>
+      }
     </div>
   } else if week.status is :accepted {
     <div class="row">
