@@ -210,6 +210,23 @@ test "someone who keeps to the suggestion, and saves each day, isn't told that i
   })
 }
 
+test "the screen opens on the preview, and the figures at the top stay the accepted ones" {
+  play(() => {
+    (lea, ann) = (colleague("Lea", :lead), colleague("Ann"))
+    agreed = full_time(lea.id, "2027-02-22", week_limit: 3, opening: -600)
+    lea.client.send(Server.agreements.set_up(ann.id, agreed))
+    ann.hand_in("2027-02-22", "9 9 9 9 9")
+    for tab in [ann.client.open_tab("/"), lea.client.open_tab("/team/{ann.id}")] {
+      expect tab.is_visible("Work 30 minutes more on each of the next 10 workdays.")
+      expect tab.texts(css(".stats dd"))[0] == "−10:00"
+      tab.click("Accepted weeks")
+      expect tab.is_visible("Work 60 minutes more on each of the next 10 workdays.")
+    }
+
+    expect lea.client.open_tab("/team").texts(css(".balances .signed")) == ["−10:00"]
+  })
+}
+
 test "a few minutes are cleared before the deadline" {
   play(() => {
     tab = colleague("Lea", :lead).hire("Ann", opening: 3).client.open_tab("/")
