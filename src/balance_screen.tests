@@ -3,7 +3,8 @@ import server/scenarios { becomes_true, kill, start, wait }
 import ./agreements
 import ./agreements { set_schedule }
 import ./main { play }
-import ./office { Colleague, colleague, full_time, lea_and_ann, rows_of }
+import ./office { Colleague, colleague, day_hours, full_time, lea_and_ann, rows_of }
+import ./weeks { Intent }
 
 with scenarios, test_tabs
 
@@ -224,6 +225,23 @@ test "the screen opens on the preview, and the figures at the top stay the accep
     }
 
     expect lea.client.open_tab("/team").texts(css(".balances .signed")) == ["−10:00"]
+  })
+}
+
+test "the first suggestion clears just what's left, however and whenever the hours were entered" {
+  play(() => {
+    (opening, hours, intent) = (each(-600, 600), each(7, 9), each(Intent.keep, :hand_in))
+    lea = colleague("Lea", :lead)
+    ann = lea.hire("Ann", opening: opening)
+    already_open = ann.client.open_tab("/")
+    ann.save("2027-02-22", "{hours} 8 8 8 8", intent)
+    wait(4s)
+
+    left = opening + (hours - 8) * 60
+    for tab in [already_open, ann.client.open_tab("/"), lea.client.open_tab("/team/{ann.id}")] {
+      lengths = tab.texts(css(".planned-day b"))
+      expect left + lengths.sum(length => day_hours(length).minutes - 8 * 60) == 0
+    }
   })
 }
 
