@@ -3,7 +3,6 @@
 ## Open questions
 The brief leaves these open. Each has the answer that the app gives today.
 
-- **Which balance should the first suggestion clear?** It clears the accepted one, as the brief seems to ask. So until a week is accepted, it asks again for minutes that were already made up, and it can then slow to a pace that misses a deadline which was within reach. It says to go by the preview, which also counts the entered hours, whenever those change the balance. The screen could open on the preview instead.
 - **How long may a suggestion make a short day?** Up to ten hours, like any other, even if half of it is time off. It could be held to two hours over what's due instead.
 - **Who may disable or enable an employee?** Any lead, even for another team's employee, or one whom an admin disabled. It could be just their own lead or an admin.
 - **May a leaver's week be reopened?** Yes, though it then stays out of their balance until they're enabled and hand it in again. That could be refused instead.
@@ -53,6 +52,7 @@ The brief leaves these open. Each has the answer that the app gives today.
 - Returning or reopening a week takes a reason. A reopened week goes back to its employee, and leaves the balance.
 - A remaining workday is one from today on that has work due and no hours entered, in a week that isn't handed in or accepted. The suggestion is spread evenly over them, and earlier days get the odd minutes.
 - If the balance can't be cleared by the deadline, the suggestion runs to the end of the first week by which it can, up to the 52nd week after this one, or after a first week that's still to come.
-- The preview leaves out returned weeks. The hours to aim for on a week's form follow the preview, so that minutes which were already made up aren't asked for again.
+- The preview leaves out returned weeks.
+- The balance's screen opens on the preview whenever there is one, and the hours to aim for on a week's form follow it, so that minutes which were already made up aren't asked for again. The figures and badges at the top and under Team are those of the accepted balance.
 - A balance that isn't zero is "due soon" from seven days before its deadline. It's "out of reach" if the workdays up to then are too few, and the preview doesn't get to zero in time either.
 - Withdrawing an invitation removes that person's agreement. Anyone whom they were to lead is told that they need a lead. A disabled account keeps its weeks.

@@ -92,6 +92,7 @@ test "the heading and the suggestion follow new contracted hours" {
     set_schedule(lea, ann, "2027-03-01", "0 6 0 0 0 4 0")
     tab = ann.client.open_tab("/")
     expect tab.has_text(css("main > header"), "10:00 a week")
+    tab.click("Accepted weeks")
     expect tab.texts(css(".way-back thead th")) == ["Tue", "Sat", "Week"]
     expect tab.texts(css(".planned-day b")) == ["6:25", "4:25", "6:25", "4:25", "6:24"]
   })
@@ -152,6 +153,7 @@ test "the suggestion skips time off, and adds up to the balance" {
     tab = ann.client.open_tab("/")
 
     // That's 124 minutes over eight days.
+    tab.click("Accepted weeks")
     expect tab.is_visible("Work 15 to 16 minutes more on each of the next 8 workdays.")
     expect tab.is_visible("That adds up to +2:04, and reaches zero on Mar 16, 2027.")
     expect rows_of(tab, 6, ".way-back") == [
@@ -203,6 +205,7 @@ test "someone who keeps to the suggestion, and saves each day, isn't told that i
     expect lea.client.open_tab("/team").texts(css(".balances .badge")) == ["On track"]
 
     // The accepted balance's suggestion asks for Monday's minutes again, and so runs late.
+    tab.click("Accepted weeks")
     expect tab.texts(css(".way-back .alert"))
       == ["This doesn't allow for the +2:00 that's already entered, so go by the preview instead."]
     tab.click("Preview with entered hours")
@@ -275,6 +278,7 @@ test "the chart draws each accepted day, the crossing, the deadline and the way 
     (_, ann) = anns_february()
     ann.save("2027-03-08", "off off off off half")
     tab = ann.client.open_tab("/")
+    tab.click("Accepted weeks")
     first_week = "1,-90 2,30 3,30 4,30 5,30 6,30 7,30"
     third_week = "15,30 16,90 17,90 18,90 19,124 20,124 21,124"
     for side in [".above polyline", ".below polyline"] {
@@ -291,7 +295,8 @@ test "the chart draws each accepted day, the crossing, the deadline and the way 
     expect drawn(tab, ".below", "viewBox") == "0 0 46 180"
     expect drawn(tab, ".suggestion", "viewBox") == "0 -120 46 300"
     expect drawn(tab, ".zero", "style").contains("top: 40")
-    expect drawn(tab, ".dot.latest", "style").contains("left: 4.35%; top: 50")
+    crossing = drawn(tab, ".dot.latest", "style")
+    expect crossing.contains("left: 4.35%") and crossing.contains("top: 50%")
     expect drawn(tab, ".today", "style").contains("left: 63.04%")
     expect drawn(tab, ".deadline", "style").contains("left: 95.65%")
   })

@@ -51,9 +51,9 @@ table Basis | label: Str {
 }
 
 // Where the balance has been and where it has to go, with or without the hours still to be
-// accepted.
+// accepted. It opens on the preview, which doesn't ask again for minutes that were made up.
 view Course(overview: Overview) {
-  var basis = Basis.accepted
+  var basis = Basis.preview
 
   if overview.preview is some(preview) {
     <div>
