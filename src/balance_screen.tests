@@ -268,6 +268,35 @@ test "a shortfall that can't be cleared in time says so" {
   })
 }
 
+// Ann has this week to clear her opening balance, and half of its Friday off.
+fn ann_with_a_half_day(opening: Int) -> Colleague {
+  (lea, ann) = (colleague("Lea", :lead), colleague("Ann"))
+  agreed = full_time(lea.id, "2027-03-01", week_limit: 1, opening: opening)
+  lea.client.send(Server.agreements.set_up(ann.id, agreed))
+  ann.save("2027-03-01", "_ _ _ _ half")
+  ann
+}
+
+test "a half day off can grow by two hours" {
+  play(() => {
+    tab = ann_with_a_half_day(-10 * 60).client.open_tab("/")
+    expect tab.texts(css(".planned-day b")) == ["10:00", "10:00", "10:00", "10:00", "6:00"]
+    expect tab.texts(css("h1 .badge")) == ["Due soon"]
+  })
+}
+
+test "a balance that would need more of a half day off is out of reach" {
+  play(() => {
+    tab = ann_with_a_half_day(-14 * 60).client.open_tab("/")
+    expect tab.texts(css(".planned-day"))[4] == "Mar 5 5:24 +1:24"
+    expect tab.texts(css("h1 .badge")) == ["Out of reach"]
+    expect tab.is_visible("Work 84 minutes more on each of the next 10 workdays.")
+    expect tab.has_text(css(".way-back"), "reaches zero on Mar 12, 2027")
+    tab.click("Enter hours")
+    expect tab.texts(css(".suggested"))[3..] == ["Aim for 9:24", "Aim for 5:24"]
+  })
+}
+
 fn drawn(tab: BrowserTab, selector: Str, attribute: Str) -> Text {
   tab.attribute(css(selector), attribute) else panic("it's drawn")
 }

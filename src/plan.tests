@@ -47,6 +47,14 @@ test "a long shift can be an hour longer" {
   expect plan(-61, shift, day("2027-03-01")) is none
 }
 
+test "a short day can be two hours longer, and a longer one still stops at ten hours" {
+  for (due, most) in [(Size(1), 120), (240, 120), (480, 120), (481, 119), (540, 60), (541, 60)] {
+    workdays = [Workday { date: day("2027-03-01"), due }]
+    expect plan(-most, workdays, day("2027-03-01"))?.map(it => it.change) == [most]
+    expect plan(-most - 1, workdays, day("2027-03-01")) is none
+  }
+}
+
 test "a plan has every workday up to the deadline" (balance: i16, dues: List<u8>, days_left: i8) {
   start = day("2027-03-01")
   workdays = List.filled_by(dues.size, i => Workday { date: days_after(start, i), due: dues[i] })
