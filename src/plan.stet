@@ -28,6 +28,11 @@ pub fn plan(balance: Int, workdays: [Workday], deadline: Date) -> List<PlannedDa
     }
   }
 
+  // Nor to give up a half day off or part-time hours, by working over two hours more than is due.
+  claim if result is some(days) {
+    every day in days { day.change <= 2 * 60 }
+  }
+
   claim if result is some(days) { starts(days, workdays) and is_even(balance, days) }
   claim if result is some(days) and are_in_order(workdays) {
     ends_when_it_should(balance, workdays, deadline, days.size)
