@@ -3,7 +3,6 @@
 ## Open questions
 The brief leaves these open. Each has the answer that the app gives today.
 
-- **How long may a suggestion make a short day?** Up to ten hours, like any other, even if half of it is time off. It could be held to two hours over what's due instead.
 - **Who may disable or enable an employee?** Any lead, even for another team's employee, or one whom an admin disabled. It could be just their own lead or an admin.
 - **May a leaver's week be reopened?** Yes, though it then stays out of their balance until they're enabled and hand it in again. That could be refused instead.
 - **May the first week move past a week that's handed in?** Yes, with no warning. That week is kept, but nobody sees it unless the first week moves back. That could be refused instead.
@@ -35,6 +34,7 @@ The brief leaves these open. Each has the answer that the app gives today.
 - The deadline is the agreed number of weeks after the last crossing. A crossing on that day is in time.
 - A missed deadline is only flagged, and forfeits nothing. The employee and their lead see that it's overdue, until a crossing moves it.
 - The suggested minutes add up exactly to the balance being cleared.
+- A suggestion adds at most two hours to what's due on any day.
 - Nobody is told to work less than nothing, or more than ten hours in a day. If over nine are due, the limit is one hour more than what's due.
 
 ## Other rules

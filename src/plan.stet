@@ -10,6 +10,7 @@ pub data PlannedDay { key date: Date, due: Size, change: Int }
 
 const longest_day = 600
 const least_extension = 60
+const most_extension = 120
 
 // Uses all the workdays up to the deadline. If those aren't enough, it goes on to the end of the
 // first week by which there are. Returns none if even all the `workdays` are too few.
@@ -80,9 +81,10 @@ spec fn starts(days: [PlannedDay], workdays: [Workday]) -> Bool {
     and every i, day in days { day.date == workdays[i].date and day.due == workdays[i].due }
 }
 
-// A day can shrink to nothing. It can grow to ten hours, or by an hour if that's more.
+// A day can shrink to nothing. It can grow to ten hours, or by an hour if that's more, but never by
+// over two hours.
 spec fn most_cleared(balance: Int, due: Int) -> Int {
-  if balance >= 0 { due } else { max(10 * 60, due + 60) - due }
+  if balance >= 0 { due } else { min(max(10 * 60, due + 60), due + 2 * 60) - due }
 }
 
 // Unless a day is at its limit, no later one clears more than it does, and no earlier one clears
@@ -160,7 +162,8 @@ fn days_to_use(balance: Int, workdays: [Workday], deadline: Date) -> Size {
 
 // The most of this balance that one day can clear.
 fn room(balance: Int, day: Workday) -> Size {
-  if balance >= 0 { day.due } else { max(longest_day - day.due, least_extension) }
+  if balance >= 0 { return day.due }
+  min(max(longest_day - day.due, least_extension), most_extension)
 }
 
 fn total_room(balance: Int, days: [Workday]) -> Int { days.sum(day => room(balance, day)) }
