@@ -2,6 +2,7 @@ import test_tabs { open_tab }
 import server/scenarios { TestClient, anonymous, checkpoint }
 import ./account { mailed_code, signed_in }
 import ./main { play }
+import ./office { colleague, full_time, lea_and_ann }
 import ./people
 import ./reset
 import ./roles { Role }
@@ -57,5 +58,47 @@ test "an admin can disable another, even the first, but not themselves" with sce
     ann.send(Server.people.set_disabled(id_of(ann, "admin"), true))
     expect first.send(Server.people.list()) fails e and e.kind is :signed_out
     expect ann.send(Server.people.set_disabled(ann_id, true)) fails e and e.kind is :forbidden
+  })
+}
+
+test "a lead disables only their own people and newcomers, and only an admin enables anyone"
+    with scenarios, test_tabs {
+  play(() => {
+    ((lea, ann), otto, _) = (lea_and_ann(), colleague("Otto", :lead), colleague("Cy"))
+    ottos = otto.client.open_tab("/people")
+    expect not ottos.is_visible("Disable ann@example.com")
+    expect otto.client.send(Server.people.set_disabled(ann.id, true)) fails e
+      and e.message == "Only their own lead or an admin can disable them."
+    ottos.click("Disable cy@example.com")
+    expect ottos.is_visible("cy@example.com · employee, disabled")
+
+    lea.client.open_tab("/people").click("Disable ann@example.com")
+    expect ann.week("2027-02-01") fails e and e.kind is :signed_out
+    for lead in [lea, otto] {
+      expect not lead.client.open_tab("/people").is_visible("Enable ann@example.com")
+      expect lead.client.send(Server.people.set_disabled(ann.id, false)) fails e
+        and e.message == "Only an admin can enable someone."
+    }
+
+    signed_in("admin").open_tab("/people").click("Enable ann@example.com")
+    expect not signed_in("Ann").send(Server.account.is_admin())
+  })
+}
+
+test "a lead can't let a disabled invitee in by deleting them, or by inviting them again"
+    with scenarios, test_tabs {
+  play(() => {
+    (admin, lea) = (signed_in("admin"), colleague("Lea", :lead))
+    inviting = Server.people.invite("Cy", "cy@example.com", :employee)
+    lea.client.send(inviting)
+    id = id_of(admin, "Cy")
+    expect lea.client.open_tab("/people").is_visible("Delete cy@example.com")
+    admin.send(Server.people.set_disabled(id, true))
+
+    expect lea.client.post_call(inviting).status() == 409
+    expect lea.client.send(Server.people.withdraw(id)) fails e and e.kind is :forbidden
+    expect not lea.client.open_tab("/people").is_visible("Delete cy@example.com")
+    admin.open_tab("/people").click("Delete cy@example.com")
+    lea.client.send(inviting)
   })
 }
