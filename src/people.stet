@@ -77,6 +77,11 @@ Invitation is backend.Change {
 
 // Removes someone who hasn't accepted, which ends their link and frees their address.
 export mutation withdraw(staff: Staff, edit db: State, edit tx: Tx, id: Text) {
+  // Freeing a disabled invitee's address would let them back in.
+  claim if succeeds and (old tx).members.get(id)?.disabled == true {
+    (old tx).role >= Role.admin.rank()
+  }
+
   members.withdraw_invitation(edit tx, id, members.as_staff(staff), database)
   db.names.remove(id)
 
@@ -95,11 +100,18 @@ export mutation set_role(staff: Staff, edit _db: State, edit tx: Tx, id: Text, r
 // For someone who has left. They're signed out and can't sign in, and their rows stay.
 export mutation set_disabled(
   staff: Staff,
-  edit _db: State,
+  edit db: State,
   edit tx: Tx,
   id: Text,
   is_disabled: Bool,
 ) {
+  // A lead can't let a disabled person back in, or lock out another team's employee.
+  spec is_admin = (old tx).role >= Role.admin.rank()
+  claim if not is_admin { members.enable never called }
+  claim if succeeds and not is_admin and (old db).saved_agreement(id) is some(agreed) {
+    agreed.terms.lead_id == (old tx).user_id
+  }
+
   if is_disabled {
     members.disable(edit tx, id, members.as_staff(staff), database)
   } else {
