@@ -3,7 +3,6 @@
 ## Open questions
 The brief leaves these open. Each has the answer that the app gives today.
 
-- **Who may disable or enable an employee?** Any lead, even for another team's employee, or one whom an admin disabled. It could be just their own lead or an admin.
 - **May a leaver's week be reopened?** Yes, though it then stays out of their balance until they're enabled and hand it in again. That could be refused instead.
 - **May the first week move past a week that's handed in?** Yes, with no warning. That week is kept, but nobody sees it unless the first week moves back. That could be refused instead.
 
@@ -12,7 +11,9 @@ The brief leaves these open. Each has the answer that the app gives today.
 ### Who may see and do what
 - An **employee** sees their own agreement, weeks and balance, and nobody else's. Only they can enter their hours, hand in a week or take it back.
 - A **team lead** also sees those of the people they lead, including drafts. They accept, return and reopen those people's weeks, and change their agreements. They can set up an agreement for anyone who has none.
-- Any lead sees every account's name and email address, and can invite, disable or enable an employee.
+- Any lead sees every account's name and email address, and can invite an employee.
+- A lead can't lock out another team's employee. Only their own lead or an admin may disable an employee who has an agreement, and any lead may disable one who has none.
+- A lead can't let a disabled person back in. Only an admin may enable anyone, or delete a disabled invitee, which would free their address.
 - An **admin** can do for everyone what a lead does for their team, and gives out the roles.
 - Nobody decides on their own week or writes their own agreement, not even an admin.
 - A lead who loses the role, or hands someone to another lead, loses sight of them at once.
@@ -55,4 +56,5 @@ The brief leaves these open. Each has the answer that the app gives today.
 - The preview leaves out returned weeks.
 - The balance's screen opens on the preview whenever there is one, and the hours to aim for on a week's form follow it, so that minutes which were already made up aren't asked for again. The figures and badges at the top and under Team are those of the accepted balance.
 - A balance that isn't zero is "due soon" from seven days before its deadline. It's "out of reach" if the workdays up to then are too few, and the preview doesn't get to zero in time either.
+- People shows Disable and Enable only to those who may use them.
 - Withdrawing an invitation removes that person's agreement. Anyone whom they were to lead is told that they need a lead. A disabled account keeps its weeks.

@@ -111,6 +111,13 @@ pub fn check_may_remove(db: State, tx: Tx, id: Str) {
   }
 }
 
+// Any lead may disable someone who has no agreement. Their ranks have to allow it too.
+pub fn may_disable(db: State, user_id: Str, rank: Int, id: Str) -> Bool {
+  not db.agreements.has(id) or (id != user_id and find(db, user_id, rank, id) is not none)
+}
+
+pub fn may_enable(rank: Int) -> Bool { rank >= roles.Role.admin.rank() }
+
 // A week that was never saved is a blank draft.
 pub fn Employee.sheet(self, db: State, monday: Date) -> Sheet {
   stored = db.sheets.get((@id, monday)) else return Sheet {}

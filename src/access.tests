@@ -122,7 +122,7 @@ test "each route keeps teams apart, and refuses a team's former leads" with scen
   access_test.run(play, set_up_team, [
     :shared("/_calls/account/join"),
     :shared("/_calls/reset/*"),
-    :shared("/_calls/people/*"),  // Any lead sees every account, and can disable an employee.
+    :shared("/_calls/people/*"),  // Any lead sees every account, and can disable a newcomer.
     :shared_input("/_calls/agreements/*", "lead_id"),  // They can hand someone to any other lead.
     :shared_input("/_calls/agreements/set_up", "employee_id"),  // They can take on any newcomer.
   ])

@@ -1,9 +1,10 @@
 // What leads and admins do to other people's accounts. Each can change those of a lower rank, and
 // admins can also demote or disable each other. Nobody can change their own, so an admin is always
-// left.
+// left. access.stet narrows who may disable, enable or remove someone.
 //
 // Nothing here sets a password or an address, since whoever can do that can sign in as anyone, and
 // read what's private to them. People choose their own passwords, by a link that's mailed to them.
+import calls
 import server/backend { After, Staff, Tx }
 import server/members
 import server/password_reset
@@ -36,6 +37,8 @@ pub data Person {
   is_disabled: Bool,
   can_lead: Bool,
   may_change: Bool,
+  // Whether the caller may disable them, or enable them if they're disabled.
+  may_set_disabled: Bool,
 }
 
 pub fn can_lead(member: members.Member) -> Bool {
@@ -43,17 +46,29 @@ pub fn can_lead(member: members.Member) -> Bool {
 }
 
 export query list(staff: Staff) -> List<Person> {
-  database.members().list().items.map(member => Person {
+  db = database.state()
+  database.members().list().items.map(member => Person(db, staff, member))
+}
+
+fn Person.new(db: State, staff: Staff, member: members.Member) -> Person {
+  may_change = member.role < staff.role
+    or (member.role == staff.role and staff.role >= Role.admin.rank() and member.id != staff.id)
+  Person {
     id: member.id,
-    name: account.name_of(database.state(), member.id),
+    name: account.name_of(db, member.id),
     email: member.name,
     role: roles.with_rank(member.role),
     is_invited: member.invited,
     is_disabled: member.disabled,
     can_lead: can_lead(member),
-    may_change: member.role < staff.role
-      or (member.role == staff.role and staff.role >= Role.admin.rank() and member.id != staff.id),
-  })
+    may_change,
+    may_set_disabled: may_change
+      and if member.disabled {
+        access.may_enable(staff.role)
+      } else {
+        access.may_disable(db, staff.id, staff.role, member.id)
+      },
+  }
 }
 
 // Adds a member, and mails them a link. Until they've used it, inviting them again sends a new one.
@@ -80,6 +95,10 @@ export mutation withdraw(staff: Staff, edit db: State, edit tx: Tx, id: Text) {
   // Freeing a disabled invitee's address would let them back in.
   claim if succeeds and (old tx).members.get(id)?.disabled == true {
     (old tx).role >= Role.admin.rank()
+  }
+
+  if tx.members.get(id)?.disabled == true and not access.may_enable(tx.role) {
+    fail calls.forbidden("Only an admin can remove someone who is disabled.")
   }
 
   members.withdraw_invitation(edit tx, id, members.as_staff(staff), database)
@@ -113,8 +132,13 @@ export mutation set_disabled(
   }
 
   if is_disabled {
+    if not access.may_disable(db, tx.user_id, tx.role, id) {
+      fail calls.forbidden("Only their own lead or an admin can disable them.")
+    }
+
     members.disable(edit tx, id, members.as_staff(staff), database)
   } else {
+    if not access.may_enable(tx.role) { fail calls.forbidden("Only an admin can enable someone.") }
     members.enable(edit tx, id, members.as_staff(staff), database)
   }
 }

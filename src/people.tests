@@ -2,7 +2,7 @@ import test_tabs { open_tab }
 import server/scenarios { TestClient, anonymous, checkpoint }
 import ./account { mailed_code, signed_in }
 import ./main { play }
-import ./office { colleague, full_time, lea_and_ann }
+import ./office { colleague, lea_and_ann }
 import ./people
 import ./reset
 import ./roles { Role }
@@ -47,6 +47,7 @@ test "leads can't give a role, or change their equals or an admin" with scenario
     inviting = Server.people.invite("cy", "cy@example.com", :lead)
     expect ann.send(inviting) fails e and e.kind is :forbidden
     for person in ann.send(Server.people.list()) {
+      expect not person.may_set_disabled
       expect ann.send(Server.people.set_disabled(person.id, true)) fails e and e.kind is :forbidden
     }
   })

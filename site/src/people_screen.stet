@@ -71,15 +71,17 @@ view PersonRow(person: Person, is_admin: Bool) {
           "Make {role.name}"
         </button>
       }
-      verb = if person.is_disabled { "Enable" } else { "Disable" }
-      <button
-        class="ghost small"
-        aria-label="{verb} {person.email}"
-        on.click={await Server.people.set_disabled(person.id, not person.is_disabled)}
-      >
-        {verb}
-      </button>
-      if person.is_invited {
+      if person.may_set_disabled {
+        verb = if person.is_disabled { "Enable" } else { "Disable" }
+        <button
+          class="ghost small"
+          aria-label="{verb} {person.email}"
+          on.click={await Server.people.set_disabled(person.id, not person.is_disabled)}
+        >
+          {verb}
+        </button>
+      }
+      if person.is_invited and (not person.is_disabled or person.may_set_disabled) {
         <button
           class="ghost small"
           aria-label="Delete {person.email}"
