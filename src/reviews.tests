@@ -154,6 +154,30 @@ test "a week of time off still has contracted hours, so it has to be accepted" {
   })
 }
 
+test "a leaver's weeks can be accepted or returned, but not reopened until they're enabled" {
+  play(() => {
+    (lea, ann) = lea_and_ann()
+    for monday in ["2027-02-01", "2027-02-08", "2027-02-15"] { ann.hand_in(monday, "9 8 8 8 8") }
+    lea.accept(ann, "2027-02-01")
+    third = Seen.of(ann.week("2027-02-15").version)
+    lea.client.send(Server.people.set_disabled(ann.id, true))
+
+    for lead in [copy lea, colleague("Ada", :admin)] {
+      expect lead.reopen(ann, "2027-02-01") fails e
+        and e.message
+          == "Ann is disabled, and must be enabled first, so that they can hand it in again."
+    }
+
+    lea.accept(ann, "2027-02-08")
+    lea.client.send(Server.reviews.send_back(third, "No."))
+    expect lea.ledger_of(ann).balance == 2 * 60
+
+    signed_in("admin").send(Server.people.set_disabled(ann.id, false))
+    lea.reopen(ann, "2027-02-01")
+    expect lea.ledger_of(ann).balance == 60
+  })
+}
+
 test "only their lead or an admin sees someone's week, or decides on it" {
   play(() => {
     (lea, ann) = lea_and_ann()
