@@ -107,6 +107,14 @@ pub State is saved_state.Stored {
     kept_order = tx.keeps_rule("no week is accepted while an earlier one is in the way", in_order)
     proved require kept_order
 
+    // They couldn't hand it in again.
+    leavers_keep_weeks = sheets.all_changes(before.sheets, (key, old_row, _) => {
+      inside(old_row)?.status != :accepted or tx.members.get(key.0)?.disabled != true
+    })
+
+    kept_weeks = tx.keeps_rule("a disabled person's accepted weeks stay", leavers_keep_weeks)
+    proved require kept_weeks
+
     leaves_a_trace = sheets.all_changes(before.sheets, (_, old_row, new_row) => {
       inside(new_row) is some(changed) and changed.is_successor_of(inside(old_row) else Sheet {})
     })

@@ -122,6 +122,22 @@ test "a week that was never saved is in the way of accepting, but not of returni
   }
 }
 
+test "a disabled person's accepted weeks stay" {
+  var tx = saved_state.fake_tx("lea", Moment.epoch(), Role.lead.rank())
+  id = copy members.add_account(edit tx, "cy@example.com", members.no_password(), database).id
+  is_disabled = each(false, true)
+  if is_disabled {
+    members.disable(edit tx, id, members.allowed_by_app(), database)
+  }
+
+  var before = with_sheet(:accepted, id)
+  put_agreement(edit before, id, "lea")
+  var after = copy before
+  put_sheet(edit after, sheet_at(:returned, 2), id)
+  saved_state.run_rules(before, after, edit tx)
+  expect (tx.broken_rule is not none) == is_disabled
+}
+
 test "someone with no agreement has no weeks" {
   expect who_may(sample(), db => put_sheet(edit db, sheet_at(:draft, 1), "bo")) == ""
 }
