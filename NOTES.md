@@ -3,7 +3,6 @@
 ## Open questions
 The brief leaves these open. Each has the answer that the app gives today.
 
-- **May a leaver's week be reopened?** Yes, though it then stays out of their balance until they're enabled and hand it in again. That could be refused instead.
 - **May the first week move past a week that's handed in?** Yes, with no warning. That week is kept, but nobody sees it unless the first week moves back. That could be refused instead.
 
 ## Rules that always hold
@@ -25,6 +24,7 @@ The brief leaves these open. Each has the answer that the app gives today.
 - No week becomes accepted while an earlier one is in the way, whoever asks. From the first week on, every week is in the way until it's accepted, except a draft with no contracted hours. Time off doesn't take away contracted hours.
 - Accepted weeks after a gap, whether from reopening or from older data, stay accepted and still count.
 - An accepted week never changes, unless a lead reopens it. It keeps the contracted hours that it was accepted with.
+- A disabled person's week can't be reopened until they're enabled. Their handed-in weeks can still be accepted or returned.
 - Every week is saved under its Monday, and no accepted week is before its agreement's first week.
 - No week is deleted, and its history is only added to.
 

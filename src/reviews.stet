@@ -98,6 +98,12 @@ export mutation send_back(
 export mutation reopen(_: Staff, edit db: State, edit tx: Tx, seen: Seen<Version>, reason: Reason) {
   employee = access.overseen(db, tx, seen.value.employee_id)
   var saved = sheet_as_seen(db, employee, seen, :accepted)
+  if tx.members.get(employee.id)?.disabled == true {
+    fail calls.invalid(
+      "{employee.name} is disabled, and must be enabled first, so that they can hand it in again."
+    )
+  }
+
   saved.history.push(Event { step: :reopened, by_id: tx.user_id, at: tx.now, reason })
   reopened = Sheet { ..saved, status: :returned, accepted_schedule: none }
   put_revision(edit db, employee, seen.value.monday, reopened)
