@@ -3,6 +3,7 @@ import server/scenarios { wait }
 import ./main { play }
 import ./office { Colleague, colleague, day, full_time, lea_and_ann, schedule_of }
 import ./reviews
+import ./team
 
 with scenarios
 
@@ -116,6 +117,37 @@ test "a contract that's changed and changed back doesn't stop a week being accep
     for hours in ["7 7 7 7 7 0 0", "8 8 8 8 8 0 0"] { set_schedule(lea, ann, "2027-02-01", hours) }
     lea.client.send(Server.reviews.accept(seen))
     expect ann.week("2027-02-01").version.schedule == seen.value.schedule
+  })
+}
+
+test "the first week can't move past a week that's handed in, until that's returned" {
+  play(() => {
+    (lea, ann) = lea_and_ann()
+    ann.hand_in("2027-02-01", "8 8 8 8 8")
+    later = full_time(lea.id, "2027-02-08").terms
+    expect set_terms(lea, ann, later) fails e
+      and e.message
+        == "The week of Feb 1 is handed in. Return it before you move the first week past it."
+    expect lea.client.send(Server.team.show()).waiting.map(it => "{it.week.monday}")
+      == ["2027-02-01"]
+
+    lea.client.send(Server.reviews.send_back(Seen.of(ann.week("2027-02-01").version), "Too early."))
+    set_terms(lea, ann, later)
+    expect agreement_of(lea, ann).terms == later
+  })
+}
+
+test "the first week can move past a draft, and up to the earliest week that's handed in" {
+  play(() => {
+    (lea, ann) = lea_and_ann()
+    lea.hire("Bo").hand_in("2027-02-01", "8 8 8 8 8")
+    ann.save("2027-02-01", "8 8 8 8 8")
+    for monday in ["2027-02-15", "2027-02-08"] { ann.hand_in(monday, "8 8 8 8 8") }
+    expect set_terms(lea, ann, full_time(lea.id, "2027-02-22").terms) fails e
+      and e.message.starts_with("The week of Feb 8 is handed in.")
+
+    set_terms(lea, ann, full_time(lea.id, "2027-02-14").terms)
+    expect agreement_of(lea, ann).terms.first_week == day("2027-02-08")
   })
 }
 
