@@ -82,6 +82,16 @@ pub State is saved_state.Stored {
       tx.keeps_rule("a balance's start is fixed while any week is accepted", start_is_fixed)
     proved require kept_start
 
+    // Older data may have a handed-in week that's before the first week already.
+    none_hidden = agreements.all_changes(before.agreements, (id, old_row, new_row) => {
+      (some(was), some(now)) = (inside(old_row), inside(new_row)) else return true
+      handed_in = sheets.all_with_key(it => it.handed_in, id).keys()
+      not handed_in.any(key => was.terms.first_week <= key.1 < now.terms.first_week)
+    })
+
+    kept_in_sight = tx.keeps_rule("the first week doesn't move past a handed-in week", none_hidden)
+    proved require kept_in_sight
+
     in_turn = sheets.all_changes(before.sheets, (key, old_row, new_row) => {
       party = before.party(tx.user_id, tx.role, key.0)
       may_change(party, inside(old_row) else Sheet {}, inside(new_row) else Sheet {})

@@ -196,12 +196,36 @@ test "a week is saved under a Monday, and under the employee who owns it" {
 }
 
 test "no accepted week is before the first week" {
-  var starts_later = with_sheet(:handed_in)
-  put_first_week(edit starts_later, "ann", "2027-02-08", owner: "ann")
+  starts_later = with_hidden_week()
   expect who_may(starts_later, db => put_sheet(edit db, sheet_at(:returned, 2))) == "lea admin"
   expect who_may(starts_later, db => put_sheet(edit db, sheet_at(:accepted, 2))) == ""
 
   before = with_sheet(:accepted)
   expect who_may(before, db => put_first_week(edit db, "ann", "2027-02-08", owner: "ann")) == ""
   expect who_may(before, db => db.agreements.remove("ann")) == ""
+}
+
+test "the first week doesn't move past a handed-in week" {
+  for (status, allowed) in [
+    (Status.handed_in, ""),
+    (:draft, "lea admin"),
+    (:returned, "lea admin"),
+  ] {
+    before = with_sheet(status)
+    expect who_may(before, db => put_first_week(edit db, "ann", "2027-02-08", owner: "ann"))
+      == allowed
+  }
+}
+
+// Ann's week of February 1 is handed in, but she starts on February 8. Only older data has this.
+pub fn with_hidden_week() -> State {
+  var db = with_sheet(:handed_in)
+  put_first_week(edit db, "ann", "2027-02-08", owner: "ann")
+  db
+}
+
+test "a handed-in week that's hidden already doesn't pin the first week" {
+  moved = each("2027-02-01", "2027-02-15")
+  expect who_may(with_hidden_week(), db => put_first_week(edit db, "ann", moved, owner: "ann"))
+    == "lea admin"
 }
