@@ -97,6 +97,7 @@ test "a week can't be accepted unseen, or incomplete, after its contract has cha
 test "a 0 that's typed for a free day to come doesn't become a shortfall when work falls due" {
   play(() => {
     (lea, ann) = lea_and_ann()
+    lea.accept_as_due(ann, ["2027-02-01", "2027-02-08", "2027-02-15", "2027-02-22"])
     wait(96h)
     ann.hand_in("2027-03-01", "8 8 8 8 8 0 0")
     set_schedule(lea, ann, "2027-03-01", "8 8 8 8 8 5 0")
