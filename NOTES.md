@@ -1,9 +1,7 @@
 # Notes
 
 ## Open questions
-The brief leaves these open. Each has the answer that the app gives today.
-
-- **May the first week move past a week that's handed in?** Yes, with no warning. That week is kept, but nobody sees it unless the first week moves back. That could be refused instead.
+There are none.
 
 ## Rules that always hold
 
@@ -26,6 +24,7 @@ The brief leaves these open. Each has the answer that the app gives today.
 - An accepted week never changes, unless a lead reopens it. It keeps the contracted hours that it was accepted with.
 - A disabled person's week can't be reopened until they're enabled. Their handed-in weeks can still be accepted or returned.
 - Every week is saved under its Monday, and no accepted week is before its agreement's first week.
+- The first week can't move past a handed-in week. The refusal names the earliest one, which the lead can return first. Drafts and returned weeks don't stop the move, and nor does a week that older data already has before the first week.
 - No week is deleted, and its history is only added to.
 
 ### The balance

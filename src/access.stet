@@ -151,7 +151,8 @@ pub fn Employee.accepted_weeks(self, db: State) -> List<Date> {
   db.sheets.all_with_key(it => it.accepted, @id).keys().map(key => key.1)
 }
 
-pub fn Employee.weeks_waiting(self, db: State) -> Int {
-  handed_in = db.sheets.all_with_key(it => it.handed_in, @id).keys()
-  handed_in.count(key => key.1 >= @agreement.terms.first_week)
+// Older data may have a handed-in week before the first week, which nobody can see or decide on.
+pub fn Employee.weeks_waiting(self, db: State) -> List<Date> {
+  handed_in = db.sheets.all_with_key(it => it.handed_in, @id).keys().map(key => key.1)
+  handed_in.filter(monday => monday >= @agreement.terms.first_week)
 }

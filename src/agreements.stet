@@ -3,7 +3,7 @@ import calls { Edit, Seen }
 import time { Date }
 import server/backend { Now, ServerZone, Staff, Tx, User }
 import server/private_rows { Private }
-import ../share/dates { monday_of }
+import ../share/dates { monday_of, month_and_day }
 import ../share/terms { Agreement, Schedule, ScheduleChange, Terms }
 import ./access
 import ./account
@@ -95,6 +95,12 @@ export mutation change_terms(
   if moves_start and db.has_accepted_week(employee_id) {
     fail calls.invalid(
       "The first week and the opening balance are fixed while any week is accepted."
+    )
+  }
+
+  if employee.weeks_waiting(db).min() is some(monday) and monday < changed.first_week {
+    fail calls.invalid(
+      "The week of {month_and_day(monday)} is handed in. Return it before you move the first week past it."
     )
   }
 

@@ -1,9 +1,12 @@
 import test_tabs { css }
+import server/backend { fake_user }
 import server/scenarios { wait }
 import ./main { play }
 import ./office { Colleague, colleague, day, full_time, lea_and_ann, schedule_of }
 import ./reviews
+import ./state { with_hidden_week }
 import ./team
+import ./weeks { check_in_range }
 
 with scenarios
 
@@ -152,15 +155,12 @@ test "the first week can move past a draft, and up to the earliest week that's h
   })
 }
 
-test "a week that's now before the agreement can't be accepted" {
-  play(() => {
-    (lea, ann) = lea_and_ann()
-    ann.hand_in("2027-02-01", "8 8 8 8 8")
-    seen = Seen.of(ann.week("2027-02-01").version)
-    set_terms(lea, ann, full_time(lea.id, "2027-02-08").terms)
-    expect lea.client.send(Server.reviews.accept(seen)) fails e
-      and e.message.contains("before the agreement starts")
-  })
+test "a handed-in week that older data has before the agreement isn't waiting, or in range" {
+  db = with_hidden_week()
+  ann = access.visible(db, fake_user("ann"), "ann")
+  expect ann.weeks_waiting(db).is_empty()
+  expect check_in_range(ann, day("2027-02-01"), day("2027-03-01")) fails e
+    and e.message.contains("before the agreement starts")
 }
 
 test "someone who is handed to another lead is out of the first one's reach" {

@@ -22,6 +22,6 @@ export query show(user: User, db: State, now: Now, zone: ServerZone) -> Navigati
     name: account.name_of(db, user.id),
     current_week: access.myself(db, user).map(it => max(this_week, it.agreement.terms.first_week)),
     is_lead: user.role >= Role.lead.rank(),
-    weeks_waiting: access.team(db, user).sum(employee => employee.weeks_waiting(db)),
+    weeks_waiting: access.team(db, user).sum(employee => employee.weeks_waiting(db).size),
   }
 }

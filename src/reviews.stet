@@ -33,10 +33,11 @@ export mutation accept(
       and after.accepted_schedule == seen.value.schedule
   }
 
-  // Nor one whose contracted hours aren't those that they saw.
+  // Nor one whose contracted hours aren't those that they saw, or that's before the first week.
   claim if succeeds {
     (old db).saved_agreement(seen.value.employee_id) is some(agreed)
       and agreed.schedule_for(seen.value.monday) == seen.value.schedule
+      and agreed.terms.first_week <= seen.value.monday
   }
 
   // Nor one that an earlier week is in the way of.
