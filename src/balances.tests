@@ -2,10 +2,11 @@
 // proofs leave out: that a fair request works, the preview, and the smaller figures on each screen.
 import calls { Seen }
 import server/scenarios { kill, start }
-import ./agreements { set_schedule }
+import ../share/balance { Ledger }
+import ./agreements { set_schedule, set_terms }
 import ./main { play }
 import ./navigation
-import ./office { Colleague, day, lea_and_ann }
+import ./office { Colleague, day, full_time, lea_and_ann }
 import ./reviews
 import ./team
 import ./weeks
@@ -19,7 +20,8 @@ table Monday | text: Str {
 
 // These are so close together that a balance often touches or crosses zero.
 type Length = Int where 7 <= it <= 9
-data Worked { monday: Length, other_days: Length }
+type FreeDay = Int where 0 <= it <= 2
+data Worked { monday: Length, other_days: Length, saturday: FreeDay? }
 
 // An action may take a week through several steps, so that a short list reaches the later ones.
 type Action =
@@ -35,15 +37,16 @@ type Action =
 
 type Actions = List<Action> where it.size <= 12
 
-// `worked` and `due` are the hours of each weekday.
+// `worked` has the hours of each day from Monday on, and `due` is those of a weekday.
 data PlainWeek { status: Status = :draft, worked: List<Int> = [], due: Int = 8 }
 
-fn PlainWeek.minutes(self) -> Int { @worked.sum(hours => (hours - @due) * 60) }
+fn PlainWeek.minutes(self) -> Int { (@worked.sum() - @due * min(@worked.size, 5)) * 60 }
 
 data Office { lea: Colleague, ann: Colleague, model: List<PlainWeek> }
 
 fn Office.enter(edit self, monday: Monday, worked: Worked, intent: weeks.Intent) {
-  hours = List.filled_by(5, i => Int(if i == 0 { worked.monday } else { worked.other_days }))
+  var hours = List.filled_by(5, i => Int(if i == 0 { worked.monday } else { worked.other_days }))
+  if worked.saturday is some(extra) { hours.push(extra) }
   edit week = @model[Int(monday)]
   if week.status is :handed_in | :accepted {
     expect @ann.save(monday.text, hours.map(n => "{n}").join(" "), intent) fails e
@@ -110,26 +113,41 @@ fn Office.act(edit self, action: Action) {
   }
 }
 
-// Returns the balance and the deadline. A draft only counts for the days that have hours.
-fn Office.figures(self, counted: [Status]) -> (Int, Date?) {
+data Figures { balance: Int, last_crossing: Date?, deadline: Date? }
+
+fn figures_in(ledger: Ledger) -> Figures {
+  Figures {
+    balance: ledger.balance,
+    last_crossing: ledger.last_crossing,
+    deadline: ledger.deadline,
+  }
+}
+
+// A draft only counts for the days that have hours.
+fn Office.figures(self, counted: [Status]) -> Figures {
   var balance = 0, crossed_on = 0  // That's a day of February.
   for i, week in @model {
     if not counted.has(week.status) { continue }
     for weekday in 0..if week.status is :draft { week.worked.size } else { 7 } {
       before = balance
-      if weekday < 5 { balance += (week.worked[weekday] - week.due) * 60 }
+      if weekday < week.worked.size { balance += week.worked[weekday] * 60 }
+      if weekday < 5 { balance -= week.due * 60 }
       if balance == 0 or before * balance < 0 { crossed_on = 7 * i + weekday + 1 }
     }
   }
 
-  (balance, day("2027-01-31").plus_days(crossed_on + 42))
+  Figures {
+    balance,
+    last_crossing: Date.of(2027, 2, crossed_on),
+    deadline: day("2027-01-31").plus_days(crossed_on + 42),
+  }
 }
 
 fn Office.compare(self) {
   shown = @ann.client.send(Server.balances.show(@ann.id))
   (accepted, preview) = (shown.accepted.ledger, (shown.preview else shown.accepted).ledger)
-  expect (accepted.balance, some(accepted.deadline)) == @figures([:accepted])
-  expect (preview.balance, some(preview.deadline)) == @figures([:accepted, :handed_in, :draft])
+  expect figures_in(accepted) == @figures([:accepted])
+  expect figures_in(preview) == @figures([:accepted, :handed_in, :draft])
   expect shown.weeks[..3].map(it => (it.status, it.difference, it.due))
     == @model.map(it => (it.status, it.minutes(), it.due * 5 * 60))
 
@@ -141,7 +159,8 @@ fn Office.compare(self) {
 
   led = @lea.client.send(Server.team.show())
   waiting = @model.count(week => week.status is :handed_in)
-  expect (led.members[0].balance, some(led.members[0].deadline)) == @figures([:accepted])
+  team.TeamMember { balance, last_crossing, deadline, .. } = led.members[0]
+  expect Figures { balance, last_crossing, deadline } == @figures([:accepted])
   expect led.members[0].weeks_behind == 1 + @model.count(week => week.status is :draft | :returned)
   expect led.waiting.size == waiting
   expect led.waiting.map(it => it.in_the_way)
@@ -158,5 +177,17 @@ test "the server agrees with a plain model of three weeks" (actions: Actions) wi
       workplace.act(action)
       workplace.compare()
     }
+  })
+}
+
+test "the preview counts a Saturday's work in a draft" with scenarios {
+  play(() => {
+    (lea, ann) = lea_and_ann()
+    set_terms(lea, ann, full_time(lea.id, "2027-02-22").terms)
+    ann.save("2027-02-22", "8 8 8 8 8 3")
+    shown = ann.client.send(Server.balances.show(ann.id))
+    expect shown.accepted.ledger.balance == 0
+    expect shown.preview.map(it => figures_in(it.ledger))
+      == Figures { balance: 3 * 60, last_crossing: day("2027-02-26"), deadline: day("2027-04-09") }
   })
 }
