@@ -38,10 +38,13 @@ pub data Overview {
   weeks: List<WeekSummary>,
 }
 
-// The standing is that of this employee's agreement and all of their weeks, just as they're saved.
-pub spec fn is_as_saved(db: State, employee_id: Text, today: Date, shown: Standing) -> Bool {
+// Both standings are those of this employee's agreement and all of their weeks, just as they're
+// saved. The preview is only left out if the accepted standing would do for it.
+pub spec fn is_as_saved(db: State, employee_id: Text, today: Date, shown: Overview) -> Bool {
   any timesheet: Timesheet {
-    is_saved_timesheet(db, employee_id, today, timesheet) and shown.is_accepted_in(timesheet)
+    is_saved_timesheet(db, employee_id, today, timesheet)
+      and shown.accepted.is_from(timesheet, :accepted)
+      and (shown.preview else shown.accepted).is_from(timesheet, :preview)
   }
 }
 
@@ -61,7 +64,7 @@ pub spec fn is_saved_timesheet(
 // Gives none until a lead has set up the caller's hours.
 export query mine(user: User, db: State, now: Now, zone: ServerZone) -> Overview? {
   claim if succeeds and result is some(shown) and db.is_valid() {
-    shown.employee_id == user.id and is_as_saved(db, user.id, today_in(zone, now), shown.accepted)
+    shown.employee_id == user.id and is_as_saved(db, user.id, today_in(zone, now), shown)
   }
 
   claim if db.is_valid() {
@@ -80,9 +83,7 @@ export query show(
 ) -> Overview {
   claim if db.is_valid() { succeeds == access.may_see(db, user, employee_id) }
 
-  claim if succeeds and db.is_valid() {
-    is_as_saved(db, employee_id, today_in(zone, now), result.accepted)
-  }
+  claim if succeeds and db.is_valid() { is_as_saved(db, employee_id, today_in(zone, now), result) }
 
   overview(db, access.visible(db, user, employee_id), today_in(zone, now))
 }
@@ -90,7 +91,7 @@ export query show(
 fn overview(db: State, employee: Employee, today: Date) -> Overview {
   proved require db.saved_agreement(employee.id) == employee.agreement
   claim result.employee_id == employee.id
-  claim if db.is_valid() { is_as_saved(db, employee.id, today, result.accepted) }
+  claim if db.is_valid() { is_as_saved(db, employee.id, today, result) }
 
   timesheet = employee.timesheet(db, today)
   (accepted, preview) = (standing.accepted(timesheet), standing.preview(timesheet))

@@ -2,7 +2,7 @@
 import time { Date, epoch_day }
 import ../share/balance { Ledger }
 import ./plan { PlannedDay, can_clear_by, plan }
-import ./timesheet { Timesheet }
+import ./timesheet { Basis, Timesheet }
 
 // The most pressing comes first.
 pub type Outlook = overdue | out_of_reach | due_soon | on_track | at_zero
@@ -13,15 +13,15 @@ pub data Standing { ledger: Ledger, plan: List<PlannedDay>?, outlook: Outlook }
 const days_of_warning = 7
 
 pub fn accepted(timesheet: Timesheet) -> Standing {
-  claim if timesheet.is_valid() { result.is_accepted_in(timesheet) }
+  claim if timesheet.is_valid() { result.is_from(timesheet, :accepted) }
 
   Standing(timesheet, timesheet.ledger())
 }
 
 // All that a screen may rely on.
-pub spec fn Standing.is_accepted_in(self, timesheet: Timesheet) -> Bool {
-  @ledger.balance == timesheet.accepted_balance()
-    and timesheet.has_ledger(@ledger)
+pub spec fn Standing.is_from(self, timesheet: Timesheet, basis: Basis) -> Bool {
+  @ledger.balance == timesheet.balance(basis)
+    and timesheet.has_ledger(basis, @ledger)
     and @has_plan_for(timesheet)
     and @outlook == outlook_for(timesheet, @ledger)
 }
@@ -45,7 +45,11 @@ spec fn outlook_for(timesheet: Timesheet, ledger: Ledger) -> Outlook {
   if days_left <= 7 { :due_soon } else { :on_track }
 }
 
-pub fn preview(timesheet: Timesheet) -> Standing { Standing(timesheet, timesheet.preview_ledger()) }
+pub fn preview(timesheet: Timesheet) -> Standing {
+  claim if timesheet.is_valid() { result.is_from(timesheet, :preview) }
+
+  Standing(timesheet, timesheet.preview_ledger())
+}
 
 fn Standing.new(timesheet: Timesheet, take ledger: Ledger) -> Standing {
   // The plan clears the very balance that's shown beside it.

@@ -37,7 +37,7 @@ spec fn TeamMember.is_from(self, timesheet: Timesheet) -> Bool {
   opaque
 
   any accepted: Standing {
-    accepted.is_accepted_in(timesheet)
+    accepted.is_from(timesheet, :accepted)
       and @balance == accepted.ledger.balance
       and @last_crossing == accepted.ledger.last_crossing
       and @deadline == accepted.ledger.deadline

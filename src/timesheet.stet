@@ -3,7 +3,7 @@ import time { Date, epoch_day, weekday_of }
 import ../share/balance { Ledger, Movement, ledger }
 import ../share/dates { monday_of, weeks_after }
 import ../share/hours { DayHours }
-import ../share/terms { Agreement, Terms, weekly_minutes }
+import ../share/terms { Agreement, Schedule, Terms, weekly_minutes }
 import ../share/week { Day, DayEntry, days_of }
 import ./plan { Workday, are_in_order }
 import ./sheet { Sheet, Status }
@@ -116,28 +116,28 @@ pub fn Timesheet.remaining_workdays(self) -> List<Workday> {
 }
 
 pub fn Timesheet.ledger(self) -> Ledger {
-  claim if @agreement.starts_on_monday() { @has_ledger(result) }
-  claim if @is_valid() { result.balance == @accepted_balance() }
+  claim if @agreement.starts_on_monday() { @has_ledger(:accepted, result) }
+  claim if @is_valid() { result.balance == @balance(:accepted) }
 
   // No workday up to the deadline is too far off to be planned.
   claim if @agreement.starts_on_monday() { epoch_day(result.deadline) < @end_of_planning() }
 
   weeks = @weeks_so_far()
-  proof if @agreement.starts_on_monday() { judges_weeks(self, weeks, weeks.size) }
-  proof if @is_valid() { adds_up_balance(self, weeks) }
+  proof if @is_valid() { adds_up_balance(self, :accepted, weeks) }
   found = accepted_ledger(@agreement.terms, weeks, @today)
+  proof if @agreement.starts_on_monday() { lists_all_days(self, :accepted, weeks, found) }
   proof if @agreement.starts_on_monday() { plans_to_deadline(self, found) }
   found
 }
 
 pub fn accepted_ledger(terms: Terms, weeks: [Week], today: Date) -> Ledger {
   // Only accepted weeks move the balance, and each does so by exactly its difference.
-  claim result.balance == terms.opening_balance.minutes + weeks.sum(accepted_minutes)
-  claim result.keeps(terms) and lists(result, judged_days(weeks, today))
+  claim result.balance == terms.opening_balance.minutes + counted_minutes(:accepted, weeks)
+  claim result.keeps(terms) and lists(result, judged_days(:accepted, weeks, today))
 
   var movements = List<Movement>()
   for i, week in weeks {
-    invariant are_movements_of(movements, judged_days(weeks[..i], today))
+    invariant are_movements_of(movements, judged_days(:accepted, weeks[..i], today))
 
     if week.status is :accepted { add_movements(edit movements, week.days, today) }
   }
@@ -149,8 +149,13 @@ spec fn extra_minutes(day: Day) -> Int {
   if day.worked is some(worked) { worked - day.due } else { 0 }
 }
 
-spec fn accepted_minutes(week: Week) -> Int {
-  if week.status is :accepted { week.days.sum(extra_minutes) } else { 0 }
+spec fn Week.minutes(self, basis: Basis) -> Int {
+  is_counted = @status is :accepted or (basis is :preview and @status is not :returned)
+  if is_counted { @days.sum(extra_minutes) } else { 0 }
+}
+
+spec fn counted_minutes(basis: Basis, weeks: [Week]) -> Int {
+  weeks.sum(week => week.minutes(basis))
 }
 
 // A day is judged once it's over, or its hours are in. One that moves the balance always is.
@@ -162,8 +167,16 @@ spec fn judged(days: [Day], today: Date) -> [Day] {
   days.filter(day => is_judged(day.date, day.worked, day.due, today))
 }
 
-spec fn judged_days(weeks: [Week], today: Date) -> [Day] {
-  weeks.flat_map(week => if week.status is :accepted { judged(week.days, today) } else { [] })
+spec fn counted(basis: Basis, status: Status, days: [Day]) -> [Day] {
+  match (basis, status) {
+    (_, :accepted) | (:preview, :handed_in) => days
+    (:preview, :draft) => days.filter(day => day.worked is not none)
+    else => []
+  }
+}
+
+spec fn judged_days(basis: Basis, weeks: [Week], today: Date) -> [Day] {
+  weeks.flat_map(week => judged(counted(basis, week.status, week.days), today))
 }
 
 // The ledger has just these days, in this order, and each moves it by its extra minutes.
@@ -181,8 +194,16 @@ spec fn are_movements_of(movements: [Movement], days: [Day]) -> Bool {
 
 // What the ledger would be if every hour that's entered were accepted, except in returned weeks.
 pub fn Timesheet.preview_ledger(self) -> Ledger {
+  claim if @agreement.starts_on_monday() { @has_ledger(:preview, result) }
+  claim if @is_valid() { result.balance == @balance(:preview) }
+
+  weeks = @weeks_so_far()
+  proof if @is_valid() { adds_up_balance(self, :preview, weeks) }
   var movements = List<Movement>()
-  for week in @weeks_so_far() {
+  for i, week in weeks {
+    invariant are_movements_of(movements, judged_days(:preview, weeks[..i], @today))
+    invariant movements.sum(it => it.minutes) == counted_minutes(:preview, weeks[..i])
+
     match week.status {
       :accepted | :handed_in => add_movements(edit movements, week.days, @today)
       :draft =>
@@ -191,7 +212,9 @@ pub fn Timesheet.preview_ledger(self) -> Ledger {
     }
   }
 
-  ledger(@agreement.terms, movements)
+  found = ledger(@agreement.terms, movements)
+  proof if @agreement.starts_on_monday() { lists_all_days(self, :preview, weeks, found) }
+  found
 }
 
 // A week can be accepted on its Friday. Its free weekend isn't judged until those days have ended.

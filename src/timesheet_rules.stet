@@ -54,7 +54,8 @@ pub spec fn Timesheet.holds_up_later_weeks(self, date: Date) -> Bool {
   (first_week, status) = (@agreement.terms.first_week, @sheets.get(date)?.status else :draft)
   begins_a_week = date >= first_week and weekday_of(date) == weekday_of(first_week)
   has_contracted_hours = @agreement.schedule_for(date).any(day => day.minutes > 0)
-  begins_a_week and (status is :handed_in | :returned or (status is :draft and has_contracted_hours))
+  begins_a_week
+    and (status is :handed_in | :returned or (status is :draft and has_contracted_hours))
 }
 
 // ## The balance
@@ -67,15 +68,27 @@ pub spec fn Timesheet.is_valid(self) -> Bool {
   }
 }
 
-// An accepted week can only be after today if the server's clock or time zone has been set back.
-pub spec fn Timesheet.accepted_balance(self) -> Int {
+// Which hours a balance counts.
+pub type Basis = accepted | preview
+
+// A week with hours can only be after today if the server's clock or time zone has been set back.
+pub spec fn Timesheet.balance(self, basis: Basis) -> Int {
   @agreement.terms.opening_balance.minutes + @sheets.entry_list()
-    .sum(it => if it.key <= @today { minutes_as_accepted(it.value) } else { 0 })
+    .sum(it => if it.key <= @today { @minutes_in(basis, it.key, it.value) } else { 0 })
 }
 
-// This reads only the saved week, so no change to the agreement can alter it.
-spec fn minutes_as_accepted(saved: Sheet) -> Int {
-  schedule = saved.accepted_schedule else return 0
+// An accepted week is measured by what's saved in it, so no change to the agreement can alter it.
+// The preview adds every other week of the agreement that isn't returned.
+spec fn Timesheet.minutes_in(self, basis: Basis, monday: Date, saved: Sheet) -> Int {
+  if saved.accepted_schedule is some(schedule) { return minutes_against(saved, schedule) }
+  if basis is :accepted or saved.status is :returned or monday < @agreement.terms.first_week {
+    return 0
+  }
+
+  minutes_against(saved, @agreement.schedule_for(monday))
+}
+
+spec fn minutes_against(saved: Sheet, schedule: Schedule) -> Int {
   range_list(0, 7).sum(i => {
     entry = saved.entries.days[i]
     if entry.worked is some(worked) { worked.minutes - minutes_due(entry, schedule[i]) } else { 0 }
@@ -86,13 +99,13 @@ spec fn minutes_as_accepted(saved: Sheet) -> Int {
 
 // It has each judged date once, in order, and no other. Each moves the balance by what was worked
 // beyond what was due, and the crossings and the deadline follow from those.
-pub spec fn Timesheet.has_ledger(self, found: Ledger) -> Bool {
+pub spec fn Timesheet.has_ledger(self, basis: Basis, found: Ledger) -> Bool {
   only_judged = every i, day in found.days {
-    @judges(day.date) and day.balance == found.start_of(i) + @extra_on(day.date)
+    @judges(basis, day.date) and day.balance == found.start_of(i) + @extra_on(day.date)
   }
 
   all_judged = every date: Date {
-    if @judges(date) {
+    if @judges(basis, date) {
       any day in found.days { day.date == date }
     }
   }
@@ -100,8 +113,15 @@ pub spec fn Timesheet.has_ledger(self, found: Ledger) -> Bool {
   only_judged and all_judged and found.is_in_order() and found.keeps(@agreement.terms)
 }
 
-spec fn Timesheet.judges(self, date: Date) -> Bool {
-  @status_on(date) is :accepted
+spec fn Timesheet.judges(self, basis: Basis, date: Date) -> Bool {
+  is_counted = match @status_on(date) {
+    :accepted => true
+    :handed_in => basis is :preview
+    :draft => basis is :preview and @entry_on(date).worked is not none
+    :returned => false
+  }
+
+  is_counted
     and @agreement.terms.first_week <= date.monday() <= @today
     and is_judged(date, @entry_on(date).worked?.minutes, @due_on(date), @today)
 }
