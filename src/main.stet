@@ -1,6 +1,7 @@
 // Starts the server, which embeds the built page. Its settings are HOST, PORT, HOSTS, DATA, TZ,
 // STET_BEHIND_PROXY, ADMIN_EMAIL, ADMIN_PASSWORD and those in mail_settings.stet.
 
+import calls
 import cores
 import settings
 import system
@@ -14,15 +15,36 @@ import server/members
 import server/private_rows
 import server/saved_state
 import ./access
+import ./agreements
 import ./people
 import ./routes
 import ./state { database }
+import ./weeks { Version }
 
 // Only these can look inside a saved agreement or week. This doesn't cover a copy of one.
 claim never uses private_rows.read_as except [
   access.find,
   state.State.rules,
   state.State.invariants,
+]
+
+// No mutation accepts a week that changed after its lead opened it. Its version has to be checked
+// against one that the page sent. The server can't make that up, or save a week in another way.
+claim before weeks.put_revision(db, employee, monday, changed) {
+  if changed.status is :accepted {
+    any calls.Seen<Version>.check_unchanged(seen, _, _) returned _ {
+      seen.value.is_current(db, employee.id, monday)
+    }
+  }
+}
+
+claim never uses calls.Seen.of
+
+claim never uses private_rows.Private.new except [
+  weeks.put_revision,
+  agreements.set_up,
+  agreements.change_terms,
+  agreements.change_schedule,
 ]
 
 // Each of these claims who may do it, so no other code can lock someone out or let them back in.

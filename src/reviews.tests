@@ -1,5 +1,5 @@
 import tasks
-import server/scenarios { anonymous }
+import server/scenarios { anonymous, served_routes }
 import ./account { signed_in }
 import ./main { play }
 import ./office { Colleague, colleague, day, entries_of, full_time, lea_and_ann, schedule_of }
@@ -49,6 +49,27 @@ test "a lead can't decide on a week that changed after they opened it, even if i
           and e.message.contains("changed after you opened it")
       }
     }
+  })
+}
+
+test "no call that the server offers accepts a week on what the lead opened before it changed" {
+  play(() => {
+    (lea, ann) = lea_and_ann()
+    ann.hand_in("2027-02-01", "8 8 8 8 8")
+    shown = lea.client.post_call(Server.weeks.show(ann.id, day("2027-02-01")))
+    ann.client.send(Server.weeks.take_back(opened(ann)))
+    ann.hand_in("2027-02-01", "9 8 8 8 8")
+
+    by_version = "\{\"seen\": {shown.json_at("version")}}"
+    by_monday = "\{\"employee_id\": \"{ann.id}\", \"monday\": \"2027-02-01\"}"
+    for (method, path) in served_routes() {
+      if method != "POST" or path == "/_calls/sign_out" { continue }
+      for body in [by_version[..], by_monday] { _ = lea.client.post(path, body) }
+    }
+
+    expect ann.week("2027-02-01").status is :handed_in and lea.ledger_of(ann).balance == 0
+    expect lea.client.post("/_calls/reviews/accept", by_version)
+      .contains("changed after you opened")
   })
 }
 

@@ -23,6 +23,12 @@ pub fn Version.new(employee: Employee, monday: Date, saved: Sheet) -> Version {
   Version { employee_id: employee.id, monday, revision: saved.revision, schedule }
 }
 
+pub spec fn Version.is_current(self, db: State, employee_id: Text, monday: Date) -> Bool {
+  (@employee_id, @monday) == (employee_id, monday)
+    and db.saved_sheet(employee_id, monday)?.revision == @revision
+    and db.saved_agreement(employee_id)?.schedule_for(monday) == @schedule
+}
+
 pub data HistoryLine { step: Step, name: Text, at: Moment, reason: Text }
 
 pub data ShownWeek {
