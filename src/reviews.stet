@@ -60,6 +60,7 @@ export mutation accept(
   // The agreement may have changed since the week was handed in.
   check_in_range(employee, monday, today)
   check_in_order(employee.timesheet(db, today), monday)
+  prove not db.is_held_up((employee.id, monday))  // Saving this week then changes no earlier one.
   check_still_complete(days_of(monday, saved.entries, schedule), today)
 
   saved.history.push(Event { step: :accepted, by_id: tx.user_id, at: tx.now })

@@ -21,6 +21,8 @@ pub fn spread(amount: Int, rooms: [Size]) -> List<Int> {
     }
 
     invariant shares.sum() + odd_minutes + rooms[i..].sum(it => min(it, level)) == amount
+
+    // While odd minutes are left, each day so far has had its own.
     invariant odd_minutes == 0 or shares.sum() == rooms[..i].sum(it => min(it, level + 1))
     invariant every j in 0..i {
       if shares[j] < min(rooms[j], level + 1) {

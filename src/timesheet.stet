@@ -38,6 +38,7 @@ fn Timesheet.weeks_between(self, first: Date, last: Date) -> List<Week> {
   while monday <= last {
     invariant epoch_day(monday) == epoch_day(start) + 7 * weeks.size
 
+    // Each week so far is as it was saved.
     invariant if weekday_of(start) == 1 {
       every week in weeks { @has_week(week) }
     }
