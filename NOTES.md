@@ -22,7 +22,7 @@ There are none.
 - No week becomes accepted while an earlier one is in the way, whoever asks. From the first week on, every week is in the way until it's accepted, except a draft with no contracted hours. Time off doesn't take away contracted hours.
 - Accepted weeks after a gap, whether from reopening or from older data, stay accepted and still count.
 - An accepted week never changes, unless a lead reopens it. It keeps the contracted hours that it was accepted with.
-- A disabled person's week can't be reopened until they're enabled. Their handed-in weeks can still be accepted or returned.
+- A disabled person's week can't be reopened until they're enabled. Their handed-in weeks can still be returned, or accepted in order. So one that comes after a week they never handed in waits until they're enabled.
 - Every week is saved under its Monday, and no accepted week is before its agreement's first week.
 - The first week can't move past a handed-in week. The refusal names the earliest one, which the lead can return first. Drafts and returned weeks don't stop the move, and nor does a week that older data already has before the first week.
 - No week is deleted, and its history is only added to.
@@ -52,7 +52,7 @@ There are none.
 - Returning or reopening a week takes a reason. A reopened week goes back to its employee, and leaves the balance.
 - A remaining workday is one from today on that has work due and no hours entered, in a week that isn't handed in or accepted. The suggestion is spread evenly over them, and earlier days get the odd minutes.
 - If the balance can't be cleared by the deadline, the suggestion runs to the end of the first week by which it can, up to the 52nd week after this one, or after a first week that's still to come.
-- The preview leaves out returned weeks.
+- The preview counts every entered hour from the first week on, except in returned weeks.
 - The balance's screen opens on the preview whenever there is one, and the hours to aim for on a week's form follow it, so that minutes which were already made up aren't asked for again. The figures and badges at the top and under Team are those of the accepted balance.
 - A balance that isn't zero is "due soon" from seven days before its deadline. It's "out of reach" if the workdays up to then are too few, and the preview doesn't get to zero in time either.
 - People shows Disable and Enable only to those who may use them.
