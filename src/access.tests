@@ -142,7 +142,9 @@ const about_someones_hours = """
 fn set_up_team(name: Str) -> Customer {
   // As an admin, the leaver would still reach everyone if being disabled didn't stop them.
   (admin, leaver) = (signed_in("admin"), colleague("left-{name}", :admin))
-  admin.send(Server.people.set_disabled(leaver.id, true))
+  for is_disabled in [true, false, true] {
+    admin.send(Server.people.set_disabled(leaver.id, is_disabled))
+  }
 
   (lead, replaced) = (colleague("lead-{name}"), colleague("replaced-{name}", :lead))
   admin.send(Server.people.set_role(lead.id, :lead))
