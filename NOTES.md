@@ -1,13 +1,13 @@
 # Notes
 
 ## Open questions
-There are none.
+- Does a planned free day that's over "still need its hours", though its week can be handed in without them? For now it does, unless it was planned as 0:00, since the suggestion asks for those hours again until they're entered. Entering them, clearing the plan or handing in the week ends the notice.
 
 ## Rules that always hold
 
 ### Who may see and do what
-- An **employee** sees their own agreement, weeks and balance, and nobody else's. Only they can enter their hours, hand in a week or take it back.
-- A **team lead** also sees those of the people they lead, including drafts. They accept, return and reopen those people's weeks, and change their agreements. They can set up an agreement for anyone who has none.
+- An **employee** sees their own agreement, weeks and balance, and nobody else's. Only they can enter their hours, plan their days, hand in a week or take it back.
+- A **team lead** also sees those of the people they lead, including drafts and plans. They accept, return and reopen those people's weeks, and change their agreements. They can set up an agreement for anyone who has none.
 - Any lead sees every account's name and email address, and can invite an employee.
 - A lead can't lock out another team's employee. Only their own lead or an admin may disable an employee who has an agreement, and any lead may disable one who has none.
 - A lead can't let a disabled person back in. Only an admin may enable anyone, or delete a disabled invitee, which would free their address.
@@ -33,9 +33,14 @@ There are none.
 - Only the days of accepted weeks can be crossings, so handing in nothing doesn't put off a deadline.
 - The deadline is the agreed number of weeks after the last crossing. A crossing on that day is in time.
 - A missed deadline is only flagged, and forfeits nothing. The employee and their lead see that it's overdue, until a crossing moves it.
-- The suggested minutes add up exactly to the balance being cleared.
+- A plan never moves a balance, a crossing or a deadline, even in the preview.
+
+### The suggestion
+- The suggested minutes, with the plans among them, add up exactly to the balance being cleared.
+- A suggestion never alters a planned day. The next two limits are for the other days, since a planned length is its employee's own choice.
 - A suggestion adds at most two hours to what's due on any day.
 - Nobody is told to work less than nothing, or more than ten hours in a day. If over nine are due, the limit is one hour more than what's due.
+- If the deadline can be met while keeping the plans and the limits, keeping to the suggestion meets it.
 
 ## Other rules
 - A week runs from Monday to Sunday. Today is the date in the server's time zone.
@@ -50,10 +55,16 @@ There are none.
 - Handing in, returning and reopening work in any order. If a week can't be accepted yet, the refusal, its row under "Weeks to review" and its screen all name the earliest week in the way.
 - Once a week's history has 100 lines, as after fifty take-backs, its employee can't take it back. Their lead can still return it.
 - Returning or reopening a week takes a reason. A reopened week goes back to its employee, and leaves the balance.
-- A remaining workday is one from today on that has work due and no hours entered, in a week that isn't handed in or accepted. The suggestion is spread evenly over them, and earlier days get the odd minutes.
-- If the balance can't be cleared by the deadline, the suggestion runs to the end of the first week by which it can, up to the 52nd week after this one, or after a first week that's still to come.
+- An employee can plan any day from today on as 0:00 to 24:00, even a free one, as far ahead as time off goes. It needs no approval. They can change or clear a plan while they can edit its week, but once its day is over they can only clear it.
+- A plan counts if its day is today or later, has no hours entered, isn't a whole day of time off, and is in a week of the agreement that isn't handed in or accepted. It comes to its length minus what's now due. A plan that doesn't count is kept, and shown with its week.
+- "Fill blank days" types the planned length on a day that has come, except on a whole day of time off, and otherwise what's due. A plan doesn't stand in for hours when a week is handed in.
+- If a planned day is over and still needs its hours, in a week that can be edited, the balance's screen names the earliest such day and links to its week.
+- A remaining workday is one from today on that has no hours entered, and has work due or a plan that counts, in a week that isn't handed in or accepted. The balance, plus the plans up to the suggestion's end, is spread evenly over those with no plan, and earlier days get the odd minutes. So a surplus can call for longer days.
+- The suggestion ends on the last day, from today to the deadline, by which it can come to exactly zero. If there's none, it runs to the end of the first week by which it can, up to the 52nd week after this one, or after a first week that's still to come. Later plans play no part in it, and are listed below its calendar.
+- The advice gives the plans' total, and what to do on other days. It names the first of the suggestion's days that touches or crosses zero, and warns only if that's after the deadline. A balance of zero gets a suggestion too, when any plan counts.
 - The preview counts every entered hour from the first week on, except in returned weeks.
 - The balance's screen opens on the preview whenever there is one, and the hours to aim for on a week's form follow it, so that minutes which were already made up aren't asked for again. The figures and badges at the top and under Team are those of the accepted balance.
-- A balance that isn't zero is "due soon" from seven days before its deadline. It's "out of reach" if the workdays up to then are too few, and the preview doesn't get to zero in time either.
+- A balance that isn't zero is "due soon" from seven days before its deadline. It's "out of reach" if it can't touch or cross zero by then while keeping the plans and the limits, and nor can the preview. A balance of zero is "at zero" whatever is planned.
+- "Planned days" under Team lists the plans that count from today through the 27 days after it, by date and then name. It covers everyone under Balances, even someone who has left.
 - People shows Disable and Enable only to those who may use them.
 - Withdrawing an invitation removes that person's agreement. Anyone whom they were to lead is told that they need a lead. A disabled account keeps its weeks.
