@@ -23,8 +23,8 @@ People can also join by themselves, unless share/joining.stet says otherwise. Ad
 | The balance that's sent to the balance's screen and the team's is the opening balance, plus what each saved week that's accepted comes to against the contracted hours that it was accepted with. The preview adds every hour that's entered in a draft or a handed-in week, from the first week on. A week that begins after today is left out, which can only happen if the server's clock is set back (src/balances.stet, src/team.stet, src/timesheet_rules.stet) | That the screen opens on the preview, each week's own totals, the balance on a week's form, and which date today is |
 | Its days are those of accepted weeks alone, each once and in order, and none that has ended is missing. The preview also has those of handed-in weeks, and the days of drafts that have hours. In both, a day is a crossing exactly when it ends at zero, or on the other side of zero from where it began. The last crossing is the last of those (src/timesheet_rules.stet, share/balance.stet) | The chart |
 | Each one's deadline is the agreed number of weeks after the last crossing, or from the first week's start if there's none. Overdue, Out of reach and Due soon follow NOTES.md's rules, and no workday up to the deadline is too far off to count (share/balance.stet, src/standing.stet, src/timesheet.stet) | Who is listed on a team's screen and in what order, and the counts of weeks that are waiting or behind |
-| A suggestion adds up exactly to the balance that it's for, and is spread evenly. It adds at most two hours to a day. It never goes the wrong way, below no work at all, or above ten hours or an hour over what's due, whichever is more (src/plan.stet, src/standing.stet) | The hours to aim for on a week's form, and that keeping to them day by day meets the deadline |
-| Its days are the remaining workdays, with none skipped and with what's due on each. It ends by the deadline whenever those days can clear that balance, and otherwise with the first week by which it can. There's none only if a year of workdays is too few (src/plan.stet, src/timesheet_rules.stet) | Looking up which contracted hours apply to a week, which the claims share with the code |
+| A suggestion adds up exactly to the balance that it's for, and is spread evenly. It adds at most two hours to a day. It never goes the wrong way, below no work at all, or above ten hours or an hour over what's due, whichever is more (src/suggestion.stet, src/standing.stet) | The hours to aim for on a week's form, and that keeping to them day by day meets the deadline |
+| Its days are the remaining workdays, with none skipped and with what's due on each. It ends by the deadline whenever those days can clear that balance, and otherwise with the first week by which it can. There's none only if a year of workdays is too few (src/suggestion.stet, src/timesheet_rules.stet) | Looking up which contracted hours apply to a week, which the claims share with the code |
 | No mutation accepts a week, except for the revision and the contracted hours that were sent to it as seen. Accepting keeps both its hours and that contract, and changes no other week. A week is shown along with its own revision, and no mutation changes a week without making a new one (src/main.stet, src/reviews.stet, src/weeks.stet, src/state.stet) | That the page sends the revision that was opened, and that an unchanged week is accepted |
 | No mutation accepts a week while an earlier one is in the way, reopens a disabled person's week, or moves the first week past a handed-in one. The search for a week in the way finds the earliest, and only if there is one (src/state.stet, src/timesheet.stet) | That the refusals and the screens name the right week, and that nothing else is refused |
 | Only an admin can enable anyone, or delete a disabled invitee. Only their own lead or an admin can disable someone who has an agreement (src/people.stet, src/main.stet) | That those people can, which buttons People shows, and that a disabled invitee can't be invited again |

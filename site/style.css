@@ -46,10 +46,10 @@ tr:has(.day-name[aria-current]) { --row-background: color-mix(in srgb, var(--pri
 .way-back { display: grid; gap: 0.4rem; grid-template-columns: minmax(0, 1fr); border: 0 }
 .way-back > :is(h2, p) { margin: 0 }
 .advice { font-size: 1.15rem }
-.planned-day { display: flex; flex-wrap: wrap; align-items: baseline; gap: 0 0.5rem; font-variant-numeric: tabular-nums }
-.planned-day small { width: 100% }
-.planned-day b { font-size: 1.05rem; font-weight: 600 }
-.planned-day .signed { font-size: 0.8rem; font-weight: 500 }
+.suggested-day { display: flex; flex-wrap: wrap; align-items: baseline; gap: 0 0.5rem; font-variant-numeric: tabular-nums }
+.suggested-day small { width: 100% }
+.suggested-day b { font-size: 1.05rem; font-weight: 600 }
+.suggested-day .signed { font-size: 0.8rem; font-weight: 500 }
 
 /* The team */
 .balances > header > :last-child { flex: 0 1 15rem }

@@ -94,7 +94,7 @@ test "the heading and the suggestion follow new contracted hours" {
     expect tab.has_text(css("main > header"), "10:00 a week")
     tab.click("Accepted weeks")
     expect tab.texts(css(".way-back thead th")) == ["Tue", "Sat", "Week"]
-    expect tab.texts(css(".planned-day b")) == ["6:25", "4:25", "6:25", "4:25", "6:24"]
+    expect tab.texts(css(".suggested-day b")) == ["6:25", "4:25", "6:25", "4:25", "6:24"]
   })
 }
 
@@ -177,7 +177,7 @@ test "someone who works just what's suggested is at zero on its last day" {
     lea = colleague("Lea", :lead)
     ann = lea.hire("Ann", opening: each(217, -433))
     first_tab = ann.client.open_tab("/")
-    lengths = first_tab.texts(css(".planned-day b"))
+    lengths = first_tab.texts(css(".suggested-day b"))
     first_tab.close()
 
     wait(24h * 11)
@@ -242,7 +242,7 @@ test "the first suggestion clears just what's left, however and whenever the hou
 
     left = opening + (hours - 8) * 60
     for tab in [already_open, ann.client.open_tab("/"), lea.client.open_tab("/team/{ann.id}")] {
-      lengths = tab.texts(css(".planned-day b"))
+      lengths = tab.texts(css(".suggested-day b"))
       expect left + lengths.sum(length => day_hours(length).minutes - 8 * 60) == 0
     }
   })
@@ -280,7 +280,7 @@ fn ann_with_a_half_day(opening: Int) -> Colleague {
 test "a half day off can grow by two hours" {
   play(() => {
     tab = ann_with_a_half_day(-10 * 60).client.open_tab("/")
-    expect tab.texts(css(".planned-day b")) == ["10:00", "10:00", "10:00", "10:00", "6:00"]
+    expect tab.texts(css(".suggested-day b")) == ["10:00", "10:00", "10:00", "10:00", "6:00"]
     expect tab.texts(css("h1 .badge")) == ["Due soon"]
   })
 }
@@ -288,7 +288,7 @@ test "a half day off can grow by two hours" {
 test "a balance that would need more of a half day off is out of reach" {
   play(() => {
     tab = ann_with_a_half_day(-14 * 60).client.open_tab("/")
-    expect tab.texts(css(".planned-day"))[4] == "Mar 5 5:24 +1:24"
+    expect tab.texts(css(".suggested-day"))[4] == "Mar 5 5:24 +1:24"
     expect tab.texts(css("h1 .badge")) == ["Out of reach"]
     expect tab.is_visible("Work 84 minutes more on each of the next 10 workdays.")
     expect tab.has_text(css(".way-back"), "reaches zero on Mar 12, 2027")

@@ -1,14 +1,14 @@
 // Where a balance stands against its deadline, and the way back to zero.
 import time { Date, epoch_day }
 import ../share/balance { Ledger }
-import ./plan { PlannedDay, can_clear_by, plan }
+import ./suggestion { SuggestedDay, can_clear_by, suggest }
 import ./timesheet { Basis, Timesheet }
 
 // The most pressing comes first.
 pub type Outlook = overdue | out_of_reach | due_soon | on_track | at_zero
 
-// `plan` is none if a year of workdays wouldn't clear the balance.
-pub data Standing { ledger: Ledger, plan: List<PlannedDay>?, outlook: Outlook }
+// `suggestion` is none if a year of workdays wouldn't clear the balance.
+pub data Standing { ledger: Ledger, suggestion: List<SuggestedDay>?, outlook: Outlook }
 
 const days_of_warning = 7
 
@@ -22,15 +22,15 @@ pub fn accepted(timesheet: Timesheet) -> Standing {
 pub spec fn Standing.is_from(self, timesheet: Timesheet, basis: Basis) -> Bool {
   @ledger.balance == timesheet.balance(basis)
     and timesheet.has_ledger(basis, @ledger)
-    and @has_plan_for(timesheet)
+    and @has_suggestion_for(timesheet)
     and @outlook == outlook_for(timesheet, @ledger)
 }
 
-spec fn Standing.has_plan_for(self, timesheet: Timesheet) -> Bool {
-  @plan == plan(@ledger.balance, timesheet.remaining_workdays(), @ledger.deadline)
+spec fn Standing.has_suggestion_for(self, timesheet: Timesheet) -> Bool {
+  @suggestion == suggest(@ledger.balance, timesheet.remaining_workdays(), @ledger.deadline)
 }
 
-// This goes by the workdays themselves, and not by the plan.
+// This goes by the workdays themselves, and not by the suggestion.
 spec fn outlook_for(timesheet: Timesheet, ledger: Ledger) -> Outlook {
   last_day = epoch_day(ledger.deadline)
   days_left = last_day - epoch_day(timesheet.today)
@@ -52,34 +52,38 @@ pub fn preview(timesheet: Timesheet) -> Standing {
 }
 
 fn Standing.new(timesheet: Timesheet, take ledger: Ledger) -> Standing {
-  // The plan clears the very balance that's shown beside it.
-  claim if result.plan is some(days) { result.ledger.balance + days.sum(day => day.change) == 0 }
-  claim result.ledger == old ledger and result.has_plan_for(timesheet)
+  // The suggestion clears the very balance that's shown beside it.
+  claim if result.suggestion is some(days) {
+    result.ledger.balance + days.sum(day => day.change) == 0
+  }
+
+  claim result.ledger == old ledger and result.has_suggestion_for(timesheet)
   claim if timesheet.is_valid() { result.outlook == outlook_for(timesheet, result.ledger) }
 
-  planned = plan(ledger.balance, timesheet.remaining_workdays(), ledger.deadline)
-  Standing { outlook: outlook(timesheet, ledger, planned), plan: planned, ledger }
+  suggested = suggest(ledger.balance, timesheet.remaining_workdays(), ledger.deadline)
+  Standing { outlook: outlook(timesheet, ledger, suggested), suggestion: suggested, ledger }
 }
 
-fn outlook(timesheet: Timesheet, ledger: Ledger, planned: List<PlannedDay>?) -> Outlook {
+fn outlook(timesheet: Timesheet, ledger: Ledger, suggested: List<SuggestedDay>?) -> Outlook {
   (today, deadline) = (timesheet.today, ledger.deadline)
   if today > deadline { return :overdue }
   if ledger.balance == 0 { return :at_zero }
-  if not ends_by(planned, deadline) and not is_in_reach_as_entered(timesheet, deadline) {
+  if not ends_by(suggested, deadline) and not is_in_reach_as_entered(timesheet, deadline) {
     return :out_of_reach
   }
 
   if time.days_between(today, deadline) <= days_of_warning { :due_soon } else { :on_track }
 }
 
-// A day that's entered is no longer in any plan, so what was made up on it has to count instead.
+// A day that's entered is no longer in any suggestion, so what was made up on it has to count
+// instead.
 fn is_in_reach_as_entered(timesheet: Timesheet, deadline: Date) -> Bool {
   entered = timesheet.preview_ledger()
   has_crossed = entered.deadline > deadline
-  planned = plan(entered.balance, timesheet.remaining_workdays(), entered.deadline)
-  has_crossed or ends_by(planned, entered.deadline)
+  suggested = suggest(entered.balance, timesheet.remaining_workdays(), entered.deadline)
+  has_crossed or ends_by(suggested, entered.deadline)
 }
 
-fn ends_by(planned: List<PlannedDay>?, deadline: Date) -> Bool {
-  planned is some(days) and days.all(day => day.date <= deadline)
+fn ends_by(suggested: List<SuggestedDay>?, deadline: Date) -> Bool {
+  suggested is some(days) and days.all(day => day.date <= deadline)
 }

@@ -71,8 +71,9 @@ test "whoever starts within reach, and works what their form says, stays so and 
 }
 
 fn work_as_suggested(edit timesheet: Timesheet, hands_in: Bool) {
-  (today, planned) = (timesheet.today, preview(timesheet).plan else panic("it's within reach"))
-  aim = planned.first_where(it => it.date == today) else return
+  (today, suggested) =
+    (timesheet.today, preview(timesheet).suggestion else panic("it's within reach"))
+  aim = suggested.first_where(it => it.date == today) else return
   edit week = timesheet.sheets.get_or_insert(today.monday(), Sheet {})
   week.entries.days[today.weekday() - 1].worked = day_hours(clock(aim.due + aim.change))
   if hands_in and today.weekday() == 5 { week.status = :handed_in }

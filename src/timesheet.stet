@@ -5,7 +5,7 @@ import ../share/dates { monday_of, weeks_after }
 import ../share/hours { DayHours }
 import ../share/terms { Agreement, Schedule, Terms, weekly_minutes }
 import ../share/week { Day, DayEntry, days_of }
-import ./plan { Workday, are_in_order }
+import ./suggestion { Workday, are_in_order }
 import ./sheet { Sheet, Status }
 
 part timesheet_rules, timesheet_lemmas
@@ -120,7 +120,7 @@ pub fn Timesheet.ledger(self) -> Ledger {
   claim if @agreement.starts_on_monday() { @has_ledger(:accepted, result) }
   claim if @is_valid() { result.balance == @balance(:accepted) }
 
-  // No workday up to the deadline is too far off to be planned.
+  // No workday up to the deadline is too far off for a suggestion.
   claim if @agreement.starts_on_monday() { epoch_day(result.deadline) < @end_of_planning() }
 
   weeks = @weeks_so_far()

@@ -8,7 +8,7 @@ import ../share/terms { Schedule }
 import ../share/week { Day, Entries, days_of }
 import ./access { Employee }
 import ./account
-import ./plan { PlannedDay }
+import ./suggestion { SuggestedDay }
 import ./sheet { Event, Sheet, Status, Step, long_history }
 import ./standing
 import ./state { State }
@@ -41,7 +41,7 @@ pub data ShownWeek {
   balance_before: Int,  // This counts the earlier weeks that are accepted.
   unaccepted_before: Int,
   in_the_way: Date?,  // The earliest week that has to be accepted before this one.
-  suggestions: List<PlannedDay>,
+  suggestions: List<SuggestedDay>,
   today: Date,
   previous: Date?,
   next: Date?,
@@ -92,9 +92,9 @@ export query show(
 
 // These follow the preview. Otherwise someone who kept to Monday's suggestion would be asked for
 // the same minutes again on Tuesday.
-fn suggestions_for(timesheet: Timesheet, monday: Date) -> List<PlannedDay> {
-  planned = standing.preview(timesheet).plan else return []
-  planned.filter(day => day.date.monday() == monday and day.change != 0)
+fn suggestions_for(timesheet: Timesheet, monday: Date) -> List<SuggestedDay> {
+  suggested = standing.preview(timesheet).suggestion else return []
+  suggested.filter(day => day.date.monday() == monday and day.change != 0)
 }
 
 fn history_line(db: State, event: Event) -> HistoryLine {

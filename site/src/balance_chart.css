@@ -4,7 +4,7 @@ figcaption { gap: 0.25rem 1.25rem }
 .key { display: inline-flex; align-items: center; gap: 0.4rem }
 .key::before { content: ""; width: 1.1rem }
 .key.past::before { height: 2px; background: linear-gradient(to right, var(--surplus) 50%, var(--shortfall) 50%) }
-.key.planned::before { border-top: 2px dashed var(--primary-text) }
+.key.dashed::before { border-top: 2px dashed var(--primary-text) }
 .key.crossing::before, .dot { width: 9px; height: 9px; border: 2px solid var(--primary-text); border-radius: 50%; background: var(--background) }
 
 .plot { position: relative; height: clamp(13rem, 28vw, 18rem); margin: 2.25rem 1rem 1.75rem 3rem; direction: ltr; white-space: nowrap }

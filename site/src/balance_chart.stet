@@ -17,12 +17,12 @@ pub view BalanceChart(standing: Standing, first_week: Date, today: Date) {
   live recent_start =
     min(weeks_after(today, -recent_weeks), weeks_after(@ledger.last_crossing else first_week, -1))
   live start = if @shows_all { @beginning } else { max(@beginning, @recent_start) }
-  live chart = Chart(@ledger, standing.plan else [], @start, today)
+  live chart = Chart(@ledger, standing.suggestion else [], @start, today)
 
   <figure class="card">
     <figcaption class="row">
       <span class="key past">"Balance at the end of each day"</span>
-      if not @chart.planned.is_empty() { <span class="key planned">"Suggested"</span> }
+      if not @chart.suggested.is_empty() { <span class="key dashed">"Suggested"</span> }
       <span class="key crossing">"Crossing"</span>
       if @recent_start > @beginning {
         <div class="segmented end" role="group" aria-label="Period">
@@ -91,7 +91,7 @@ view Lines(chart: Chart) {
     viewBox="0 {-chart.top()} {chart.days()} {chart.height()}"
     preserveAspectRatio="none"
   >
-    <polyline points={chart.svg_points(chart.planned)}/>
+    <polyline points={chart.svg_points(chart.suggested)}/>
   </svg>
 }
 

@@ -75,18 +75,18 @@ view Course(overview: Overview) {
             "This leaves out {pending} that's entered, but isn't accepted yet."
           }
         </p>
-        <ChartAndPlan
+        <ChartAndWayBack
           overview={overview}
           standing={if @basis is :preview { preview } else { overview.accepted }}
         />
       </tabs.Panel>
     </div>
   } else {
-    <ChartAndPlan overview={overview} standing={overview.accepted}/>
+    <ChartAndWayBack overview={overview} standing={overview.accepted}/>
   }
 }
 
-view ChartAndPlan(overview: Overview, standing: Standing) {
+view ChartAndWayBack(overview: Overview, standing: Standing) {
   live entered = (overview.preview else overview.accepted).ledger.balance
 
   <div class="course">

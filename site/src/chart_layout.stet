@@ -2,7 +2,7 @@
 import time { Date }
 import ../../share/balance { Ledger }
 import ../../share/dates { days_after }
-import ../../src/plan { PlannedDay }
+import ../../src/suggestion { SuggestedDay }
 
 // A balance at the end of a day.
 pub data Point { date: Date, balance: Int }
@@ -11,18 +11,18 @@ pub data Chart {
   start: Date,
   end: Date,
   past: List<Point>,
-  planned: List<Point>,
+  suggested: List<Point>,
   crossings: List<Point>,
   levels: List<Int>,  // The balances that get a line, from the top down. Zero is one of them.
 }
 
-pub fn Chart.new(ledger: Ledger, plan: [PlannedDay], start: Date, today: Date) -> Chart {
+pub fn Chart.new(ledger: Ledger, suggestion: [SuggestedDay], start: Date, today: Date) -> Chart {
   var past: List<Point> = [Point { date: start, balance: ledger.balance_on(start) }]
   shown_days = ledger.days.filter(day => day.date > start)
   for day in shown_days { move_to(edit past, day.date, day.balance) }
 
-  planned = planned_line(past[past.size - 1], plan)
-  latest = max(max(today, ledger.deadline), planned.last()?.date else today)
+  suggested = suggested_line(past[past.size - 1], suggestion)
+  latest = max(max(today, ledger.deadline), suggested.last()?.date else today)
   Chart {
     start,
     end: days_after(latest, 1 + time.days_between(start, latest) / 30),
@@ -31,14 +31,14 @@ pub fn Chart.new(ledger: Ledger, plan: [PlannedDay], start: Date, today: Date) -
       .map(day => Point { date: day.date, balance: day.balance }),
     levels: levels_around(past.map(point => point.balance)),
     past,
-    planned,
+    suggested,
   }
 }
 
-fn planned_line(from: Point, plan: [PlannedDay]) -> List<Point> {
-  if from.balance == 0 or plan.is_empty() { return [] }
+fn suggested_line(from: Point, suggestion: [SuggestedDay]) -> List<Point> {
+  if from.balance == 0 or suggestion.is_empty() { return [] }
   var line: List<Point> = [from], balance = from.balance
-  for day in plan {
+  for day in suggestion {
     balance += day.change
     move_to(edit line, day.date, balance)
   }

@@ -5,7 +5,7 @@ import time { Date }
 import extra/data_table
 import ../../share/dates { weekday_name, weekday_names }
 import ../../share/hours { clock, signed }
-import ../../src/plan { PlannedDay }
+import ../../src/suggestion { SuggestedDay }
 import ../../src/standing { Standing }
 import ./labels { Signed, short_date }
 
@@ -20,7 +20,7 @@ pub view WayBack(standing: Standing, left_out: Int) {
     }
     if standing.ledger.balance == 0 {
       <p class="advice">"There's nothing to clear."</p>
-    } else if standing.plan is some(days)
+    } else if standing.suggestion is some(days)
         and days.last_where(day => day.change != 0) is some(last) {
       <p class="advice">{advice(days)}</p>
       <p class="muted">
@@ -34,7 +34,7 @@ pub view WayBack(standing: Standing, left_out: Int) {
   </section>
 }
 
-fn advice(days: [PlannedDay]) -> Text {
+fn advice(days: [SuggestedDay]) -> Text {
   sizes = days.map(day => day.change.abs())
   (least, most) = (sizes.min() else 0, sizes.max() else 0)
   range: Text = if least == most { "" } else if least == 0 { "up to " } else { "{least} to " }
@@ -48,18 +48,18 @@ fn advice(days: [PlannedDay]) -> Text {
   "Work {range}{most.with_noun("minute", "minutes")} {direction} on {which}."
 }
 
-data PlannedWeek { monday: Date, change: Int }
+data SuggestedWeek { monday: Date, change: Int }
 
-PlannedWeek is fields.Fields
+SuggestedWeek is fields.Fields
 
-fn planned_weeks(days: [PlannedDay]) -> List<PlannedWeek> {
+fn suggested_weeks(days: [SuggestedDay]) -> List<SuggestedWeek> {
   var changes = Map<Date, Int>()
   for day in days { changes.get_or_insert(day.date.monday(), 0) += day.change }
-  changes.map((monday, change) => PlannedWeek { monday, change })
+  changes.map((monday, change) => SuggestedWeek { monday, change })
 }
 
-// There's a column for each weekday that the plan uses.
-fn columns_for(days: [PlannedDay]) -> List<data_table.Column> {
+// There's a column for each weekday that the suggestion uses.
+fn columns_for(days: [SuggestedDay]) -> List<data_table.Column> {
   var columns = List<data_table.Column>()
   for name in weekday_names {
     if days.any(day => weekday_name(day.date) == name) {
@@ -71,9 +71,9 @@ fn columns_for(days: [PlannedDay]) -> List<data_table.Column> {
   columns
 }
 
-view Calendar(days: [PlannedDay]) {
+view Calendar(days: [SuggestedDay]) {
   live columns = columns_for(days)
-  live table = data_table.table(planned_weeks(days), week => "{week.monday}", @columns)
+  live table = data_table.table(suggested_weeks(days), week => "{week.monday}", @columns)
 
   <data_table.Table table={@table} label="Suggested days" cards={false}>
     view cell(week, field) {
@@ -82,7 +82,7 @@ view Calendar(days: [PlannedDay]) {
       } else if days.first_where(
         it => it.date.monday() == week.monday and weekday_name(it.date) == field
       ) is some(day) {
-        <span class="planned-day">
+        <span class="suggested-day">
           <small class="muted">{short_date(day.date)}</small>" "
           <b>{clock(day.due + day.change)}</b>" "
           <Signed minutes={day.change}/>

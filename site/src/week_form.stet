@@ -8,7 +8,7 @@ import widgets/toasts
 import ../../share/dates { weekday_name }
 import ../../share/hours { DayHours, Hours, clock }
 import ../../share/week { DayEntry, Entries, TimeOff, days_of }
-import ../../src/plan { PlannedDay }
+import ../../src/suggestion { SuggestedDay }
 import ../../src/weeks { ShownWeek }
 import ./day_table { CrossingKey, DayCell, Totals, day_columns, day_rows }
 
@@ -52,7 +52,7 @@ pub view WeekForm(week: ShownWeek) {
           "worked" => <HoursField
             hours={edit @draft.days[row.index].worked}
             date={row.date}
-            plan={week.suggestions}
+            suggestion={week.suggestions}
           />
           // allow(old-index): the seven days never move.
           "time_off" => <TimeOffField
@@ -81,10 +81,10 @@ pub view WeekForm(week: ShownWeek) {
   </form>
 }
 
-view HoursField(edit hours: Draft<DayHours?>, date: Date, plan: [PlannedDay]) {
+view HoursField(edit hours: Draft<DayHours?>, date: Date, suggestion: [SuggestedDay]) {
   <div class="hours-field">
     <input aria-label="Hours on {weekday_name(date)}" autocomplete="off" value={edit @hours}/>
-    if plan.first_where(it => it.date == date) is some(day) {
+    if suggestion.first_where(it => it.date == date) is some(day) {
       <small class="suggested muted">"Aim for {clock(day.due + day.change)}"</small>
     }
   </div>

@@ -6,7 +6,7 @@ import ./spread { spread }
 pub data Workday { date: Date, due: Size }
 
 // `change` is how much longer than `due` to work, so it's negative for a shorter day.
-pub data PlannedDay { key date: Date, due: Size, change: Int }
+pub data SuggestedDay { key date: Date, due: Size, change: Int }
 
 const longest_day = 600
 const least_extension = 60
@@ -14,7 +14,7 @@ const most_extension = 120
 
 // Uses all the workdays up to the deadline. If those aren't enough, it goes on to the end of the
 // first week by which there are. Returns none if even all the `workdays` are too few.
-pub fn plan(balance: Int, workdays: [Workday], deadline: Date) -> List<PlannedDay>? {
+pub fn suggest(balance: Int, workdays: [Workday], deadline: Date) -> List<SuggestedDay>? {
   claim (result is none) == (room_in(balance, workdays) < balance.abs())
   claim if result is some(days) { balance + days.sum(day => day.change) == 0 }
 
@@ -39,12 +39,12 @@ pub fn plan(balance: Int, workdays: [Workday], deadline: Date) -> List<PlannedDa
     ends_when_it_should(balance, workdays, deadline, days.size)
   }
 
-  // If these workdays can clear this balance in time, the plan does.
+  // If these workdays can clear this balance in time, the suggestion does.
   claim if are_in_order(workdays) and can_clear_by(balance, workdays, epoch_day(deadline)) {
     result is some(days) and every day in days { day.date <= deadline }
   }
 
-  // Nor does a plan seem to be in time when it can't be.
+  // Nor does a suggestion seem to be in time when it can't be.
   claim if result is some(days) and days.all(day => day.date <= deadline) {
     can_clear_by(balance, workdays, epoch_day(deadline))
   }
@@ -52,10 +52,10 @@ pub fn plan(balance: Int, workdays: [Workday], deadline: Date) -> List<PlannedDa
   if total_room(balance, workdays) < balance.abs() { return none }
   used = workdays[..days_to_use(balance, workdays, deadline)]
   shares = spread(balance.abs(), used.map(day => room(balance, day)))
-  var days = List<PlannedDay>()
+  var days = List<SuggestedDay>()
   for i, day in used {
     change = if balance >= 0 { -shares[i] } else { shares[i] }
-    days.push(PlannedDay { date: day.date, due: day.due, change })
+    days.push(SuggestedDay { date: day.date, due: day.due, change })
   }
 
   prove if days.all(day => day.date <= deadline) {
@@ -75,8 +75,9 @@ pub spec fn are_in_order(workdays: [Workday]) -> Bool {
   }
 }
 
-// A plan's days are the first of the workdays, with none skipped, and with what's due on each.
-spec fn starts(days: [PlannedDay], workdays: [Workday]) -> Bool {
+// A suggestion's days are the first of the workdays, with none skipped, and with what's due on
+// each.
+spec fn starts(days: [SuggestedDay], workdays: [Workday]) -> Bool {
   days.size <= workdays.size
     and every i, day in days { day.date == workdays[i].date and day.due == workdays[i].due }
 }
@@ -89,7 +90,7 @@ spec fn most_cleared(balance: Int, due: Int) -> Int {
 
 // Unless a day is at its limit, no later one clears more than it does, and no earlier one clears
 // over a minute more.
-spec fn is_even(balance: Int, days: [PlannedDay]) -> Bool {
+spec fn is_even(balance: Int, days: [SuggestedDay]) -> Bool {
   every i, day in days {
     day.change.abs() == most_cleared(balance, day.due) or every j, other in days {
       other.change.abs() <= day.change.abs() + if j < i { 1 } else { 0 }
@@ -110,7 +111,8 @@ pub spec fn can_clear_by(balance: Int, workdays: [Workday], last: Int) -> Bool {
   balance.abs() <= room_by(balance, workdays, last)
 }
 
-// The last day before a late `date` on which a plan could stop: the deadline, or a later Sunday.
+// The last day before a late `date` on which a suggestion could stop: the deadline, or a later
+// Sunday.
 spec fn earlier_stop(deadline: Date, date: Date) -> Int {
   max(epoch_day(deadline), epoch_day(date) - time.weekday_of(date))
 }
