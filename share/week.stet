@@ -10,7 +10,12 @@ pub table TimeOff | label: Str {
   whole_day       | "Whole day"
 }
 
-pub data DayEntry { worked: DayHours? = none, time_off: TimeOff = :no_time_off }
+// `planned` is how long the employee means to work. It never stands in for `worked`.
+pub data DayEntry {
+  worked: DayHours? = none,
+  time_off: TimeOff = :no_time_off,
+  planned: DayHours? = none,
+}
 
 pub type DayEntries = List<DayEntry> where it.size == 7, "A week has seven days."
 pub type Note = Text where it.char_count() <= 500, "Keep the note to 500 characters."

@@ -27,16 +27,20 @@ pub fn schedule_of(text: Str) -> Schedule {
   Schedule.of(text.split(' ').list().map(word => day_hours(word))) else panic("not seven days")
 }
 
-// Takes the days from Monday on, as in "8 7:30 off _ 9", where _ is left blank.
+// Takes the days from Monday on, as in "8 7:30 off _ 9", where _ is left blank. A day's plan comes
+// after an @, as in "_@0" or "half@2".
 pub fn entries_of(text: Str) -> Entries {
   var entries = Entries {}
-  for i, word in text.split(' ').list() {
+  for i, written in text.split(' ').list() {
+    (word, planned) = written.cut('@')
     entries.days[i] = match word {
       "_" => DayEntry {}
       "off" => DayEntry { time_off: :whole_day }
       "half" => DayEntry { time_off: :half_day }
       else => DayEntry { worked: day_hours(word) }
     }
+
+    if planned is some(length) { entries.days[i].planned = day_hours(length) }
   }
 
   entries
@@ -70,6 +74,14 @@ pub fn Colleague.hire(self, name: Str, opening: Int = 0) -> Colleague {
 pub fn lea_and_ann() -> (Colleague, Colleague) {
   lea = colleague("Lea", :lead)
   ann = lea.hire("Ann")
+  (lea, ann)
+}
+
+// The same two, but Ann's first week begins today. Two agreed weeks end on March 14.
+pub fn starting_in_march(opening_hours: Int, week_limit: WeekLimit = 2) -> (Colleague, Colleague) {
+  (lea, ann) = (colleague("Lea", :lead), colleague("Ann"))
+  agreed = full_time(lea.id, "2027-03-01", week_limit: week_limit, opening: opening_hours * 60)
+  lea.client.send(Server.agreements.set_up(ann.id, agreed))
   (lea, ann)
 }
 

@@ -86,6 +86,14 @@ test "an employee hands in a week, and their lead decides on it" {
   expect who_may_move(:accepted, each(:draft, :handed_in)) == ""
 }
 
+test "only its employee changes a plan, and only while they can edit its week" {
+  (from, to) = (each(Status.all), each(Status.all))
+  planned = sheet_at(to, 2, "8 8 8 8 9 _@2")
+  can_edit = from is :draft | :returned and (to == from or to is :handed_in)
+  expect who_may(with_sheet(from), db => put_sheet(edit db, planned))
+    == if can_edit { "ann" } else { "" }
+}
+
 test "not even an admin accepts their own week" {
   before = with_sheet(:handed_in, "admin")
   expect who_may(before, db => put_sheet(edit db, sheet_at(:accepted, 2), "admin")) == "lea"

@@ -3,7 +3,7 @@ import calls { Edit, Seen }
 import time { Date, epoch_day }
 import server/backend { Now, ServerZone, Tx, User }
 import server/private_rows { Private }
-import ../share/dates { weekday_name, weeks_after }
+import ../share/dates { days_after, weekday_name, weeks_after }
 import ../share/terms { Schedule }
 import ../share/week { Day, Entries, days_of }
 import ./access { Employee }
@@ -130,6 +130,13 @@ export mutation save(
     every i, entry in result.days { i <= days_gone or entry.worked is none }
   }
 
+  // Once a day is over, its plan can only be kept or cleared.
+  claim if succeeds {
+    every i, entry in result.days {
+      i >= days_gone or entry.planned is none or entry.planned == before.entries.days[i].planned
+    }
+  }
+
   (employee, monday, today) = (access.author(db, tx), date.monday(), today_in(zone, tx.now))
   check_in_range(employee, monday, today)
   var saved = employee.sheet(db, monday)
@@ -139,6 +146,7 @@ export mutation save(
   typed = change.over(saved.entries)
   days = days_of(monday, typed, employee.agreement.schedule_for(monday))
   check_nothing_ahead(days, today)
+  check_past_plans(saved.entries, typed, monday, today)
   entries = without_hours_ahead(typed, monday, today)
   saved.entries = entries
   if intent is :hand_in {
@@ -201,11 +209,21 @@ fn check_nothing_ahead(days: [Day], today: Date) {
   }
 }
 
+fn check_past_plans(saved: Entries, typed: Entries, monday: Date, today: Date) {
+  for i, entry in typed.days {
+    date = days_after(monday, i)
+    if date < today and entry.planned is not none and entry.planned != saved.days[i].planned {
+      fail calls.invalid("{weekday_name(date)} is over, so its plan can only be cleared.")
+    }
+  }
+}
+
 // A 0 for a free day to come would turn into a shortfall if work fell due on that day.
 fn without_hours_ahead(typed: Entries, monday: Date, today: Date) -> Entries {
   claim result.note == typed.note and every i, entry in result.days {
     has_come = epoch_day(monday) + i <= epoch_day(today)
     entry.time_off == typed.days[i].time_off
+      and entry.planned == typed.days[i].planned
       and if has_come { entry.worked == typed.days[i].worked } else { entry.worked is none }
   }
 

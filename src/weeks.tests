@@ -1,6 +1,6 @@
 import server/scenarios { kill, start, wait }
 import ./main { play }
-import ./office { colleague, day, entries_of, lea_and_ann }
+import ./office { colleague, day, entries_of, lea_and_ann, starting_in_march }
 
 with scenarios
 
@@ -105,5 +105,61 @@ test "a week is handed in once, even if it's sent again after the server is kill
     _ = same_call.send(handing_in)
     expect ann.week("2027-02-01").history.size == 1
     expect ann.week("2027-02-01").entries == entries_of("8 8 8 8 9")
+  })
+}
+
+test "any day from today on can be planned, changed and cleared, as far ahead as time off goes" {
+  play(() => {
+    (_, ann) = starting_in_march(0)
+    for monday in ["2027-03-01", "2028-02-28"] {
+      for plans in ["_@0 off@3 half@2 _ _ _@24 _@0:01", "_@4 off", "_"] {
+        ann.save(monday, plans)
+        expect ann.week(monday).entries == entries_of(plans)
+      }
+    }
+
+    expect ann.save("2028-03-06", "_@0") fails e and e.message == "That week is over a year away."
+  })
+}
+
+test "once a day is over, its plan can only be kept or cleared" {
+  play(() => {
+    (_, ann) = starting_in_march(8)
+    ann.save("2027-03-01", "8 _@0")
+    wait(48h)
+    expect ann.save("2027-03-01", "8 _@4") fails e
+      and e.message == "Tuesday is over, so its plan can only be cleared."
+    expect ann.save("2027-03-01", "8@8 _@0") fails e and e.message.starts_with("Monday is over")
+
+    ann.save("2027-03-01", "8 0@0 _@5")
+    kill()
+    start([])
+    expect ann.week("2027-03-01").entries == entries_of("8 0@0 _@5")
+    ann.save("2027-03-01", "8 0")
+    expect ann.save("2027-03-01", "8 0@0") fails e and e.message.starts_with("Tuesday is over")
+  })
+}
+
+test "a plan isn't hours, and can't be changed in a week that's handed in or accepted" {
+  play(() => {
+    (lea, ann) = starting_in_march(0)
+    wait(96h)
+    expect ann.hand_in("2027-03-01", "8 8 8 8 _@0 _@2") fails e
+      and e.message.starts_with("Enter Friday's hours")
+    ann.hand_in("2027-03-01", "8 8 8 8 0@0 _@2")
+    expect ann.save("2027-03-01", "8 8 8 8 0@0 _@3") fails e and e.message.contains("handed in")
+    lea.accept(ann, "2027-03-01")
+    expect ann.save("2027-03-01", "8 8 8 8 0@0") fails e and e.message.contains("been accepted")
+    expect ann.week("2027-03-01").entries == entries_of("8 8 8 8 0@0 _@2")
+    expect lea.ledger_of(ann).balance == -8 * 60
+  })
+}
+
+test "a device that's behind can't wipe out a plan" {
+  play(() => {
+    (_, ann) = starting_in_march(0)
+    ann.save("2027-03-01", "_ _@0")
+    stale = Server.weeks.save(day("2027-03-01"), Edit.of(Entries {}, entries_of("7")), :keep)
+    expect ann.client.send(stale) fails e and e.code == "changed_elsewhere"
   })
 }

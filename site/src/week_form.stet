@@ -103,6 +103,7 @@ fn readable_part(draft: Draft<Entries>) -> Entries {
     entries.days[i] = DayEntry {
       worked: day.worked.value(),
       time_off: day.time_off.value() else :no_time_off,
+      planned: day.planned.value(),
     }
   }
 
