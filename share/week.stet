@@ -22,8 +22,10 @@ pub type Note = Text where it.char_count() <= 500, "Keep the note to 500 charact
 
 pub data Entries { days: DayEntries = List.filled(7, DayEntry {}), note: Note = "" }
 
-// A day's entry beside what was due, in minutes.
-pub data Day { key date: Date, due: Size, worked: Int? }
+pub fn Entries.has_plans(self) -> Bool { @days.any(day => day.planned is not none) }
+
+// A day's entry beside what was due, in minutes. A whole day of time off sets its plan aside.
+pub data Day { key date: Date, due: Size, worked: Int?, planned: Size? }
 
 pub fn Day.new(date: Date, entry: DayEntry, contracted: DayHours) -> Day {
   due = match entry.time_off {
@@ -32,7 +34,12 @@ pub fn Day.new(date: Date, entry: DayEntry, contracted: DayHours) -> Day {
     :whole_day => 0
   }
 
-  Day { date, due, worked: entry.worked?.minutes }
+  var day = Day { date, due, worked: entry.worked?.minutes, planned: none }
+  if entry.planned is some(length) and entry.time_off is not :whole_day {
+    day.planned = length.minutes
+  }
+
+  day
 }
 
 // Whether work is due, and its hours have yet to be entered.

@@ -34,8 +34,9 @@ tr:has(.day-name[aria-current]) { --row-background: color-mix(in srgb, var(--pri
 .hours-field { display: flex; flex-wrap: wrap; align-items: center; gap: 0.15rem 0.6rem }
 .hours-field input { width: 5rem; text-align: end; font-variant-numeric: tabular-nums }
 .hours-field .field-error { white-space: normal }
+.days .plan { display: block }
 .days select { width: 8rem }
-.days :is(th, td):nth-child(2) { width: 24% }
+.days :is(th, td):nth-child(2) { width: 22% }
 .week-header, .week-steps { flex-wrap: nowrap }
 
 /* The balance */
@@ -62,10 +63,17 @@ tr:has(.day-name[aria-current]) { --row-background: color-mix(in srgb, var(--pri
 
 @media (max-width: 40rem) {
   /* A phone has no room for each day's Due and Balance. */
-  .days :is(th, td):is(:nth-child(4), :nth-child(6)) { display: none }
-  .days :is(th, td):is(:nth-child(2), :nth-child(3)) { padding-inline: 0.2rem }
-  .days select { width: 7rem; padding-inline: 0.4rem 1.6rem }
-  .hours-field input { width: 4.5rem }
+  .days :is(th, td):is(:nth-last-child(3), :last-child) { display: none }
+  .days :is(th, td):nth-child(n + 2):nth-last-child(n + 4) { padding-inline: 0.3rem }
+
+  /* On the form, a day's name and difference get a line of their own, above its three fields. */
+  .days.editable tr { display: grid; grid-template-columns: 1fr 1fr 7.5rem; padding-block: 0.4rem; border-bottom: 1px solid var(--border); background: var(--row-background) }
+  .days.editable :is(th, td) { width: auto; min-width: 0; height: auto; padding: 0.15rem 0.3rem; border: 0; box-shadow: none }
+  .days.editable :is(th, td):first-child { grid-area: 1 / 1 / 2 / 3 }
+  .days.editable :is(th, td):nth-child(6) { grid-area: 1 / 3 }
+  .days.editable .day-name small { display: inline }
+  .days select, .hours-field input { width: 100% }
+  .days select { padding-inline: 0.4rem 1.6rem }
   .hours-field .suggested { font-size: 0.72rem }
   .figures { grid-template-columns: repeat(3, 1fr); column-gap: 0.75rem }
   .stats dd:first-of-type { font-size: 1.4rem }

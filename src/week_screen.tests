@@ -1,7 +1,11 @@
+import calls { Seen }
 import test_tabs { css }
 import server/scenarios { wait }
+import ../share/dates { weekday_names }
+import ./balances
 import ./main { play }
-import ./office { entries_of, lea_and_ann, rows_of }
+import ./office { day, entries_of, lea_and_ann, rows_of, starting_in_march }
+import ./weeks
 
 with scenarios, test_tabs
 
@@ -140,5 +144,103 @@ test "a week is handed in once, whatever the network does" {
     wait(45s)
     expect tab.texts(css(".history b")) == ["Ann handed it in"]
     expect ann.week("2027-02-01").entries == entries_of("8 8 8 8 8")
+  })
+}
+
+test "a day is planned on the form, and its lead sees the plan but has no field for it" {
+  play(() => {
+    (lea, ann) = starting_in_march(-14)
+    tab = ann.client.open_tab("/weeks/{ann.id}/2027-03-01")
+    for length in ["24:01", "−1:00"] {
+      tab.type("Plan for Saturday", length)
+      tab.click("Save")
+      expect tab.is_visible("A day has 0 to 24 hours.")
+      expect not ann.week("2027-03-01").entries.has_plans()
+    }
+
+    tab.type("Plan for Saturday", "5")
+    tab.type("Plan for Friday", "0")
+    tab.type("Time off on Friday", "Whole day")
+    tab.click("Save")
+    expect ann.week("2027-03-01").entries == entries_of("_ _ _ _ off@0 _@5")
+    expect tab.texts(css(".stats dd")) == ["0:00", "32:00", "0:00", "−14:00"]
+
+    leas = lea.client.open_tab("/weeks/{ann.id}/2027-03-01")
+    expect leas.count(css("main input")) == 0
+    expect rows_of(leas, 6)[3..6] == [
+      "Thursday Mar 4 | – |  | 8:00 |  | ",
+      "Friday Mar 5 | – Planned 0:00 | Whole day | 0:00 |  | ",
+      "Saturday Mar 6 | – Planned 5:00 |  | 0:00 |  | ",
+    ]
+
+    tab.type("Plan for Saturday", "")
+    tab.click("Save")
+    expect ann.week("2027-03-01").entries == entries_of("_ _ _ _ off@0")
+  })
+}
+
+test "a plan that's over can't be changed, and filling blank days types it" {
+  play(() => {
+    (_, ann) = starting_in_march(8)
+    ann.save("2027-03-01", "8 _@0")
+    wait(48h)
+    tab = ann.client.open_tab("/weeks/{ann.id}/2027-03-01")
+    expect not tab.is_visible("Plan for Monday") and tab.is_visible("Plan for Wednesday")
+    tab.type("Plan for Tuesday", "4")
+    tab.click("Save")
+    expect tab.is_visible("Tuesday is over, so its plan can only be cleared.")
+
+    tab.type("Plan for Tuesday", "0")
+    tab.click("Fill blank days")
+    expect tab.value("Hours on Tuesday") == "0:00" and tab.value("Hours on Wednesday") == "8:00"
+    tab.click("Save")
+    expect ann.week("2027-03-01").entries == entries_of("8 0@0 8")
+    shown = ann.client.send(Server.balances.show(ann.id))
+    expect shown.preview.map(it => (it.ledger.balance, it.ledger.last_crossing))
+      == some((0, some(day("2027-03-03"))))
+    expect shown.accepted.ledger.balance == 8 * 60
+  })
+}
+
+test "filling blank days types a free day's plan, but none on a whole day off or a day to come" {
+  play(() => {
+    (_, ann) = starting_in_march(0)
+    ann.save("2027-03-01", "7@6 off@3 half@2 half _ _@5 _@1")
+    wait(24h * 5)
+    tab = ann.client.open_tab("/weeks/{ann.id}/2027-03-01")
+    tab.click("Fill blank days")
+    expect weekday_names.map(name => tab.value("Hours on {name}"))
+      == ["7:00", "", "2:00", "4:00", "8:00", "5:00", ""]
+  })
+}
+
+test "a plan that's typed before midnight, and sent after it, can still be cleared" {
+  play(() => {
+    (_, ann) = starting_in_march(0)
+    wait(14h + 58m)
+    tab = ann.client.open_tab("/weeks/{ann.id}/2027-03-01")
+    tab.type("Plan for Monday", "4")
+    wait(3m)
+    tab.click("Save")
+    expect tab.is_visible("Monday is over, so its plan can only be cleared.")
+    tab.type("Plan for Monday", "")
+    tab.type("Hours on Monday", "4")
+    tab.click("Save")
+    expect ann.week("2027-03-01").entries == entries_of("4")
+  })
+}
+
+test "a lead who has a week open is told that its plan changed" {
+  play(() => {
+    (lea, ann) = starting_in_march(0)
+    wait(96h)
+    ann.hand_in("2027-03-01", "8 8 8 8 8")
+    tab = lea.client.open_tab("/weeks/{ann.id}/2027-03-01")
+    ann.client.send(Server.weeks.take_back(Seen.of(ann.week("2027-03-01").version)))
+    ann.hand_in("2027-03-01", "8 8 8 8 8 _@2")
+    wait(4s)
+    expect tab.texts(css(".changes li"))
+      == ["Saturday was 0:00 of 0:00, and is now 0:00 of 0:00 with 2:00 planned."]
+    expect not tab.is_visible("Accept")
   })
 }

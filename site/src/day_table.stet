@@ -37,8 +37,8 @@ pub fn day_rows(week: ShownWeek, entries: Entries) -> List<DayRow> {
   })
 }
 
-pub fn day_columns() -> List<data_table.Column> {
-  [
+pub fn day_columns(with_plans: Bool = false) -> List<data_table.Column> {
+  var columns: List<data_table.Column> = [
     data_table.column("date", "Day", sortable: false),
     data_table.column("worked", "Worked", has_data: false),
     data_table.column("time_off", "Time off", has_data: false),
@@ -46,6 +46,9 @@ pub fn day_columns() -> List<data_table.Column> {
     data_table.column("difference", "Difference", sortable: false),
     data_table.column("balance", "Balance", sortable: false),
   ]
+
+  if with_plans { columns.insert(2, data_table.column("planned", "Planned", has_data: false)) }
+  columns
 }
 
 // Draws the cells that look the same whether or not the week can be edited.

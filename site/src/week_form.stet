@@ -5,7 +5,7 @@ import router
 import time { Date }
 import extra/data_table
 import widgets/toasts
-import ../../share/dates { weekday_name }
+import ../../share/dates { sunday_of, weekday_name }
 import ../../share/hours { DayHours, Hours, clock }
 import ../../share/week { DayEntry, Entries, TimeOff, days_of }
 import ../../src/suggestion { SuggestedDay }
@@ -17,7 +17,7 @@ pub view WeekForm(week: ShownWeek) {
   live monday = week.version.monday
   live typed = readable_part(@draft)
   live rows = day_rows(week, @typed)
-  live table = data_table.table(@rows, row => "{row.date}", day_columns())
+  live table = data_table.table(@rows, row => "{row.date}", day_columns(with_plans: true))
 
   task keep_unsaved_hours {
     run while form_state.is_dirty("week")
@@ -28,8 +28,8 @@ pub view WeekForm(week: ShownWeek) {
   fn fill_blank_days() {
     for i, day in days_of(@monday, @typed, week.version.schedule) {
       is_blank = @draft.days[i].worked.text().is_blank()
-      if is_blank and day.due > 0 and day.date <= week.today {
-        @draft.days[i].worked.set(DayHours.of(Hours { minutes: day.due }))
+      if is_blank and (day.due > 0 or day.planned is not none) and day.date <= week.today {
+        @draft.days[i].worked.set(DayHours.of(Hours { minutes: day.planned else day.due }))
       }
     }
   }
@@ -45,7 +45,7 @@ pub view WeekForm(week: ShownWeek) {
     }
   >
     <Totals week={week} entries={@typed}/>
-    <data_table.Table table={@table} label="Days" class="days" cards={false}>
+    <data_table.Table table={@table} label="Days" class="days editable" cards={false}>
       view cell(row, field) {
         match field {
           // allow(old-index): the seven days never move.
@@ -53,6 +53,12 @@ pub view WeekForm(week: ShownWeek) {
             hours={edit @draft.days[row.index].worked}
             date={row.date}
             suggestion={week.suggestions}
+          />
+          // allow(old-index): the seven days never move.
+          "planned" => <PlanField
+            length={edit @draft.days[row.index].planned}
+            date={row.date}
+            is_offered={row.date >= week.today or week.entries.days[row.index].planned is not none}
           />
           // allow(old-index): the seven days never move.
           "time_off" => <TimeOffField
@@ -66,6 +72,9 @@ pub view WeekForm(week: ShownWeek) {
     <CrossingKey rows={@rows}/>
     <small class="muted">
       "Type hours as 7:30 or 7.5. Time off is for holidays and sickness, so enter 0 for a day that you take from your balance."
+      if sunday_of(@monday) >= week.today {
+        " To take one later, or to work a shorter or longer day, plan its length ahead."
+      }
       if not week.suggestions.is_empty() {
         " What to aim for counts your saved hours as if they were accepted, except in returned weeks."
       }
@@ -73,7 +82,7 @@ pub view WeekForm(week: ShownWeek) {
     <label>"Note for your lead" <textarea value={edit @draft.note}></textarea></label>
     <footer>
       <button type="button" class="ghost" on.click={fill_blank_days()}>
-        "Fill blank days as due"
+        if @typed.has_plans() { "Fill blank days" } else { "Fill blank days as due" }
       </button>
       <button name="intent" value="keep">"Save"</button>
       <button name="intent" value="hand_in" class="primary">"Hand in"</button>
@@ -88,6 +97,20 @@ view HoursField(edit hours: Draft<DayHours?>, date: Date, suggestion: [Suggested
       <small class="suggested muted">"Aim for {clock(day.due + day.change)}"</small>
     }
   </div>
+}
+
+// A plan that was typed before midnight keeps its field too, or it could never be cleared.
+view PlanField(edit length: Draft<DayHours?>, date: Date, is_offered: Bool) {
+  if is_offered or not @length.text().is_empty() {
+    <div class="hours-field">
+      <input
+        aria-label="Plan for {weekday_name(date)}"
+        placeholder="No plan"
+        autocomplete="off"
+        value={edit @length}
+      />
+    </div>
+  }
 }
 
 view TimeOffField(edit time_off: Draft<TimeOff>, date: Date) {

@@ -95,7 +95,9 @@ view ChangeNotice(opened: ShownWeek, week: ShownWeek, on.read) {
 
 fn describe_day(week: ShownWeek, index: Int) -> Text {
   day = days_of(week.version.monday, week.entries, week.version.schedule)[index]
-  "{clock(day.worked else 0)} of {clock(day.due)}"
+  hours = "{clock(day.worked else 0)} of {clock(day.due)}"
+  planned = week.entries.days[index].planned else return hours
+  "{hours} with {planned} planned"
 }
 
 view ReasonDialog(verb: Str, on.send: Reason, on.close) {

@@ -4,6 +4,7 @@ import icons { Icon }
 import locale
 import time { Date }
 import extra/data_table
+import ../../share/week { DayEntry }
 import ../../src/sheet { Step }
 import ../../src/weeks { HistoryLine, ShownWeek }
 import ./day_table { CrossingKey, DayCell, Totals, day_columns, day_rows }
@@ -76,7 +77,7 @@ view EnteredWeek(week: ShownWeek) {
     view cell(row, field) {
       entry = week.entries.days[row.index]
       match field {
-        "worked" => if entry.worked is some(hours) { "{hours}" } else { "–" }
+        "worked" => <DayHoursAndPlan entry={entry}/>
         "time_off" => if entry.time_off is not :no_time_off {
           <span class="badge">{entry.time_off.label}</span>
         }
@@ -88,6 +89,12 @@ view EnteredWeek(week: ShownWeek) {
   if not week.entries.note.is_blank() {
     <p class="note"><b>"{week.employee_name}'s note: "</b>{week.entries.note}</p>
   }
+}
+
+// A phone has no room for another column, so the plan goes below the hours.
+view DayHoursAndPlan(entry: DayEntry) {
+  if entry.worked is some(hours) { "{hours}" } else { "–" }
+  if entry.planned is some(length) { " "<small class="plan muted">"Planned {length}"</small> }
 }
 
 view TakeBack(week: ShownWeek) {
