@@ -45,6 +45,9 @@ pub fn Day.new(date: Date, entry: DayEntry, contracted: DayHours) -> Day {
 // Whether work is due, and its hours have yet to be entered.
 pub fn Day.is_open(self) -> Bool { @worked is none and @due > 0 }
 
+// Whether work is due or the day is planned, and its hours have yet to be entered.
+pub fn Day.is_expected(self) -> Bool { @worked is none and (@due > 0 or @planned is not none) }
+
 // A blank day makes no difference, whereas 0 hours is a whole day's shortfall.
 pub fn Day.difference(self) -> Int { (@worked else @due) - @due }
 

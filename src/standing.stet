@@ -1,7 +1,7 @@
 // Where a balance stands against its deadline, and the way back to zero.
 import time { Date, epoch_day }
 import ../share/balance { Ledger }
-import ./suggestion { SuggestedDay, can_clear_by, suggest }
+import ./suggestion { SuggestedDay, can_be_zero_on, suggest }
 import ./timesheet { Basis, Timesheet }
 
 // The most pressing comes first.
@@ -27,7 +27,8 @@ pub spec fn Standing.is_from(self, timesheet: Timesheet, basis: Basis) -> Bool {
 }
 
 spec fn Standing.has_suggestion_for(self, timesheet: Timesheet) -> Bool {
-  @suggestion == suggest(@ledger.balance, timesheet.remaining_workdays(), @ledger.deadline)
+  @suggestion
+    == suggest(@ledger.balance, timesheet.remaining_workdays(), timesheet.today, @ledger.deadline)
 }
 
 // This goes by the workdays themselves, and not by the suggestion.
@@ -38,9 +39,9 @@ spec fn outlook_for(timesheet: Timesheet, ledger: Ledger) -> Outlook {
   if ledger.balance == 0 { return :at_zero }
 
   (workdays, entered) = (timesheet.remaining_workdays(), timesheet.preview_ledger())
-  is_within_reach = can_clear_by(ledger.balance, workdays, last_day)
+  is_within_reach = can_be_zero_on(ledger.balance, workdays, ledger.deadline)
     or entered.deadline > ledger.deadline
-    or can_clear_by(entered.balance, workdays, epoch_day(entered.deadline))
+    or can_be_zero_on(entered.balance, workdays, entered.deadline)
   if not is_within_reach { return :out_of_reach }
   if days_left <= 7 { :due_soon } else { :on_track }
 }
@@ -60,7 +61,8 @@ fn Standing.new(timesheet: Timesheet, take ledger: Ledger) -> Standing {
   claim result.ledger == old ledger and result.has_suggestion_for(timesheet)
   claim if timesheet.is_valid() { result.outlook == outlook_for(timesheet, result.ledger) }
 
-  suggested = suggest(ledger.balance, timesheet.remaining_workdays(), ledger.deadline)
+  suggested =
+    suggest(ledger.balance, timesheet.remaining_workdays(), timesheet.today, ledger.deadline)
   Standing { outlook: outlook(timesheet, ledger, suggested), suggestion: suggested, ledger }
 }
 
@@ -80,7 +82,8 @@ fn outlook(timesheet: Timesheet, ledger: Ledger, suggested: List<SuggestedDay>?)
 fn is_in_reach_as_entered(timesheet: Timesheet, deadline: Date) -> Bool {
   entered = timesheet.preview_ledger()
   has_crossed = entered.deadline > deadline
-  suggested = suggest(entered.balance, timesheet.remaining_workdays(), entered.deadline)
+  suggested =
+    suggest(entered.balance, timesheet.remaining_workdays(), timesheet.today, entered.deadline)
   has_crossed or ends_by(suggested, entered.deadline)
 }
 

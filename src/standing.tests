@@ -1,7 +1,7 @@
 import ../share/dates { days_after }
 import ../share/hours { clock }
 import ../share/terms { Agreement }
-import ./office { day, day_hours, full_time, schedule_of }
+import ./office { day, day_hours, entries_of, full_time, schedule_of }
 import ./sheet { Sheet, Status }
 import ./timesheet { timesheet_on }
 
@@ -77,4 +77,66 @@ fn work_as_suggested(edit timesheet: Timesheet, hands_in: Bool) {
   edit week = timesheet.sheets.get_or_insert(today.monday(), Sheet {})
   week.entries.days[today.weekday() - 1].worked = day_hours(clock(aim.due + aim.change))
   if hands_in and today.weekday() == 5 { week.status = :handed_in }
+}
+
+// ## Plans
+
+// Ann's first week begins on March 1, which is today.
+fn march(opening_hours: Int, week_limit: FewWeeks, weeks: [Str]) -> Timesheet {
+  agreed = full_time("lea", "2027-03-01", week_limit: week_limit, opening: opening_hours * 60)
+  var sheets = Map<Date, Sheet>()
+  for i, days in weeks {
+    sheets[days_after(agreed.terms.first_week, 7 * i)] = Sheet { entries: entries_of(days) }
+  }
+
+  Timesheet {
+    agreement: Agreement { terms: agreed.terms, first_schedule: agreed.schedule },
+    sheets,
+    today: agreed.terms.first_week,
+  }
+}
+
+// Writes each day's change in minutes, with a planned day's in brackets.
+fn changes(timesheet: Timesheet) -> Text {
+  days = accepted(timesheet).suggestion else return "none"
+  days.map(it => if it.is_planned { "[{it.change}]" } else { "{it.change}" }).join(" ")
+}
+
+test "a planned day keeps its length, and the other days get what's left" {
+  expect changes(march(8, 2, [])) == "-48 -48 -48 -48 -48 -48 -48 -48 -48 -48"
+  expect changes(march(8, 2, ["_", "_ _ _ _ _@0"])) == "0 0 0 0 0 0 0 0 0 [-480]"
+  expect changes(march(8, 2, ["_", "_ _ _ _ _@3"])) == "-20 -20 -20 -20 -20 -20 -20 -20 -20 [-300]"
+  expect changes(march(8, 2, ["_", "_", "_ _ _ _ _@0"])) == changes(march(8, 2, []))
+}
+
+test "a surplus, or a balance of zero, can call for longer days" {
+  expect changes(march(2, 2, ["_ _ _ _ _@0"])) == "40 40 40 40 [-480] 40 40 40 40 40"
+  expect changes(march(0, 2, ["_ _ _ _ _@0"])) == "54 54 54 53 [-480] 53 53 53 53 53"
+}
+
+test "a suggestion stops short of plans that it can't make up in time, or else runs late" {
+  expect changes(march(-5, 1, ["_ _ _ _@0 _@0"])) == "100 100 100"
+  expect changes(march(-7, 1, ["_ _ _ _@0 _@0"]))
+    == "107 107 106 [-480] [-480] 106 106 106 106 106 106 106 106 106 106"
+  expect changes(march(3, 1, ["_@0 _@0"])) == "[-480] [-480] 98 98 98 98 97 97 97 97"
+}
+
+test "a free day can be planned, and a plan can be longer than any suggested day" {
+  expect changes(march(-14, 1, ["_ _ _ _ _ _@5"])) == "108 108 108 108 108 [300]"
+  expect changes(march(-14, 1, ["_@24"])) == "[960] -30 -30 -30 -30"
+}
+
+test "a plan comes to its length minus what's now due, and doesn't count on a whole day off" {
+  expect changes(march(8, 2, ["_ _ _ _ half@2"])) == "-40 -40 -40 -40 [-120] -40 -40 -40 -40 -40"
+  expect changes(march(8, 2, ["_ _ _ _ off@2"])) == "-54 -54 -54 -53 -53 -53 -53 -53 -53"
+
+  var short_fridays = march(8, 2, ["_ _ _ _ _@2"])
+  short_fridays.agreement.first_schedule = schedule_of("8 8 8 8 6 0 0")
+  expect changes(short_fridays) == "-27 -27 -27 -27 [-240] -27 -27 -26 -26 -26"
+}
+
+test "an overdue balance of zero makes up for this week's plans" {
+  var timesheet = march(0, 1, ["_", "_ _ _ _ _@4"])
+  timesheet.today = day("2027-03-08")
+  expect changes(timesheet) == "60 60 60 60 [-240]"
 }

@@ -1,10 +1,14 @@
 import ../share/dates { days_after }
 import ./office { day }
 
+fn from_march(balance: Int, workdays: [Workday], deadline: Date) -> List<SuggestedDay>? {
+  suggest(balance, workdays, day("2027-03-01"), deadline)
+}
+
 // Suggests over three weeks of eight-hour days, from Monday, March 1.
 fn changes(balance: Int, deadline: Str) -> List<Int>? {
   weekdays = day("2027-03-01").through(day("2027-03-21")).filter(date => date.weekday() <= 5)
-  days = try suggest(balance, weekdays.map(date => Workday { date, due: 480 }), day(deadline))
+  days = try from_march(balance, weekdays.map(date => Workday { date, due: 480 }), day(deadline))
   days.map(it => it.change)
 }
 
@@ -32,26 +36,26 @@ test "after the deadline, the suggestion takes as few weeks as it can" {
 test "a late suggestion takes in a workday on Sunday, and skips a week that has none" {
   dates = ["2027-03-13", "2027-03-14", "2027-03-15"]
   workdays = dates.map(date => Workday { date: day(date), due: 480 })
-  expect suggest(60, workdays, day("2027-03-02"))?.map(it => "{it.date} {it.change}")
+  expect from_march(60, workdays, day("2027-03-02"))?.map(it => "{it.date} {it.change}")
     == ["2027-03-13 -30", "2027-03-14 -30"]
 }
 
 test "with no workdays, only a balance of zero has a suggestion" {
-  expect suggest(0, [], day("2027-03-01"))?.size == 0
-  expect suggest(each(1, -1), [], day("2027-03-01")) is none
+  expect from_march(0, [], day("2027-03-01"))?.size == 0
+  expect from_march(each(1, -1), [], day("2027-03-01")) is none
 }
 
 test "a long shift can be an hour longer" {
   shift = [Workday { date: day("2027-03-01"), due: 720 }]
-  expect suggest(-60, shift, day("2027-03-01")) is some([SuggestedDay { change: 60, .. }])
-  expect suggest(-61, shift, day("2027-03-01")) is none
+  expect from_march(-60, shift, day("2027-03-01")) is some([SuggestedDay { change: 60, .. }])
+  expect from_march(-61, shift, day("2027-03-01")) is none
 }
 
 test "a short day can be two hours longer, and a longer one still stops at ten hours" {
   for (due, most) in [(Size(1), 120), (240, 120), (480, 120), (481, 119), (540, 60), (541, 60)] {
     workdays = [Workday { date: day("2027-03-01"), due }]
-    expect suggest(-most, workdays, day("2027-03-01"))?.map(it => it.change) == [most]
-    expect suggest(-most - 1, workdays, day("2027-03-01")) is none
+    expect from_march(-most, workdays, day("2027-03-01"))?.map(it => it.change) == [most]
+    expect from_march(-most - 1, workdays, day("2027-03-01")) is none
   }
 }
 
@@ -62,7 +66,7 @@ test "a suggestion has every workday up to the deadline" (
 ) {
   start = day("2027-03-01")
   workdays = List.filled_by(dues.size, i => Workday { date: days_after(start, i), due: dues[i] })
-  days = suggest(balance, workdays, days_after(start, days_left)) else return
+  days = from_march(balance, workdays, days_after(start, days_left)) else return
   expect days.size >= min(workdays.size, Int(days_left) + 1)
   expect days.map(it => Workday { date: it.date, due: it.due }) == workdays[..days.size]
 }

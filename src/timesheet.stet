@@ -5,8 +5,8 @@ import ../share/dates { monday_of, weeks_after }
 import ../share/hours { DayHours }
 import ../share/terms { Agreement, Schedule, Terms, weekly_minutes }
 import ../share/week { Day, DayEntry, days_of }
-import ./suggestion { Workday, are_in_order }
 import ./sheet { Sheet, Status }
+import ./suggestion { Workday, are_in_order }
 
 part timesheet_rules, timesheet_lemmas
 
@@ -101,8 +101,8 @@ pub fn Timesheet.remaining_workdays(self) -> List<Workday> {
       invariant if @agreement.starts_on_monday() { @has_workdays(workdays, start + 7 * i + j) }
 
       spec earlier = workdays
-      if day.date >= @today and day.is_open() {
-        workdays.push(Workday { date: day.date, due: day.due })
+      if day.date >= @today and day.is_expected() {
+        workdays.push(Workday { date: day.date, due: day.due, planned: day.planned })
       }
 
       proof if @agreement.starts_on_monday() { passes_day(self, earlier, workdays, day) }

@@ -106,3 +106,33 @@ test "a week that's handed in has no remaining workdays, even if work has since 
   timesheet = timesheet_on("2027-02-04", [(:handed_in, "8 8 8 8")])
   expect timesheet.remaining_workdays()[0].date == day("2027-02-08")
 }
+
+fn counted_plans(timesheet: Timesheet) -> List<Text> {
+  timesheet.remaining_workdays().filter_map(it => it.planned.map(length => "{it.date} {length}"))
+}
+
+test "a plan counts from today on, unless its day has hours or is a whole day off" {
+  timesheet = timesheet_on("2027-02-02", [(each(:draft, :returned), "_@1 8@2 off@3 half@4 _ _@0")])
+  expect counted_plans(timesheet) == ["2027-02-04 240", "2027-02-06 0"]
+  expect counted_plans(timesheet_on("2027-02-02", [(:draft, "_@1 _@2")])) == ["2027-02-02 120"]
+}
+
+test "a plan doesn't count in a week that's handed in, accepted or before the first week" {
+  week = "8 8 8 8 8 _@2"
+  expect counted_plans(timesheet_on("2027-02-05", [(each(:handed_in, :accepted), week)])) == []
+
+  var moved = timesheet_on("2027-02-05", [(:draft, week), (:draft, "_@1")])
+  moved.agreement.terms.first_week = day("2027-02-08")
+  expect counted_plans(moved) == ["2027-02-08 60"]
+}
+
+test "no plan moves a ledger" (plans: [DayHours?; 14], first: Status, second: Status) {
+  plain = timesheet_on("2027-02-10", [(first, "9 6 off _ 8"), (second, "11 half")])
+  var planned = copy plain
+  for i, length in plans {
+    edit week = planned.sheets.get(weeks_after(day("2027-02-01"), i / 7)) else panic("it's saved")
+    week.entries.days[i % 7].planned = length
+  }
+
+  expect accepted(planned) == accepted(plain) and preview(planned) == preview(plain)
+}

@@ -4,8 +4,8 @@ part of timesheet
 proof fn passes_day(timesheet: Timesheet, before: [Workday], after: [Workday], day: Day) {
   require timesheet.has_workdays(before, epoch_day(day.date))
   require if timesheet.is_remaining(day.date) {
-    after == before + [Workday { date: day.date, due: day.due }]
-      and day.due == timesheet.due_on(day.date)
+    after == before + [Workday { date: day.date, due: day.due, planned: day.planned }]
+      and timesheet.has_day(day)
   } else {
     after == before
   }

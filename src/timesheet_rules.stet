@@ -29,8 +29,15 @@ spec fn minutes_due(entry: DayEntry, contracted: DayHours) -> Int {
   }
 }
 
+// A plan is set aside on a whole day of time off.
+spec fn Timesheet.plan_on(self, date: Date) -> Int? {
+  if @entry_on(date).time_off is :whole_day { none } else { @entry_on(date).planned?.minutes }
+}
+
 spec fn Timesheet.has_day(self, day: Day) -> Bool {
-  day.due == @due_on(day.date) and day.worked == @entry_on(day.date).worked?.minutes
+  day.due == @due_on(day.date)
+    and day.worked == @entry_on(day.date).worked?.minutes
+    and day.planned == @plan_on(day.date)
 }
 
 spec fn Timesheet.has_week(self, week: Week) -> Bool {
@@ -142,7 +149,7 @@ spec fn Timesheet.is_remaining(self, date: Date) -> Bool {
     and date >= @agreement.terms.first_week
     and epoch_day(date) < @end_of_planning()
     and @status_on(date) is :draft | :returned
-    and @due_on(date) > 0
+    and (@due_on(date) > 0 or @plan_on(date) is not none)
     and @entry_on(date).worked is none
 }
 
@@ -152,7 +159,10 @@ spec fn Timesheet.has_workdays(self, workdays: [Workday], end: Int) -> Bool {
 
   are_in_order(workdays)
     and (every day in workdays {
-      epoch_day(day.date) < end and @is_remaining(day.date) and day.due == @due_on(day.date)
+      epoch_day(day.date) < end
+        and @is_remaining(day.date)
+        and day.due == @due_on(day.date)
+        and day.planned == @plan_on(day.date)
     })
     and every date: Date {
       if epoch_day(date) < end and @is_remaining(date) {

@@ -244,3 +244,15 @@ test "a lead who has a week open is told that its plan changed" {
     expect not tab.is_visible("Accept")
   })
 }
+
+test "the hours to aim for keep each plan, and make up for it on the other days" {
+  play(() => {
+    (_, ann) = starting_in_march(2)
+    tab = ann.client.open_tab("/weeks/{ann.id}/2027-03-01")
+    tab.type("Plan for Thursday", "8")
+    tab.type("Plan for Friday", "0")
+    tab.click("Save")
+    expect tab.texts(css(".suggested"))
+      == ["Aim for 8:45", "Aim for 8:45", "Aim for 8:45", "Aim for 8:00", "Aim for 0:00"]
+  })
+}

@@ -8,10 +8,10 @@ import ../share/terms { Schedule }
 import ../share/week { Day, Entries, days_of }
 import ./access { Employee }
 import ./account
-import ./suggestion { SuggestedDay }
 import ./sheet { Event, Sheet, Status, Step, long_history }
 import ./standing
 import ./state { State }
+import ./suggestion { SuggestedDay }
 import ./timesheet { Timesheet, accepted_ledger, last_open_week }
 import ./today { today_in }
 
@@ -94,7 +94,7 @@ export query show(
 // the same minutes again on Tuesday.
 fn suggestions_for(timesheet: Timesheet, monday: Date) -> List<SuggestedDay> {
   suggested = standing.preview(timesheet).suggestion else return []
-  suggested.filter(day => day.date.monday() == monday and day.change != 0)
+  suggested.filter(day => day.date.monday() == monday and (day.is_planned or day.change != 0))
 }
 
 fn history_line(db: State, event: Event) -> HistoryLine {

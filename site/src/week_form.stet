@@ -28,7 +28,7 @@ pub view WeekForm(week: ShownWeek) {
   fn fill_blank_days() {
     for i, day in days_of(@monday, @typed, week.version.schedule) {
       is_blank = @draft.days[i].worked.text().is_blank()
-      if is_blank and (day.due > 0 or day.planned is not none) and day.date <= week.today {
+      if is_blank and day.is_expected() and day.date <= week.today {
         @draft.days[i].worked.set(DayHours.of(Hours { minutes: day.planned else day.due }))
       }
     }

@@ -1,0 +1,100 @@
+// What the rules in NOTES.md ask of a suggestion. This is for claims, and never runs. Don't merge
+// it with the code that it checks.
+part of suggestion
+
+// The earliest comes first, and none comes twice.
+pub spec fn are_in_order(workdays: [Workday]) -> Bool {
+  every i in 0..workdays.size {
+    every j in 0..i { workdays[j].date < workdays[i].date }
+  }
+}
+
+// ## Its days
+
+// A suggestion's days are the first of the workdays, with none skipped, and with what's due on
+// each. A planned day is marked, and keeps its length.
+spec fn starts(days: [SuggestedDay], workdays: [Workday]) -> Bool {
+  days.size <= workdays.size and every i, day in days {
+    day.date == workdays[i].date
+      and day.due == workdays[i].due
+      and day.is_planned == (workdays[i].planned is not none)
+      and if workdays[i].planned is some(length) { day.due + day.change == length }
+  }
+}
+
+// The balance, plus the plans in the suggestion.
+spec fn left_by_plans(balance: Int, days: [SuggestedDay]) -> Int {
+  balance + days.sum(day => if day.is_planned { day.change } else { 0 })
+}
+
+// A day can shrink to nothing. It can grow to ten hours, or by an hour if that's more, but never by
+// over two hours.
+spec fn most_cleared(balance: Int, due: Int) -> Int {
+  if balance >= 0 { due } else { min(max(10 * 60, due + 60), due + 2 * 60) - due }
+}
+
+// This is about the days with no plan. Unless one is at its limit, no later one clears more than it
+// does, and no earlier one clears over a minute more.
+spec fn is_even(balance: Int, days: [SuggestedDay]) -> Bool {
+  left = left_by_plans(balance, days)
+  every i, day in days {
+    day.is_planned or day.change.abs() == most_cleared(left, day.due) or every j, other in days {
+      other.is_planned or other.change.abs() <= day.change.abs() + if j < i { 1 } else { 0 }
+    }
+  }
+}
+
+// ## Its end
+
+spec fn least_change(day: Workday) -> Int {
+  if day.planned is some(length) { length - day.due } else { -most_cleared(1, day.due) }
+}
+
+spec fn most_change(day: Workday) -> Int {
+  if day.planned is some(length) { length - day.due } else { most_cleared(-1, day.due) }
+}
+
+spec fn lowest_on(balance: Int, workdays: [Workday], date: Date) -> Int {
+  balance + workdays.sum(day => if day.date <= date { least_change(day) } else { 0 })
+}
+
+spec fn highest_on(balance: Int, workdays: [Workday], date: Date) -> Int {
+  balance + workdays.sum(day => if day.date <= date { most_change(day) } else { 0 })
+}
+
+pub spec fn can_be_zero_on(balance: Int, workdays: [Workday], date: Date) -> Bool {
+  lowest_on(balance, workdays, date) <= 0 <= highest_on(balance, workdays, date)
+}
+
+// After the deadline, a suggestion only ends with a week.
+spec fn may_end_on(
+  balance: Int,
+  workdays: [Workday],
+  today: Date,
+  deadline: Date,
+  end: Date,
+) -> Bool {
+  today <= end
+    and (end <= deadline or weekday_of(end) == 7)
+    and can_be_zero_on(balance, workdays, end)
+}
+
+// It's the last end that's in time. If none is, it's the first.
+spec fn is_best_end(
+  balance: Int,
+  workdays: [Workday],
+  today: Date,
+  deadline: Date,
+  end: Date,
+) -> Bool {
+  may_end_on(balance, workdays, today, deadline, end) and every other: Date {
+    if may_end_on(balance, workdays, today, deadline, other) {
+      if other <= deadline { other <= end <= deadline } else { end <= other }
+    }
+  }
+}
+
+// The first `count` workdays are just those up to a date.
+spec fn are_up_to(workdays: [Workday], count: Int, date: Date) -> Bool {
+  every i, day in workdays { (i < count) == (day.date <= date) }
+}
