@@ -1,7 +1,7 @@
 // Where a balance stands against its deadline, and the way back to zero.
 import time { Date, epoch_day }
 import ../share/balance { Ledger }
-import ./suggestion { SuggestedDay, can_be_zero_on, suggest }
+import ./suggestion { SuggestedDay, Workday, can_reach_zero, is_within_reach, suggest }
 import ./timesheet { Basis, Timesheet }
 
 // The most pressing comes first.
@@ -33,16 +33,15 @@ spec fn Standing.has_suggestion_for(self, timesheet: Timesheet) -> Bool {
 
 // This goes by the workdays themselves, and not by the suggestion.
 spec fn outlook_for(timesheet: Timesheet, ledger: Ledger) -> Outlook {
-  last_day = epoch_day(ledger.deadline)
-  days_left = last_day - epoch_day(timesheet.today)
+  days_left = epoch_day(ledger.deadline) - epoch_day(timesheet.today)
   if days_left < 0 { return :overdue }
   if ledger.balance == 0 { return :at_zero }
 
   (workdays, entered) = (timesheet.remaining_workdays(), timesheet.preview_ledger())
-  is_within_reach = can_be_zero_on(ledger.balance, workdays, ledger.deadline)
+  can_be_met = can_reach_zero(ledger.balance, workdays, timesheet.today, ledger.deadline)
     or entered.deadline > ledger.deadline
-    or can_be_zero_on(entered.balance, workdays, entered.deadline)
-  if not is_within_reach { return :out_of_reach }
+    or can_reach_zero(entered.balance, workdays, timesheet.today, entered.deadline)
+  if not can_be_met { return :out_of_reach }
   if days_left <= 7 { :due_soon } else { :on_track }
 }
 
@@ -61,16 +60,20 @@ fn Standing.new(timesheet: Timesheet, take ledger: Ledger) -> Standing {
   claim result.ledger == old ledger and result.has_suggestion_for(timesheet)
   claim if timesheet.is_valid() { result.outlook == outlook_for(timesheet, result.ledger) }
 
-  suggested =
-    suggest(ledger.balance, timesheet.remaining_workdays(), timesheet.today, ledger.deadline)
-  Standing { outlook: outlook(timesheet, ledger, suggested), suggestion: suggested, ledger }
+  workdays = timesheet.remaining_workdays()
+  Standing {
+    suggestion: suggest(ledger.balance, workdays, timesheet.today, ledger.deadline),
+    outlook: outlook(timesheet, ledger, workdays),
+    ledger,
+  }
 }
 
-fn outlook(timesheet: Timesheet, ledger: Ledger, suggested: List<SuggestedDay>?) -> Outlook {
+fn outlook(timesheet: Timesheet, ledger: Ledger, workdays: [Workday]) -> Outlook {
   (today, deadline) = (timesheet.today, ledger.deadline)
   if today > deadline { return :overdue }
   if ledger.balance == 0 { return :at_zero }
-  if not ends_by(suggested, deadline) and not is_in_reach_as_entered(timesheet, deadline) {
+  if not is_within_reach(ledger.balance, workdays, today, deadline)
+      and not is_in_reach_as_entered(timesheet, workdays, deadline) {
     return :out_of_reach
   }
 
@@ -79,14 +82,8 @@ fn outlook(timesheet: Timesheet, ledger: Ledger, suggested: List<SuggestedDay>?)
 
 // A day that's entered is no longer in any suggestion, so what was made up on it has to count
 // instead.
-fn is_in_reach_as_entered(timesheet: Timesheet, deadline: Date) -> Bool {
+fn is_in_reach_as_entered(timesheet: Timesheet, workdays: [Workday], deadline: Date) -> Bool {
   entered = timesheet.preview_ledger()
   has_crossed = entered.deadline > deadline
-  suggested =
-    suggest(entered.balance, timesheet.remaining_workdays(), timesheet.today, entered.deadline)
-  has_crossed or ends_by(suggested, entered.deadline)
-}
-
-fn ends_by(suggested: List<SuggestedDay>?, deadline: Date) -> Bool {
-  suggested is some(days) and days.all(day => day.date <= deadline)
+  has_crossed or is_within_reach(entered.balance, workdays, timesheet.today, entered.deadline)
 }

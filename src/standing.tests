@@ -1,6 +1,7 @@
 import ../share/dates { days_after }
 import ../share/hours { clock }
 import ../share/terms { Agreement }
+import ../share/week { TimeOff }
 import ./office { day, day_hours, entries_of, full_time, schedule_of }
 import ./sheet { Sheet, Status }
 import ./timesheet { timesheet_on }
@@ -139,4 +140,133 @@ test "an overdue balance of zero makes up for this week's plans" {
   var timesheet = march(0, 1, ["_", "_ _ _ _ _@4"])
   timesheet.today = day("2027-03-08")
   expect changes(timesheet) == "60 60 60 60 [-240]"
+}
+
+test "plans can put a balance out of reach, or bring it within reach" {
+  expect accepted(march(-5, 1, ["_ _ _ _@0 _@0"])).outlook is :due_soon
+  expect accepted(march(-7, 1, [])).outlook is :due_soon
+  expect accepted(march(-7, 1, ["_ _ _ _@0 _@0"])).outlook is :out_of_reach
+  expect accepted(march(-14, 1, [])).outlook is :out_of_reach
+  expect accepted(march(-14, 1, ["_ _ _ _ _ _@5"])).outlook is :due_soon
+}
+
+test "a plan that carries a balance across zero keeps it within reach, and zero stays at zero" {
+  expect accepted(march(3, 1, ["_@0 _@0"])).outlook is :due_soon
+  expect accepted(march(0, 1, ["_@0 _@0"])).outlook is :at_zero
+}
+
+test "it's enough that the preview can reach zero with the plans" {
+  expect accepted(march(-7, 1, ["11 _ _ _@0 _@0"])).outlook is :due_soon
+  expect accepted(march(-7, 1, ["10:59 _ _ _@0 _@0"])).outlook is :out_of_reach
+}
+
+type PlannedHours = Int where 0 <= it <= 16
+data DayAhead { planned: PlannedHours?, time_off: TimeOff? }
+type DaysAhead = List<DayAhead> where it.size <= 21
+type OpeningHours = Int where -20 <= it <= 20
+type DayNumber = Int where 0 <= it <= 13
+
+fn march_with(opening: OpeningHours, week_limit: FewWeeks, days: [DayAhead]) -> Timesheet {
+  var timesheet = march(opening, week_limit, [])
+  for i, ahead in days {
+    edit week = timesheet.sheets.get_or_insert(days_after(timesheet.today, i / 7 * 7), Sheet {})
+    week.entries.days[i % 7].time_off = ahead.time_off else :no_time_off
+    if ahead.planned is some(hours) { week.entries.days[i % 7].planned = day_hours("{hours}") }
+  }
+
+  timesheet
+}
+
+// A plain model, from the ticket's words. It numbers the days from March 1, which is day 0.
+data PlainDay { number: Int, due: Int, planned: Int? }
+
+fn plain_days(days: [DayAhead], first: Int, last: Int) -> List<PlainDay> {
+  var found = List<PlainDay>()
+  for number in first..=last {
+    ahead = days.get(number) else DayAhead { planned: none, time_off: none }
+    if ahead.time_off == :whole_day { continue }
+    due = if number % 7 > 4 { 0 } else if ahead.time_off == :half_day { 240 } else { 480 }
+    planned = ahead.planned.map(hours => hours * 60)
+    if due > 0 or planned is not none { found.push(PlainDay { number, due, planned }) }
+  }
+
+  found
+}
+
+// Deals out a minute at a time, and gives each day's length. It's none if the minutes don't fit.
+fn plain_lengths(balance: Int, days: [PlainDay]) -> List<Int>? {
+  var lengths = days.map(it => it.planned else it.due)
+  var left = balance + lengths.sum() - days.sum(it => it.due)
+  while left != 0 {
+    before = left
+    for i, it in days {
+      step = if left > 0 { -1 } else { 1 }
+      if left != 0 and it.planned is none and 0 <= lengths[i] + step <= it.due + 120 {
+        lengths[i] += step
+        left += step
+      }
+    }
+
+    if left == before { return none }
+  }
+
+  lengths
+}
+
+fn plain_suggestion(balance: Int, days: [DayAhead], today: Int, deadline: Int) -> List<Int> {
+  for last in reverse today..=deadline {
+    if plain_lengths(balance, plain_days(days, today, last)) is some(lengths) { return lengths }
+  }
+
+  for sunday in 6..371 by 7 {
+    if sunday <= deadline or sunday < today { continue }
+    if plain_lengths(balance, plain_days(days, today, sunday)) is some(lengths) { return lengths }
+  }
+
+  panic("a year is enough")
+}
+
+// Works as far toward zero as each day allows.
+fn plainly_in_reach(balance: Int, days: [PlainDay]) -> Bool {
+  var left = balance
+  for it in days {
+    left += (it.planned else (if balance > 0 { 0 } else { it.due + 120 })) - it.due
+    if left * balance <= 0 { return true }
+  }
+
+  false
+}
+
+test "the suggestion and the outlook agree with a plain model" (
+  opening: OpeningHours,
+  week_limit: FewWeeks,
+  days: DaysAhead,
+  today: DayNumber,
+) {
+  var timesheet = march_with(opening, week_limit, days)
+  timesheet.today = days_after(timesheet.today, today)
+  (standing, deadline) = (accepted(timesheet), 7 * week_limit - 1)
+  expect standing.suggestion?.map(it => it.due + it.change)
+    == plain_suggestion(opening * 60, days, today, deadline)
+  if opening != 0 and today <= deadline {
+    expect (standing.outlook is not :out_of_reach)
+      == plainly_in_reach(opening * 60, plain_days(days, today, deadline))
+  }
+}
+
+test "whoever starts within reach with plans, and works what their form says, is in time" (
+  opening: OpeningHours,
+  week_limit: FewWeeks,
+  days: DaysAhead,
+) {
+  var timesheet = march_with(opening, week_limit, days)
+  at_first = accepted(timesheet)
+  if at_first.outlook is :out_of_reach | :at_zero { return }
+  while timesheet.today <= at_first.ledger.deadline {
+    work_as_suggested(edit timesheet, false)
+    expect accepted(timesheet).outlook is :on_track | :due_soon
+    timesheet.today = days_after(timesheet.today, 1)
+  }
+
+  expect preview(timesheet).ledger.last_crossing is some(date) and date <= at_first.ledger.deadline
 }

@@ -80,6 +80,15 @@ fn best_end(balance: Int, workdays: [Workday], today: Date, deadline: Date) -> R
   reaches.first_where(it => it.has_zero() and it.date.weekday() == 7)
 }
 
+// Whether the balance can touch or cross zero by the deadline. A plan can carry it across even when
+// no day can end at exactly zero.
+pub fn is_within_reach(balance: Int, workdays: [Workday], today: Date, deadline: Date) -> Bool {
+  claim if are_in_order(workdays) { result == can_reach_zero(balance, workdays, today, deadline) }
+
+  balance == 0 or reach_by_day(balance, workdays, today, deadline)
+    .any(it => if balance > 0 { it.lowest <= 0 } else { it.highest >= 0 })
+}
+
 // Where the balance can be at the end of a date, with the plans and the limits kept on the workdays
 // up to then.
 data Reach { date: Date, workday_count: Size, lowest: Int, highest: Int }

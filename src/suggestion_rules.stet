@@ -62,8 +62,19 @@ spec fn highest_on(balance: Int, workdays: [Workday], date: Date) -> Int {
   balance + workdays.sum(day => if day.date <= date { most_change(day) } else { 0 })
 }
 
-pub spec fn can_be_zero_on(balance: Int, workdays: [Workday], date: Date) -> Bool {
+spec fn can_be_zero_on(balance: Int, workdays: [Workday], date: Date) -> Bool {
   lowest_on(balance, workdays, date) <= 0 <= highest_on(balance, workdays, date)
+}
+
+// It's at zero already, or some day that's in time can end at zero or beyond it.
+pub spec fn can_reach_zero(balance: Int, workdays: [Workday], today: Date, deadline: Date) -> Bool {
+  balance == 0 or any date: Date {
+    today <= date <= deadline and if balance > 0 {
+      lowest_on(balance, workdays, date) <= 0
+    } else {
+      highest_on(balance, workdays, date) >= 0
+    }
+  }
 }
 
 // After the deadline, a suggestion only ends with a week.
