@@ -51,6 +51,8 @@ tr:has(.day-name[aria-current]) { --row-background: color-mix(in srgb, var(--pri
 .suggested-day small { width: 100% }
 .suggested-day b { font-size: 1.05rem; font-weight: 600 }
 .suggested-day .signed { font-size: 0.8rem; font-weight: 500 }
+.suggested-day .plan { color: var(--primary-text); font-weight: 600 }
+.later-plans { margin-top: 1rem }
 
 /* The team */
 .balances > header > :last-child { flex: 0 1 15rem }

@@ -1,14 +1,18 @@
 // Where a balance stands against its deadline, and the way back to zero.
 import time { Date, epoch_day }
 import ../share/balance { Ledger }
-import ./suggestion { SuggestedDay, Workday, can_reach_zero, is_within_reach, suggest }
+import ./suggestion { Plan, SuggestedDay, Workday, are_plans_of, can_reach_zero, is_within_reach, plans_in, suggest }
 import ./timesheet { Basis, Timesheet }
 
 // The most pressing comes first.
 pub type Outlook = overdue | out_of_reach | due_soon | on_track | at_zero
 
-// `suggestion` is none if a year of workdays wouldn't clear the balance.
-pub data Standing { ledger: Ledger, suggestion: List<SuggestedDay>?, outlook: Outlook }
+pub data Standing {
+  ledger: Ledger,
+  suggestion: List<SuggestedDay>?,  // It's none if a year of workdays wouldn't clear the balance.
+  plans: List<Plan>,  // All that count, even those after the suggestion's end.
+  outlook: Outlook,
+}
 
 const days_of_warning = 7
 
@@ -29,6 +33,7 @@ pub spec fn Standing.is_from(self, timesheet: Timesheet, basis: Basis) -> Bool {
 spec fn Standing.has_suggestion_for(self, timesheet: Timesheet) -> Bool {
   @suggestion
     == suggest(@ledger.balance, timesheet.remaining_workdays(), timesheet.today, @ledger.deadline)
+    and are_plans_of(@plans, timesheet.remaining_workdays())
 }
 
 // This goes by the workdays themselves, and not by the suggestion.
@@ -63,6 +68,7 @@ fn Standing.new(timesheet: Timesheet, take ledger: Ledger) -> Standing {
   workdays = timesheet.remaining_workdays()
   Standing {
     suggestion: suggest(ledger.balance, workdays, timesheet.today, ledger.deadline),
+    plans: plans_in(workdays),
     outlook: outlook(timesheet, ledger, workdays),
     ledger,
   }

@@ -11,6 +11,17 @@ pub data Workday { date: Date, due: Size, planned: Size? = none }
 // `change` is how much longer than `due` to work, so it's negative for a shorter day.
 pub data SuggestedDay { key date: Date, due: Size, change: Int, is_planned: Bool = false }
 
+// A plan that counts. `change` is what it comes to.
+pub data Plan { date: Date, length: Size, change: Int }
+
+pub fn plans_in(workdays: [Workday]) -> List<Plan> {
+  claim are_plans_of(result, workdays)
+
+  workdays.filter_map(
+    day => day.planned.map(length => Plan { date: day.date, length, change: planned_change(day) })
+  )
+}
+
 const longest_day = 600
 const least_extension = 60
 const most_extension = 120

@@ -9,6 +9,16 @@ pub spec fn are_in_order(workdays: [Workday]) -> Bool {
   }
 }
 
+// There's a plan for each planned workday, and for no other. It comes to its length less what's due.
+pub spec fn are_plans_of(plans: [Plan], workdays: [Workday]) -> Bool {
+  planned = workdays.filter(day => day.planned is not none)
+  plans.size == planned.size and every i, plan in plans {
+    plan.date == planned[i].date
+      and plan.length == planned[i].planned
+      and plan.change == plan.length - planned[i].due
+  }
+}
+
 // ## Its days
 
 // A suggestion's days are the first of the workdays, with none skipped, and with what's due on

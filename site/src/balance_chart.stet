@@ -7,6 +7,7 @@ import ../../share/hours { signed }
 import ../../src/standing { Standing }
 import ./chart_layout { Chart }
 import ./labels { short_date }
+import ./way_back { days_to_show }
 
 const recent_weeks = 13
 
@@ -17,7 +18,7 @@ pub view BalanceChart(standing: Standing, first_week: Date, today: Date) {
   live recent_start =
     min(weeks_after(today, -recent_weeks), weeks_after(@ledger.last_crossing else first_week, -1))
   live start = if @shows_all { @beginning } else { max(@beginning, @recent_start) }
-  live chart = Chart(@ledger, standing.suggestion else [], @start, today)
+  live chart = Chart(@ledger, days_to_show(standing), @start, today)
 
   <figure class="card">
     <figcaption class="row">

@@ -95,7 +95,11 @@ view ChartAndWayBack(overview: Overview, standing: Standing) {
       first_week={overview.terms.first_week}
       today={overview.today}
     />
-    <WayBack standing={standing} left_out={@entered - standing.ledger.balance}/>
+    <WayBack
+      employee_id={overview.employee_id}
+      standing={standing}
+      left_out={@entered - standing.ledger.balance}
+    />
   </div>
 }
 

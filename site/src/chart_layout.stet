@@ -29,14 +29,14 @@ pub fn Chart.new(ledger: Ledger, suggestion: [SuggestedDay], start: Date, today:
     crossings: shown_days
       .filter(day => day.is_crossing)
       .map(day => Point { date: day.date, balance: day.balance }),
-    levels: levels_around(past.map(point => point.balance)),
+    levels: levels_around((past + suggested).map(point => point.balance)),
     past,
     suggested,
   }
 }
 
 fn suggested_line(from: Point, suggestion: [SuggestedDay]) -> List<Point> {
-  if from.balance == 0 or suggestion.is_empty() { return [] }
+  if suggestion.is_empty() { return [] }
   var line: List<Point> = [from], balance = from.balance
   for day in suggestion {
     balance += day.change

@@ -3,14 +3,19 @@ import fields
 import locale
 import time { Date }
 import extra/data_table
+import ../../share/balance { DayEnd, Movement, day_ends }
 import ../../share/dates { weekday_name, weekday_names }
 import ../../share/hours { clock, signed }
-import ../../src/suggestion { SuggestedDay }
 import ../../src/standing { Standing }
+import ../../src/suggestion { SuggestedDay }
 import ./labels { Signed, short_date }
+import ./plan_table { PlanRow, PlanTable }
 
 // `left_out` is the entered minutes that the standing doesn't count.
-pub view WayBack(standing: Standing, left_out: Int) {
+pub view WayBack(employee_id: Text, standing: Standing, left_out: Int) {
+  live days = days_to_show(standing)
+  live later = standing.plans.filter(plan => not @days.any(day => day.date == plan.date))
+
   <section class="way-back">
     <h2>"The way back to zero"</h2>
     if left_out != 0 {
@@ -18,33 +23,65 @@ pub view WayBack(standing: Standing, left_out: Int) {
         "This doesn't allow for the {signed(left_out)} that's already entered, so go by the preview instead."
       </p>
     }
-    if standing.ledger.balance == 0 {
-      <p class="advice">"There's nothing to clear."</p>
-    } else if standing.suggestion is some(days)
-        and days.last_where(day => day.change != 0) is some(last) {
-      <p class="advice">{advice(days)}</p>
+    if first_crossing(standing.ledger.balance, @days) is some(first) {
+      verb = if first.balance == 0 { "reaches" } else { "crosses" }
+      <p class="advice">{advice(@days)}</p>
       <p class="muted">
-        "That adds up to {signed(days.sum(day => day.change))}, and reaches zero on {locale.date(last.date)}"
-        if last.date > standing.ledger.deadline { ", which is after the deadline." } else { "." }
+        "That adds up to {signed(@days.sum(day => day.change))}, and {verb} zero on {locale.date(first.date)}"
+        if first.date > standing.ledger.deadline { ", which is after the deadline." } else { "." }
       </p>
-      <Calendar days={days}/>
+      <Calendar days={@days}/>
+    } else if standing.suggestion is not none {
+      <p class="advice">"There's nothing to clear."</p>
     } else {
-      <p class="advice">"The coming year has too few workdays to clear this balance."</p>
+      <p class="advice">
+        "The coming year has too few workdays to clear this balance"
+        if standing.plans.is_empty() { "." } else { " and keep the plans." }
+      </p>
+    }
+    if not @later.is_empty() {
+      heading = if standing.suggestion is none { "Plans" } else { "Later plans" }
+      <div class="later-plans">
+        <h3>{heading}</h3>
+        <PlanTable rows={@later.map(plan => PlanRow(employee_id, plan))} label={heading}/>
+      </div>
     }
   </section>
 }
 
+// A balance of zero only needs a suggestion if some plan counts.
+pub fn days_to_show(standing: Standing) -> List<SuggestedDay> {
+  if standing.ledger.balance == 0 and standing.plans.is_empty() { return [] }
+  standing.suggestion else []
+}
+
+fn first_crossing(balance: Int, days: [SuggestedDay]) -> DayEnd? {
+  movements = days.map(day => Movement { date: day.date, minutes: day.change })
+  day_ends(balance, movements).first_where(day => day.is_crossing)
+}
+
 fn advice(days: [SuggestedDay]) -> Text {
-  sizes = days.map(day => day.change.abs())
-  (least, most) = (sizes.min() else 0, sizes.max() else 0)
-  range: Text = if least == most { "" } else if least == 0 { "up to " } else { "{least} to " }
-  direction = if days.any(day => day.change < 0) { "less" } else { "more" }
+  (planned, others) = (days.filter(day => day.is_planned), days.filter(day => not day.is_planned))
+  if planned.is_empty() { return what_to_work(others, "next") }
+
+  subject: Text = if planned.size == 1 { "day comes" } else { "days come" }
+  total = "The planned {subject} to {signed(planned.sum(day => day.change))}."
+  if others.is_empty() { total } else { "{total} {what_to_work(others, "other")}" }
+}
+
+fn what_to_work(days: [SuggestedDay], adjective: Str) -> Text {
   which: Text = if days.size == 1 {
-    "the next workday"
+    "the {adjective} workday"
   } else {
-    "each of the next {days.size} workdays"
+    "each of the {adjective} {days.size} workdays"
   }
 
+  sizes = days.map(day => day.change.abs())
+  (least, most) = (sizes.min() else 0, sizes.max() else 0)
+  if most == 0 { return "Work what's due on {which}." }
+
+  range: Text = if least == most { "" } else if least == 0 { "up to " } else { "{least} to " }
+  direction = if days.any(day => day.change < 0) { "less" } else { "more" }
   "Work {range}{most.with_noun("minute", "minutes")} {direction} on {which}."
 }
 
@@ -86,6 +123,7 @@ view Calendar(days: [SuggestedDay]) {
           <small class="muted">{short_date(day.date)}</small>" "
           <b>{clock(day.due + day.change)}</b>" "
           <Signed minutes={day.change}/>
+          if day.is_planned { " "<small class="plan">"Planned"</small> }
         </span>
       }
     }

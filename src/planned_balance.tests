@@ -1,0 +1,151 @@
+// The balance's screen, once days are planned.
+import test_tabs { BrowserTab, css }
+import server/scenarios { wait }
+import ./main { play }
+import ./office { rows_of, starting_in_march }
+
+with scenarios, test_tabs
+
+fn advice(tab: BrowserTab) -> Text { tab.texts(css(".way-back > p:not(.alert)")).join(" ") }
+
+fn lengths(tab: BrowserTab) -> Text { tab.texts(css(".suggested-day b")).join(" ") }
+
+fn later_plans(tab: BrowserTab) -> List<Text> { rows_of(tab, 3, ".later-plans") }
+
+test "a planned day off clears a surplus once, and moves no figure" {
+  play(() => {
+    (_, ann) = starting_in_march(8)
+    tab = ann.client.open_tab("/")
+    unplanned = "Work 48 minutes less on each of the next 10 workdays. That adds up to −8:00, and reaches zero on Mar 12, 2027."
+    expect advice(tab) == unplanned
+
+    ann.save("2027-03-08", "_ _ _ _ _@0")
+    wait(4s)
+    expect advice(tab)
+      == "The planned day comes to −8:00. Work what's due on each of the other 9 workdays. That adds up to −8:00, and reaches zero on Mar 12, 2027."
+    expect lengths(tab) == "8:00 ".repeat(9) + "0:00"
+    expect tab.texts(css(".suggested-day")).filter(it => it.contains("Planned"))
+      == ["Mar 12 0:00 −8:00 Planned"]
+    expect tab.texts(css(".stats dd")).join(" | ")
+      == "+8:00 | Up to date | None yet | Counting from Mar 1 | Mar 14 | In 13 days"
+    expect tab.count(css(".later-plans")) == 0 and not tab.is_visible("Accepted weeks")
+
+    ann.save("2027-03-08", "_ _ _ _ _@3")
+    wait(4s)
+    expect advice(tab)
+      .starts_with("The planned day comes to −5:00. Work 20 minutes less on each of the other 9 ")
+
+    ann.save("2027-03-08", "_")
+    ann.save("2027-03-15", "_ _ _ _ _@0")
+    wait(4s)
+    expect advice(tab) == unplanned and later_plans(tab) == ["Fri, Mar 19, 2027 | 0:00 | −8:00"]
+    tab.click("Fri, Mar 19, 2027")
+    expect tab.address() == "/weeks/{ann.id}/2027-03-15"
+  })
+}
+
+test "the advice names the first crossing, and the chart goes through the plan" {
+  play(() => {
+    (_, ann) = starting_in_march(2)
+    ann.save("2027-03-01", "_ _ _ _ _@0")
+    tab = ann.client.open_tab("/")
+    expect advice(tab)
+      == "The planned day comes to −8:00. Work 40 minutes more on each of the other 9 workdays. That adds up to −2:00, and crosses zero on Mar 5, 2027."
+
+    // A point is the days since February 28, and then the minutes below zero.
+    expect tab.attribute(css(".suggestion polyline"), "points")
+      == "0,-120 1,-160 2,-200 3,-240 4,-280 5,200 7,200 8,160 9,120 10,80 11,40 12,0"
+    expect tab.texts(css(".level")) == ["+6:00", "+4:00", "+2:00", "0:00", "−2:00", "−4:00"]
+  })
+}
+
+test "a balance of zero has a way back when any plan counts" {
+  play(() => {
+    (_, ann) = starting_in_march(0)
+    tab = ann.client.open_tab("/")
+    expect advice(tab) == "There's nothing to clear." and not tab.is_visible("Suggested")
+
+    ann.save("2027-03-15", "_@6")
+    wait(4s)
+    expect advice(tab).starts_with("Work what's due on each of the next 10 workdays.")
+    expect later_plans(tab) == ["Mon, Mar 15, 2027 | 6:00 | −2:00"]
+
+    ann.save("2027-03-01", "_ _ _ _ _@0")
+    wait(4s)
+    expect tab.texts(css("h1 .badge")) == ["At zero"] and tab.is_visible("Suggested")
+    expect lengths(tab) == "8:54 8:54 8:54 8:53 0:00 8:53 8:53 8:53 8:53 8:53"
+    expect advice(tab).ends_with("That adds up to 0:00, and crosses zero on Mar 5, 2027.")
+  })
+}
+
+test "a shortfall is cleared before the plans, if it can't be with them" {
+  play(() => {
+    (_, ann) = starting_in_march(-5, week_limit: 1)
+    ann.save("2027-03-01", "_ _ _ _@0 _@0")
+    tab = ann.client.open_tab("/")
+    expect tab.texts(css("h1 .badge")) == ["Due soon"] and lengths(tab) == "9:40 9:40 9:40"
+    expect later_plans(tab)
+      == ["Thu, Mar 4, 2027 | 0:00 | −8:00", "Fri, Mar 5, 2027 | 0:00 | −8:00"]
+  })
+}
+
+test "plans that put a balance out of reach do so for the lead too, with a warning" {
+  play(() => {
+    (lea, ann) = starting_in_march(-7, week_limit: 1)
+    (tab, team) = (ann.client.open_tab("/"), lea.client.open_tab("/team"))
+    expect tab.texts(css("h1 .badge")) + team.texts(css(".balances .badge"))
+      == ["Due soon", "Due soon"]
+
+    ann.save("2027-03-01", "_ _ _ _@0 _@0")
+    wait(4s)
+    expect tab.texts(css("h1 .badge")) + team.texts(css(".balances .badge"))
+      == ["Out of reach", "Out of reach"]
+    expect advice(tab)
+      == "The planned days come to −16:00. Work 106 to 107 minutes more on each of the other 13 workdays. That adds up to +7:00, and reaches zero on Mar 19, 2027, which is after the deadline."
+  })
+}
+
+test "a suggestion that runs late has no warning if it crosses zero in time" {
+  play(() => {
+    (_, ann) = starting_in_march(3, week_limit: 1)
+    ann.save("2027-03-01", "_@0 _@0")
+    tab = ann.client.open_tab("/")
+    expect tab.texts(css("h1 .badge")) == ["Due soon"]
+    expect lengths(tab) == "0:00 0:00 9:38 9:38 9:38 9:38 9:37 9:37 9:37 9:37"
+    expect advice(tab).ends_with("That adds up to −3:00, and crosses zero on Mar 1, 2027.")
+  })
+}
+
+test "a planned Saturday gets a column in the calendar" {
+  play(() => {
+    (_, ann) = starting_in_march(-14, week_limit: 1)
+    ann.save("2027-03-01", "_ _ _ _ _ _@5")
+    tab = ann.client.open_tab("/")
+    expect tab.texts(css("h1 .badge")) == ["Due soon"]
+    expect rows_of(tab, 7, ".way-back")[0]
+      .ends_with("Mar 5 9:48 +1:48 | Mar 6 5:00 +5:00 Planned | +14:00")
+    expect advice(tab).ends_with("reaches zero on Mar 6, 2027.")
+  })
+}
+
+test "both tabs keep the plans" {
+  play(() => {
+    (lea, ann) = starting_in_march(8)
+    ann.save("2027-03-01", "10@6 _ _ _ _@0")
+    tab = lea.client.open_tab("/team/{ann.id}")
+    expect lengths(tab) == "7:45 7:45 7:45 0:00 7:45 7:45 7:45 7:45 7:45"
+    tab.click("Accepted weeks")
+    expect lengths(tab) == "8:00 8:00 8:00 0:00 8:00 8:00 8:00 8:00 8:00"
+  })
+}
+
+test "plans are still listed when there's no suggestion" {
+  play(() => {
+    (_, ann) = starting_in_march(-1000)
+    ann.save("2027-03-01", "_@9")
+    tab = ann.client.open_tab("/")
+    expect advice(tab)
+      == "The coming year has too few workdays to clear this balance and keep the plans."
+    expect later_plans(tab) == ["Mon, Mar 1, 2027 | 9:00 | +1:00"]
+  })
+}
