@@ -36,6 +36,7 @@ pub data Overview {
   accepted: Standing,
   preview: Standing?,  // It's none if there are no other hours to count.
   weeks: List<WeekSummary>,
+  awaiting_hours: Date?,  // The earliest planned day that's over, and still needs its hours.
 }
 
 // Both standings are those of this employee's agreement and all of their weeks, just as they're
@@ -95,7 +96,7 @@ fn overview(db: State, employee: Employee, today: Date) -> Overview {
 
   timesheet = employee.timesheet(db, today)
   (accepted, preview) = (standing.accepted(timesheet), standing.preview(timesheet))
-  terms = employee.agreement.terms
+  (terms, weeks) = (employee.agreement.terms, timesheet.weeks_so_far())
   Overview {
     employee_id: employee.id,
     name: employee.name,
@@ -108,6 +109,20 @@ fn overview(db: State, employee: Employee, today: Date) -> Overview {
     today,
     preview: if preview.ledger == accepted.ledger { none } else { preview },
     accepted,
-    weeks: timesheet.weeks_so_far().map(week => WeekSummary(week)),
+    weeks: weeks.map(week => WeekSummary(week)),
+    awaiting_hours: planned_day_without_hours(weeks, today),
   }
+}
+
+// A free day that was planned as 0:00 has no hours to wait for.
+fn planned_day_without_hours(weeks: [Week], today: Date) -> Date? {
+  for week in weeks {
+    if week.status is :handed_in | :accepted { continue }
+    for day in week.days {
+      length = day.planned else continue
+      if day.date < today and day.worked is none and (day.due > 0 or length > 0) { return day.date }
+    }
+  }
+
+  none
 }

@@ -1,8 +1,10 @@
 // The balance's screen, once days are planned.
 import test_tabs { BrowserTab, css }
+import time { Date }
 import server/scenarios { wait }
+import ./balances
 import ./main { play }
-import ./office { rows_of, starting_in_march }
+import ./office { Colleague, day, rows_of, starting_in_march }
 
 with scenarios, test_tabs
 
@@ -148,4 +150,45 @@ test "plans are still listed when there's no suggestion" {
       == "The coming year has too few workdays to clear this balance and keep the plans."
     expect later_plans(tab) == ["Mon, Mar 1, 2027 | 9:00 | +1:00"]
   })
+}
+
+test "a planned day that's over no longer counts, and the screen asks for its hours" {
+  play(() => {
+    (_, ann) = starting_in_march(8)
+    ann.save("2027-03-01", "8 _@0")
+    wait(48h)
+    tab = ann.client.open_tab("/")
+    expect tab.texts(css(".notices p"))
+      == ["Mar 2 was planned, and still needs its hours in the week of Mar 1."]
+    expect advice(tab).starts_with("Work 60 minutes less on each of the next 8 workdays.")
+
+    tab.click("the week of Mar 1")
+    tab.click("Fill blank days")
+    tab.click("Save")
+    tab.visit("/")
+    expect tab.count(css(".notices .warning")) == 0
+  })
+}
+
+test "the earliest planned day that needs its hours is named, in a week that can be edited" {
+  play(() => {
+    (lea, ann) = starting_in_march(0)
+    ann.save("2027-03-01", "_ off@3 _@8 _ _ _@0 _@2")
+    ann.save("2027-03-08", "_@0 _@0")
+    wait(24h * 8)
+    expect awaiting_hours(ann) == day("2027-03-03")
+    ann.save("2027-03-01", "8 off@3 8@8 8 8 _@0 _@2")
+    expect awaiting_hours(ann) == day("2027-03-07")
+    ann.hand_in("2027-03-01", "8 off@3 8@8 8 8 _@0 _@2")
+    expect awaiting_hours(ann) == day("2027-03-08")
+    lea.accept(ann, "2027-03-01")
+    ann.save("2027-03-08", "_ _@0")
+    expect awaiting_hours(ann) is none
+    lea.reopen(ann, "2027-03-01")
+    expect awaiting_hours(ann) == day("2027-03-07")
+  })
+}
+
+fn awaiting_hours(employee: Colleague) -> Date? {
+  employee.client.send(Server.balances.show(employee.id)).awaiting_hours
 }

@@ -176,6 +176,17 @@ view Notices(overview: Overview) {
         }
       </p>
     }
+    if overview.awaiting_hours is some(date) {
+      <p class="alert warning">
+        <span>
+          "{short_date(date)} was planned, and still needs its hours in "
+          <a href="/weeks/{overview.employee_id}/{date.monday()}">
+            "the week of {short_date(date.monday())}"
+          </a>
+          "."
+        </span>
+      </p>
+    }
     if @owed.first() is some(oldest) {
       <p class="alert warning">
         <span>
