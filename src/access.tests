@@ -62,6 +62,28 @@ test "nothing that a teammate or another lead reads or does tells them someone's
   })
 }
 
+test "nothing that a teammate or another lead reads tells them someone's plans" with scenarios {
+  set_time_limit(5m)
+  two_worlds.run(play, worlds => {
+    (lea, ann) = lea_and_ann()
+    bo = lea.hire("Bo")
+    outsiders = [copy bo.client, copy colleague("Max", :lead).client, anonymous()]
+    (monday, change) = (day("2027-03-01"), Edit.of(Entries {}, entries_of("_ _ _ _ _@0 _@2")))
+    _ = worlds.secretly(
+      owner: ann.client,
+      outsiders: outsiders,
+      () => ann.client.post_call(Server.weeks.save(monday, change, :keep)),
+    )
+
+    for outsider in outsiders {
+      _ = outsider.post_call(Server.weeks.show(ann.id, monday))
+      try_each_write(outsider, lea, ann.id)
+    }
+
+    go_through_own_week(bo)
+  })
+}
+
 // These are the calls that would work for an employee or their lead, once February 1's week had
 // been handed in.
 fn try_each_write(outsider: TestClient, lead: Colleague, employee_id: Str) {

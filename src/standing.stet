@@ -1,7 +1,9 @@
 // Where a balance stands against its deadline, and the way back to zero.
 import time { Date, epoch_day }
 import ../share/balance { Ledger }
-import ./suggestion { Plan, SuggestedDay, Workday, are_plans_of, can_reach_zero, is_within_reach, plans_in, suggest }
+import ./suggestion {
+  Plan, SuggestedDay, Workday, are_plans_of, can_reach_zero, is_within_reach, plans_in, suggest,
+}
 import ./timesheet { Basis, Timesheet }
 
 // The most pressing comes first.
@@ -10,7 +12,7 @@ pub type Outlook = overdue | out_of_reach | due_soon | on_track | at_zero
 pub data Standing {
   ledger: Ledger,
   suggestion: List<SuggestedDay>?,  // It's none if a year of workdays wouldn't clear the balance.
-  plans: List<Plan>,  // All that count, even those after the suggestion's end.
+  plans: List<Plan>,                // All that count, even those after the suggestion's end.
   outlook: Outlook,
 }
 
@@ -32,7 +34,7 @@ pub spec fn Standing.is_from(self, timesheet: Timesheet, basis: Basis) -> Bool {
 
 spec fn Standing.has_suggestion_for(self, timesheet: Timesheet) -> Bool {
   @suggestion
-    == suggest(@ledger.balance, timesheet.remaining_workdays(), timesheet.today, @ledger.deadline)
+      == suggest(@ledger.balance, timesheet.remaining_workdays(), timesheet.today, @ledger.deadline)
     and are_plans_of(@plans, timesheet.remaining_workdays())
 }
 

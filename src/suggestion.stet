@@ -17,9 +17,11 @@ pub data Plan { date: Date, length: Size, change: Int }
 pub fn plans_in(workdays: [Workday]) -> List<Plan> {
   claim are_plans_of(result, workdays)
 
-  workdays.filter_map(
-    day => day.planned.map(length => Plan { date: day.date, length, change: planned_change(day) })
-  )
+  workdays.filter_map(day => day.planned.map(length => Plan {
+    date: day.date,
+    length,
+    change: planned_change(day),
+  }))
 }
 
 const longest_day = 600

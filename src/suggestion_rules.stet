@@ -9,7 +9,8 @@ pub spec fn are_in_order(workdays: [Workday]) -> Bool {
   }
 }
 
-// There's a plan for each planned workday, and for no other. It comes to its length less what's due.
+// There's a plan for each planned workday, and for no other. It comes to its length less what's
+// due.
 pub spec fn are_plans_of(plans: [Plan], workdays: [Workday]) -> Bool {
   planned = workdays.filter(day => day.planned is not none)
   plans.size == planned.size and every i, plan in plans {
@@ -79,11 +80,12 @@ spec fn can_be_zero_on(balance: Int, workdays: [Workday], date: Date) -> Bool {
 // It's at zero already, or some day that's in time can end at zero or beyond it.
 pub spec fn can_reach_zero(balance: Int, workdays: [Workday], today: Date, deadline: Date) -> Bool {
   balance == 0 or any date: Date {
-    today <= date <= deadline and if balance > 0 {
-      lowest_on(balance, workdays, date) <= 0
-    } else {
-      highest_on(balance, workdays, date) >= 0
-    }
+    today <= date <= deadline
+      and if balance > 0 {
+        lowest_on(balance, workdays, date) <= 0
+      } else {
+        highest_on(balance, workdays, date) >= 0
+      }
   }
 }
 

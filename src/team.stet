@@ -1,5 +1,5 @@
-// What a lead has to look after: their people's balances, the weeks that are waiting, and whoever
-// has no agreement yet.
+// What a lead has to look after: their people's balances and plans, the weeks that are waiting, and
+// whoever has no agreement yet.
 import time { Date }
 import server/backend { Now, ServerZone, Staff, User }
 import ./access
@@ -9,6 +9,7 @@ import ./balances { WeekSummary, is_saved_timesheet }
 import ./standing
 import ./standing { Outlook, Standing }
 import ./state { State }
+import ./suggestion { Plan }
 import ./timesheet { Timesheet }
 import ./today { today_in }
 
@@ -26,9 +27,14 @@ pub data TeamMember {
 // `in_the_way` is the earliest week that has to be accepted before this one.
 pub data WaitingWeek { employee_id: Text, name: Text, week: WeekSummary, in_the_way: Date? }
 
+pub data PlannedDay { employee_id: Text, name: Text, plan: Plan }
+
+const days_of_plans = 28
+
 pub data Team {
   members: List<TeamMember> = [],
   waiting: List<WaitingWeek> = [],
+  planned: List<PlannedDay> = [],
   newcomer_ids: List<Text>,
 }
 
@@ -60,6 +66,10 @@ export query show(staff: Staff, db: State, now: Now, zone: ServerZone) -> Team {
     every week in result.waiting { access.may_see(db, User.of_staff(staff), week.employee_id) }
   }
 
+  claim if succeeds {
+    every day in result.planned { access.may_see(db, User.of_staff(staff), day.employee_id) }
+  }
+
   claim if succeeds and db.is_valid() {
     every member in result.members { member.is_as_saved(db, today_in(zone, now)) }
   }
@@ -68,18 +78,29 @@ export query show(staff: Staff, db: State, now: Now, zone: ServerZone) -> Team {
   var team = Team { newcomer_ids: access.newcomer_ids(db, lead) }
   for employee in access.team(db, lead) {
     invariant every week in team.waiting { access.may_see(db, lead, week.employee_id) }
+    invariant every day in team.planned { access.may_see(db, lead, day.employee_id) }
     invariant if db.is_valid() {
       every member in team.members { member.is_as_saved(db, today_in(zone, now)) }
     }
 
     timesheet = employee.timesheet(db, today_in(zone, now))
-    team.members.push(team_member(employee, timesheet))
+    accepted = standing.accepted(timesheet)
+    team.members.push(team_member(employee, timesheet, accepted))
     team.waiting.append(waiting_weeks(employee, timesheet))
+    team.planned.append(planned_days(employee, accepted.plans, timesheet.today))
   }
 
   team.members.sort_by(member => member.deadline)
   team.waiting.sort_by(it => (it.week.monday, it.name[..]))
+  team.planned.sort_by(it => (it.plan.date, it.name[..]))
   team
+}
+
+fn planned_days(employee: Employee, plans: [Plan], today: Date) -> List<PlannedDay> {
+  claim every day in result { day.employee_id == employee.id }
+
+  soon = plans.filter(plan => time.days_between(today, plan.date) < days_of_plans)
+  soon.map(plan => PlannedDay { employee_id: employee.id, name: employee.name, plan })
 }
 
 fn waiting_weeks(employee: Employee, timesheet: Timesheet) -> List<WaitingWeek> {
@@ -94,11 +115,10 @@ fn waiting_weeks(employee: Employee, timesheet: Timesheet) -> List<WaitingWeek> 
   })
 }
 
-fn team_member(employee: Employee, timesheet: Timesheet) -> TeamMember {
+fn team_member(employee: Employee, timesheet: Timesheet, accepted: Standing) -> TeamMember {
   claim result.id == employee.id
-  claim if timesheet.is_valid() { result.is_from(timesheet) }
+  claim if accepted.is_from(timesheet, :accepted) { result.is_from(timesheet) }
 
-  accepted = standing.accepted(timesheet)
   this_week = timesheet.today.monday()
   TeamMember {
     id: employee.id,

@@ -1,3 +1,4 @@
+import calls { Edit }
 import test_tabs { css }
 import server/scenarios { wait }
 import ./account { signed_in }
@@ -5,7 +6,8 @@ import ./agreements
 import ./balances
 import ./main { play }
 import ./people
-import ./office { colleague, full_time, lea_and_ann, rows_of }
+import ./office { colleague, day, entries_of, full_time, lea_and_ann, rows_of, starting_in_march }
+import ./weeks
 
 with scenarios
 
@@ -102,5 +104,69 @@ test "an admin sees who has left, and who has lost their lead" with test_tabs {
     expect rows_of(tab, 7)
       == ["Ann | Has left | 0:00 | None yet | Mar 14, 2027 | 4 weeks | Needs a lead"]
     expect tab.is_visible("Nothing is waiting for you.") and tab.count(css(".newcomers")) == 0
+  })
+}
+
+test "a lead sees the plans that count in the 28 days from today" with test_tabs {
+  play(() => {
+    (lea, ann) = starting_in_march(8)
+    ann.save("2027-03-01", "_ _ _ _ _@0 _@2")
+    ann.save("2027-03-22", "_ _ _ _ _ _ _@2")
+    ann.save("2027-03-29", "_@0")
+    first_tab = lea.client.open_tab("/team")
+    expect rows_of(first_tab, 4, ".planned-days") == [
+      "Ann | Fri, Mar 5, 2027 | 0:00 | −8:00",
+      "Ann | Sat, Mar 6, 2027 | 2:00 | +2:00",
+      "Ann | Sun, Mar 28, 2027 | 2:00 | +2:00",
+    ]
+    first_tab.click("Sun, Mar 28, 2027")
+    expect first_tab.address() == "/weeks/{ann.id}/2027-03-22"
+    expect first_tab.is_visible("Planned 2:00")
+    first_tab.close()
+
+    wait(96h)
+    expect ann.hand_in("2027-03-01", "8 8 8 8 _@0 _@2") fails e
+      and e.message.starts_with("Enter Friday's hours")
+    ann.hand_in("2027-03-01", "8 8 8 8 0@0 _@2")
+    expect rows_of(lea.client.open_tab("/team"), 4, ".planned-days")
+      == ["Ann | Sun, Mar 28, 2027 | 2:00 | +2:00", "Ann | Mon, Mar 29, 2027 | 0:00 | −8:00"]
+    expect lea.ledger_of(ann).balance == 8 * 60
+    lea.accept(ann, "2027-03-01")
+    expect lea.ledger_of(ann).balance == 0
+  })
+}
+
+test "planned days are listed by date, and then by name" {
+  play(() => {
+    lea = colleague("Lea", :lead)
+    for (name, plans) in [("Cy", "_@1 _@2"), ("Ann", "_ _@3 _@4"), ("Bo", "_@5 _@6")] {
+      lea.hire(name).save("2027-03-08", plans)
+    }
+
+    expect lea.client.send(Server.team.show()).planned.map(it => "{it.plan.date.day} {it.name}")
+      == ["8 Bo", "8 Cy", "9 Ann", "9 Bo", "9 Cy", "10 Ann"]
+  })
+}
+
+test "outsiders don't see a plan, and neither a lead nor an admin can change one" with test_tabs {
+  play(() => {
+    (lea, ann) = starting_in_march(8)
+    (max, bo, admin) = (colleague("Max", :lead), lea.hire("Bo"), signed_in("admin"))
+    (monday, planned) = (day("2027-03-01"), entries_of("_ _ _ _ _@0"))
+    ann.save("2027-03-01", "_ _ _ _ _@0")
+    expect admin.send(Server.team.show()).planned.size == 1
+    expect max.client.open_tab("/team")
+      .is_visible("Nobody has planned a day in the next four weeks.")
+    for outsider in [max, bo] {
+      expect outsider.client.send(Server.weeks.show(ann.id, monday)) fails e
+        and e.kind is :not_found
+    }
+
+    for client in [lea.client, admin] {
+      change = Edit.of(planned, entries_of("_ _ _ _ _@8"))
+      expect client.send(Server.weeks.save(monday, change, :keep)) fails e and e.kind is :forbidden
+    }
+
+    expect ann.week("2027-03-01").entries == planned
   })
 }

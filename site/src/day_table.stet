@@ -47,7 +47,10 @@ pub fn day_columns(with_plans: Bool = false) -> List<data_table.Column> {
     data_table.column("balance", "Balance", sortable: false),
   ]
 
-  if with_plans { columns.insert(2, data_table.column("planned", "Planned", has_data: false)) }
+  if with_plans {
+    columns.insert(2, data_table.column("planned", "Planned", has_data: false))
+  }
+
   columns
 }
 

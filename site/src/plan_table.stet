@@ -8,25 +8,33 @@ import ../../share/hours { clock }
 import ../../src/suggestion { Plan }
 import ./labels { Signed }
 
-pub data PlanRow { employee_id: Text, date: Date, length: Int, change: Int }
+pub data PlanRow { employee_id: Text, name: Text, date: Date, length: Int, change: Int }
 
 pub PlanRow is fields.Fields
 
-pub fn PlanRow.new(employee_id: Text, plan: Plan) -> PlanRow {
-  PlanRow { employee_id, date: plan.date, length: plan.length, change: plan.change }
+pub fn PlanRow.new(employee_id: Text, plan: Plan, name: Text = "") -> PlanRow {
+  PlanRow { employee_id, name, date: plan.date, length: plan.length, change: plan.change }
 }
 
-pub view PlanTable(rows: List<PlanRow>, label: Str) {
-  live columns = [
+fn plan_columns(with_names: Bool) -> List<data_table.Column> {
+  var columns: List<data_table.Column> = [
     data_table.column("date", "Day"),
     data_table.column("length", "Length"),
     data_table.column("change", "Comes to"),
   ]
+
+  if with_names { columns.insert(0, data_table.column("name", "Name")) }
+  columns
+}
+
+pub view PlanTable(rows: List<PlanRow>, label: Str, with_names: Bool = false) {
+  live columns = plan_columns(with_names)
   live table = data_table.table(rows, row => "{row.employee_id} {row.date}", @columns)
 
-  <data_table.Table table={@table} label={label} cards={false}>
+  <data_table.Table table={@table} label={label} cards={with_names}>
     view cell(row, field) {
       match field {
+        "name" => "{row.name}"
         "date" => <a class="row-link" href="/weeks/{row.employee_id}/{row.date.monday()}">
           "{weekday_name(row.date).first_bytes(3)}, {locale.date(row.date)}"
         </a>

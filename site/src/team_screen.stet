@@ -1,4 +1,4 @@
-// A lead's first screen: the weeks that are waiting, everyone's balance, and who is new.
+// A lead's first screen: the weeks that are waiting, everyone's balance and plans, and who is new.
 import avatar { Avatar }
 import fields
 import icons { Icon }
@@ -8,9 +8,10 @@ import extra/data_table
 import ../../share/hours { clock }
 import ../../src/people { Person }
 import ../../src/standing { Outlook }
-import ../../src/team { TeamMember, WaitingWeek }
+import ../../src/team { PlannedDay, TeamMember, WaitingWeek }
 import ./labels { OutlookBadge, Signed, WeekInTheWay, week_span }
 import ./layout { Shell }
+import ./plan_table { PlanRow, PlanTable }
 
 view TeamScreen() at "/team" in Shell {
   live shown = await Server.team.show()
@@ -34,6 +35,7 @@ view TeamScreen() at "/team" in Shell {
     }
   </section>
   <Balances rows={@shown.members.map(member => BalanceRow(member, @everyone))}/>
+  <PlannedDays days={@shown.planned}/>
   if not @newcomers.is_empty() {
     <section>
       <h2>"No agreement yet"</h2>
@@ -67,6 +69,21 @@ view WaitingRow(waiting: WaitingWeek) {
       "Review"
     </a>
   </li>
+}
+
+view PlannedDays(days: [PlannedDay]) {
+  <section class="planned-days">
+    <h2>"Planned days"</h2>
+    if days.is_empty() {
+      <p class="muted">"Nobody has planned a day in the next four weeks."</p>
+    } else {
+      <PlanTable
+        rows={days.map(it => PlanRow(it.employee_id, it.plan, name: it.name))}
+        label="Planned days"
+        with_names={true}
+      />
+    }
+  </section>
 }
 
 view NewcomerRow(person: Person) {
