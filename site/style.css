@@ -52,6 +52,7 @@ tr:has(.day-name[aria-current]) { --row-background: color-mix(in srgb, var(--pri
 .suggested-day b { font-size: 1.05rem; font-weight: 600 }
 .suggested-day .signed { font-size: 0.8rem; font-weight: 500 }
 .suggested-day .plan { color: var(--primary-text); font-weight: 600 }
+td:has(> .suggested-day) { vertical-align: top }
 .later-plans { margin-top: 1rem }
 
 /* The team */
@@ -77,6 +78,9 @@ tr:has(.day-name[aria-current]) { --row-background: color-mix(in srgb, var(--pri
   .days select, .hours-field input { width: 100% }
   .days select { padding-inline: 0.4rem 1.6rem }
   .hours-field .suggested { font-size: 0.72rem }
+  .calendar :is(th, td):not(:first-child, :last-child) { padding-inline: 0.25rem }
+  .calendar :is(th, td):first-child { padding-inline-end: 0.25rem }
+  .suggested-day .plan { font-size: 0.7rem }
   .figures { grid-template-columns: repeat(3, 1fr); column-gap: 0.75rem }
   .stats dd:first-of-type { font-size: 1.4rem }
 }

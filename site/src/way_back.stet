@@ -112,7 +112,7 @@ view Calendar(days: [SuggestedDay]) {
   live columns = columns_for(days)
   live table = data_table.table(suggested_weeks(days), week => "{week.monday}", @columns)
 
-  <data_table.Table table={@table} label="Suggested days" cards={false}>
+  <data_table.Table table={@table} label="Suggested days" class="calendar" cards={false}>
     view cell(week, field) {
       if field == "change" {
         <Signed minutes={week.change}/>
