@@ -1,6 +1,6 @@
 #!/usr/bin/env python3
-"""Gives the built server a team of 25 with a year of accepted weeks each, and checks that their
-lead gets every balance right, and quickly."""
+"""Gives the built server a team of 25 with a year of accepted weeks and a year of plans each, and
+checks that their lead gets every balance and planned day right, and quickly."""
 import datetime
 import http.client
 import json
@@ -17,6 +17,7 @@ PASSWORD = "a-long-password"
 today = datetime.datetime.now(datetime.timezone.utc).date()
 this_week = today - datetime.timedelta(days=today.weekday())
 mondays = [str(this_week - datetime.timedelta(weeks=n)) for n in range(WEEKS, 0, -1)]
+mondays_ahead = [this_week + datetime.timedelta(weeks=n) for n in range(1, 53)]
 
 
 class Client:
@@ -85,13 +86,26 @@ def check_team():
             seen = dict(employee_id=employee_id, monday=monday, revision=1, schedule=SCHEDULE)
             lead.call("reviews/accept", seen=seen)
 
+        plans = {"days": [{"planned": "5:43"}] * 7}
+        for monday in mondays_ahead:
+            change = {"was": {}, "now": plans}
+            employee.call("weeks/save", date=str(monday), change=change, intent="keep")
+
     started = time.monotonic()
-    members = lead.call("team/show")["members"]
+    team = lead.call("team/show")
     seconds = time.monotonic() - started
     print(f"The team's screen took {seconds * 1000:.0f} ms.")
-    balances = {int(member["name"]): member["balance"] for member in members}
+    balances = {int(member["name"]): member["balance"] for member in team["members"]}
     assert balances == {number: number * 5 * WEEKS for number in range(TEAM_SIZE)}, balances
     assert seconds < 2, "An open screen asks again every two seconds."
+
+    # The server says which day it is, in case midnight has passed.
+    shown = employee.call("balances/mine")
+    assert len(shown["accepted"]["plans"]) == 7 * len(mondays_ahead)
+    days_listed = 28 - (mondays_ahead[0] - datetime.date.fromisoformat(shown["today"])).days
+    dates = [str(mondays_ahead[0] + datetime.timedelta(days=n)) for n in range(days_listed)]
+    listed = [(day["plan"]["date"], day["name"]) for day in team["planned"]]
+    assert listed == sorted((date, str(number)) for date in dates for number in range(TEAM_SIZE))
 
 
 settings = dict(ADMIN_EMAIL="admin@example.com", ADMIN_PASSWORD=PASSWORD, SMTP="log", TZ="UTC0")
