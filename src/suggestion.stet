@@ -3,7 +3,7 @@ import time { Date, epoch_day, weekday_of }
 import ../share/dates { days_after, sunday_of }
 import ./spread { spread }
 
-part suggestion_rules
+part suggestion_rules, suggestion_lemmas
 
 // `planned` is the length of a day whose plan counts.
 pub data Workday { date: Date, due: Size, planned: Size? = none }
@@ -86,8 +86,29 @@ pub fn suggest(
 
 // The last day up to the deadline that can end at exactly zero, or else the first such Sunday.
 fn best_end(balance: Int, workdays: [Workday], today: Date, deadline: Date) -> Reach? {
+  claim if result is some(end) { end.has_zero() and end.adds_up(balance, workdays) }
+  claim if are_in_order(workdays) and result is some(end) {
+    is_best_end(balance, workdays, today, deadline, end.date)
+      and are_up_to(workdays, end.workday_count, end.date)
+  }
+
+  claim if are_in_order(workdays) and result is none {
+    every end: Date { not may_end_on(balance, workdays, today, deadline, end) }
+  }
+
   last = max(deadline, sunday_of(max(today, workdays.last()?.date else today)))
   reaches = reach_by_day(balance, workdays, today, last)
+  prove every date: Date {
+    if are_in_order(workdays) and date > last {
+      can_be_zero_on(balance, workdays, date) == can_be_zero_on(balance, workdays, last)
+    }
+  } by {
+    if are_in_order(workdays) and date > last {
+      sums_up_to(balance, workdays, workdays.size, date)
+      sums_up_to(balance, workdays, workdays.size, last)
+    }
+  }
+
   in_time = reaches.last_where(it => it.has_zero() and it.date <= deadline)
   if in_time is not none { return in_time }
   reaches.first_where(it => it.has_zero() and it.date.weekday() == 7)
@@ -109,17 +130,52 @@ data Reach { date: Date, workday_count: Size, lowest: Int, highest: Int }
 fn Reach.has_zero(self) -> Bool { @lowest <= 0 <= @highest }
 
 fn reach_by_day(balance: Int, workdays: [Workday], first: Date, last: Date) -> List<Reach> {
+  claim every it in result { it.adds_up(balance, workdays) }
+  claim every i, it in result {
+    epoch_day(it.date) == epoch_day(first) + i and it.date <= last
+  }
+
+  claim every date: Date {
+    if first <= date <= last {
+      any it in result { it.date == date }
+    }
+  }
+
+  claim if are_in_order(workdays) {
+    every it in result { it.is_for_its_date(balance, workdays) }
+  }
+
   var reaches = List<Reach>()
   var date = first, workday_count: Size = 0, lowest = balance, highest = balance
   while date <= last {
+    invariant epoch_day(date) == epoch_day(first) + reaches.size
+    invariant every i, it in reaches {
+      epoch_day(it.date) == epoch_day(first) + i and it.date <= last
+    }
+
+    invariant Reach { date, workday_count, lowest, highest }.adds_up(balance, workdays)
+    invariant every i in 0..workday_count { workdays[i].date <= date }
+    invariant every it in reaches { it.adds_up(balance, workdays) }
+    invariant if are_in_order(workdays) {
+      every it in reaches { it.is_for_its_date(balance, workdays) }
+    }
+
     while workdays.get(workday_count) is some(day) and day.date <= date {
+      invariant Reach { date, workday_count, lowest, highest }.adds_up(balance, workdays)
+      invariant every i in 0..workday_count { workdays[i].date <= date }
+
       lowest += planned_change(day) - room_to_shorten(day)
       highest += planned_change(day) + room_to_lengthen(day)
       workday_count += 1
     }
 
+    proof if are_in_order(workdays) { sums_up_to(balance, workdays, workday_count, date) }
     reaches.push(Reach { date, workday_count, lowest, highest })
     date = days_after(date, 1)
+  }
+
+  prove every other: Date {
+    if first <= other <= last { reaches[epoch_day(other) - epoch_day(first)].date == other }
   }
 
   reaches
