@@ -89,7 +89,7 @@ pub fn ledger(terms: Terms, movements: [Movement]) -> Ledger {
 }
 
 // The brief's "touch or cross": the day ends at zero, or zero lies between its two ends.
-spec fn reaches_zero(start: Int, end: Int) -> Bool {
+pub spec fn reaches_zero(start: Int, end: Int) -> Bool {
   end == 0 or min(start, end) < 0 < max(start, end)
 }
 

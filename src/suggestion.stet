@@ -1,5 +1,6 @@
 // Suggests how long each remaining workday should be, so that the balance ends at zero.
 import time { Date, epoch_day, weekday_of }
+import ../share/balance { reaches_zero }
 import ../share/dates { days_after, sunday_of }
 import ./spread { spread }
 

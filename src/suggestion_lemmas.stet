@@ -18,3 +18,14 @@ proof fn sums_up_to(balance: Int, workdays: [Workday], count: Int, date: Date) {
   claim lowest_on(balance, workdays, date) == balance + workdays[..count].sum(least_change)
   claim highest_on(balance, workdays, date) == balance + workdays[..count].sum(most_change)
 }
+
+proof fn stays_in_reach(balance: Int, workdays: [Workday], changes: [Int], count: Int) {
+  require are_in_order(workdays) and is_allowed(changes, workdays) and 0 < count <= changes.size
+
+  spec date = workdays[count - 1].date
+  claim lowest_on(balance, workdays, date)
+    <= balance + changes[..count].sum()
+    <= highest_on(balance, workdays, date)
+
+  sums_up_to(balance, workdays, count, date)
+}

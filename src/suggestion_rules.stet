@@ -121,3 +121,62 @@ spec fn is_best_end(
 spec fn are_up_to(workdays: [Workday], count: Int, date: Date) -> Bool {
   every i, day in workdays { (i < count) == (day.date <= date) }
 }
+
+// ## Meeting the deadline
+
+// Some way of working the first of the workdays, which keeps the plans and the limits.
+spec fn is_allowed(changes: [Int], workdays: [Workday]) -> Bool {
+  changes.size <= workdays.size and every i, change in changes {
+    least_change(workdays[i]) <= change <= most_change(workdays[i])
+  }
+}
+
+spec fn crosses_on(balance: Int, changes: [Int], at: Int) -> Bool {
+  0 <= at < changes.size
+    and reaches_zero(balance + changes[..at].sum(), balance + changes[..at + 1].sum())
+}
+
+// Take any way of working that touches or crosses zero in time. Then nobody is told that it's out
+// of reach, and nobody misses the deadline by doing as they're told.
+pub proof fn meets_any_deadline_that_can_be_met(
+  balance: Int,
+  workdays: [Workday],
+  today: Date,
+  deadline: Date,
+  changes: [Int],
+  at: Int,
+) {
+  require are_in_order(workdays) and every day in workdays { today <= day.date }
+  require is_allowed(changes, workdays) and crosses_on(balance, changes, at)
+  require workdays[at].date <= deadline
+
+  claim can_reach_zero(balance, workdays, today, deadline)
+
+  // A suggestion with no days is for a balance of zero, on a day that's no remaining workday.
+  claim if suggest(balance, workdays, today, deadline) is some(days) {
+    (days.is_empty() and balance == 0 and today < workdays[0].date) or any i in 0..days.size {
+      days[i].date <= deadline and crosses_on(balance, days.map(day => day.change), i)
+    }
+  }
+
+  stays_in_reach(balance, workdays, changes, at + 1)
+  if at > 0 { stays_in_reach(balance, workdays, changes, at) }
+  days = suggest(balance, workdays, today, deadline) else return
+  suggested = days.map(day => day.change)
+  prove is_allowed(suggested, workdays)
+  if any end: Date {
+    end <= deadline and may_end_on(balance, workdays, today, deadline, end)
+  } {
+    prove days.is_empty()
+      or (days[days.size - 1].date <= deadline and crosses_on(balance, suggested, days.size - 1))
+    return
+  }
+
+  // No day can end at zero in time, so every way of working jumps across it on the same day.
+  prove not may_end_on(balance, workdays, today, deadline, workdays[at].date)
+  prove at == 0 or not may_end_on(balance, workdays, today, deadline, workdays[at - 1].date)
+  prove at < days.size
+  stays_in_reach(balance, workdays, suggested, at + 1)
+  if at > 0 { stays_in_reach(balance, workdays, suggested, at) }
+  prove crosses_on(balance, suggested, at)
+}

@@ -137,6 +137,32 @@ spec fn Timesheet.extra_on(self, date: Date) -> Int {
   if @entry_on(date).worked is some(worked) { worked.minutes - @due_on(date) } else { 0 }
 }
 
+// Plans aren't hours. Whatever is planned, the same balance, crossings and deadline are right.
+pub proof fn plans_move_no_ledger(one: Timesheet, other: Timesheet, basis: Basis, found: Ledger) {
+  require one.agreement == other.agreement and one.today == other.today
+  require every monday: Date {
+    differ_only_in_plans(
+      one.sheets.get(monday) else Sheet {},
+      other.sheets.get(monday) else Sheet {},
+    )
+  }
+
+  claim one.has_ledger(basis, found) == other.has_ledger(basis, found)
+
+  prove every date: Date {
+    one.judges(basis, date) == other.judges(basis, date)
+      and one.extra_on(date) == other.extra_on(date)
+  }
+}
+
+spec fn differ_only_in_plans(one: Sheet, other: Sheet) -> Bool {
+  one.status == other.status
+    and one.accepted_schedule == other.accepted_schedule
+    and every i, entry in one.entries.days {
+      entry == DayEntry { ..other.entries.days[i], planned: entry.planned }
+    }
+}
+
 // ## The remaining workdays
 
 // They run to the end of the 52nd week after this one, or after a first week that's still to come.
