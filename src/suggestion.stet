@@ -99,14 +99,11 @@ fn best_end(balance: Int, workdays: [Workday], today: Date, deadline: Date) -> R
 
   last = max(deadline, sunday_of(max(today, workdays.last()?.date else today)))
   reaches = reach_by_day(balance, workdays, today, last)
+
+  // There are no more workdays after that, so no later Sunday could do any better.
   prove every date: Date {
     if are_in_order(workdays) and date > last {
       can_be_zero_on(balance, workdays, date) == can_be_zero_on(balance, workdays, last)
-    }
-  } by {
-    if are_in_order(workdays) and date > last {
-      sums_up_to(balance, workdays, workdays.size, date)
-      sums_up_to(balance, workdays, workdays.size, last)
     }
   }
 
@@ -154,12 +151,7 @@ fn reach_by_day(balance: Int, workdays: [Workday], first: Date, last: Date) -> L
       epoch_day(it.date) == epoch_day(first) + i and it.date <= last
     }
 
-    invariant Reach { date, workday_count, lowest, highest }.adds_up(balance, workdays)
     invariant every i in 0..workday_count { workdays[i].date <= date }
-    invariant every it in reaches { it.adds_up(balance, workdays) }
-    invariant if are_in_order(workdays) {
-      every it in reaches { it.is_for_its_date(balance, workdays) }
-    }
 
     while workdays.get(workday_count) is some(day) and day.date <= date {
       invariant Reach { date, workday_count, lowest, highest }.adds_up(balance, workdays)

@@ -26,6 +26,4 @@ proof fn stays_in_reach(balance: Int, workdays: [Workday], changes: [Int], count
   claim lowest_on(balance, workdays, date)
     <= balance + changes[..count].sum()
     <= highest_on(balance, workdays, date)
-
-  sums_up_to(balance, workdays, count, date)
 }

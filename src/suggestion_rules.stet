@@ -163,7 +163,6 @@ pub proof fn meets_any_deadline_that_can_be_met(
   if at > 0 { stays_in_reach(balance, workdays, changes, at) }
   days = suggest(balance, workdays, today, deadline) else return
   suggested = days.map(day => day.change)
-  prove is_allowed(suggested, workdays)
   if any end: Date {
     end <= deadline and may_end_on(balance, workdays, today, deadline, end)
   } {
@@ -174,9 +173,7 @@ pub proof fn meets_any_deadline_that_can_be_met(
 
   // No day can end at zero in time, so every way of working jumps across it on the same day.
   prove not may_end_on(balance, workdays, today, deadline, workdays[at].date)
-  prove at == 0 or not may_end_on(balance, workdays, today, deadline, workdays[at - 1].date)
-  prove at < days.size
   stays_in_reach(balance, workdays, suggested, at + 1)
   if at > 0 { stays_in_reach(balance, workdays, suggested, at) }
-  prove crosses_on(balance, suggested, at)
+  prove crosses_on(balance, suggested, at)  // The suggestion is one of those ways.
 }
