@@ -56,8 +56,8 @@
 - Once a week's history has 100 lines, as after fifty take-backs, its employee can't take it back. Their lead can still return it.
 - Returning or reopening a week takes a reason. A reopened week goes back to its employee, and leaves the balance.
 - An employee can plan any day from today on as 0:00 to 24:00, even a free one, as far ahead as time off goes. It needs no approval. They can change or clear a plan while they can edit its week, but once its day is over they can only clear it.
-- A plan counts if its day is today or later, has no hours entered, isn't a whole day of time off, and is in a week of the agreement that isn't handed in or accepted. It comes to its length minus what's now due. A plan that doesn't count is kept, and shown with its week.
-- "Fill blank days" types the planned length on a day that has come, except on a whole day of time off, and otherwise what's due. A plan doesn't stand in for hours when a week is handed in.
+- A plan counts if its day is today or later, has no hours entered, isn't a whole day of time off, and is in a week of the agreement that isn't handed in or accepted. It comes to its length minus what's now due. A plan that doesn't count is kept, and shown with its week. If the first week moves back, a plan that's then too far ahead to enter doesn't count until its week opens again.
+- "Fill blank days" types the planned length on a day that has come, except on a whole day of time off, and otherwise what's due. The button only says "as due" in a week with no plans. A plan doesn't stand in for hours when a week is handed in.
 - If a planned day is over and still needs its hours, in a week that can be edited, the balance's screen names the earliest such day and links to its week.
 - A remaining workday is one from today on that has no hours entered, and has work due or a plan that counts, in a week that isn't handed in or accepted. The balance, plus the plans up to the suggestion's end, is spread evenly over those with no plan, and earlier days get the odd minutes. So a surplus can call for longer days.
 - The suggestion ends on the last day, from today to the deadline, by which it can come to exactly zero. If there's none, it runs to the end of the first week by which it can, up to the 52nd week after this one, or after a first week that's still to come. Later plans play no part in it, and are listed below its calendar.

@@ -2,7 +2,7 @@
 
 A flexible hours sheet. People can run ahead or behind, as long as their balance touches or crosses zero within an agreed number of weeks.
 
-Employees enter their days and hand in each week, and their team lead accepts or returns it. Each person gets a chart of their balance, its last crossing, the deadline for the next, and a suggested length for every remaining workday. Leads see the weeks that are waiting, and whose deadline is near. NOTES.md has the rules.
+Employees enter their days and hand in each week, and their team lead accepts or returns it. Each person gets a chart of their balance, its last crossing, the deadline for the next, and a suggested length for every remaining workday. They can plan a day off or a shorter or longer day ahead, and the suggestion works around it. Leads see the weeks that are waiting, whose deadline is near, and what's planned for the next four weeks. NOTES.md has the rules.
 
 ## Starting it
 It's written in Stet, and needs Node 22.15 or later. One test script needs Python 3.9 or later.
@@ -22,25 +22,27 @@ People can also join by themselves, unless share/joining.stet says otherwise. Ad
 |-|-|
 | The balance that's sent to the balance's screen and the team's is the opening balance, plus what each saved week that's accepted comes to against the contracted hours that it was accepted with. The preview adds every hour that's entered in a draft or a handed-in week, from the first week on. A week that begins after today is left out, which can only happen if the server's clock is set back (src/balances.stet, src/team.stet, src/timesheet_rules.stet) | That the screen opens on the preview, each week's own totals, the balance on a week's form, and which date today is |
 | Its days are those of accepted weeks alone, each once and in order, and none that has ended is missing. The preview also has those of handed-in weeks, and the days of drafts that have hours. In both, a day is a crossing exactly when it ends at zero, or on the other side of zero from where it began. The last crossing is the last of those (src/timesheet_rules.stet, share/balance.stet) | The chart |
-| Each one's deadline is the agreed number of weeks after the last crossing, or from the first week's start if there's none. Overdue, Out of reach and Due soon follow NOTES.md's rules, and no workday up to the deadline is too far off to count (share/balance.stet, src/standing.stet, src/timesheet.stet) | Who is listed on a team's screen and in what order, and the counts of weeks that are waiting or behind |
-| A suggestion adds up exactly to the balance that it's for, and is spread evenly. It adds at most two hours to a day. It never goes the wrong way, below no work at all, or above ten hours or an hour over what's due, whichever is more (src/suggestion.stet, src/standing.stet) | The hours to aim for on a week's form, and that keeping to them day by day meets the deadline |
-| Its days are the remaining workdays, with none skipped and with what's due on each. It ends by the deadline whenever those days can clear that balance, and otherwise with the first week by which it can. There's none only if a year of workdays is too few (src/suggestion.stet, src/timesheet_rules.stet) | Looking up which contracted hours apply to a week, which the claims share with the code |
+| Each one's deadline is the agreed number of weeks after the last crossing, or from the first week's start if there's none. Overdue, Out of reach and Due soon follow NOTES.md's rules, and no workday up to the deadline is too far off to count (share/balance.stet, src/standing.stet, src/timesheet.stet) | Who and which plans are listed on a team's screen and in what order, and the counts of weeks that are waiting or behind |
+| Two timesheets that differ only in their plans have the same balance, crossings and deadline, accepted or in the preview (src/timesheet_rules.stet) | That handing in takes the same hours whatever is planned, what "Fill blank days" types, and which planned day is said to need its hours |
+| A suggestion, with the plans in it, adds up exactly to the balance that it's for. Each planned day keeps its length, and the rest is spread evenly over the other days. It adds at most two hours to one of those, and never takes it the wrong way, below no work at all, or above ten hours or an hour over what's due, whichever is more (src/suggestion.stet, src/standing.stet) | The hours to aim for on a week's form, and that keeping to them meets the deadline as they're worked out afresh each day |
+| Its days are the remaining workdays, with none skipped and with what's due and planned on each. It ends on the last day up to the deadline by which it can come to exactly zero, and otherwise with the first week by which it can. There's none only if no such day or week comes within a year. The plans that are sent with it are just those that count (src/suggestion.stet, src/timesheet_rules.stet) | Looking up which contracted hours apply to a week, which the claims share with the code |
+| If some way of working the remaining workdays keeps the plans and the limits, and touches or crosses zero by the deadline, then the balance is within reach, and the suggestion gets there in time too. That leaves out a balance with no suggestion, and a balance of zero whose suggestion has no days (src/suggestion_rules.stet) | The day that the advice names, its warning, and which plans are listed as later ones |
 | No mutation accepts a week, except for the revision and the contracted hours that were sent to it as seen. Accepting keeps both its hours and that contract, and changes no other week. A week is shown along with its own revision, and no mutation changes a week without making a new one (src/main.stet, src/reviews.stet, src/weeks.stet, src/state.stet) | That the page sends the revision that was opened, and that an unchanged week is accepted |
 | No mutation accepts a week while an earlier one is in the way, reopens a disabled person's week, or moves the first week past a handed-in one. The search for a week in the way finds the earliest, and only if there is one (src/state.stet, src/timesheet.stet) | That the refusals and the screens name the right week, and that nothing else is refused |
 | Only an admin can enable anyone, or delete a disabled invitee. Only their own lead or an admin can disable someone who has an agreement (src/people.stet, src/main.stet) | That those people can, which buttons People shows, and that a disabled invitee can't be invited again |
-| Saving a week never stores hours for a day that hasn't come (src/weeks.stet) | That what's saved is what was typed |
-| In every mutation, only an employee changes their own hours. Only their lead or an admin accepts or reopens a week or changes an agreement, and never their own (src/state.stet) | The roles' ranks, the rules' lookup of who someone's lead is, that fair requests succeed, the checks on dates and blank days, and the refusals' words |
+| Saving a week never stores hours for a day that hasn't come, or a new or changed plan for a day that's over (src/weeks.stet) | That what's saved is what was typed |
+| In every mutation, only an employee changes their own hours and plans, and only in a draft or a returned week. Only their lead or an admin accepts or reopens a week or changes an agreement, and never their own (src/state.stet) | The roles' ranks, the rules' lookup of who someone's lead is, that fair requests succeed, the checks on dates and blank days, and the refusals' words |
 | In every mutation, an accepted week changes only by being reopened, no week or history is lost, nobody grows their own week's history without end, and a balance's start stays fixed while a week is accepted (src/state.stet) | Crashes, restarts, lost replies and races. The gate tries each race in only a few orders, and `stet test src/reviews.tests --for 1m` tries many more |
-| The queries for a balance, a week, an agreement and a team only give the accepted balance, a week's entries or the terms of the caller, or of someone whom they lead or are an admin over. Apart from the store's rules, only `access.find` opens saved hours (src/access.stet) | That nothing else in a reply or a refusal gives away a colleague's hours, and that someone who has left is refused everywhere |
+| The queries for a balance, a week, an agreement and a team only give the accepted balance, a week's entries, the plans or the terms of the caller, or of someone whom they lead or are an admin over. Apart from the store's rules, only `access.find` opens saved hours (src/access.stet) | That nothing else in a reply or a refusal gives away a colleague's hours, and that someone who has left is refused everywhere |
 
 These are checked at run time, and a change that breaks one isn't saved (src/state.stet):
 - An agreement starts on a Monday. A week is saved under its employee and a Monday, and no accepted week is before the first week. A new release checks the saved rows too. It's proved that these checks keep all the rows that way, and the proofs of what the screens are sent rely on it.
 - Only a lead can set someone else's name.
 
-The proofs take Stet's store on trust, and say nothing of a call that panics. They go by accounts, so they can't tell that two are the same person. They stop at a query's result, so nothing about the page is proved. Its tests read back the figures, the tables and the chart, and src/balances.tests compares the server with a plain model.
+The proofs take Stet's store on trust, and say nothing of a call that panics. They go by accounts, so they can't tell that two are the same person. They stop at a query's result, so nothing about the page is proved. Its tests read back the figures, the tables and the chart, and src/balances.tests and src/standing.tests compare the server with plain models.
 
 ## Finding your way
-- src/ is the server. Start with state.stet, sheet.stet and access.stet. timesheet_rules.stet has the rules that a balance is proved to follow.
+- src/ is the server. Start with state.stet, sheet.stet and access.stet. timesheet_rules.stet and suggestion_rules.stet have the rules that a balance and a suggestion are proved to follow.
 - share/ has the sums that the page needs too.
 - site/ is the page, which starts in site/src/app.stet.
 
