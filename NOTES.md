@@ -1,7 +1,7 @@
 # Notes
 
 ## Open questions
-- Does a planned free day that's over "still need its hours", though its week can be handed in without them? For now it does, unless it was planned as 0:00, since the suggestion asks for those hours again until they're entered. Entering them, clearing the plan or handing in the week ends the notice.
+- What should be suggested when five-minute steps can't add up to the balance? The ticket asks for whole steps on every day with no plan, but the brief says that the suggestion adds up exactly. They clash if what the plans leave isn't a multiple of five, or if it only fits by using the last few minutes of the days' limits, as with 7:42 due and a whole day to take off. For now it still adds up exactly, over the same days and within the same limits, and as few days as possible get a change that isn't round. So +8:03 over ten days is 50 minutes less on six, 48 on one and 45 on three. Rounding down would stop short of zero and miss the deadline, and rounding up would overshoot.
 
 ## Rules that always hold
 
@@ -37,7 +37,7 @@
 
 ### The suggestion
 - The suggested minutes, with the plans among them, add up exactly to the balance being cleared.
-- A suggestion never alters a planned day. The next two limits are for the other days, since a planned length is its employee's own choice.
+- A suggestion never alters a planned day, which keeps its length to the minute. The next two limits are for the other days, since a planned length is its employee's own choice.
 - A suggestion adds at most two hours to what's due on any day.
 - Nobody is told to work less than nothing, or more than ten hours in a day. If over nine are due, the limit is one hour more than what's due.
 - If the deadline can be met while keeping the plans and the limits, keeping to the suggestion meets it.
@@ -58,10 +58,13 @@
 - An employee can plan any day from today on as 0:00 to 24:00, even a free one, as far ahead as time off goes. It needs no approval. They can change or clear a plan while they can edit its week, but once its day is over they can only clear it.
 - A plan counts if its day is today or later, has no hours entered, isn't a whole day of time off, and is in a week of the agreement that isn't handed in or accepted. It comes to its length minus what's now due. A plan that doesn't count is kept, and shown with its week. If the first week moves back, a plan that's then too far ahead to enter doesn't count until its week opens again.
 - "Fill blank days" types the planned length on a day that has come, except on a whole day of time off, and otherwise what's due. The button only says "as due" in a week with no plans. A plan doesn't stand in for hours when a week is handed in.
-- If a planned day is over and still needs its hours, in a week that can be edited, the balance's screen names the earliest such day and links to its week.
-- A remaining workday is one from today on that has no hours entered, and has work due or a plan that counts, in a week that isn't handed in or accepted. The balance, plus the plans up to the suggestion's end, is spread evenly over those with no plan, and earlier days get the odd minutes. So a surplus can call for longer days.
+- If a planned day is over and still needs its hours, in a week that can be edited, the balance's screen names the earliest such day and links to its week. A planned free day needs its hours too, unless it was planned as 0:00, though its week can be handed in without them.
+- A remaining workday is one from today on that has no hours entered, and has work due or a plan that counts, in a week that isn't handed in or accepted. The balance, plus the plans up to the suggestion's end, is spread over those with no plan. So a surplus can call for longer days.
+- It's spread in steps of five minutes, as evenly as they go, and earlier days get the extra steps. It's the change from what's due that's round, so 15 minutes less than 7:42 is 7:27. A day with no room for another step within its limit gets no more steps, and the others share the rest.
+- Odd minutes, which whole steps can't clear, all go to one day: of those with room for them, the earliest with the smallest change. If none has room for them all, the days with the most room are filled first.
 - The suggestion ends on the last day, from today to the deadline, by which it can come to exactly zero. If there's none, it runs to the end of the first week by which it can, up to the 52nd week after this one, or after a first week that's still to come. Later plans play no part in it, and are listed below its calendar.
-- The advice gives the plans' total, and what to do on other days. It names the first of the suggestion's days that touches or crosses zero, and warns only if that's after the deadline. A balance of zero gets a suggestion too, when any plan counts.
+- A day that's left as it's due stays in the calendar, and has no hours to aim for unless it's planned.
+- The advice gives the plans' total, and what to do on other days. If only some of those change, it counts just them, as in "5 minutes less on 3 of the next 10 workdays". It names the first of the suggestion's days that touches or crosses zero, and warns only if that's after the deadline. A balance of zero gets a suggestion too, when any plan counts.
 - The preview counts every entered hour from the first week on, except in returned weeks.
 - The balance's screen opens on the preview whenever there is one, and the hours to aim for on a week's form follow it, so that minutes which were already made up aren't asked for again. The figures and badges at the top and under Team are those of the accepted balance.
 - A balance that isn't zero is "due soon" from seven days before its deadline. It's "out of reach" if it can't touch or cross zero by then while keeping the plans and the limits, and nor can the preview. A balance of zero is "at zero" whatever is planned.
