@@ -1,7 +1,41 @@
-// Shares whole minutes out among days.
+// Shares minutes out among days.
+
+const step = 5
+
+// Each day takes whole steps, and no more than its room. The shares have to add up exactly, so the
+// odd minutes that steps can't clear go to as few days as can take them.
+pub fn spread_in_steps(amount: Int, rooms: [Size]) -> List<Int> {
+  require 0 <= amount <= rooms.sum(room => room)
+  claim result.size == rooms.size and result.sum() == amount
+  claim every i in 0..rooms.size { 0 <= result[i] <= rooms[i] }
+
+  step_rooms: List<Size> = rooms.map(room => room / step)
+  steps = spread(min(amount / step, step_rooms.sum(room => room)), step_rooms)
+  var shares = steps.map(count => count * step)
+  var odd_minutes = amount - shares.sum()
+  while odd_minutes > 0 {
+    at = day_for_odd_minutes(odd_minutes, shares, rooms)
+    taken = min(odd_minutes, rooms[at] - shares[at])
+    shares[at] += taken
+    odd_minutes -= taken
+  }
+
+  shares
+}
+
+// Of the days that can take the most of them, it's the earliest with the smallest share.
+fn day_for_odd_minutes(minutes: Int, shares: [Int], rooms: [Size]) -> Int {
+  var best = 0
+  for i in 1..rooms.size {
+    (fits, most) = (min(minutes, rooms[i] - shares[i]), min(minutes, rooms[best] - shares[best]))
+    if fits > most or (fits == most and shares[i] < shares[best]) { best = i }
+  }
+
+  best
+}
 
 // Each day takes no more than its room. Within that the shares are as even as they can be, and the
-// earlier days get the odd minutes.
+// earlier days get the extras.
 pub fn spread(amount: Int, rooms: [Size]) -> List<Int> {
   require 0 <= amount <= rooms.sum(room => room)
   claim result.size == rooms.size and result.sum() == amount
@@ -13,26 +47,26 @@ pub fn spread(amount: Int, rooms: [Size]) -> List<Int> {
   }
 
   level = even_level(amount, rooms)
-  var shares = List<Int>(), odd_minutes = amount - filled_to(level, rooms)
+  var shares = List<Int>(), extras = amount - filled_to(level, rooms)
   for i, room in rooms {
-    invariant shares.size == i and odd_minutes >= 0
+    invariant shares.size == i and extras >= 0
     invariant every j in 0..i {
       min(rooms[j], level) <= shares[j] <= min(rooms[j], level + 1)
     }
 
-    invariant shares.sum() + odd_minutes + rooms[i..].sum(it => min(it, level)) == amount
+    invariant shares.sum() + extras + rooms[i..].sum(it => min(it, level)) == amount
 
-    // While odd minutes are left, each day so far has had its own.
-    invariant odd_minutes == 0 or shares.sum() == rooms[..i].sum(it => min(it, level + 1))
+    // While extras are left, each day so far has had its own.
+    invariant extras == 0 or shares.sum() == rooms[..i].sum(it => min(it, level + 1))
     invariant every j in 0..i {
       if shares[j] < min(rooms[j], level + 1) {
-        odd_minutes == 0 and every later in j..i { shares[later] <= level }
+        extras == 0 and every later in j..i { shares[later] <= level }
       }
     }
 
-    if odd_minutes > 0 and room > level {
+    if extras > 0 and room > level {
       shares.push(level + 1)
-      odd_minutes -= 1
+      extras -= 1
     } else {
       shares.push(min(room, level))
     }
@@ -41,7 +75,7 @@ pub fn spread(amount: Int, rooms: [Size]) -> List<Int> {
   shares
 }
 
-// Returns a share that leaves at most one odd minute for each day with room for more.
+// Returns a share that leaves at most one extra for each day with room for more.
 fn even_level(amount: Int, rooms: [Size]) -> Int {
   require amount >= 0
   claim result >= 0 and filled_to(result, rooms) <= amount <= filled_to(result + 1, rooms)
