@@ -154,20 +154,20 @@ test "the suggestion skips time off, and adds up to the balance" {
 
     // That's 124 minutes over eight days.
     tab.click("Accepted weeks")
-    expect tab.is_visible("Work 15 to 16 minutes more on each of the next 8 workdays.")
+    expect tab.is_visible("Work 15 to 19 minutes more on each of the next 8 workdays.")
     expect tab.is_visible("That adds up to +2:04, and reaches zero on Mar 16, 2027.")
     expect rows_of(tab, 6, ".way-back") == [
-      "Mar 1 8:16 +0:16 | Mar 2 8:16 +0:16 | Mar 3 8:16 +0:16 | Mar 4 8:16 +0:16 | Mar 5 8:15 +0:15 | +1:19",
+      "Mar 1 8:19 +0:19 | Mar 2 8:15 +0:15 | Mar 3 8:15 +0:15 | Mar 4 8:15 +0:15 | Mar 5 8:15 +0:15 | +1:19",
       " |  |  |  | Mar 12 4:15 +0:15 | +0:15",
       "Mar 15 8:15 +0:15 | Mar 16 8:15 +0:15 |  |  |  | +0:30",
     ]
 
-    // The preview has 56 minutes to clear, over 23 days.
+    // The preview has 56 minutes to clear, which takes the first 12 of its 23 days.
     expect tab.is_visible("This leaves out +3:00 that's entered, but isn't accepted yet.")
     tab.click("Preview with entered hours")
     expect tab.is_visible("This counts +3:00 that isn't accepted yet, for a balance of +0:56.")
-    expect tab.is_visible("Work 2 to 3 minutes less on each of the next 23 workdays.")
-    expect tab.is_visible("That adds up to −0:56, and reaches zero on Apr 6, 2027.")
+    expect tab.is_visible("Work up to 5 minutes less on each of the next 23 workdays.")
+    expect tab.is_visible("That adds up to −0:56, and reaches zero on Mar 22, 2027.")
     expect tab.texts(css(".stats dd"))[0] == "−2:04"
   })
 }
@@ -251,8 +251,8 @@ test "the first suggestion clears just what's left, however and whenever the hou
 test "a few minutes are cleared before the deadline" {
   play(() => {
     tab = colleague("Lea", :lead).hire("Ann", opening: 3).client.open_tab("/")
-    expect tab.is_visible("Work up to 1 minute less on each of the next 10 workdays.")
-    expect tab.is_visible("That adds up to −0:03, and reaches zero on Mar 3, 2027.")
+    expect tab.is_visible("Work up to 3 minutes less on each of the next 10 workdays.")
+    expect tab.is_visible("That adds up to −0:03, and reaches zero on Mar 1, 2027.")
   })
 }
 
@@ -288,12 +288,12 @@ test "a half day off can grow by two hours" {
 test "a balance that would need more of a half day off is out of reach" {
   play(() => {
     tab = ann_with_a_half_day(-14 * 60).client.open_tab("/")
-    expect tab.texts(css(".suggested-day"))[4] == "Mar 5 5:24 +1:24"
+    expect tab.texts(css(".suggested-day"))[4] == "Mar 5 5:25 +1:25"
     expect tab.texts(css("h1 .badge")) == ["Out of reach"]
-    expect tab.is_visible("Work 84 minutes more on each of the next 10 workdays.")
+    expect tab.is_visible("Work 80 to 85 minutes more on each of the next 10 workdays.")
     expect tab.has_text(css(".way-back"), "reaches zero on Mar 12, 2027")
     tab.click("Enter hours")
-    expect tab.texts(css(".suggested"))[3..] == ["Aim for 9:24", "Aim for 5:24"]
+    expect tab.texts(css(".suggested"))[3..] == ["Aim for 9:25", "Aim for 5:25"]
   })
 }
 
@@ -315,7 +315,7 @@ test "the chart draws each accepted day, the crossing, the deadline and the way 
     }
 
     expect drawn(tab, ".suggestion polyline", "points")
-      == "21,124 28,124 29,108 30,92 31,76 32,60 33,45 39,45 40,30 42,30 43,15 44,0"
+      == "21,124 28,124 29,105 30,90 31,75 32,60 33,45 39,45 40,30 42,30 43,15 44,0"
 
     // The chart is 46 days wide, and runs from +2:00 down to −3:00.
     expect tab.texts(css(".level")) == ["+2:00", "+1:00", "0:00", "−1:00", "−2:00", "−3:00"]

@@ -78,9 +78,10 @@ pub fn lea_and_ann() -> (Colleague, Colleague) {
 }
 
 // The same two, but Ann's first week begins today. Two agreed weeks end on March 14.
-pub fn starting_in_march(opening_hours: Int, week_limit: WeekLimit = 2) -> (Colleague, Colleague) {
+pub fn starting_in_march(opening_hours: Int, minutes: Int = 0, week_limit: WeekLimit = 2) -> (Colleague, Colleague) {
   (lea, ann) = (colleague("Lea", :lead), colleague("Ann"))
-  agreed = full_time(lea.id, "2027-03-01", week_limit: week_limit, opening: opening_hours * 60)
+  opening = opening_hours * 60 + minutes
+  agreed = full_time(lea.id, "2027-03-01", week_limit: week_limit, opening: opening)
   lea.client.send(Server.agreements.set_up(ann.id, agreed))
   (lea, ann)
 }

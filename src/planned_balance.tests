@@ -18,7 +18,7 @@ test "a planned day off clears a surplus once, and moves no figure" {
   play(() => {
     (_, ann) = starting_in_march(8)
     tab = ann.client.open_tab("/")
-    unplanned = "Work 48 minutes less on each of the next 10 workdays. That adds up to −8:00, and reaches zero on Mar 12, 2027."
+    unplanned = "Work 45 to 50 minutes less on each of the next 10 workdays. That adds up to −8:00, and reaches zero on Mar 12, 2027."
     expect advice(tab) == unplanned
 
     ann.save("2027-03-08", "_ _ _ _ _@0")
@@ -75,7 +75,7 @@ test "a balance of zero has a way back when any plan counts" {
     ann.save("2027-03-01", "_ _ _ _ _@0")
     wait(4s)
     expect tab.texts(css("h1 .badge")) == ["At zero"] and tab.is_visible("Suggested")
-    expect lengths(tab) == "8:54 8:54 8:54 8:53 0:00 8:53 8:53 8:53 8:53 8:53"
+    expect lengths(tab) == "8:55 8:55 8:55 8:55 0:00 8:55 8:55 8:50 8:50 8:50"
     expect advice(tab).ends_with("That adds up to 0:00, and crosses zero on Mar 5, 2027.")
   })
 }
@@ -103,7 +103,7 @@ test "plans that put a balance out of reach do so for the lead too, with a warni
     expect tab.texts(css("h1 .badge")) + team.texts(css(".balances .badge"))
       == ["Out of reach", "Out of reach"]
     expect advice(tab)
-      == "The planned days come to −16:00. Work 106 to 107 minutes more on each of the other 13 workdays. That adds up to +7:00, and reaches zero on Mar 19, 2027, which is after the deadline."
+      == "The planned days come to −16:00. Work 105 to 110 minutes more on each of the other 13 workdays. That adds up to +7:00, and reaches zero on Mar 19, 2027, which is after the deadline."
   })
 }
 
@@ -113,7 +113,7 @@ test "a suggestion that runs late has no warning if it crosses zero in time" {
     ann.save("2027-03-01", "_@0 _@0")
     tab = ann.client.open_tab("/")
     expect tab.texts(css("h1 .badge")) == ["Due soon"]
-    expect lengths(tab) == "0:00 0:00 9:38 9:38 9:38 9:38 9:37 9:37 9:37 9:37"
+    expect lengths(tab) == "0:00 0:00 9:40 9:40 9:40 9:40 9:35 9:35 9:35 9:35"
     expect advice(tab).ends_with("That adds up to −3:00, and crosses zero on Mar 1, 2027.")
   })
 }
@@ -125,7 +125,7 @@ test "a planned Saturday gets a column in the calendar" {
     tab = ann.client.open_tab("/")
     expect tab.texts(css("h1 .badge")) == ["Due soon"]
     expect rows_of(tab, 7, ".way-back")[0]
-      .ends_with("Mar 5 9:48 +1:48 | Mar 6 5:00 +5:00 Planned | +14:00")
+      .ends_with("Mar 5 9:45 +1:45 | Mar 6 5:00 +5:00 Planned | +14:00")
     expect advice(tab).ends_with("reaches zero on Mar 6, 2027.")
   })
 }

@@ -36,7 +36,7 @@ fn day_for_odd_minutes(minutes: Int, shares: [Int], rooms: [Size]) -> Int {
 
 // Each day takes no more than its room. Within that the shares are as even as they can be, and the
 // earlier days get the extras.
-pub fn spread(amount: Int, rooms: [Size]) -> List<Int> {
+fn spread(amount: Int, rooms: [Size]) -> List<Int> {
   require 0 <= amount <= rooms.sum(room => room)
   claim result.size == rooms.size and result.sum() == amount
   claim every i in 0..rooms.size { 0 <= result[i] <= rooms[i] }

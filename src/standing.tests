@@ -104,7 +104,7 @@ fn changes(timesheet: Timesheet) -> Text {
 }
 
 test "a planned day keeps its length, and the other days get what's left" {
-  expect changes(march(8, 2, [])) == "-48 -48 -48 -48 -48 -48 -48 -48 -48 -48"
+  expect changes(march(8, 2, [])) == "-50 -50 -50 -50 -50 -50 -45 -45 -45 -45"
   expect changes(march(8, 2, ["_", "_ _ _ _ _@0"])) == "0 0 0 0 0 0 0 0 0 [-480]"
   expect changes(march(8, 2, ["_", "_ _ _ _ _@3"])) == "-20 -20 -20 -20 -20 -20 -20 -20 -20 [-300]"
   expect changes(march(8, 2, ["_", "_", "_ _ _ _ _@0"])) == changes(march(8, 2, []))
@@ -112,28 +112,28 @@ test "a planned day keeps its length, and the other days get what's left" {
 
 test "a surplus, or a balance of zero, can call for longer days" {
   expect changes(march(2, 2, ["_ _ _ _ _@0"])) == "40 40 40 40 [-480] 40 40 40 40 40"
-  expect changes(march(0, 2, ["_ _ _ _ _@0"])) == "54 54 54 53 [-480] 53 53 53 53 53"
+  expect changes(march(0, 2, ["_ _ _ _ _@0"])) == "55 55 55 55 [-480] 55 55 50 50 50"
 }
 
 test "a suggestion stops short of plans that it can't make up in time, or else runs late" {
   expect changes(march(-5, 1, ["_ _ _ _@0 _@0"])) == "100 100 100"
   expect changes(march(-7, 1, ["_ _ _ _@0 _@0"]))
-    == "107 107 106 [-480] [-480] 106 106 106 106 106 106 106 106 106 106"
-  expect changes(march(3, 1, ["_@0 _@0"])) == "[-480] [-480] 98 98 98 98 97 97 97 97"
+    == "110 110 110 [-480] [-480] 105 105 105 105 105 105 105 105 105 105"
+  expect changes(march(3, 1, ["_@0 _@0"])) == "[-480] [-480] 100 100 100 100 95 95 95 95"
 }
 
 test "a free day can be planned, and a plan can be longer than any suggested day" {
-  expect changes(march(-14, 1, ["_ _ _ _ _ _@5"])) == "108 108 108 108 108 [300]"
+  expect changes(march(-14, 1, ["_ _ _ _ _ _@5"])) == "110 110 110 105 105 [300]"
   expect changes(march(-14, 1, ["_@24"])) == "[960] -30 -30 -30 -30"
 }
 
 test "a plan comes to its length minus what's now due, and doesn't count on a whole day off" {
   expect changes(march(8, 2, ["_ _ _ _ half@2"])) == "-40 -40 -40 -40 [-120] -40 -40 -40 -40 -40"
-  expect changes(march(8, 2, ["_ _ _ _ off@2"])) == "-54 -54 -54 -53 -53 -53 -53 -53 -53"
+  expect changes(march(8, 2, ["_ _ _ _ off@2"])) == "-55 -55 -55 -55 -55 -55 -50 -50 -50"
 
   var short_fridays = march(8, 2, ["_ _ _ _ _@2"])
   short_fridays.agreement.first_schedule = schedule_of("8 8 8 8 6 0 0")
-  expect changes(short_fridays) == "-27 -27 -27 -27 [-240] -27 -27 -26 -26 -26"
+  expect changes(short_fridays) == "-30 -30 -30 -25 [-240] -25 -25 -25 -25 -25"
 }
 
 test "an overdue balance of zero makes up for this week's plans" {
@@ -180,12 +180,21 @@ fn march_with(opening: OpeningHours, week_limit: FewWeeks, days: [DayAhead]) -> 
 // A plain model, from the ticket's words. It numbers the days from March 1, which is day 0.
 data PlainDay { number: Int, due: Int, planned: Int? }
 
-fn plain_days(days: [DayAhead], first: Int, last: Int) -> List<PlainDay> {
+fn PlainDay.longest(self) -> Int { min(@due + 120, 600) }
+
+fn plain_days(full_day: Int, days: [DayAhead], first: Int, last: Int) -> List<PlainDay> {
   var found = List<PlainDay>()
   for number in first..=last {
     ahead = days.get(number) else DayAhead { planned: none, time_off: none }
     if ahead.time_off == :whole_day { continue }
-    due = if number % 7 > 4 { 0 } else if ahead.time_off == :half_day { 240 } else { 480 }
+    due = if number % 7 > 4 {
+      0
+    } else if ahead.time_off == :half_day {
+      full_day / 2
+    } else {
+      full_day
+    }
+
     planned = ahead.planned.map(hours => hours * 60)
     if due > 0 or planned is not none { found.push(PlainDay { number, due, planned }) }
   }
@@ -193,34 +202,46 @@ fn plain_days(days: [DayAhead], first: Int, last: Int) -> List<PlainDay> {
   found
 }
 
-// Deals out a minute at a time, and gives each day's length. It's none if the minutes don't fit.
+// Deals out five minutes at a time, and then the odd minutes in pieces that are as large as will
+// fit. It gives each day's length, or none if the minutes don't fit.
 fn plain_lengths(balance: Int, days: [PlainDay]) -> List<Int>? {
   var lengths = days.map(it => it.planned else it.due)
   var left = balance + lengths.sum() - days.sum(it => it.due)
-  while left != 0 {
-    before = left
-    for i, it in days {
-      step = if left > 0 { -1 } else { 1 }
-      if left != 0 and it.planned is none and 0 <= lengths[i] + step <= it.due + 120 {
-        lengths[i] += step
-        left += step
+  for size in reverse 1..=5 {
+    while left.abs() >= size {
+      piece = if left > 0 { -size } else { size }
+      var with_room = List<Int>()
+      for i, it in days {
+        if it.planned is none and 0 <= lengths[i] + piece <= it.longest() { with_room.push(i) }
       }
-    }
 
-    if left == before { return none }
+      next = with_room.min_by(i => ((lengths[i] - days[i].due).abs(), i)) else break
+      lengths[next] += piece
+      left += piece
+    }
   }
 
-  lengths
+  if left == 0 { lengths } else { none }
 }
 
-fn plain_suggestion(balance: Int, days: [DayAhead], today: Int, deadline: Int) -> List<Int> {
+fn plain_suggestion(
+  balance: Int,
+  full_day: Int,
+  days: [DayAhead],
+  today: Int,
+  deadline: Int,
+) -> List<Int> {
   for last in reverse today..=deadline {
-    if plain_lengths(balance, plain_days(days, today, last)) is some(lengths) { return lengths }
+    if plain_lengths(balance, plain_days(full_day, days, today, last)) is some(lengths) {
+      return lengths
+    }
   }
 
   for sunday in 6..371 by 7 {
     if sunday <= deadline or sunday < today { continue }
-    if plain_lengths(balance, plain_days(days, today, sunday)) is some(lengths) { return lengths }
+    if plain_lengths(balance, plain_days(full_day, days, today, sunday)) is some(lengths) {
+      return lengths
+    }
   }
 
   panic("a year is enough")
@@ -230,27 +251,36 @@ fn plain_suggestion(balance: Int, days: [DayAhead], today: Int, deadline: Int) -
 fn plainly_in_reach(balance: Int, days: [PlainDay]) -> Bool {
   var left = balance
   for it in days {
-    left += (it.planned else (if balance > 0 { 0 } else { it.due + 120 })) - it.due
+    left += (it.planned else (if balance > 0 { 0 } else { it.longest() })) - it.due
     if left * balance <= 0 { return true }
   }
 
   false
 }
 
+type OddMinutes = Int where 0 <= it <= 9
+type FullDay = Int where 460 <= it <= 490
+
 test "the suggestion and the outlook agree with a plain model" (
-  opening: OpeningHours,
+  opening_hours: OpeningHours,
+  odd_minutes: OddMinutes,
+  full_day: FullDay,
   week_limit: FewWeeks,
   days: DaysAhead,
   today: DayNumber,
 ) {
-  var timesheet = march_with(opening, week_limit, days)
+  opening = opening_hours * 60 + odd_minutes
+  var timesheet = march_with(opening_hours, week_limit, days)
+  timesheet.agreement.terms.opening_balance =
+    full_time("lea", opening: opening).terms.opening_balance
+  timesheet.agreement.first_schedule = schedule_of("{clock(full_day)} ".repeat(5) + "0 0")
   timesheet.today = days_after(timesheet.today, today)
   (standing, deadline) = (accepted(timesheet), 7 * week_limit - 1)
   expect standing.suggestion?.map(it => it.due + it.change)
-    == plain_suggestion(opening * 60, days, today, deadline)
+    == plain_suggestion(opening, full_day, days, today, deadline)
   if opening != 0 and today <= deadline {
     expect (standing.outlook is not :out_of_reach)
-      == plainly_in_reach(opening * 60, plain_days(days, today, deadline))
+      == plainly_in_reach(opening, plain_days(full_day, days, today, deadline))
   }
 }
 

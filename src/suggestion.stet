@@ -2,7 +2,7 @@
 import time { Date, epoch_day, weekday_of }
 import ../share/balance { reaches_zero }
 import ../share/dates { days_after, sunday_of }
-import ./spread { spread }
+import ./spread { spread_in_steps }
 
 part suggestion_rules, suggestion_lemmas
 
@@ -29,8 +29,8 @@ const longest_day = 600
 const least_extension = 60
 const most_extension = 120
 
-// Keeps the plans, and spreads what they leave of the balance over the other workdays. Returns none
-// if there's no day on which that could end at exactly zero.
+// Keeps the plans, and spreads what they leave of the balance over the other workdays, in steps
+// of five minutes. Returns none if there's no day on which that could end at exactly zero.
 pub fn suggest(
   balance: Int,
   workdays: [Workday],
@@ -71,7 +71,7 @@ pub fn suggest(
   end = try best_end(balance, workdays, today, deadline)
   used = workdays[..end.workday_count]
   left = balance + used.sum(planned_change)
-  shares = spread(left.abs(), used.map(day => room(left, day)))
+  shares = spread_in_steps(left.abs(), used.map(day => room(left, day)))
   var days = List<SuggestedDay>()
   for i, day in used {
     days.push(SuggestedDay {

@@ -13,8 +13,8 @@ fn changes(balance: Int, deadline: Str) -> List<Int>? {
 }
 
 test "a surplus shortens each day up to the deadline, and a shortfall lengthens it" {
-  expect changes(100, "2027-03-03") == [-34, -33, -33]
-  expect changes(-100, "2027-03-03") == [34, 33, 33]
+  expect changes(100, "2027-03-03") == [-35, -35, -30]
+  expect changes(-100, "2027-03-03") == [35, 35, 30]
 }
 
 test "a balance that only just fits is still cleared by the deadline" {
@@ -23,8 +23,8 @@ test "a balance that only just fits is still cleared by the deadline" {
 }
 
 test "a minute more runs on to the end of the week" {
-  expect changes(961, "2027-03-02") == [-193, -192, -192, -192, -192]
-  expect changes(-241, "2027-03-02") == [49, 48, 48, 48, 48]
+  expect changes(961, "2027-03-02") == [-195, -195, -191, -190, -190]
+  expect changes(-241, "2027-03-02") == [50, 50, 50, 46, 45]
 }
 
 test "after the deadline, the suggestion takes as few weeks as it can" {
@@ -56,6 +56,19 @@ test "a short day can be two hours longer, and a longer one still stops at ten h
     workdays = [Workday { date: day("2027-03-01"), due }]
     expect from_march(-most, workdays, day("2027-03-01"))?.map(it => it.change) == [most]
     expect from_march(-most - 1, workdays, day("2027-03-01")) is none
+  }
+}
+
+test "limits that aren't round are used to the minute, but only if the deadline needs that" {
+  for (balance, due, expected) in [
+    (920, Size(462), [-460, -460]),
+    (922, 462, [-462, -460]),
+    (924, 462, [-462, -462]),
+    (-230, 481, [115, 115]),
+    (-235, 481, [119, 116]),
+  ] {
+    workdays = ["2027-03-01", "2027-03-02", "2027-03-03"].map(it => Workday { date: day(it), due })
+    expect from_march(balance, workdays, day("2027-03-02"))?.map(it => it.change) == expected
   }
 }
 

@@ -44,14 +44,16 @@ spec fn most_cleared(balance: Int, due: Int) -> Int {
   if balance >= 0 { due } else { min(max(10 * 60, due + 60), due + 2 * 60) - due }
 }
 
-// This is about the days with no plan. Unless one is at its limit, no later one clears more than it
-// does, and no earlier one clears over a minute more.
+// This is about the days with no plan. Unless one has no room for another step, no later one clears
+// more than it does, and no earlier one clears over five minutes more.
 spec fn is_even(balance: Int, days: [SuggestedDay]) -> Bool {
   left = left_by_plans(balance, days)
   every i, day in days {
-    day.is_planned or day.change.abs() == most_cleared(left, day.due) or every j, other in days {
-      other.is_planned or other.change.abs() <= day.change.abs() + if j < i { 1 } else { 0 }
-    }
+    day.is_planned
+      or day.change.abs() / 5 == most_cleared(left, day.due) / 5
+      or every j, other in days {
+        other.is_planned or other.change.abs() <= day.change.abs() + if j < i { 5 } else { 0 }
+      }
   }
 }
 
