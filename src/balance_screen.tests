@@ -166,7 +166,7 @@ test "the suggestion skips time off, and adds up to the balance" {
     expect tab.is_visible("This leaves out +3:00 that's entered, but isn't accepted yet.")
     tab.click("Preview with entered hours")
     expect tab.is_visible("This counts +3:00 that isn't accepted yet, for a balance of +0:56.")
-    expect tab.is_visible("Work up to 5 minutes less on each of the next 23 workdays.")
+    expect tab.is_visible("Work 1 to 5 minutes less on 12 of the next 23 workdays.")
     expect tab.is_visible("That adds up to −0:56, and reaches zero on Mar 22, 2027.")
     expect tab.texts(css(".stats dd"))[0] == "−2:04"
   })
@@ -251,7 +251,7 @@ test "the first suggestion clears just what's left, however and whenever the hou
 test "a few minutes are cleared before the deadline" {
   play(() => {
     tab = colleague("Lea", :lead).hire("Ann", opening: 3).client.open_tab("/")
-    expect tab.is_visible("Work up to 3 minutes less on each of the next 10 workdays.")
+    expect tab.is_visible("Work 3 minutes less on 1 of the next 10 workdays.")
     expect tab.is_visible("That adds up to −0:03, and reaches zero on Mar 1, 2027.")
   })
 }

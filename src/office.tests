@@ -126,3 +126,8 @@ pub fn rows_of(tab: BrowserTab, columns: Int, within: Str = "main") -> List<Text
   for row in cells.chunks(columns) { lines.push(row.join(" | ")) }
   lines
 }
+
+// These two read the way back to zero on a balance's screen.
+pub fn advice(tab: BrowserTab) -> Text { tab.texts(css(".way-back > p:not(.alert)")).join(" ") }
+
+pub fn lengths(tab: BrowserTab) -> Text { tab.texts(css(".suggested-day b")).join(" ") }

@@ -4,13 +4,9 @@ import time { Date }
 import server/scenarios { wait }
 import ./balances
 import ./main { play }
-import ./office { Colleague, day, rows_of, starting_in_march }
+import ./office { Colleague, advice, day, lengths, rows_of, starting_in_march }
 
 with scenarios, test_tabs
-
-fn advice(tab: BrowserTab) -> Text { tab.texts(css(".way-back > p:not(.alert)")).join(" ") }
-
-fn lengths(tab: BrowserTab) -> Text { tab.texts(css(".suggested-day b")).join(" ") }
 
 fn later_plans(tab: BrowserTab) -> List<Text> { rows_of(tab, 3, ".later-plans") }
 

@@ -70,17 +70,19 @@ fn advice(days: [SuggestedDay]) -> Text {
 }
 
 fn what_to_work(days: [SuggestedDay], adjective: Str) -> Text {
+  sizes = days.map(day => day.change.abs()).filter(size => size > 0)
   which: Text = if days.size == 1 {
     "the {adjective} workday"
+  } else if 0 < sizes.size < days.size {
+    "{sizes.size} of the {adjective} {days.size} workdays"
   } else {
     "each of the {adjective} {days.size} workdays"
   }
 
-  sizes = days.map(day => day.change.abs())
   (least, most) = (sizes.min() else 0, sizes.max() else 0)
   if most == 0 { return "Work what's due on {which}." }
 
-  range: Text = if least == most { "" } else if least == 0 { "up to " } else { "{least} to " }
+  range: Text = if least == most { "" } else { "{least} to " }
   direction = if days.any(day => day.change < 0) { "less" } else { "more" }
   "Work {range}{most.with_noun("minute", "minutes")} {direction} on {which}."
 }
