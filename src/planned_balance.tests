@@ -185,6 +185,23 @@ test "the earliest planned day that needs its hours is named, in a week that can
   })
 }
 
+test "a planned free day that's over needs its hours, unless it was planned as 0:00" {
+  play(() => {
+    (_, ann) = starting_in_march(0)
+    ann.save("2027-03-01", "_ _ _ _ _ _@2 _@0")
+    wait(24h * 7)
+    ann.save("2027-03-01", "8 8 8 8 8 _@2 _@0")
+    tab = ann.client.open_tab("/")
+    not_handed_in = "The week of Mar 1 hasn't been handed in."
+    expect tab.texts(css(".notices .warning"))
+      == ["Mar 6 was planned, and still needs its hours in the week of Mar 1.", not_handed_in]
+
+    ann.save("2027-03-01", "8 8 8 8 8 2@2 _@0")
+    wait(4s)
+    expect tab.texts(css(".notices .warning")) == [not_handed_in]
+  })
+}
+
 fn awaiting_hours(employee: Colleague) -> Date? {
   employee.client.send(Server.balances.show(employee.id)).awaiting_hours
 }
