@@ -78,7 +78,11 @@ pub fn lea_and_ann() -> (Colleague, Colleague) {
 }
 
 // The same two, but Ann's first week begins today. Two agreed weeks end on March 14.
-pub fn starting_in_march(opening_hours: Int, minutes: Int = 0, week_limit: WeekLimit = 2) -> (Colleague, Colleague) {
+pub fn starting_in_march(
+  opening_hours: Int,
+  minutes: Int = 0,
+  week_limit: WeekLimit = 2,
+) -> (Colleague, Colleague) {
   (lea, ann) = (colleague("Lea", :lead), colleague("Ann"))
   opening = opening_hours * 60 + minutes
   agreed = full_time(lea.id, "2027-03-01", week_limit: week_limit, opening: opening)

@@ -58,6 +58,8 @@ pub fn suggest(
   }
 
   claim if result is some(days) { starts(days, workdays) and is_even(balance, days) }
+  claim if result is some(days) { is_round_if_it_can_be(balance, days) }
+  claim if result is some(days) { keeps_odd_minutes_together(balance, days) }
   claim if are_in_order(workdays) and result is some(days) {
     any end: Date {
       is_best_end(balance, workdays, today, deadline, end) and are_up_to(workdays, days.size, end)
@@ -71,9 +73,14 @@ pub fn suggest(
   end = try best_end(balance, workdays, today, deadline)
   used = workdays[..end.workday_count]
   left = balance + used.sum(planned_change)
-  shares = spread_in_steps(left.abs(), used.map(day => room(left, day)))
+  rooms = used.map(day => room(left, day))
+  shares = spread_in_steps(left.abs(), rooms)
   var days = List<SuggestedDay>()
   for i, day in used {
+    invariant days.sum(it => it.change)
+      == used[..i].sum(planned_change)
+        + if left >= 0 { -shares[..i].sum() } else { shares[..i].sum() }
+
     days.push(SuggestedDay {
       date: day.date,
       due: day.due,
@@ -82,6 +89,11 @@ pub fn suggest(
     })
   }
 
+  // The rooms that were shared out have as many steps as the rules allow these days.
+  prove left == left_by_plans(balance, days)
+  prove days.size == rooms.size
+    and every i, day in days { steps_of_room(left, day) == rooms[i] / 5 }
+  prove days.sum(day => steps_of_room(left, day)) == rooms.sum(it => it / 5)
   days
 }
 

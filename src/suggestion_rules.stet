@@ -49,12 +49,41 @@ spec fn most_cleared(balance: Int, due: Int) -> Int {
 spec fn is_even(balance: Int, days: [SuggestedDay]) -> Bool {
   left = left_by_plans(balance, days)
   every i, day in days {
-    day.is_planned
-      or day.change.abs() / 5 == most_cleared(left, day.due) / 5
-      or every j, other in days {
-        other.is_planned or other.change.abs() <= day.change.abs() + if j < i { 5 } else { 0 }
-      }
+    day.is_planned or is_full(left, day) or every j, other in days {
+      other.is_planned or other.change.abs() <= day.change.abs() + if j < i { 5 } else { 0 }
+    }
   }
+}
+
+// The days with no plan change by whole steps, if such steps can clear the balance at all.
+spec fn is_round_if_it_can_be(balance: Int, days: [SuggestedDay]) -> Bool {
+  left = left_by_plans(balance, days)
+  if left % 5 == 0 and left.abs() / 5 <= days.sum(day => steps_of_room(left, day)) {
+    every day in days { not is_odd(day) }
+  }
+}
+
+// Two days are only odd if none has room for another step.
+spec fn keeps_odd_minutes_together(balance: Int, days: [SuggestedDay]) -> Bool {
+  left = left_by_plans(balance, days)
+  every i in 0..days.size {
+    every j in 0..i {
+      if is_odd(days[i]) and is_odd(days[j]) {
+        every day in days { day.is_planned or is_full(left, day) }
+      }
+    }
+  }
+}
+
+spec fn is_odd(day: SuggestedDay) -> Bool { not day.is_planned and day.change.abs() % 5 != 0 }
+
+spec fn steps_of_room(left: Int, day: SuggestedDay) -> Int {
+  if day.is_planned { 0 } else { most_cleared(left, day.due) / 5 }
+}
+
+// It has no room for another step.
+spec fn is_full(left: Int, day: SuggestedDay) -> Bool {
+  day.change.abs() / 5 == most_cleared(left, day.due) / 5
 }
 
 // ## Its end
