@@ -2,7 +2,7 @@
 
 A flexible hours sheet. People can run ahead or behind, as long as their balance touches or crosses zero within an agreed number of weeks.
 
-Employees enter their days and hand in each week, and their team lead accepts or returns it. Each person gets a chart of their balance, its last crossing, the deadline for the next, and a suggested length for every remaining workday. They can plan a day off or a shorter or longer day ahead, and the suggestion works around it. Leads see the weeks that are waiting, whose deadline is near, and what's planned for the next four weeks. NOTES.md has the rules.
+Employees enter their days and hand in each week, and their team lead accepts or returns it. Each person gets a chart of their balance, its last crossing, the deadline for the next, and a suggested length for every remaining workday, in steps of five minutes from what's due. They can plan a day off or a shorter or longer day ahead, and the suggestion works around it. Leads see the weeks that are waiting, whose deadline is near, and what's planned for the next four weeks. NOTES.md has the rules.
 
 ## Starting it
 It's written in Stet, and needs Node 22.15 or later. One test script needs Python 3.9 or later.
@@ -24,9 +24,10 @@ People can also join by themselves, unless share/joining.stet says otherwise. Ad
 | Its days are those of accepted weeks alone, each once and in order, and none that has ended is missing. The preview also has those of handed-in weeks, and the days of drafts that have hours. In both, a day is a crossing exactly when it ends at zero, or on the other side of zero from where it began. The last crossing is the last of those (src/timesheet_rules.stet, share/balance.stet) | The chart |
 | Each one's deadline is the agreed number of weeks after the last crossing, or from the first week's start if there's none. Overdue, Out of reach and Due soon follow NOTES.md's rules, and no workday up to the deadline is too far off to count (share/balance.stet, src/standing.stet, src/timesheet.stet) | Who and which plans are listed on a team's screen and in what order, and the counts of weeks that are waiting or behind |
 | Two timesheets that differ only in their plans have the same balance, crossings and deadline, accepted or in the preview (src/timesheet_rules.stet) | That handing in takes the same hours whatever is planned, what "Fill blank days" types, and which planned day is said to need its hours |
-| A suggestion, with the plans in it, adds up exactly to the balance that it's for. Each planned day keeps its length, and the rest is spread evenly over the other days. It adds at most two hours to one of those, and never takes it the wrong way, below no work at all, or above ten hours or an hour over what's due, whichever is more (src/suggestion.stet, src/standing.stet) | The hours to aim for on a week's form, and that keeping to them meets the deadline as they're worked out afresh each day |
+| A suggestion, with the plans in it, adds up exactly to the balance that it's for. Each planned day keeps its length to the minute. It adds at most two hours to any other day, and never takes it the wrong way, below no work at all, or above ten hours or an hour over what's due, whichever is more (src/suggestion.stet, src/standing.stet) | The hours to aim for on a week's form, and that keeping to them meets the deadline as they're worked out afresh each day |
+| The days with no plan change by whole steps of five minutes, whenever such steps can clear the balance on those days within the limits. Otherwise only one of them has odd minutes, unless none has room for another step. If a day has room for another step, no later one changes by more than it does, and no earlier one by over five minutes more (src/suggestion.stet, src/spread.stet) | That as few days as possible have odd minutes when none has room for another step, and which days those are |
 | Its days are the remaining workdays, with none skipped and with what's due and planned on each. It ends on the last day up to the deadline by which it can come to exactly zero, and otherwise with the first week by which it can. There's none only if no such day or week comes within a year. The plans that are sent with it are just those that count (src/suggestion.stet, src/timesheet_rules.stet) | Looking up which contracted hours apply to a week, which the claims share with the code |
-| If some way of working the remaining workdays keeps the plans and the limits, and touches or crosses zero by the deadline, then the balance is within reach, and the suggestion gets there in time too. That leaves out a balance with no suggestion, and a balance of zero whose suggestion has no days (src/suggestion_rules.stet) | The day that the advice names, its warning, and which plans are listed as later ones |
+| If some way of working the remaining workdays keeps the plans and the limits, and touches or crosses zero by the deadline, then the balance is within reach, and the suggestion gets there in time too. That leaves out a balance with no suggestion, and a balance of zero whose suggestion has no days (src/suggestion_rules.stet) | The days that the advice counts, the day that it names, its warning, and which plans are listed as later ones |
 | No mutation accepts a week, except for the revision and the contracted hours that were sent to it as seen. Accepting keeps both its hours and that contract, and changes no other week. A week is shown along with its own revision, and no mutation changes a week without making a new one (src/main.stet, src/reviews.stet, src/weeks.stet, src/state.stet) | That the page sends the revision that was opened, and that an unchanged week is accepted |
 | No mutation accepts a week while an earlier one is in the way, reopens a disabled person's week, or moves the first week past a handed-in one. The search for a week in the way finds the earliest, and only if there is one (src/state.stet, src/timesheet.stet) | That the refusals and the screens name the right week, and that nothing else is refused |
 | Only an admin can enable anyone, or delete a disabled invitee. Only their own lead or an admin can disable someone who has an agreement (src/people.stet, src/main.stet) | That those people can, which buttons People shows, and that a disabled invitee can't be invited again |
