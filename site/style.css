@@ -80,6 +80,7 @@ td:has(> .suggested-day) { vertical-align: top }
   .hours-field .suggested { font-size: 0.72rem }
   .calendar :is(th, td):not(:first-child, :last-child) { padding-inline: 0.25rem }
   .calendar :is(th, td):first-child { padding-inline-end: 0.25rem }
+  .suggested-day { flex-direction: column }
   .suggested-day .plan { font-size: 0.7rem }
   .figures { grid-template-columns: repeat(3, 1fr); column-gap: 0.75rem }
   .stats dd:first-of-type { font-size: 1.4rem }
