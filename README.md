@@ -18,29 +18,54 @@ People can also join by themselves, unless share/joining.stet says otherwise. Ad
 `stet prove` checks the proofs, and `stet test --scripts` runs the tests. After changing a saved type, run `stet accept`.
 
 ## What's proved, and what's only tested
+The proofs are about what the server saves and sends. Nothing about the page is proved, though its tests read back the figures, the tables and the chart. These gaps apply to everything below:
+- The proofs share three things with the code, so those are only tested: which date today is, which contracted hours apply to a week, and how the roles rank.
+- Where it says that something is refused, it's only tested that fair requests succeed, and that a refusal gives the right reason.
+- Crashes, restarts, lost replies and races are only tested. The gate tries each race in a few orders, and `stet test src/reviews.tests --for 1m` tries many more.
+- The proofs take Stet's store on trust, and say nothing of a call that panics. They can't tell that two accounts are the same person.
+
+### The balance
+Each person has an accepted balance, and a *preview* that also counts the hours that aren't accepted yet. The claims are in src/timesheet_rules.stet, share/balance.stet, src/standing.stet, src/balances.stet and src/team.stet. Tests also compare the server with plain models.
+
 | Proved | Only tested |
 |-|-|
-| The balance that's sent to the balance's screen and the team's is the opening balance, plus what each saved week that's accepted comes to against the contracted hours that it was accepted with. The preview adds every hour that's entered in a draft or a handed-in week, from the first week on. A week that begins after today is left out, which can only happen if the server's clock is set back (src/balances.stet, src/team.stet, src/timesheet_rules.stet) | That the screen opens on the preview, each week's own totals, the balance on a week's form, and which date today is |
-| Its days are those of accepted weeks alone, each once and in order, and none that has ended is missing. The preview also has those of handed-in weeks, and the days of drafts that have hours. In both, a day is a crossing exactly when it ends at zero, or on the other side of zero from where it began. The last crossing is the last of those (src/timesheet_rules.stet, share/balance.stet) | The chart |
-| Each one's deadline is the agreed number of weeks after the last crossing, or from the first week's start if there's none. Overdue, Out of reach and Due soon follow NOTES.md's rules, and no workday up to the deadline is too far off to count (share/balance.stet, src/standing.stet, src/timesheet.stet) | Who and which plans are listed on a team's screen and in what order, and the counts of weeks that are waiting or behind |
-| Two timesheets that differ only in their plans have the same balance, crossings and deadline, accepted or in the preview (src/timesheet_rules.stet) | That handing in takes the same hours whatever is planned, what "Fill blank days" types, and which planned day is said to need its hours |
-| A suggestion, with the plans in it, adds up exactly to the balance that it's for. Each planned day keeps its length to the minute. It adds at most two hours to any other day, and never takes it the wrong way, below no work at all, or above ten hours or an hour over what's due, whichever is more (src/suggestion.stet, src/standing.stet) | The hours to aim for on a week's form, and that keeping to them meets the deadline as they're worked out afresh each day |
-| The days with no plan change by whole steps of five minutes, whenever such steps can clear the balance on those days within the limits. Otherwise only one of them has odd minutes, unless none has room for another step. If a day has room for another step, no later one changes by more than it does, and no earlier one by over five minutes more (src/suggestion.stet, src/spread.stet) | That as few days as possible have odd minutes when none has room for another step, and which days those are |
-| Its days are the remaining workdays, with none skipped and with what's due and planned on each. It ends on the last day up to the deadline by which it can come to exactly zero, and otherwise with the first week by which it can. There's none only if no such day or week comes within a year. The plans that are sent with it are just those that count (src/suggestion.stet, src/timesheet_rules.stet) | Looking up which contracted hours apply to a week, which the claims share with the code |
-| If some way of working the remaining workdays keeps the plans and the limits, and touches or crosses zero by the deadline, then the balance is within reach, and the suggestion gets there in time too. That leaves out a balance with no suggestion, and a balance of zero whose suggestion has no days (src/suggestion_rules.stet) | The days that the advice counts, the day that it names, its warning, and which plans are listed as later ones |
-| No mutation accepts a week, except for the revision and the contracted hours that were sent to it as seen. Accepting keeps both its hours and that contract, and changes no other week. A week is shown along with its own revision, and no mutation changes a week without making a new one (src/main.stet, src/reviews.stet, src/weeks.stet, src/state.stet) | That the page sends the revision that was opened, and that an unchanged week is accepted |
-| No mutation accepts a week while an earlier one is in the way, reopens a disabled person's week, or moves the first week past a handed-in one. The search for a week in the way finds the earliest, and only if there is one (src/state.stet, src/timesheet.stet) | That the refusals and the screens name the right week, and that nothing else is refused |
-| Only an admin can enable anyone, or delete a disabled invitee. Only their own lead or an admin can disable someone who has an agreement (src/people.stet, src/main.stet) | That those people can, which buttons People shows, and that a disabled invitee can't be invited again |
-| Saving a week never stores hours for a day that hasn't come, or a new or changed plan for a day that's over (src/weeks.stet) | That what's saved is what was typed |
-| In every mutation, only an employee changes their own hours and plans, and only in a draft or a returned week. Only their lead or an admin accepts or reopens a week or changes an agreement, and never their own (src/state.stet) | The roles' ranks, the rules' lookup of who someone's lead is, that fair requests succeed, the checks on dates and blank days, and the refusals' words |
-| In every mutation, an accepted week changes only by being reopened, no week or history is lost, nobody grows their own week's history without end, and a balance's start stays fixed while a week is accepted (src/state.stet) | Crashes, restarts, lost replies and races. The gate tries each race in only a few orders, and `stet test src/reviews.tests --for 1m` tries many more |
-| The queries for a balance, a week, an agreement and a team only give the accepted balance, a week's entries, the plans or the terms of the caller, or of someone whom they lead or are an admin over. Apart from the store's rules, only `access.find` opens saved hours (src/access.stet) | That nothing else in a reply or a refusal gives away a colleague's hours, and that someone who has left is refused everywhere |
+| The balance is the opening balance plus each accepted week's difference, against the contracted hours that it was accepted with. An employee and their lead are sent the same one. If the server's clock is set back, a week that then hasn't begun is left out | Each week's own totals, and the balance on a week's form |
+| The preview adds every hour in a draft or a handed-in week, from the first week on. It leaves out returned weeks | That the screen opens on the preview |
+| A day is a crossing exactly when it ends at zero, or on the other side of zero from where it began. Every day that has ended in an accepted week is judged, once and in order, and no other week's days are | The chart |
+| The preview also judges handed-in weeks, and those days of a draft that have hours. It skips a draft's blank days, so its deadline can be earlier than the one that accepting the draft gives | The notice that the deadline will move |
+| The deadline is the agreed number of weeks after the last crossing, or from the start of the first week if there's none. Overdue, Out of reach and Due soon follow the rules in NOTES.md | Who and which plans are listed under Team, their order, and the counts of weeks that are waiting or behind |
+| Plans never move a balance, a crossing or a deadline, even in the preview | That a plan doesn't stand in for hours at hand-in, what "Fill blank days" types, and which planned day is said to need its hours |
 
-These are checked at run time, and a change that breaks one isn't saved (src/state.stet):
-- An agreement starts on a Monday. A week is saved under its employee and a Monday, and no accepted week is before the first week. A new release checks the saved rows too. It's proved that these checks keep all the rows that way, and the proofs of what the screens are sent rely on it.
-- Only a lead can set someone else's name.
+### The suggestion
+A suggestion clears the accepted balance or the preview. Neither counts a returned week, or a past day whose hours were never entered, so no promise here allows for those. The claims are in src/suggestion.stet, src/suggestion_rules.stet, src/spread.stet and src/timesheet_rules.stet.
 
-The proofs take Stet's store on trust, and say nothing of a call that panics. They go by accounts, so they can't tell that two are the same person. They stop at a query's result, so nothing about the page is proved. Its tests read back the figures, the tables and the chart, and src/balances.tests and src/standing.tests compare the server with plain models.
+| Proved | Only tested |
+|-|-|
+| It adds up exactly to the balance that it's for, and each planned day keeps its length to the minute | The hours to aim for on a week's form |
+| Days with no plan only get shorter if the plans leave a surplus, and only get longer if they leave a shortfall. None drops below 0:00 or grows by over two hours. None goes above ten hours, or an hour over what's due if that's more | The advice's words, the day that it names, and its warning |
+| Those days change in whole steps of five minutes, whenever such steps can clear the balance. Otherwise just one day has odd minutes, unless no day has room for another step | Which days get the odd minutes, and that they're as few as possible |
+| The steps are shared evenly among the days that have room for them, and earlier days get the extra ones | |
+| It skips no remaining workday, and has just the plans that count. It ends on the last day up to the deadline by which it can come to exactly zero, or else with the first week by which it can. There's always a suggestion if that can happen within a year | Which plans are listed as later ones |
+| If the deadline can be met while keeping the plans and the limits, the balance isn't called out of reach, and keeping to the suggestion meets it. The second part leaves out a balance with no suggestion, and a balance of zero whose suggestion has no days | That this still holds when the suggestion is worked out afresh each day |
+
+### Weeks and people
+The claims are in src/state.stet, src/main.stet, src/weeks.stet, src/reviews.stet, src/timesheet.stet, src/people.stet and src/access.stet.
+
+| Proved | Only tested |
+|-|-|
+| A week is only accepted if its version and its contracted hours are those that the lead's page sent. Every change to a week makes a new version. Accepting keeps its hours, and changes no other week | That the page sends the version that the lead opened |
+| No week is accepted while an earlier one is in the way, and the search for that week finds the earliest | That the screens name that week |
+| An accepted week changes only by being reopened, and a disabled person's can't be reopened | |
+| The first week and the opening balance are fixed while any week is accepted. The first week never moves past a week that's found to be handed in | Finding the handed-in weeks |
+| No week is deleted, and its history is only added to. Nobody can grow their own week's history without end | That what's saved is what was typed, and that a save from a device that's behind is stopped. Hours that are overwritten aren't kept |
+| Saving never stores hours for a day that hasn't come, or a new or changed plan for a day that's over | The other checks on dates, and on blank days at hand-in |
+| Only its employee changes a week's hours and plans, and only while it's a draft or returned. Only their lead or an admin accepts or reopens it, or changes their agreement. Any lead can set up someone who has none. Nobody decides on their own week or agreement | How these rules look up who someone's lead is |
+| Only an admin can enable someone, or delete a disabled invitee. Only their own lead or an admin can disable someone who has an agreement | Which buttons People shows, and that a disabled invitee can't be invited again |
+| A person's balance, week or agreement only opens for them, their lead or an admin, and Team only lists balances, weeks and plans of people whom the caller may see | That nothing else in a reply or a refusal gives away a colleague's hours or plans, and that someone who has left is refused everywhere |
+
+These are checked on every change, and one that breaks them isn't saved (src/state.stet):
+- An agreement starts on a Monday. A week is saved under its employee and a Monday, and no accepted week is before the first week. A new release checks the saved rows too. It's proved that these checks keep all the rows that way, and the proofs about balances rely on it.
+- Only a lead or an admin can set someone else's name. It needn't be that person's own lead.
 
 ## Finding your way
 - src/ is the server. Start with state.stet, sheet.stet and access.stet. timesheet_rules.stet and suggestion_rules.stet have the rules that a balance and a suggestion are proved to follow.
