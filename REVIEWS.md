@@ -38,3 +38,35 @@ These follow README.md or NOTES.md, or neither rules them out, but each could hu
 9. **Should "7.30" be refused?** It's saved as 7:18, and "7,45" as 7:27. That's right for decimals, but many people write clock times that way.
 
 Whether a suggestion may have odd minutes is still open too, at the top of NOTES.md.
+
+## January 8, 2027, a second look, at 64fbdd7
+
+The code hasn't changed since the review above, so its bugs and questions stand. I tried what it left out:
+- **On the built server:** upgrading data from before plans, going back to that release, two servers on one folder, each data file cut short, damaged or missing, odd values of TZ, ADMIN_EMAIL and SITE_URL, and two admins demoting each other at once. With 200 people and 51 weeks each, Team's query took 28 ms. Nothing went wrong, and a damaged log stopped the start.
+- **On the page, in scenes and pictures:** both forms for an agreement with a second editor, a reload and a bad network; typing during a slow save; a session that ends, and another person signing in to the same browser; a week that changes across a restart or a new sign-in; invitations that expire, are repeated or meet "Create an account"; leave, and coming back after 18 months; sorting and searching Team; long and equal names, six languages, far time zones, a narrow phone, and random clicks.
+
+I didn't try out/backup or a real mail relay. I found no lost hours, no leak and no wrong sum.
+
+The cases start as above, on Monday, March 1, 2027, and Ann opens at 0:00 unless it says otherwise.
+
+### Bugs, worst first
+1. **Pressing "Change hours" twice starts a future contract next week.**
+   - *Input:* On Ann's agreement, Lea types 4 for Friday and June 7 for "From the week of", and presses "Change hours". The reply takes three seconds, and she presses again just as it comes, having touched no field. On a fast network, a second press a second later does the same. A quick double click doesn't.
+   - *Right:* Ann has 40:00 a week until June 7, since that's the only date that Lea chose.
+   - *Seen:* The June 7 line is gone, and Ann has 36:00 a week from March 8. The list of contracts shows the new date, but both presses just say "The contracted hours are saved." Ann works her usual 40 hours in the week of March 8, and accepting it puts her at +4:00.
+2. **"Planned days" puts some names out of order.** This one is small.
+   - *Input:* Ann, de Vries, Émile and Zoe each plan March 2, and Lea opens Team.
+   - *Right:* That order, since NOTES.md says "by date and then name". Sorting Balances by name gives it.
+   - *Seen:* Ann, Zoe, de Vries, Émile. "Weeks to review" has the same order.
+
+### For the owner to decide
+I saw each of these too.
+1. **Should someone on leave at 0:00 become overdue?** Ann's first week is accepted at zero, and Lea gives her no contracted hours from March 8 to April 4. Those weeks needn't be accepted, but on March 22 her screen and Team both say "Overdue". Hers has "The balance had to reach zero by Mar 21" above "There's nothing to clear".
+2. **Should handing in warn of a plan that's still to come?** Ann has one agreed week, opens at −2:00, and plans Saturday, March 6 as 2:00 to clear it. On Friday she hands in five days of 8 with no warning, and Lea accepts them. Saturday is now locked, nothing asks for its hours, and on Monday she's overdue.
+3. **Should hours on a whole day of time off be questioned?** Ann presses "Fill blank days as due", marks Tuesday as a whole day off, and hands in. Tuesday keeps its 8:00, so a sick day earns her +8:00. The totals show that, but nothing warns her or Lea.
+4. **Should a change to an agreement leave a record?** Ann hands in five days of 8. Lea makes that week's Friday 10:00 and accepts it, which puts Ann at −2:00. The history has only "handed it in" and "accepted it", and Ann gets no notice.
+5. **Should reopening a week be able to make a crossing?** Ann opens at +2:00, and her first two weeks come to +3:00 and −2:00, so on March 15 she's overdue at +3:00. Lea reopens the first. Team now has her "At zero", with a last crossing on March 14 that never happened, and a deadline of March 28.
+6. **How does someone come back after more than a year?** Ann leaves after her first week, and is enabled again on September 1, 2028. She's 77 weeks behind, and her new week can't be accepted. Lea can only take away contracted hours up to a year back, so the half year before that has to be handed in and accepted a week at a time.
+7. **Should there be a way to end an agreement?** Otto, another lead, sets up hours for Lea by mistake. Her first screen is then a balance that goes overdue, and no screen removes the agreement, even for an admin.
+8. **Should sending an invitation again keep its role?** The admin invites Max as a lead, and gives him Ann. To send a new link, the admin types his name and address again, and leaves the role as the form has it. Max becomes an employee with no warning, and Ann "Needs a lead".
+9. **How does a lead tell two people with one name apart?** Two Anns have nothing but their figures to tell them apart under "Weeks to review", Balances and "Planned days". Every admin who is added by ADMIN_EMAIL is called "Admin", too.
