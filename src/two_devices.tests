@@ -1,6 +1,8 @@
-// Ann has her first week open on a laptop and on a phone, on Wednesday, March 3.
+// Ann has her first week open on a laptop and on a phone.
 import test_tabs { BrowserTab, css }
 import server/scenarios { wait }
+import ../share/dates { weekday_names }
+import ../share/week { Entries }
 import ./main { play }
 import ./office { Colleague, entries_of, starting_in_march }
 
@@ -56,5 +58,110 @@ test "she chooses only for the entry that both devices changed, and is shown the
     var expected = entries_of(hours)
     expected.days[1].time_off = :half_day
     expect ann.week("2027-03-01").entries == expected
+  })
+}
+
+// ## Any entries
+
+type Entry = hours(Int) | plan(Int) | time_off(Int) | note
+
+// All that can be given a value on a Friday.
+fn all_entries() -> List<Entry> {
+  var entries: List<Entry> = [:note]
+  for i in 0..7 {
+    if i <= 4 { entries.push(:hours(i)) }
+    if i >= 4 { entries.push(:plan(i)) }
+    entries.push(:time_off(i))
+  }
+
+  entries
+}
+
+type Value = blank | first | second
+
+table Entry.text(self, value: Value) -> Str {
+  :time_off(_) | :blank  => "None"
+  :time_off(_) | :first  => "Half day"
+  :time_off(_) | :second => "Whole day"
+  _            | :blank  => ""
+  _            | :first  => "0:00"
+  _            | :second => "9:30"
+}
+
+fn Entry.label(self) -> Text {
+  match self {
+    :hours(i) => "Hours on {weekday_names[i]}"
+    :plan(i) => "Plan for {weekday_names[i]}"
+    :time_off(i) => "Time off on {weekday_names[i]}"
+    :note => "Note for your lead"
+  }
+}
+
+fn Entry.text_in(self, entries: Entries) -> Text {
+  match self {
+    :hours(i) => entries.days[i].worked.map(it => "{it}") else ""
+    :plan(i) => entries.days[i].planned.map(it => "{it}") else ""
+    :time_off(i) => entries.days[i].time_off.label
+    :note => entries.note
+  }
+}
+
+fn Entry.question(self) -> Text {
+  field: Text = if self is :note { "label:has(textarea)" } else { "[aria-label='{@label()}']" }
+  "{field} + .field-error"
+}
+
+// What an entry was at first, and what each device then has in its field.
+data Story { saved: Value, on_laptop: Value, on_phone: Value, keeps_mine: Bool }
+
+fn Story.is_clash(self) -> Bool {
+  @on_laptop != @saved and @on_phone != @saved and @on_laptop != @on_phone
+}
+
+fn Story.ending(self) -> Value {
+  if @on_laptop == @saved or (@is_clash() and not @keeps_mine) { @on_phone } else { @on_laptop }
+}
+
+test "every change from either device is kept, and she chooses just where they differ" (
+  stories: [Story; 16],
+  is_offline: Bool,
+) {
+  set_time_limit(5m)
+  play(() => {
+    (_, ann) = starting_in_march(0)
+    wait(96h)
+    ((laptop, phone), entries) = (open_on_both(ann), all_entries())
+    for i, entry in entries { phone.type(entry.label(), entry.text(stories[i].saved)) }
+    phone.click("Save")
+    wait(4s)
+
+    if is_offline { laptop.set_network(:offline) }
+    for i, entry in entries {
+      Story { saved, on_laptop, on_phone, .. } = stories[i]
+      if on_laptop != saved { laptop.type(entry.label(), entry.text(on_laptop)) }
+      if on_phone != saved { phone.type(entry.label(), entry.text(on_phone)) }
+    }
+
+    phone.click("Save")
+    wait(4s)
+    laptop.set_network(:ok)
+    laptop.click("Save")
+    expect laptop.count("Keep mine") == stories.count(story => story.is_clash())
+    for i, entry in entries {
+      (story, question) = (stories[i], entry.question())
+      if not story.is_clash() { continue }
+      if story.on_phone is not :blank {
+        expect laptop.has_text(css(question), "“{entry.text(story.on_phone)}”")
+      }
+
+      choice = if story.keeps_mine { "Keep mine" } else { "Use theirs" }
+      laptop.click(css("{question} button", text: choice))
+    }
+
+    laptop.click("Save")
+    saved = ann.week("2027-03-01").entries
+    for i, entry in entries {
+      expect entry.text_in(saved) == entry.text(stories[i].ending())
+    }
   })
 }

@@ -137,6 +137,15 @@ export mutation save(
     }
   }
 
+  // An entry that the device left alone stays as it was saved.
+  claim if succeeds {
+    every was: Entries {
+      every now: Entries {
+        if change == Edit.of(was, now) { changes_no_more(was, now, before.entries, result) }
+      }
+    }
+  }
+
   (employee, monday, today) = (access.author(db, tx), date.monday(), today_in(zone, tx.now))
   check_in_range(employee, monday, today)
   var saved = employee.sheet(db, monday)
@@ -157,6 +166,16 @@ export mutation save(
 
   put_revision(edit db, employee, monday, saved)
   entries
+}
+
+// Whatever is the same from `was` to `now` is also the same from `before` to `after`.
+spec fn changes_no_more(was: Entries, now: Entries, before: Entries, after: Entries) -> Bool {
+  (was.note != now.note or before.note == after.note) and every i, entry in after.days {
+    (was.days[i].worked != now.days[i].worked or before.days[i].worked == entry.worked)
+      and (was.days[i].planned != now.days[i].planned or before.days[i].planned == entry.planned)
+      and (was.days[i].time_off != now.days[i].time_off
+        or before.days[i].time_off == entry.time_off)
+  }
 }
 
 export mutation take_back(edit db: State, edit tx: Tx, seen: Seen<Version>) {

@@ -163,3 +163,15 @@ test "a device that's behind can't wipe out a plan" {
     expect ann.client.send(stale) fails e and e.code == "changed_elsewhere"
   })
 }
+
+test "a save doesn't blank a 0 that was saved already, if its day is ahead again" {
+  play(() => {
+    (_, ann) = starting_in_march(0)
+    wait(24h * 5)
+    ann.save("2027-03-01", "8 8 8 8 8 0")
+    start(["TZ=HST10"])
+    expect ann.save("2027-03-01", "9 8 8 8 8 0") fails e
+      and e.message == "Saturday hasn't come yet, so leave its hours blank."
+    ann.save("2027-03-01", "9 8 8 8 8")
+  })
+}
