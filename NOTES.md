@@ -26,6 +26,7 @@
 - Every week is saved under its Monday, and no accepted week is before its agreement's first week.
 - The first week can't move past a handed-in week. The refusal names the earliest one, which the lead can return first. Drafts and returned weeks don't stop the move, and nor does a week that older data already has before the first week.
 - No week is deleted, and its history is only added to.
+- A save never changes an entry that wasn't changed on that device. Each day's hours, plan and time off are separate entries, and so is the note.
 
 ### The balance
 - Only accepted weeks move the balance. The first week and the opening balance can't be changed while any week is accepted.
@@ -50,7 +51,8 @@
 - A new number of agreed weeks, from 1 to 52, applies at once. New contracted hours apply from a chosen week onward, which has to come after the last accepted one.
 - An agreement's first week is within a year of the day that it's chosen.
 - Time off, such as a holiday or sickness, takes away all or half of what's due that day. Half is rounded in the employee's favor. A day that's taken off against the balance is entered as 0 hours.
-- Time off can be entered as far ahead as a suggestion can run, but hours can't be entered for a day that hasn't come. A 0 for such a day is saved as a blank if nothing is due on it.
+- Time off can be entered as far ahead as a suggestion can run, but hours can't be entered for a day that hasn't come. A 0 for such a day is saved as a blank if nothing is due on it. If that day has hours saved already, as after the clock is set back, they have to be cleared before the week is saved again.
+- Changes that two devices make to different entries are all kept, though Save or Hand in may stop once to show what came in. If they gave one entry different values, the later one shows the other value, and asks which to keep for that entry alone.
 - A week can be handed in once it has begun and every day on which work is due has its hours.
 - Handing in, returning and reopening work in any order. If a week can't be accepted yet, the refusal, its row under "Weeks to review" and its screen all name the earliest week in the way.
 - Once a week's history has 100 lines, as after fifty take-backs, its employee can't take it back. Their lead can still return it.

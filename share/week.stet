@@ -24,6 +24,25 @@ pub data Entries { days: DayEntries = List.filled(7, DayEntry {}), note: Note = 
 
 pub fn Entries.has_plans(self) -> Bool { @days.any(day => day.planned is not none) }
 
+// Entries as a form edits them. It merges two devices' changes field by field only in rows that
+// have a key, and would take a plain list of days for one part.
+pub data KeyedEntries { days: KeyedDays, note: Note }
+pub data KeyedDay { key index: Int, entry: DayEntry }
+
+pub type KeyedDays = List<KeyedDay>
+  where it.size == 7 and it.map(day => day.index) == [0, 1, 2, 3, 4, 5, 6], "A week has seven days."
+
+pub fn Entries.keyed(self) -> KeyedEntries {
+  KeyedEntries {
+    days: List.filled_by(7, index => KeyedDay { index, entry: @days[index] }),
+    note: @note,
+  }
+}
+
+pub fn KeyedEntries.plain(self) -> Entries {
+  Entries { days: @days.map(day => day.entry), note: @note }
+}
+
 // A day's entry beside what was due, in minutes. A whole day of time off sets its plan aside.
 pub data Day { key date: Date, due: Size, worked: Int?, planned: Size? }
 

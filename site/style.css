@@ -33,7 +33,8 @@ tr:has(.day-name[aria-current]) { --row-background: color-mix(in srgb, var(--pri
 .day-balance .crossing { display: flex; color: var(--primary-text) }
 .hours-field { display: flex; flex-wrap: wrap; align-items: center; gap: 0.15rem 0.6rem }
 .hours-field input { width: 5rem; text-align: end; font-variant-numeric: tabular-nums }
-.hours-field .field-error { white-space: normal }
+.days .field-error { white-space: normal }
+.days .field-error button { margin-top: 0.25rem }
 .days .plan { display: block }
 .days select { width: 8rem }
 .days :is(th, td):nth-child(2) { width: 22% }

@@ -7,7 +7,7 @@ import ./account { joined, signed_in }
 import ./agreements
 import ./balances
 import ./main { play }
-import ./office { Colleague, colleague, day, entries_of, full_time, lea_and_ann }
+import ./office { Colleague, colleague, day, entries_of, from_blank, full_time, lea_and_ann }
 import ./people { invited }
 import ./reviews
 import ./weeks
@@ -50,7 +50,7 @@ test "nothing that a teammate or another lead reads or does tells them someone's
     (lea, ann) = lea_and_ann()
     bo = lea.hire("Bo")
     outsiders = [copy bo.client, copy colleague("Max", :lead).client, anonymous()]
-    (monday, change) = (day("2027-02-01"), Edit.of(Entries {}, entries_of("9 off 8 8 8")))
+    (monday, change) = (day("2027-02-01"), from_blank(entries_of("9 off 8 8 8")))
     _ = worlds.secretly(
       owner: ann.client,
       outsiders: outsiders,
@@ -68,7 +68,7 @@ test "nothing that a teammate or another lead reads tells them someone's plans" 
     (lea, ann) = lea_and_ann()
     bo = lea.hire("Bo")
     outsiders = [copy bo.client, copy colleague("Max", :lead).client, anonymous()]
-    (monday, change) = (day("2027-03-01"), Edit.of(Entries {}, entries_of("_ _ _ _ _@0 _@2")))
+    (monday, change) = (day("2027-03-01"), from_blank(entries_of("_ _ _ _ _@0 _@2")))
     _ = worlds.secretly(
       owner: ann.client,
       outsiders: outsiders,
@@ -87,7 +87,7 @@ test "nothing that a teammate or another lead reads tells them someone's plans" 
 // These are the calls that would work for an employee or their lead, once February 1's week had
 // been handed in.
 fn try_each_write(outsider: TestClient, lead: Colleague, employee_id: Str) {
-  (monday, change) = (day("2027-02-01"), Edit.of(Entries {}, entries_of("9 off 8 8 8")))
+  (monday, change) = (day("2027-02-01"), from_blank(entries_of("9 off 8 8 8")))
   schedule = full_time(lead.id).schedule
   seen = Seen.of(weeks.Version { employee_id, monday, revision: 1, schedule })
   agreed = lead.client.send(Server.agreements.show(employee_id)).agreed else panic("it's set up")
@@ -123,7 +123,7 @@ fn set_up_users(name: Str) -> Customer {
   ((clerk, _), lead) = (invited("clerk-{name}", :lead), colleague("lead-{name}", :lead))
   user = lead.hire(name)
   note = Note.of("A note from {name}") else panic("it's short")
-  change = Edit.of(Entries {}, Entries { ..entries_of("9 8 8 8 8"), note })
+  change = from_blank(Entries { ..entries_of("9 8 8 8 8"), note })
   _ = user.client.send(Server.weeks.save(day("2027-02-01"), change, :hand_in))
   _ = user.client.send(Server.balances.show(user.id))
   user.client.send(Server.weeks.take_back(Seen.of(user.week("2027-02-01").version)))

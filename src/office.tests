@@ -6,7 +6,7 @@ import server/scenarios { TestClient }
 import ../share/balance { Ledger }
 import ../share/hours { DayHours, Hours }
 import ../share/terms { OpeningBalance, Schedule, Terms, WeekLimit }
-import ../share/week { DayEntry, Entries }
+import ../share/week { DayEntry, Entries, KeyedEntries }
 import ./agreements { NewAgreement }
 import ./balances
 import ./people { invited }
@@ -44,6 +44,11 @@ pub fn entries_of(text: Str) -> Entries {
   }
 
   entries
+}
+
+// What a form sends if it began with a blank week.
+pub fn from_blank(entries: Entries) -> Edit<KeyedEntries> {
+  Edit.of(Entries {}.keyed(), entries.keyed())
 }
 
 pub fn full_time(
@@ -95,7 +100,7 @@ pub fn Colleague.week(self, date: Str) -> ShownWeek {
 }
 
 pub fn Colleague.save(self, date: Str, hours: Str, intent: Intent = :keep) {
-  change = Edit.of(@week(date).entries, entries_of(hours))
+  change = Edit.of(@week(date).entries.keyed(), entries_of(hours).keyed())
   _ = @client.send(Server.weeks.save(day(date), change, intent))
 }
 

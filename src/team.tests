@@ -163,7 +163,7 @@ test "outsiders don't see a plan, and neither a lead nor an admin can change one
     }
 
     for client in [lea.client, admin] {
-      change = Edit.of(planned, entries_of("_ _ _ _ _@8"))
+      change = Edit.of(planned.keyed(), entries_of("_ _ _ _ _@8").keyed())
       expect client.send(Server.weeks.save(monday, change, :keep)) fails e and e.kind is :forbidden
     }
 

@@ -5,7 +5,7 @@ import server/backend { Now, ServerZone, Tx, User }
 import server/private_rows { Private }
 import ../share/dates { days_after, weekday_name, weeks_after }
 import ../share/terms { Schedule }
-import ../share/week { Day, Entries, days_of }
+import ../share/week { Day, Entries, KeyedEntries, days_of }
 import ./access { Employee }
 import ./account
 import ./sheet { Event, Sheet, Status, Step, long_history }
@@ -109,14 +109,14 @@ export mutation save(
   edit tx: Tx,
   zone: ServerZone,
   date: Date,
-  change: Edit<Entries>,
+  change: Edit<KeyedEntries>,
   intent: Intent,
-) -> Entries {
+) -> KeyedEntries {
   spec before = (old db).saved_sheet((old tx).user_id, date.monday()) else Sheet {}
   claim if succeeds {
     before.is_editable()
       and db.saved_sheet(tx.user_id, date.monday()) is some(after)
-      and after.entries == result
+      and after.entries == result.plain()
       and after.status == (if intent is :hand_in { Status.handed_in } else { before.status })
       and after.is_successor_of(before)
       and after.lines_once_handed_in() == before.lines_once_handed_in()
@@ -127,21 +127,23 @@ export mutation save(
   // No hours are saved for a day that hasn't come, whatever is due on it.
   spec days_gone = epoch_day(today_in(zone, (old tx).now)) - epoch_day(date.monday())
   claim if succeeds {
-    every i, entry in result.days { i <= days_gone or entry.worked is none }
+    every i, entry in result.plain().days { i <= days_gone or entry.worked is none }
   }
 
   // Once a day is over, its plan can only be kept or cleared.
   claim if succeeds {
-    every i, entry in result.days {
+    every i, entry in result.plain().days {
       i >= days_gone or entry.planned is none or entry.planned == before.entries.days[i].planned
     }
   }
 
   // An entry that the device left alone stays as it was saved.
   claim if succeeds {
-    every was: Entries {
-      every now: Entries {
-        if change == Edit.of(was, now) { changes_no_more(was, now, before.entries, result) }
+    every was: KeyedEntries {
+      every now: KeyedEntries {
+        if change == Edit.of(was, now) {
+          changes_no_more(was.plain(), now.plain(), before.entries, result.plain())
+        }
       }
     }
   }
@@ -152,9 +154,9 @@ export mutation save(
   prove saved == before
   if not saved.is_editable() { fail calls.invalid(why_locked(saved.status)) }
 
-  typed = change.over(saved.entries)
+  typed = change.over(saved.entries.keyed()).plain()
   days = days_of(monday, typed, employee.agreement.schedule_for(monday))
-  check_nothing_ahead(days, today)
+  check_nothing_ahead(saved.entries, days, today)
   check_past_plans(saved.entries, typed, monday, today)
   entries = without_hours_ahead(typed, monday, today)
   saved.entries = entries
@@ -165,7 +167,7 @@ export mutation save(
   }
 
   put_revision(edit db, employee, monday, saved)
-  entries
+  entries.keyed()
 }
 
 // Whatever is the same from `was` to `now` is also the same from `before` to `after`.
@@ -219,10 +221,12 @@ pub fn check_in_range(employee: Employee, monday: Date, today: Date) {
   }
 }
 
-// Someone who hands in on Friday may well type 0 for the weekend, so that isn't refused.
-fn check_nothing_ahead(days: [Day], today: Date) {
-  for day in days {
-    if day.date > today and day.worked is some(minutes) and (minutes > 0 or day.due > 0) {
+// Someone who hands in on Friday may well type 0 for the weekend, so that isn't refused. A 0 that's
+// saved already, as in older data, is theirs to clear.
+fn check_nothing_ahead(saved: Entries, days: [Day], today: Date) {
+  for i, day in days {
+    minutes = day.worked else continue
+    if day.date > today and (minutes > 0 or day.due > 0 or saved.days[i].worked is not none) {
       fail calls.invalid("{weekday_name(day.date)} hasn't come yet, so leave its hours blank.")
     }
   }

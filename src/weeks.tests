@@ -1,6 +1,6 @@
 import server/scenarios { kill, start, wait }
 import ./main { play }
-import ./office { colleague, day, entries_of, lea_and_ann, starting_in_march }
+import ./office { colleague, day, entries_of, from_blank, lea_and_ann, starting_in_march }
 
 with scenarios
 
@@ -73,7 +73,7 @@ test "today is the date in the server's time zone" {
 test "there are no weeks outside an agreement, or without one" {
   play(() => {
     (_, ann) = lea_and_ann()
-    change = Edit.of(Entries {}, entries_of("off"))
+    change = from_blank(entries_of("off"))
     for date in ["0000-01-01", "2027-01-31", "2028-03-06", "9999-12-31"] {
       expect ann.client.send(Server.weeks.save(day(date), change, :keep)) fails e
         and e.message.starts_with("That week is")
@@ -88,7 +88,7 @@ test "a device that's behind can't overwrite newer hours" {
   play(() => {
     (_, ann) = lea_and_ann()
     ann.save("2027-02-01", "8 9")
-    stale = Server.weeks.save(day("2027-02-01"), Edit.of(Entries {}, entries_of("7")), :keep)
+    stale = Server.weeks.save(day("2027-02-01"), from_blank(entries_of("7")), :keep)
     expect ann.client.send(stale) fails e and e.code == "changed_elsewhere"
   })
 }
@@ -97,8 +97,7 @@ test "a week is handed in once, even if it's sent again after the server is kill
   play(() => {
     (_, ann) = lea_and_ann()
     same_call = ann.client.with_header("idempotency-key", "k1")
-    handing_in =
-      Server.weeks.save(day("2027-02-01"), Edit.of(Entries {}, entries_of("8 8 8 8 9")), :hand_in)
+    handing_in = Server.weeks.save(day("2027-02-01"), from_blank(entries_of("8 8 8 8 9")), :hand_in)
     _ = same_call.send(handing_in)
     kill()
     start([])
@@ -159,7 +158,7 @@ test "a device that's behind can't wipe out a plan" {
   play(() => {
     (_, ann) = starting_in_march(0)
     ann.save("2027-03-01", "_ _@0")
-    stale = Server.weeks.save(day("2027-03-01"), Edit.of(Entries {}, entries_of("7")), :keep)
+    stale = Server.weeks.save(day("2027-03-01"), from_blank(entries_of("7")), :keep)
     expect ann.client.send(stale) fails e and e.code == "changed_elsewhere"
   })
 }

@@ -20,6 +20,13 @@ mondays = [str(this_week - datetime.timedelta(weeks=n)) for n in range(WEEKS, 0,
 mondays_ahead = [this_week + datetime.timedelta(weeks=n) for n in range(1, 53)]
 
 
+def from_blank(days, note=""):
+    def keyed(entries, note):
+        return {"days": [{"index": i, "entry": it} for i, it in enumerate(entries)], "note": note}
+
+    return {"was": keyed([{}] * 7, ""), "now": keyed(days, note)}
+
+
 class Client:
     def __init__(self):
         self.headers = {"content-type": "application/json", "origin": os.environ["URL"]}
@@ -79,16 +86,14 @@ def check_team():
     for number in range(TEAM_SIZE):
         # Each employee works as many extra minutes a day as their number.
         employee, employee_id = hire(lead, number)
-        entries = {"days": [{"worked": f"8:{number:02}"}] * 5 + [{}] * 2, "note": "é" * 500}
+        change = from_blank([{"worked": f"8:{number:02}"}] * 5 + [{}] * 2, "é" * 500)
         for monday in mondays:
-            change = {"was": {}, "now": entries}
             employee.call("weeks/save", date=monday, change=change, intent="hand_in")
             seen = dict(employee_id=employee_id, monday=monday, revision=1, schedule=SCHEDULE)
             lead.call("reviews/accept", seen=seen)
 
-        plans = {"days": [{"planned": "5:43"}] * 7}
+        change = from_blank([{"planned": "5:43"}] * 7)
         for monday in mondays_ahead:
-            change = {"was": {}, "now": plans}
             employee.call("weeks/save", date=str(monday), change=change, intent="keep")
 
     started = time.monotonic()

@@ -7,13 +7,13 @@ import extra/data_table
 import widgets/toasts
 import ../../share/dates { sunday_of, weekday_name }
 import ../../share/hours { DayHours, Hours, clock }
-import ../../share/week { DayEntry, Entries, TimeOff, days_of }
+import ../../share/week { DayEntry, Entries, KeyedEntries, TimeOff, days_of }
 import ../../src/suggestion { SuggestedDay }
 import ../../src/weeks { ShownWeek }
 import ./day_table { CrossingKey, DayCell, Totals, day_columns, day_rows }
 
 pub view WeekForm(week: ShownWeek) {
-  var draft = Draft.of(week.entries)
+  var draft = Draft.of(week.entries.keyed())
   live monday = week.version.monday
   live typed = readable_part(@draft)
   live rows = day_rows(week, @typed)
@@ -27,9 +27,9 @@ pub view WeekForm(week: ShownWeek) {
 
   fn fill_blank_days() {
     for i, day in days_of(@monday, @typed, week.version.schedule) {
-      is_blank = @draft.days[i].worked.text().is_blank()
+      is_blank = @draft.days[i].entry.worked.text().is_blank()
       if is_blank and day.is_expected() and day.date <= week.today {
-        @draft.days[i].worked.set(DayHours.of(Hours { minutes: day.planned else day.due }))
+        @draft.days[i].entry.worked.set(DayHours.of(Hours { minutes: day.planned else day.due }))
       }
     }
   }
@@ -50,19 +50,19 @@ pub view WeekForm(week: ShownWeek) {
         match field {
           // allow(old-index): the seven days never move.
           "worked" => <HoursField
-            hours={edit @draft.days[row.index].worked}
+            hours={edit @draft.days[row.index].entry.worked}
             date={row.date}
             suggestion={week.suggestions}
           />
           // allow(old-index): the seven days never move.
           "planned" => <PlanField
-            length={edit @draft.days[row.index].planned}
+            length={edit @draft.days[row.index].entry.planned}
             date={row.date}
             is_offered={row.date >= week.today or week.entries.days[row.index].planned is not none}
           />
           // allow(old-index): the seven days never move.
           "time_off" => <TimeOffField
-            time_off={edit @draft.days[row.index].time_off}
+            time_off={edit @draft.days[row.index].entry.time_off}
             date={row.date}
           />
           else => <DayCell row={row} field={field}/>
@@ -120,13 +120,13 @@ view TimeOffField(edit time_off: Draft<TimeOff>, date: Date) {
 }
 
 // The totals follow the typing, and take hours that can't be read yet for a blank.
-fn readable_part(draft: Draft<Entries>) -> Entries {
+fn readable_part(draft: Draft<KeyedEntries>) -> Entries {
   var entries = Entries {}
   for i, day in draft.days {
     entries.days[i] = DayEntry {
-      worked: day.worked.value(),
-      time_off: day.time_off.value() else :no_time_off,
-      planned: day.planned.value(),
+      worked: day.entry.worked.value(),
+      time_off: day.entry.time_off.value() else :no_time_off,
+      planned: day.entry.planned.value(),
     }
   }
 
