@@ -35,6 +35,8 @@ tr:has(.day-name[aria-current]) { --row-background: color-mix(in srgb, var(--pri
 .hours-field input { width: 5rem; text-align: end; font-variant-numeric: tabular-nums }
 .days .field-error { white-space: normal }
 .days .field-error button { margin-top: 0.25rem }
+.their-value { display: none; flex-basis: 100% }
+.field-error:has(button) + .their-value { display: block }
 .days .plan { display: block }
 .days select { width: 8rem }
 .days :is(th, td):nth-child(2) { width: 22% }

@@ -61,6 +61,68 @@ test "she chooses only for the entry that both devices changed, and is shown the
   })
 }
 
+test "she's told that the other device cleared an entry, and shown all of its note" {
+  play(() => {
+    (_, ann) = starting_in_march(0)
+    ann.save("2027-03-01", "8 _@4")
+    (laptop, phone) = open_on_both(ann)
+    long_note = "x".repeat(499) + "!"
+    for (label, mine, theirs) in [
+      ("Hours on Monday", "9", ""),
+      ("Plan for Tuesday", "5", ""),
+      ("Note for your lead", "Mine", long_note[..]),
+    ] {
+      laptop.type(label, mine)
+      phone.type(label, theirs)
+    }
+
+    phone.click("Save")
+    wait(4s)
+    expect laptop.texts(css(".their-value")) == []
+    laptop.click("Save")
+    expect laptop.texts(css(".their-value"))
+      == ["Theirs is blank.", "Theirs is blank.", "Theirs reads: {long_note}"]
+  })
+}
+
+test "handing in keeps the other device's entries, and stops once to show them" {
+  play(() => {
+    (_, ann) = starting_in_march(0)
+    wait(96h)
+    laptop = ann.client.open_tab("/weeks/{ann.id}/2027-03-01")
+    if each(false, true) { laptop.set_network(:offline) }
+    for name in ["Wednesday", "Thursday", "Friday"] { laptop.type("Hours on {name}", "8") }
+    ann.save("2027-03-01", "10 off")
+    wait(4s)
+
+    laptop.set_network(:ok)
+    laptop.click("Hand in")
+    expect laptop.value("Hours on Monday") == "10:00" and questions(laptop) == []
+    laptop.click("Hand in")
+    week = ann.week("2027-03-01")
+    expect week.status is :handed_in and week.entries == entries_of("10 off 8 8 8")
+  })
+}
+
+test "a save that's on its way doesn't undo one that overtakes it" {
+  play(() => {
+    (_, ann) = starting_in_march(0)
+    wait(48h)
+    (laptop, phone) = open_on_both(ann)
+    laptop.type("Hours on Wednesday", "8")
+    laptop.set_network(
+      each(:late_request(5s), :late_reply(5s), :lost_reply(1)),
+      only: "/_calls/weeks/save",
+    )
+    laptop.click("Save")
+    phone.type("Hours on Monday", "10")
+    for _ in 0..2 { phone.click("Save") }
+    wait(20s)
+    laptop.click("Save")
+    expect ann.week("2027-03-01").entries == entries_of("10 _ 8")
+  })
+}
+
 // ## Any entries
 
 type Entry = hours(Int) | plan(Int) | time_off(Int) | note
@@ -150,8 +212,11 @@ test "every change from either device is kept, and she chooses just where they d
     for i, entry in entries {
       (story, question) = (stories[i], entry.question())
       if not story.is_clash() { continue }
-      if story.on_phone is not :blank {
-        expect laptop.has_text(css(question), "“{entry.text(story.on_phone)}”")
+      theirs = entry.text(story.on_phone)
+      if theirs.is_empty() {
+        expect laptop.texts(css("{question} + .their-value")) == ["Theirs is blank."]
+      } else {
+        expect laptop.has_text(css(question), "“{theirs}”")
       }
 
       choice = if story.keeps_mine { "Keep mine" } else { "Use theirs" }

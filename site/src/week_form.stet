@@ -51,14 +51,16 @@ pub view WeekForm(week: ShownWeek) {
           // allow(old-index): the seven days never move.
           "worked" => <HoursField
             hours={edit @draft.days[row.index].entry.worked}
+            saved={week.entries.days[row.index].worked}
             date={row.date}
             suggestion={week.suggestions}
           />
           // allow(old-index): the seven days never move.
           "planned" => <PlanField
             length={edit @draft.days[row.index].entry.planned}
+            saved={week.entries.days[row.index].planned}
             date={row.date}
-            is_offered={row.date >= week.today or week.entries.days[row.index].planned is not none}
+            today={week.today}
           />
           // allow(old-index): the seven days never move.
           "time_off" => <TimeOffField
@@ -80,6 +82,11 @@ pub view WeekForm(week: ShownWeek) {
       }
     </small>
     <label>"Note for your lead" <textarea value={edit @draft.note}></textarea></label>
+    if week.entries.note.is_blank() {
+      <TheirsIsBlank/>
+    } else {
+      <small class="their-value note">"Theirs reads: {week.entries.note}"</small>
+    }
     <footer>
       <button type="button" class="ghost" on.click={fill_blank_days()}>
         if @typed.has_plans() { "Fill blank days" } else { "Fill blank days as due" }
@@ -90,9 +97,10 @@ pub view WeekForm(week: ShownWeek) {
   </form>
 }
 
-view HoursField(edit hours: Draft<DayHours?>, date: Date, suggestion: [SuggestedDay]) {
+view HoursField(edit hours: Draft<DayHours?>, saved: DayHours?, date: Date, suggestion: [SuggestedDay]) {
   <div class="hours-field">
     <input aria-label="Hours on {weekday_name(date)}" autocomplete="off" value={edit @hours}/>
+    if saved is none { <TheirsIsBlank/> }
     if suggestion.first_where(it => it.date == date) is some(day) {
       <small class="suggested muted">"Aim for {clock(day.due + day.change)}"</small>
     }
@@ -100,8 +108,8 @@ view HoursField(edit hours: Draft<DayHours?>, date: Date, suggestion: [Suggested
 }
 
 // A plan that was typed before midnight keeps its field too, or it could never be cleared.
-view PlanField(edit length: Draft<DayHours?>, date: Date, is_offered: Bool) {
-  if is_offered or not @length.text().is_empty() {
+view PlanField(edit length: Draft<DayHours?>, saved: DayHours?, date: Date, today: Date) {
+  if date >= today or saved is not none or not @length.text().is_empty() {
     <div class="hours-field">
       <input
         aria-label="Plan for {weekday_name(date)}"
@@ -109,9 +117,14 @@ view PlanField(edit length: Draft<DayHours?>, date: Date, is_offered: Bool) {
         autocomplete="off"
         value={edit @length}
       />
+      if saved is none { <TheirsIsBlank/> }
     </div>
   }
 }
+
+// When the form asks which value to keep, it leaves out a blank and cuts a long note short. The
+// style sheet shows `.their-value` only under that question.
+view TheirsIsBlank() { <small class="their-value">"Theirs is blank."</small> }
 
 view TimeOffField(edit time_off: Draft<TimeOff>, date: Date) {
   <select aria-label="Time off on {weekday_name(date)}" value={edit @time_off}>
