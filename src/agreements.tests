@@ -1,8 +1,10 @@
-import test_tabs { css }
+import test_tabs { BrowserTab, css }
 import server/backend { fake_user }
 import server/scenarios { wait }
 import ./main { play }
-import ./office { Colleague, colleague, day, full_time, lea_and_ann, schedule_of }
+import ./office {
+  Colleague, colleague, day, full_time, lea_and_ann, schedule_of, starting_in_march,
+}
 import ./reviews
 import ./state { with_hidden_week }
 import ./team
@@ -251,5 +253,27 @@ test "a lead changes the terms and the hours, and then hands someone over" with 
     tab.click("Save terms")
     expect tab.address() == "/team"
     expect agreement_of(max, ann).terms == full_time(max.id, week_limit: 10).terms
+  })
+}
+
+fn contracts(tab: BrowserTab) -> List<Text> {
+  tab.texts(css(".list b, .list span")).chunks(2).map(it => it.join(": "))
+}
+
+test "pressing Change hours again asks for a date, and leaves the contract where it is"
+    with test_tabs {
+  play(() => {
+    (lea, ann) = starting_in_march(0)
+    tab = lea.client.open_tab("/team/{ann.id}/agreement")
+    tab.type("Friday", "4")
+    tab.type("From the week of", "2027-06-07")
+    tab.click("Change hours")
+    for reloads in [false, true] {
+      wait(1s)
+      if reloads { tab.reload() }
+      tab.click("Change hours")
+      expect contracts(tab) == ["From Mar 1, 2027: 40:00 a week", "From Jun 7, 2027: 36:00 a week"]
+      expect tab.is_focused("From the week of") and tab.count(css(".field-error")) == 1
+    }
   })
 }
