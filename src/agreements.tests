@@ -1,6 +1,7 @@
 import test_tabs { BrowserTab, css }
 import server/backend { fake_user }
 import server/scenarios { wait }
+import ../share/dates { weeks_after }
 import ./main { play }
 import ./office {
   Colleague, colleague, day, full_time, lea_and_ann, schedule_of, starting_in_march,
@@ -274,6 +275,62 @@ test "pressing Change hours again asks for a date, and leaves the contract where
       tab.click("Change hours")
       expect contracts(tab) == ["From Mar 1, 2027: 40:00 a week", "From Jun 7, 2027: 36:00 a week"]
       expect tab.is_focused("From the week of") and tab.count(css(".field-error")) == 1
+    }
+  })
+}
+
+type WeeksAhead = Int where 0 <= it <= 20
+type FridayHours = Int where 0 <= it <= 8
+
+type FormStep =
+  | choose_week(WeeksAhead)
+  | set_friday(FridayHours)
+  | press
+  | save_terms
+  | reload
+  | leave_and_return
+
+type FormSteps = List<FormStep> where it.size <= 8
+
+test "contracted hours only change from a week that their lead chose for that change" (
+  steps: FormSteps,
+) with test_tabs {
+  set_time_limit(5m)
+  play(() => {
+    (lea, ann) = starting_in_march(0)
+    tab = lea.client.open_tab("/team/{ann.id}/agreement")
+    var chosen = "", fridays = [(day("2027-03-01"), Text("8:00"))].list()
+    for step in steps + [:set_friday(1), :press, :set_friday(2), :press] {
+      match step {
+        :choose_week(weeks) => {
+          chosen = "{weeks_after(day("2027-03-01"), weeks)}"
+          tab.type("From the week of", chosen)
+        }
+        :set_friday(hours) => tab.type("Friday", "{hours}:00")
+        :press => {
+          if Date.parse(chosen) is some(monday) {
+            fridays.retain(it => it.0 < monday)
+            if fridays.last()?.1 != tab.value("Friday") {
+              fridays.push((monday, tab.value("Friday")))
+            }
+          }
+
+          tab.click("Change hours")
+          chosen = ""
+        }
+        :save_terms => tab.click("Save terms")
+        :reload => tab.reload()
+        :leave_and_return => {
+          tab.click("See the balance")
+          tab.back()
+        }
+      }
+
+      // A date that was typed needn't outlast its screen.
+      wait(1s)
+      if step is :reload | :leave_and_return and tab.value("From the week of") == "" { chosen = "" }
+      expect agreement_of(lea, ann).schedules.map(it => (it.from_week, "{it.schedule[4]}"))
+        == fridays
     }
   })
 }
