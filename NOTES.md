@@ -48,7 +48,7 @@
 - If the server's clock or time zone is set back to before an accepted week, the balance leaves that week out until it begins again.
 - Until there's a crossing, the agreed weeks are counted from the start of the first week.
 - A week can be accepted before it's over. Its free days are only judged once they've ended, or today's once its hours are entered.
-- A new number of agreed weeks, from 1 to 52, applies at once. New contracted hours apply from a chosen week onward, which has to come after the last accepted one.
+- A new number of agreed weeks, from 1 to 52, applies at once. New contracted hours apply from a chosen week onward, which has to come after the last accepted one. That date starts blank, and is blank again after each save. Without one, nothing is saved.
 - An agreement's first week is within a year of the day that it's chosen.
 - Time off, such as a holiday or sickness, takes away all or half of what's due that day. Half is rounded in the employee's favor. A day that's taken off against the balance is entered as 0 hours.
 - Time off can be entered as far ahead as a suggestion can run, but hours can't be entered for a day that hasn't come. A 0 for such a day is saved as a blank if nothing is due on it. If that day has hours saved already, as after the clock is set back, they have to be cleared before the week is saved again.

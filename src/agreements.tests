@@ -246,6 +246,7 @@ test "a lead changes the terms and the hours, and then hands someone over" with 
     tab.type("Weeks to get back to zero", "10")
     tab.click("Save terms")
     tab.type("Friday", "0")
+    tab.type("From the week of", "2027-03-08")
     tab.click("Change hours")
     expect tab.texts(css(".list b")) == ["From Feb 1, 2027", "From Mar 8, 2027"]
     expect tab.texts(css(".list span")) == ["40:00 a week", "32:00 a week"]
@@ -274,7 +275,8 @@ test "pressing Change hours again asks for a date, and leaves the contract where
       if reloads { tab.reload() }
       tab.click("Change hours")
       expect contracts(tab) == ["From Mar 1, 2027: 40:00 a week", "From Jun 7, 2027: 36:00 a week"]
-      expect tab.is_focused("From the week of") and tab.count(css(".field-error")) == 1
+      expect tab.is_focused("From the week of")
+        and tab.texts(css(".field-error")) == ["This is required."]
     }
   })
 }

@@ -5,7 +5,6 @@ import locale
 import router
 import time { Date }
 import widgets/toasts
-import ../../share/dates { weeks_after }
 import ../../share/hours { Hours, clock }
 import ../../share/terms { ScheduleChange, Terms, weekly_minutes }
 import ../../src/agreements { Agreed, NewAgreement }
@@ -31,7 +30,7 @@ view AgreementScreen(id: Text) at "/team/{id}/agreement" in Shell {
   </header>
   if @shown.agreed is some(agreed) {
     <TermsForm id={id} saved={agreed.terms} leads={@leads} is_start_fixed={@shown.is_start_fixed}/>
-    <ScheduleForm id={id} agreed={agreed} today={@shown.today}/>
+    <ScheduleForm id={id} agreed={agreed}/>
   } else {
     <SetUpForm id={id} usual={usual_agreement(@me.user_id, @shown.today)} leads={@leads}/>
   }
@@ -87,7 +86,7 @@ view TermsForm(id: Text, saved: Terms, leads: [Person], is_start_fixed: Bool) {
   </form>
 }
 
-view ScheduleForm(id: Text, agreed: Agreed, today: Date) {
+view ScheduleForm(id: Text, agreed: Agreed) {
   live decision = calls.deciding_on(agreed)
 
   // allow(unchecked-edit): this adds a schedule, and `decision` catches anyone else's change.
@@ -115,7 +114,6 @@ view ScheduleForm(id: Text, agreed: Agreed, today: Date) {
         hint="This replaces any hours that were to start then or later."
         name="from_week"
         type="date"
-        value="{weeks_after(today.monday(), 1)}"
         required
       />
     </div>
