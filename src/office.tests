@@ -100,7 +100,11 @@ pub fn Colleague.week(self, date: Str) -> ShownWeek {
 }
 
 pub fn Colleague.save(self, date: Str, hours: Str, intent: Intent = :keep) {
-  change = Edit.of(@week(date).entries.keyed(), entries_of(hours).keyed())
+  @save_entries(date, entries_of(hours), intent: intent)
+}
+
+pub fn Colleague.save_entries(self, date: Str, entries: Entries, intent: Intent = :keep) {
+  change = Edit.of(@week(date).entries.keyed(), entries.keyed())
   _ = @client.send(Server.weeks.save(day(date), change, intent))
 }
 

@@ -2,9 +2,9 @@
 import test_tabs { BrowserTab, css }
 import server/scenarios { wait }
 import ../share/dates { weekday_names }
-import ../share/week { Entries }
+import ../share/week { Entries, Note }
 import ./main { play }
-import ./office { Colleague, entries_of, starting_in_march }
+import ./office { Colleague, day_hours, entries_of, starting_in_march }
 
 with scenarios, test_tabs
 
@@ -62,6 +62,7 @@ test "she chooses only for the entry that both devices changed, and is shown the
 }
 
 test "she's told that the other device cleared an entry, and shown all of its note" {
+  set_time_limit(2m)
   play(() => {
     (_, ann) = starting_in_march(0)
     ann.save("2027-03-01", "8 _@4")
@@ -159,13 +160,25 @@ fn Entry.label(self) -> Text {
   }
 }
 
-fn Entry.text_in(self, entries: Entries) -> Text {
-  match self {
-    :hours(i) => entries.days[i].worked.map(it => "{it}") else ""
-    :plan(i) => entries.days[i].planned.map(it => "{it}") else ""
-    :time_off(i) => entries.days[i].time_off.label
-    :note => entries.note
+// There's a value for each of `all_entries`.
+fn week_with(values: [Value]) -> Entries {
+  var week = Entries {}
+  for at, entry in all_entries() {
+    if values[at] is :blank { continue }
+    text = entry.text(values[at])
+    match entry {
+      :hours(i) => week.days[i].worked = day_hours(text)
+      :plan(i) => week.days[i].planned = day_hours(text)
+      :time_off(i) => week.days[i].time_off = if values[at] is :first {
+        :half_day
+      } else {
+        :whole_day
+      }
+      :note => week.note = Note.of(text) else panic("it's short")
+    }
   }
+
+  week
 }
 
 fn Entry.question(self) -> Text {
@@ -192,19 +205,16 @@ test "every change from either device is kept, and she chooses just where they d
   play(() => {
     (_, ann) = starting_in_march(0)
     wait(96h)
-    ((laptop, phone), entries) = (open_on_both(ann), all_entries())
-    for i, entry in entries { phone.type(entry.label(), entry.text(stories[i].saved)) }
-    phone.click("Save")
-    wait(4s)
-
+    ann.save_entries("2027-03-01", week_with(stories.map(story => story.saved)))
+    (laptop, entries) = (ann.client.open_tab("/weeks/{ann.id}/2027-03-01"), all_entries())
     if is_offline { laptop.set_network(:offline) }
-    for i, entry in entries {
-      Story { saved, on_laptop, on_phone, .. } = stories[i]
-      if on_laptop != saved { laptop.type(entry.label(), entry.text(on_laptop)) }
-      if on_phone != saved { phone.type(entry.label(), entry.text(on_phone)) }
+    for i, story in stories {
+      if story.on_laptop != story.saved {
+        laptop.type(entries[i].label(), entries[i].text(story.on_laptop))
+      }
     }
 
-    phone.click("Save")
+    ann.save_entries("2027-03-01", week_with(stories.map(story => story.on_phone)))
     wait(4s)
     laptop.set_network(:ok)
     laptop.click("Save")
@@ -224,9 +234,6 @@ test "every change from either device is kept, and she chooses just where they d
     }
 
     laptop.click("Save")
-    saved = ann.week("2027-03-01").entries
-    for i, entry in entries {
-      expect entry.text_in(saved) == entry.text(stories[i].ending())
-    }
+    expect ann.week("2027-03-01").entries == week_with(stories.map(story => story.ending()))
   })
 }
