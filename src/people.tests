@@ -1,8 +1,11 @@
-import test_tabs { open_tab }
-import server/scenarios { TestClient, anonymous, checkpoint }
+import test_tabs { css, open_tab }
+import server/scenarios { TestClient, anonymous, checkpoint, wait }
 import ./account { mailed_code, signed_in }
+import ./agreements
+import ./balances
 import ./main { play }
-import ./office { colleague, lea_and_ann }
+import ./navigation
+import ./office { Colleague, colleague, full_time, lea_and_ann }
 import ./people
 import ./reset
 import ./roles { Role }
@@ -101,5 +104,55 @@ test "a lead can't let a disabled invitee in by deleting them, or by inviting th
     expect not lea.client.open_tab("/people").is_visible("Delete cy@example.com")
     admin.open_tab("/people").click("Delete cy@example.com")
     lea.client.send(inviting)
+  })
+}
+
+fn invite_cy(staff: TestClient, name: Str = "Cy") {
+  staff.send(Server.people.invite(name, "cy@example.com", :employee))
+}
+
+fn names_under_team(lead: Colleague) -> List<Text> {
+  lead.client.open_tab("/team").texts(css(".balances .row-link"))
+}
+
+test "a lead can't invite another team's invitee again, and isn't offered Delete"
+    with scenarios, test_tabs {
+  play(() => {
+    (lea, otto, at_first) = (colleague("Lea", :lead), colleague("Otto", :lead), checkpoint())
+    invite_cy(lea.client)
+    code = mailed_code("Cy", at_first)
+    lea.client.send(Server.agreements.set_up(id_of(lea.client, "Cy"), full_time(lea.id)))
+
+    (ottos, since) = (otto.client.open_tab("/people"), checkpoint())
+    ottos.type("Their name", "Somebody Else")
+    ottos.type("Their email", each("cy@example.com", "CY@Example.com"))
+    ottos.click("Invite")
+    wait(1m)
+    expect names_under_team(lea) == ["Cy"]
+    expect ottos.is_visible("Only their own lead or an admin can invite them again.")
+    expect since.outgoing_calls("MAIL cy@example.com").is_empty()
+    expect not ottos.is_visible("Delete cy@example.com")
+    expect lea.client.open_tab("/people").is_visible("Delete cy@example.com")
+
+    anonymous().send(Server.reset.set_password(code, "a-password"))
+    expect signed_in("Cy").send(Server.balances.mine())?.name == "Cy"
+  })
+}
+
+test "their own lead or an admin invites someone again, and so does any lead before they're set up"
+    with scenarios {
+  play(() => {
+    (lea, otto, at_first) = (colleague("Lea", :lead), colleague("Otto", :lead), checkpoint())
+    invite_cy(lea.client)
+    _ = mailed_code("Cy", at_first)
+    inviter = each("Lea", "admin", "Otto")
+    if inviter != "Otto" {
+      lea.client.send(Server.agreements.set_up(id_of(otto.client, "Cy"), full_time(lea.id)))
+    }
+
+    (staff, since) = (signed_in(inviter), checkpoint())
+    invite_cy(staff, name: "Cyril")
+    anonymous().send(Server.reset.set_password(mailed_code("Cy", since), "a-password"))
+    expect signed_in("Cy").send(Server.navigation.show()).name == "Cyril"
   })
 }
