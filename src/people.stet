@@ -83,6 +83,14 @@ data Invitation { name: UserName, email: Text, role: Role }
 
 Invitation is backend.Change {
   fn save(self, staff: Staff, edit db: State, edit tx: Tx) {
+    // An invitation ends any earlier link, so it's only saved for someone whom no other team has.
+    claim if succeeds {
+      every password_reset.invite(_, _, _, _) returned invitee {
+        (old db).saved_agreement(invitee.id) is not some(agreed)
+          or roles.oversees((old tx).user_id, (old tx).role, invitee.id, agreed.terms.lead_id)
+      }
+    }
+
     if @role is not :employee { roles.check_at_least(staff.role, :admin) }
     member = password_reset.invite(edit tx, @email, members.as_staff(staff), database)
     members.set_role(edit tx, member.id, @role.rank(), members.as_staff(staff), database)

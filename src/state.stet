@@ -64,6 +64,15 @@ pub State is saved_state.Stored {
       only_own_name or tx.role >= Role.lead.rank(),
     )
 
+    named_by_their_lead = names.all_changes(before.names, (id, old_name, _) => {
+      old_name is none
+        or not before.agreements.has(id)
+        or before.party(tx.user_id, tx.role, id) is not :outsider
+    })
+
+    kept_names = tx.keeps_rule("no other team's lead changes someone's name", named_by_their_lead)
+    proved require kept_names
+
     // Any lead can take on someone who has none.
     by_their_lead = agreements.all_changes(before.agreements, (id, old_row, _) => {
       roles.oversees(tx.user_id, tx.role, id, inside(old_row)?.terms.lead_id else tx.user_id)

@@ -39,6 +39,14 @@ test "only a lead can set someone else's name" {
   expect who_may(sample(), db => db.names.put("ann", "Ann")) == "ann lea max admin"
 }
 
+test "no other team's lead changes someone's name" {
+  var before = sample()
+  for id in ["ann", "bo"] { before.names.put(id, "Old") }
+  expect who_may(before, db => db.names.put("ann", "New")) == "ann lea admin"
+  expect who_may(before, db => db.names.remove("ann")) == "ann lea admin"
+  expect who_may(before, db => db.names.put("bo", "New")) == "bo lea max admin"
+}
+
 test "only their lead or an admin writes someone's agreement" {
   expect who_may(sample(), db => put_agreement(edit db, "ann", "max")) == "lea admin"
   expect who_may(sample(), db => put_agreement(edit db, "admin", "max")) == "lea"

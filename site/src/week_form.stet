@@ -97,7 +97,12 @@ pub view WeekForm(week: ShownWeek) {
   </form>
 }
 
-view HoursField(edit hours: Draft<DayHours?>, saved: DayHours?, date: Date, suggestion: [SuggestedDay]) {
+view HoursField(
+  edit hours: Draft<DayHours?>,
+  saved: DayHours?,
+  date: Date,
+  suggestion: [SuggestedDay],
+) {
   <div class="hours-field">
     <input aria-label="Hours on {weekday_name(date)}" autocomplete="off" value={edit @hours}/>
     if saved is none { <TheirsIsBlank/> }
