@@ -10,6 +10,7 @@
 - A **team lead** also sees those of the people they lead, including drafts and plans. They accept, return and reopen those people's weeks, and change their agreements. They can set up an agreement for anyone who has none.
 - Any lead sees every account's name and email address, and can invite an employee.
 - A lead can't lock out another team's employee. Only their own lead or an admin may disable an employee who has an agreement, and any lead may disable one who has none.
+- A lead can't rename another team's employee, or end their link. Only their own lead or an admin may invite again, or delete, an invitee who has an agreement. A refused invitation sends no mail.
 - A lead can't let a disabled person back in. Only an admin may enable anyone, or delete a disabled invitee, which would free their address.
 - An **admin** can do for everyone what a lead does for their team, and gives out the roles.
 - Nobody decides on their own week or writes their own agreement, not even an admin.
@@ -71,5 +72,5 @@
 - The balance's screen opens on the preview whenever there is one, and the hours to aim for on a week's form follow it, so that minutes which were already made up aren't asked for again. The figures and badges at the top and under Team are those of the accepted balance.
 - A balance that isn't zero is "due soon" from seven days before its deadline. It's "out of reach" if it can't touch or cross zero by then while keeping the plans and the limits, and nor can the preview. A balance of zero is "at zero" whatever is planned.
 - "Planned days" under Team lists the plans that count from today through the 27 days after it, by date and then name. It covers everyone under Balances, even someone who has left.
-- People shows Disable and Enable only to those who may use them.
+- People shows Disable, Enable and Delete only to those who may use them.
 - Withdrawing an invitation removes that person's agreement. Anyone whom they were to lead is told that they need a lead. A disabled account keeps its weeks.

@@ -105,14 +105,9 @@ pub fn check_may_set_up(db: State, tx: Tx, employee_id: Str) {
   }
 }
 
-pub fn check_may_remove(db: State, tx: Tx, id: Str) {
-  _ = overseen(db, tx, id) catch _ {
-    fail calls.forbidden("Only their own lead or an admin can remove them.")
-  }
-}
-
-// Any lead may disable someone who has no agreement. Their ranks have to allow it too.
-pub fn may_disable(db: State, user_id: Str, rank: Int, id: Str) -> Bool {
+// Who may disable someone, remove them or invite them again. Any lead may, if they have no
+// agreement. Their ranks have to allow it too.
+pub fn may_manage(db: State, user_id: Str, rank: Int, id: Str) -> Bool {
   not db.agreements.has(id) or (id != user_id and find(db, user_id, rank, id) is not none)
 }
 

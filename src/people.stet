@@ -1,6 +1,6 @@
 // What leads and admins do to other people's accounts. Each can change those of a lower rank, and
 // admins can also demote or disable each other. Nobody can change their own, so an admin is always
-// left. access.stet narrows who may disable, enable or remove someone.
+// left. access.stet narrows who may disable, enable, remove or invite someone again.
 //
 // Nothing here sets a password or an address, since whoever can do that can sign in as anyone, and
 // read what's private to them. People choose their own passwords, by a link that's mailed to them.
@@ -37,7 +37,8 @@ pub data Person {
   is_disabled: Bool,
   can_lead: Bool,
   may_change: Bool,
-  // Whether the caller may disable them, or enable them if they're disabled.
+  // Whether the caller may disable them, or enable them if they're disabled. The same people may
+  // withdraw their invitation.
   may_set_disabled: Bool,
 }
 
@@ -66,7 +67,7 @@ fn Person.new(db: State, staff: Staff, member: members.Member) -> Person {
       and if member.disabled {
         access.may_enable(staff.role)
       } else {
-        access.may_disable(db, staff.id, staff.role, member.id)
+        access.may_manage(db, staff.id, staff.role, member.id)
       },
   }
 }
@@ -93,6 +94,12 @@ Invitation is backend.Change {
 
     if @role is not :employee { roles.check_at_least(staff.role, :admin) }
     member = password_reset.invite(edit tx, @email, members.as_staff(staff), database)
+
+    // Only now is it known whose address that is. Failing takes back the new link and its mail.
+    if not access.may_manage(db, tx.user_id, tx.role, member.id) {
+      fail calls.forbidden("Only their own lead or an admin can invite them again.")
+    }
+
     members.set_role(edit tx, member.id, @role.rank(), members.as_staff(staff), database)
     db.names.put(member.id, @name)
   }
@@ -110,13 +117,14 @@ export mutation withdraw(staff: Staff, edit db: State, edit tx: Tx, id: Text) {
   }
 
   members.withdraw_invitation(edit tx, id, members.as_staff(staff), database)
+  if not access.may_manage(db, tx.user_id, tx.role, id) {
+    fail calls.forbidden("Only their own lead or an admin can remove them.")
+  }
+
   db.names.remove(id)
 
   // Their hours may have been set up already, but they've never signed in to hand in a week.
-  if db.agreements.has(id) and not db.has_accepted_week(id) {
-    access.check_may_remove(db, tx, id)
-    db.agreements.remove(id)
-  }
+  if db.agreements.has(id) and not db.has_accepted_week(id) { db.agreements.remove(id) }
 }
 
 export mutation set_role(staff: Staff, edit _db: State, edit tx: Tx, id: Text, role: Role) {
@@ -140,7 +148,7 @@ export mutation set_disabled(
   }
 
   if is_disabled {
-    if not access.may_disable(db, tx.user_id, tx.role, id) {
+    if not access.may_manage(db, tx.user_id, tx.role, id) {
       fail calls.forbidden("Only their own lead or an admin can disable them.")
     }
 

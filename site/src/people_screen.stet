@@ -81,7 +81,7 @@ view PersonRow(person: Person, is_admin: Bool) {
           {verb}
         </button>
       }
-      if person.is_invited and (not person.is_disabled or person.may_set_disabled) {
+      if person.is_invited and person.may_set_disabled {
         <button
           class="ghost small"
           aria-label="Delete {person.email}"
