@@ -4,7 +4,7 @@ import ../share/balance { Ledger, Movement, ledger }
 import ../share/dates { monday_of, weeks_after }
 import ../share/hours { DayHours }
 import ../share/terms { Agreement, Schedule, Terms, weekly_minutes }
-import ../share/week { Day, DayEntry, days_of }
+import ../share/week { Day, DayEntry, Entries, days_of }
 import ./sheet { Sheet, Status }
 import ./suggestion { Workday, are_in_order }
 

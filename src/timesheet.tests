@@ -136,3 +136,23 @@ test "no plan moves a ledger" (plans: [DayHours?; 14], first: Status, second: St
 
   expect accepted(planned) == accepted(plain) and preview(planned) == preview(plain)
 }
+
+type FewHours = Int where 7 <= it <= 9
+type Opening = Int where -2 <= it <= 2
+type DaysIn = Int where 0 <= it <= 15
+
+// A workday is either worked or taken off, so five of them make a week that's ready.
+test "handing in a draft unchanged doesn't change the preview" (
+  opening: Opening,
+  workdays: [FewHours?; 5],
+  days_in: DaysIn,
+  next: Status,
+) {
+  hours = workdays.map(it => it.map(n => "{n}") else "off").join(" ")
+  var before = timesheet_on("2027-02-01", [(:draft, hours), (next, "9")])
+  before.agreement.terms = full_time("lea", opening: opening * 60).terms
+  before.today = before.today.plus_days(days_in) else panic("it's near")
+  var after = copy before
+  after.sheets[day("2027-02-01")] = Sheet { entries: entries_of(hours), status: :handed_in }
+  expect preview(after) == preview(before)
+}

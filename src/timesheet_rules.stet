@@ -163,6 +163,44 @@ spec fn differ_only_in_plans(one: Sheet, other: Sheet) -> Bool {
     }
 }
 
+// A week that has begun is ready to hand in once every day on which work is due has its hours.
+pub spec fn is_complete(entries: Entries, schedule: Schedule) -> Bool {
+  every i, entry in entries.days {
+    entry.worked is not none or minutes_due(entry, schedule[i]) == 0
+  }
+}
+
+spec fn Timesheet.is_ready(self, monday: Date) -> Bool {
+  is_complete(@sheets.get(monday)?.entries else Entries {}, @agreement.schedule_for(monday))
+}
+
+// Handing in a draft unchanged leaves the same balance, crossings and deadline right for the
+// preview.
+pub proof fn handing_in_keeps_preview(
+  before: Timesheet,
+  after: Timesheet,
+  monday: Date,
+  found: Ledger,
+) {
+  spec draft = before.sheets.get(monday) else Sheet {}
+
+  require before.agreement == after.agreement and before.today == after.today
+  require draft.status is :draft and before.is_ready(monday)
+  require after.sheets.get(monday) is some(saved)
+    and saved.status is :handed_in
+    and saved.entries == draft.entries
+  require every other: Date {
+    other == monday or after.sheets.get(other) == before.sheets.get(other)
+  }
+
+  claim before.has_ledger(:preview, found) == after.has_ledger(:preview, found)
+
+  prove every date: Date {
+    before.judges(:preview, date) == after.judges(:preview, date)
+      and before.extra_on(date) == after.extra_on(date)
+  }
+}
+
 // ## The remaining workdays
 
 // They run to the end of the 52nd week after this one, or after a first week that's still to come.

@@ -12,7 +12,7 @@ import ./sheet { Event, Sheet, Status, Step, long_history }
 import ./standing
 import ./state { State }
 import ./suggestion { SuggestedDay }
-import ./timesheet { Timesheet, accepted_ledger, last_open_week }
+import ./timesheet { Timesheet, accepted_ledger, is_complete, last_open_week }
 import ./today { today_in }
 
 // Names a week as it stood at one time. The hours and the contract can't change without it.
@@ -135,6 +135,12 @@ export mutation save(
     every i, entry in result.plain().days {
       i >= days_gone or entry.planned is none or entry.planned == before.entries.days[i].planned
     }
+  }
+
+  // Only a week that's ready can be handed in, which `handing_in_keeps_preview` relies on.
+  claim if succeeds and intent is :hand_in {
+    (old db).saved_agreement((old tx).user_id) is some(agreed)
+      and is_complete(result.plain(), agreed.schedule_for(date.monday()))
   }
 
   // An entry that the device left alone stays as it was saved.
