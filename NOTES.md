@@ -36,6 +36,7 @@
 - The deadline is the agreed number of weeks after the last crossing. A crossing on that day is in time.
 - A missed deadline is only flagged, and forfeits nothing. The employee and their lead see that it's overdue, until a crossing moves it.
 - A plan never moves a balance, a crossing or a deadline, even in the preview.
+- Handing in a draft unchanged never changes the preview's balance, crossings or deadline.
 
 ### The suggestion
 - The suggested minutes, with the plans among them, add up exactly to the balance being cleared.
@@ -68,7 +69,7 @@
 - The suggestion ends on the last day, from today to the deadline, by which it can come to exactly zero. If there's none, it runs to the end of the first week by which it can, up to the 52nd week after this one, or after a first week that's still to come. Later plans play no part in it, and are listed below its calendar.
 - A day that's left as it's due stays in the calendar, and has no hours to aim for unless it's planned.
 - The advice gives the plans' total, and what to do on other days. If only some of those change, it counts just them, as in "5 minutes less on 3 of the next 10 workdays". It names the first of the suggestion's days that touches or crosses zero, and warns only if that's after the deadline. A balance of zero gets a suggestion too, when any plan counts.
-- The preview counts every entered hour from the first week on, except in returned weeks.
+- The preview counts every entered hour from the first week on, except in returned weeks. It judges the days of a draft that's ready to hand in just as if it were handed in, though its plans still count. In any other draft, it only judges the days that have hours.
 - The balance's screen opens on the preview whenever there is one, and the hours to aim for on a week's form follow it, so that minutes which were already made up aren't asked for again. The figures and badges at the top and under Team are those of the accepted balance.
 - A balance that isn't zero is "due soon" from seven days before its deadline. It's "out of reach" if it can't touch or cross zero by then while keeping the plans and the limits, and nor can the preview. A balance of zero is "at zero" whatever is planned.
 - "Planned days" under Team lists the plans that count from today through the 27 days after it, by date and then name. It covers everyone under Balances, even someone who has left.

@@ -343,7 +343,8 @@ test "a long history is charted from three months back, unless all of it is aske
 
     tab = ann.client.open_tab("/")
     expect tab.texts(css(".date"))[0] == "Nov 30"
-    expect drawn(tab, ".above polyline", "points").starts_with("0,-60 83,-60 84,60")
+    level = List.filled_by(84, i => "{i},-60").join(" ")
+    expect drawn(tab, ".above polyline", "points").starts_with("{level} 84,60")
     tab.click("All")
     expect tab.texts(css(".date"))[0] == "Jun 1"
   })

@@ -123,12 +123,12 @@ fn figures_in(ledger: Ledger) -> Figures {
   }
 }
 
-// A draft only counts for the days that have hours.
+// A draft here is either blank or ready to hand in, and then counts as if it had been.
 fn Office.figures(self, counted: [Status]) -> Figures {
   var balance = 0, crossed_on = 0  // That's a day of February.
   for i, week in @model {
-    if not counted.has(week.status) { continue }
-    for weekday in 0..if week.status is :draft { week.worked.size } else { 7 } {
+    if not counted.has(week.status) or week.worked.is_empty() { continue }
+    for weekday in 0..7 {
       before = balance
       if weekday < week.worked.size { balance += week.worked[weekday] * 60 }
       if weekday < 5 { balance -= week.due * 60 }

@@ -17,6 +17,9 @@ pub data Week { monday: Date, status: Status, days: List<Day> }
 
 pub fn Week.difference(self) -> Int { @days.sum(day => day.difference()) }
 
+// Whether every day on which work is due has its hours.
+fn Week.is_ready(self) -> Bool { @days.all(day => not day.is_open()) }
+
 fn Timesheet.week(self, monday: Date) -> Week {
   claim result.monday == monday
   claim if weekday_of(monday) == 1 { @has_week(result) }
@@ -168,16 +171,18 @@ spec fn judged(days: [Day], today: Date) -> [Day] {
   days.filter(day => is_judged(day.date, day.worked, day.due, today))
 }
 
-spec fn counted(basis: Basis, status: Status, days: [Day]) -> [Day] {
-  match (basis, status) {
+// `days` are some of the week's.
+spec fn counted(basis: Basis, week: Week, days: [Day]) -> [Day] {
+  match (basis, week.status) {
     (_, :accepted) | (:preview, :handed_in) => days
+    (:preview, :draft) if week.is_ready() => days
     (:preview, :draft) => days.filter(day => day.worked is not none)
     else => []
   }
 }
 
 spec fn judged_days(basis: Basis, weeks: [Week], today: Date) -> [Day] {
-  weeks.flat_map(week => judged(counted(basis, week.status, week.days), today))
+  weeks.flat_map(week => judged(counted(basis, week, week.days), today))
 }
 
 // The ledger has just these days, in this order, and each moves it by its extra minutes.
@@ -207,6 +212,7 @@ pub fn Timesheet.preview_ledger(self) -> Ledger {
 
     match week.status {
       :accepted | :handed_in => add_movements(edit movements, week.days, @today)
+      :draft if week.is_ready() => add_movements(edit movements, week.days, @today)
       :draft =>
         add_movements(edit movements, week.days.filter(day => day.worked is not none), @today)
       :returned => {}

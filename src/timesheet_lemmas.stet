@@ -54,20 +54,33 @@ proof fn judges_day(timesheet: Timesheet, basis: Basis, earlier: [Day], day: Day
   }
 }
 
+// What the code finds in a week's days is what the rules find in its saved entries.
+proof fn reads_week(timesheet: Timesheet, week: Week) {
+  require timesheet.has_week(week) and weekday_of(week.monday) == 1
+  claim if week.status is :draft { week.is_ready() == timesheet.is_ready(week.monday) }
+
+  prove every i in 0..7 {
+    week.days[i].date.monday() == week.monday and weekday_of(week.days[i].date) == i + 1
+  }
+
+  prove timesheet.status_on(week.days[0].date) == week.status
+}
+
 proof fn judges_week(timesheet: Timesheet, basis: Basis, earlier: [Day], week: Week, count: Int) {
   require 0 <= count <= 7 and timesheet.has_week(week) and weekday_of(week.monday) == 1
   require timesheet.agreement.terms.first_week <= week.monday <= timesheet.today
   require timesheet.has_judged(basis, earlier, epoch_day(week.monday))
 
   spec end = epoch_day(week.monday) + count
-  spec days = counted(basis, week.status, week.days[..count])
+  spec days = counted(basis, week, week.days[..count])
   claim timesheet.has_judged(basis, earlier + judged(days, timesheet.today), end)
 
   if count == 0 { return }
   judges_week(timesheet, basis, earlier, week, count - 1)
   day = week.days[count - 1]
   prove day.date.monday() == week.monday
-  days_before = counted(basis, week.status, week.days[..count - 1])
+  reads_week(timesheet, week)
+  days_before = counted(basis, week, week.days[..count - 1])
   judges_day(timesheet, basis, earlier + judged(days_before, timesheet.today), day)
 }
 

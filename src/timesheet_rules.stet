@@ -124,7 +124,7 @@ spec fn Timesheet.judges(self, basis: Basis, date: Date) -> Bool {
   is_counted = match @status_on(date) {
     :accepted => true
     :handed_in => basis is :preview
-    :draft => basis is :preview and @entry_on(date).worked is not none
+    :draft => basis is :preview and (@is_ready(date.monday()) or @entry_on(date).worked is not none)
     :returned => false
   }
 
