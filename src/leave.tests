@@ -1,0 +1,115 @@
+// Weeks with no contracted hours. Ann's first week is March 1, and she's then away until April 4.
+import test_tabs { BrowserTab, css }
+import server/scenarios { wait }
+import ./agreements { set_schedule }
+import ./main { play }
+import ./office { Colleague, rows_of, starting_in_march }
+
+with scenarios, test_tabs
+
+// This ends on March 22, with her first week handed in.
+fn two_weeks_into_leave(opening_hours: Int) -> (Colleague, Colleague) {
+  (lea, ann) = starting_in_march(opening_hours)
+  set_schedule(lea, ann, "2027-03-08", "0 0 0 0 0 0 0")
+  set_schedule(lea, ann, "2027-04-05", "8 8 8 8 8 0 0")
+  wait(96h)
+  ann.hand_in("2027-03-01", "8 8 8 8 8")
+  wait(24h * 17)
+  (lea, ann)
+}
+
+fn figures(tab: BrowserTab) -> Text { tab.texts(css("h1 .badge, .figures dd")).join(" | ") }
+
+fn notices(tab: BrowserTab) -> List<Text> { tab.texts(css(".notices p")) }
+
+fn under_team(lead: Colleague) -> List<Text> {
+  tab = lead.client.open_tab("/team")
+  rows = rows_of(tab, 7, ".balances")
+  tab.close()
+  rows
+}
+
+test "a balance of zero keeps moving its deadline through weeks of leave" {
+  play(() => {
+    (lea, ann) = two_weeks_into_leave(0)
+    lea.accept(ann, "2027-03-01")
+    expect under_team(lea) == ["Ann | At zero | 0:00 | Mar 21, 2027 | Apr 4, 2027 | – | Lea"]
+    tab = ann.client.open_tab("/")
+    expect figures(tab) == "At zero | 0:00 | Up to date | Mar 21 | Yesterday | Apr 4 | In 13 days"
+    expect notices(tab) == []
+    expect tab.texts(css(".weeks .badge")) == ["On leave", "On leave", "On leave", "Accepted"]
+    tab.close()
+
+    wait(24h * 14)
+    expect figures(ann.client.open_tab("/"))
+      == "At zero | 0:00 | Up to date | Apr 4 | Yesterday | Apr 18 | In 13 days"
+  })
+}
+
+test "a week with hours entered is owed, and isn't judged, though it has no contracted hours" {
+  play(() => {
+    (lea, ann) = two_weeks_into_leave(0)
+    lea.accept(ann, "2027-03-01")
+    ann.save("2027-03-15", each("3", "0"))
+    tab = ann.client.open_tab("/")
+    expect figures(tab)
+      == "At zero | 0:00 | 1 past week not accepted yet | Mar 14 | 8 days ago | Mar 28 | In 6 days"
+    expect notices(tab).last() == "The week of Mar 15 hasn't been handed in."
+    expect tab.texts(css(".weeks .badge")) == ["On leave", "Not handed in", "On leave", "Accepted"]
+    expect under_team(lea) == ["Ann | At zero | 0:00 | Mar 14, 2027 | Mar 28, 2027 | 1 week | Lea"]
+  })
+}
+
+test "any other balance keeps its deadline through weeks of leave" {
+  play(() => {
+    (lea, ann) = two_weeks_into_leave(1)
+    lea.accept(ann, "2027-03-01")
+    expect under_team(lea) == ["Ann | Overdue | +1:00 | None yet | Mar 14, 2027 | – | Lea"]
+    expect notices(ann.client.open_tab("/"))
+      == ["The balance had to reach zero by Mar 14, 2027, and no accepted week shows that it did."]
+  })
+}
+
+test "weeks of leave aren't judged until the week in their way is accepted" {
+  play(() => {
+    (lea, ann) = two_weeks_into_leave(0)
+    tab = ann.client.open_tab("/")
+    expect figures(tab).starts_with("Overdue | 0:00 | 1 past week not accepted yet | None yet")
+    expect notices(tab)[1..]
+      == ["If the hours entered so far are accepted, the deadline will move to Apr 4, 2027."]
+    lea.accept(ann, "2027-03-01")
+    wait(4s)
+    expect figures(tab) == "At zero | 0:00 | Up to date | Mar 21 | Yesterday | Apr 4 | In 13 days"
+  })
+}
+
+test "a week of leave says so on its own screen, and can still be edited and handed in" {
+  play(() => {
+    (lea, ann) = two_weeks_into_leave(0)
+    lea.accept(ann, "2027-03-01")
+    for viewer in [lea, ann] {
+      ahead = viewer.client.open_tab("/weeks/{ann.id}/2027-03-29")
+      expect ahead.texts(css("h1 .badge")) == ["On leave"]
+      expect not ahead.has_text(css(".stats"), "not accepted yet")
+      ahead.close()
+    }
+
+    tab = ann.client.open_tab("/weeks/{ann.id}/2027-03-08")
+    tab.type("Note for your lead", "Away")
+    tab.click("Save")
+    expect tab.texts(css("h1 .badge")) == ["On leave"]
+    tab.click("Hand in")
+    expect tab.texts(css("h1 .badge")) == ["Handed in"]
+    lea.accept(ann, "2027-03-08")
+  })
+}
+
+test "no notice asks for the hours of a day that was planned in a week of leave" {
+  play(() => {
+    (lea, ann) = starting_in_march(0)
+    ann.save("2027-03-01", "_ _@4")
+    set_schedule(lea, ann, "2027-03-01", "0 0 0 0 0 0 0")
+    wait(24h * 7)
+    expect notices(ann.client.open_tab("/")) == []
+  })
+}
