@@ -27,12 +27,14 @@ data Worked { monday: Length, other_days: Length, saturday: FreeDay? }
 type Action =
   | save(Monday, Worked)
   | hand_in(Monday, Worked)
+  | hand_in_blank(Monday)
   | hand_in_and_accept_up_to(Monday, Worked)
   | take_back(Monday)
   | accept(Monday)
   | send_back(Monday)
   | reopen(Monday)
   | contract(Monday, Length)
+  | leave(Monday)
   | restart
 
 type Actions = List<Action> where it.size <= 12
@@ -41,6 +43,8 @@ type Actions = List<Action> where it.size <= 12
 data PlainWeek { status: Status = :draft, worked: List<Int> = [], due: Int = 8 }
 
 fn PlainWeek.minutes(self) -> Int { (@worked.sum() - @due * min(@worked.size, 5)) * 60 }
+
+fn PlainWeek.is_on_leave(self) -> Bool { @status is :draft and @due == 0 and @worked.is_empty() }
 
 data Office { lea: Colleague, ann: Colleague, model: List<PlainWeek> }
 
@@ -59,6 +63,18 @@ fn Office.enter(edit self, monday: Monday, worked: Worked, intent: weeks.Intent)
   if intent is :hand_in { week.status = :handed_in }
 }
 
+fn Office.hand_in_blank(edit self, monday: Monday) {
+  edit week = @model[Int(monday)]
+  if week.status is :handed_in | :accepted or week.due > 0 {
+    expect @ann.hand_in(monday.text, "_") fails e and e.kind is :invalid
+    return
+  }
+
+  @ann.hand_in(monday.text, "_")
+  week.worked = []
+  week.status = :handed_in
+}
+
 fn Office.move(edit self, monday: Monday, from: Status, to: Status) {
   seen = Seen.of(@ann.week(monday.text).version)
   reply = match (from, to) {
@@ -68,19 +84,21 @@ fn Office.move(edit self, monday: Monday, from: Status, to: Status) {
     else => @lea.client.post_call(Server.reviews.send_back(seen, "No."))
   }
 
-  is_held_up = to is :accepted and @in_the_way(monday) is not none
+  lacks_hours = @model[Int(monday)].worked.is_empty() and @model[Int(monday)].due > 0
+  is_held_up = to is :accepted and (lacks_hours or @in_the_way(monday) is not none)
   is_allowed = @model[Int(monday)].status == from and not is_held_up
   expect reply.status() == if is_allowed { 200 } else { 400 }
   if is_allowed { @model[Int(monday)].status = to }
 }
 
-// Every week here has contracted hours.
 fn Office.in_the_way(self, monday: Monday) -> Date? {
-  at = try @model[..Int(monday)].find_where(week => week.status is not :accepted)
+  at = try @model[..Int(monday)].find_where(
+    week => week.status is not :accepted and (week.status is not :draft or week.due > 0)
+  )
   day(Monday.all[at].text)
 }
 
-fn Office.change_contract(edit self, monday: Monday, due: Length) {
+fn Office.change_contract(edit self, monday: Monday, due: Int) {
   schedule = "{due} ".repeat(5) + "0 0"
   if @model[Int(monday)..].any(week => week.status is :accepted) {
     expect set_schedule(@lea, @ann, monday.text, schedule) fails e and e.kind is :invalid
@@ -88,6 +106,7 @@ fn Office.change_contract(edit self, monday: Monday, due: Length) {
   }
 
   set_schedule(@lea, @ann, monday.text, schedule)
+  if due == 0 { set_schedule(@lea, @ann, "2027-02-22", "8 8 8 8 8 0 0") }
   for i in Int(monday)..@model.size { @model[i].due = due }
 }
 
@@ -95,6 +114,7 @@ fn Office.act(edit self, action: Action) {
   match action {
     :save(monday, worked) => @enter(monday, worked, :keep)
     :hand_in(monday, worked) => @enter(monday, worked, :hand_in)
+    :hand_in_blank(monday) => @hand_in_blank(monday)
     :hand_in_and_accept_up_to(last, worked) => {
       for monday in Monday.all[..Int(last) + 1] {
         @enter(monday, worked, :hand_in)
@@ -106,6 +126,7 @@ fn Office.act(edit self, action: Action) {
     :send_back(monday) => @move(monday, :handed_in, :returned)
     :reopen(monday) => @move(monday, :accepted, :returned)
     :contract(monday, due) => @change_contract(monday, due)
+    :leave(monday) => @change_contract(monday, 0)
     :restart => {
       kill()
       start([])
@@ -127,11 +148,13 @@ fn figures_in(ledger: Ledger) -> Figures {
 fn Office.figures(self, counted: [Status]) -> Figures {
   var balance = 0, crossed_on = 0  // That's a day of February.
   for i, week in @model {
-    if not counted.has(week.status) or week.worked.is_empty() { continue }
+    is_unready = week.status is :draft and week.worked.is_empty() and week.due > 0
+    is_clear_leave = week.is_on_leave() and @in_the_way(Monday.all[i]) is none
+    if (is_unready or not counted.has(week.status)) and not is_clear_leave { continue }
     for weekday in 0..7 {
       before = balance
       if weekday < week.worked.size { balance += week.worked[weekday] * 60 }
-      if weekday < 5 { balance -= week.due * 60 }
+      if weekday < min(5, week.worked.size) { balance -= week.due * 60 }
       if balance == 0 or before * balance < 0 { crossed_on = 7 * i + weekday + 1 }
     }
   }
@@ -154,14 +177,15 @@ fn Office.compare(self) {
   third = @ann.week(Monday.third.text)
   earlier = @model[..2].filter(week => week.status is :accepted)
   expect third.balance_before == earlier.sum(week => week.minutes())
-  expect third.unaccepted_before == 2 - earlier.size
+  expect third.unaccepted_before == 2 - earlier.size - @model[..2].count(week => week.is_on_leave())
   expect third.in_the_way == @in_the_way(:third)
 
   led = @lea.client.send(Server.team.show())
   waiting = @model.count(week => week.status is :handed_in)
   team.TeamMember { balance, last_crossing, deadline, .. } = led.members[0]
   expect Figures { balance, last_crossing, deadline } == @figures([:accepted])
-  expect led.members[0].weeks_behind == 1 + @model.count(week => week.status is :draft | :returned)
+  expect led.members[0].weeks_behind
+    == 1 + @model.count(week => week.status is :draft | :returned and not week.is_on_leave())
   expect led.waiting.size == waiting
   expect led.waiting.map(it => it.in_the_way)
     == Monday.all.filter(it => @model[Int(it)].status is :handed_in).map(it => @in_the_way(it))

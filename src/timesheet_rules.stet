@@ -60,9 +60,48 @@ spec fn Timesheet.has_weeks(self, weeks: [Week], first: Date, last: Date) -> Boo
 pub spec fn Timesheet.holds_up_later_weeks(self, date: Date) -> Bool {
   (first_week, status) = (@agreement.terms.first_week, @sheets.get(date)?.status else :draft)
   begins_a_week = date >= first_week and weekday_of(date) == weekday_of(first_week)
-  has_contracted_hours = @agreement.schedule_for(date).any(day => day.minutes > 0)
   begins_a_week
-    and (status is :handed_in | :returned or (status is :draft and has_contracted_hours))
+    and (status is :handed_in | :returned or (status is :draft and @has_contracted_hours(date)))
+}
+
+spec fn Timesheet.has_contracted_hours(self, monday: Date) -> Bool {
+  @agreement.schedule_for(monday).any(day => day.minutes > 0)
+}
+
+spec fn Timesheet.has_none_in_the_way(self, monday: Date) -> Bool {
+  every date: Date { date >= monday or not @holds_up_later_weeks(date) }
+}
+
+// ## Leave
+
+spec fn Timesheet.is_on_leave(self, monday: Date) -> Bool {
+  saved = @sheets.get(monday) else Sheet {}
+  saved.status is :draft
+    and not @has_contracted_hours(monday)
+    and every entry in saved.entries.days { entry.worked is none }
+}
+
+// Someone at zero who was on leave yesterday, with nothing left to accept before it, isn't overdue.
+pub proof fn leave_at_zero_is_in_time(timesheet: Timesheet, yesterday: Date, found: Ledger) {
+  require timesheet.has_ledger(:accepted, found) and found.balance == 0
+  require epoch_day(yesterday) + 1 == epoch_day(timesheet.today)
+  require yesterday.monday() >= timesheet.agreement.terms.first_week
+  require timesheet.is_on_leave(yesterday.monday()) and timesheet.has_none_in_the_way(yesterday.monday())
+
+  claim found.deadline >= timesheet.today
+}
+
+// A week that isn't accepted never moves the balance. It only puts off a deadline if it has no
+// contracted hours, and the balance is zero.
+pub proof fn unaccepted_weeks_earn_nothing(timesheet: Timesheet, found: Ledger) {
+  require timesheet.has_ledger(:accepted, found)
+
+  claim every i, day in found.days {
+    timesheet.status_on(day.date) is :accepted
+      or (day.balance == found.start_of(i)
+        and day.is_crossing == (day.balance == 0)
+        and not timesheet.has_contracted_hours(day.date.monday()))
+  }
 }
 
 // ## The balance
