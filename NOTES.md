@@ -32,7 +32,8 @@
 ### The balance
 - Only accepted weeks move the balance. The first week and the opening balance can't be changed while any week is accepted.
 - A crossing is judged at the end of each day: the balance is then exactly zero, or on the other side of zero from the day before.
-- Only the days of accepted weeks can be crossings, so handing in nothing doesn't put off a deadline.
+- Only the days of accepted weeks can be crossings, with one exception for weeks of leave. So a week with contracted hours never puts off a deadline until it's accepted.
+- A week of leave is a draft with no contracted hours and no hours entered. While no earlier week is in its way, each of its days that's over is judged as in an accepted week. So a balance of zero keeps moving its deadline, and any other keeps the one it has.
 - The deadline is the agreed number of weeks after the last crossing. A crossing on that day is in time.
 - A missed deadline is only flagged, and forfeits nothing. The employee and their lead see that it's overdue, until a crossing moves it.
 - A plan never moves a balance, a crossing or a deadline, even in the preview.
@@ -56,13 +57,14 @@
 - Time off can be entered as far ahead as a suggestion can run, but hours can't be entered for a day that hasn't come. A 0 for such a day is saved as a blank if nothing is due on it. If that day has hours saved already, as after the clock is set back, they have to be cleared before the week is saved again.
 - Changes that two devices make to different entries are all kept, though Save or Hand in may stop once to show what came in. If they gave one entry different values, the later one shows the other value, and asks which to keep for that entry alone.
 - A week can be handed in once it has begun and every day on which work is due has its hours.
+- A week of leave isn't owed. No notice asks for it, no count of weeks not handed in or not accepted includes it, and its status reads "On leave". It can still be edited and handed in, and once it's handed in it waits like any other. A 0 counts as hours entered, but time off, a plan or a note doesn't.
 - Handing in, returning and reopening work in any order. If a week can't be accepted yet, the refusal, its row under "Weeks to review" and its screen all name the earliest week in the way.
 - Once a week's history has 100 lines, as after fifty take-backs, its employee can't take it back. Their lead can still return it.
 - Returning or reopening a week takes a reason. A reopened week goes back to its employee, and leaves the balance.
 - An employee can plan any day from today on as 0:00 to 24:00, even a free one, as far ahead as time off goes. It needs no approval. They can change or clear a plan while they can edit its week, but once its day is over they can only clear it.
 - A plan counts if its day is today or later, has no hours entered, isn't a whole day of time off, and is in a week of the agreement that isn't handed in or accepted. It comes to its length minus what's now due. A plan that doesn't count is kept, and shown with its week. If the first week moves back, a plan that's then too far ahead to enter doesn't count until its week opens again.
 - "Fill blank days" types the planned length on a day that has come, except on a whole day of time off, and otherwise what's due. The button only says "as due" in a week with no plans. A plan doesn't stand in for hours when a week is handed in.
-- If a planned day is over and still needs its hours, in a week that can be edited, the balance's screen names the earliest such day and links to its week. A planned free day needs its hours too, unless it was planned as 0:00, though its week can be handed in without them.
+- If a planned day is over and still needs its hours, in a week that can be edited and isn't one of leave, the balance's screen names the earliest such day and links to its week. A planned free day needs its hours too, unless it was planned as 0:00, though its week can be handed in without them.
 - A remaining workday is one from today on that has no hours entered, and has work due or a plan that counts, in a week that isn't handed in or accepted. The balance, plus the plans up to the suggestion's end, is spread over those with no plan. So a surplus can call for longer days.
 - It's spread in steps of five minutes, as evenly as they go, and earlier days get the extra steps. It's the change from what's due that's round, so 15 minutes less than 7:42 is 7:27. A day with no room for another step within its limit gets no more steps, and the others share the rest.
 - Odd minutes, which whole steps can't clear, all go to one day: of those with room for them, the earliest with the smallest change. If none has room for them all, the days with the most room are filled first.

@@ -171,8 +171,8 @@ fn Office.compare(self) {
   (accepted, preview) = (shown.accepted.ledger, (shown.preview else shown.accepted).ledger)
   expect figures_in(accepted) == @figures([:accepted])
   expect figures_in(preview) == @figures([:accepted, :handed_in, :draft])
-  expect shown.weeks[..3].map(it => (it.status, it.difference, it.due))
-    == @model.map(it => (it.status, it.minutes(), it.due * 5 * 60))
+  expect shown.weeks[..3].map(it => (it.status, it.is_on_leave, it.difference, it.due))
+    == @model.map(it => (it.status, it.is_on_leave(), it.minutes(), it.due * 5 * 60))
 
   third = @ann.week(Monday.third.text)
   earlier = @model[..2].filter(week => week.status is :accepted)

@@ -1,6 +1,7 @@
 // Weeks with no contracted hours. Ann's first week is March 1, and she's then away until April 4.
 import test_tabs { BrowserTab, css }
 import server/scenarios { wait }
+import ./account { signed_in }
 import ./agreements { set_schedule }
 import ./main { play }
 import ./office { Colleague, rows_of, starting_in_march }
@@ -40,8 +41,8 @@ test "a balance of zero keeps moving its deadline through weeks of leave" {
     expect tab.texts(css(".weeks .badge")) == ["On leave", "On leave", "On leave", "Accepted"]
     tab.close()
 
-    wait(24h * 14)
-    expect figures(ann.client.open_tab("/"))
+    wait(24h * 14)  // Her session has ended by then.
+    expect figures(signed_in("Ann").open_tab("/", browser: "phone"))
       == "At zero | 0:00 | Up to date | Apr 4 | Yesterday | Apr 18 | In 13 days"
   })
 }

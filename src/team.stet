@@ -21,7 +21,7 @@ pub data TeamMember {
   last_crossing: Date?,
   deadline: Date,
   outlook: Outlook,
-  weeks_behind: Int,  // Weeks that are over, and have yet to be handed in.
+  weeks_behind: Int,  // Weeks that are over, and are owed.
 }
 
 // `in_the_way` is the earliest week that has to be accepted before this one.
@@ -128,7 +128,10 @@ fn team_member(employee: Employee, timesheet: Timesheet, accepted: Standing) -> 
     last_crossing: accepted.ledger.last_crossing,
     deadline: accepted.ledger.deadline,
     outlook: accepted.outlook,
-    weeks_behind: timesheet.weeks_so_far()
-      .count(week => week.monday < this_week and week.status is :draft | :returned),
+    weeks_behind: timesheet.weeks_so_far().count(
+      week => week.monday < this_week
+        and week.status is :draft | :returned
+        and not week.is_on_leave()
+    ),
   }
 }

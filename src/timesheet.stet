@@ -13,29 +13,37 @@ part timesheet_rules, timesheet_lemmas
 // `sheets` has the weeks that were ever saved, by their Mondays.
 pub data Timesheet { agreement: Agreement, sheets: Map<Date, Sheet>, today: Date }
 
-pub data Week { monday: Date, status: Status, days: List<Day> }
+pub data Week { monday: Date, status: Status, has_contracted_hours: Bool, days: List<Day> }
 
 pub fn Week.difference(self) -> Int { @days.sum(day => day.difference()) }
 
 // Whether every day on which work is due has its hours.
 fn Week.is_ready(self) -> Bool { @days.all(day => not day.is_open()) }
 
-fn Timesheet.week(self, monday: Date) -> Week {
+// A week of leave isn't owed. Even a 0 counts as hours entered, but time off or a plan doesn't.
+pub fn Week.is_on_leave(self) -> Bool {
+  @status is :draft and not @has_contracted_hours and @days.all(day => day.worked is none)
+}
+
+pub fn Timesheet.week(self, monday: Date) -> Week {
   claim result.monday == monday
   claim if weekday_of(monday) == 1 { @has_week(result) }
 
   blank = Sheet {}
   saved = @sheets.get(monday) else blank
+  schedule = saved.schedule(@agreement, monday)
   Week {
     monday,
     status: saved.status,
-    days: days_of(monday, saved.entries, saved.schedule(@agreement, monday)),
+    has_contracted_hours: weekly_minutes(schedule) > 0,
+    days: days_of(monday, saved.entries, schedule),
   }
 }
 
 fn Timesheet.weeks_between(self, first: Date, last: Date) -> List<Week> {
   spec start = max(first, @agreement.terms.first_week)
   claim if weekday_of(start) == 1 { @has_weeks(result, start, last) }
+  claim every week in result { week.monday <= last }
 
   var weeks = List<Week>(), monday = max(first, @agreement.terms.first_week)
   while monday <= last {
@@ -73,8 +81,8 @@ pub fn Timesheet.week_in_the_way(self, monday: Date) -> Date? {
     }
 
     status = @sheets.get(earlier)?.status else :draft
-    is_on_leave = status is :draft and weekly_minutes(@agreement.schedule_for(earlier)) == 0
-    if status is not :accepted and not is_on_leave { return earlier }
+    can_be_skipped = status is :draft and weekly_minutes(@agreement.schedule_for(earlier)) == 0
+    if status is not :accepted and not can_be_skipped { return earlier }
     earlier = weeks_after(earlier, 1)
   }
 
@@ -128,25 +136,33 @@ pub fn Timesheet.ledger(self) -> Ledger {
 
   weeks = @weeks_so_far()
   proof if @is_valid() { adds_up_balance(self, :accepted, weeks) }
-  found = accepted_ledger(@agreement.terms, weeks, @today)
+  found = @accepted_ledger(weeks)
   proof if @agreement.starts_on_monday() { lists_all_days(self, :accepted, weeks, found) }
   proof if @agreement.starts_on_monday() { plans_to_deadline(self, found) }
   found
 }
 
-pub fn accepted_ledger(terms: Terms, weeks: [Week], today: Date) -> Ledger {
+// `weeks` are some of those so far.
+pub fn Timesheet.accepted_ledger(self, weeks: [Week]) -> Ledger {
+  spec terms = @agreement.terms
+
+  require every week in weeks { week.monday <= @today }
+
   // Only accepted weeks move the balance, and each does so by exactly its difference.
   claim result.balance == terms.opening_balance.minutes + counted_minutes(:accepted, weeks)
-  claim result.keeps(terms) and lists(result, judged_days(:accepted, weeks, today))
+  claim result.keeps(terms) and lists(result, @judged_days(:accepted, weeks))
 
   var movements = List<Movement>()
+  clear_until = @week_in_the_way(@today) else @today
   for i, week in weeks {
-    invariant are_movements_of(movements, judged_days(:accepted, weeks[..i], today))
+    invariant are_movements_of(movements, @judged_days(:accepted, weeks[..i]))
 
-    if week.status is :accepted { add_movements(edit movements, week.days, today) }
+    if week.status is :accepted or (week.is_on_leave() and week.monday <= clear_until) {
+      add_movements(edit movements, week.days, @today)
+    }
   }
 
-  ledger(terms, movements)
+  ledger(@agreement.terms, movements)
 }
 
 spec fn extra_minutes(day: Day) -> Int {
@@ -172,17 +188,18 @@ spec fn judged(days: [Day], today: Date) -> [Day] {
 }
 
 // `days` are some of the week's.
-spec fn counted(basis: Basis, week: Week, days: [Day]) -> [Day] {
+spec fn Timesheet.counted(self, basis: Basis, week: Week, days: [Day]) -> [Day] {
   match (basis, week.status) {
     (_, :accepted) | (:preview, :handed_in) => days
     (:preview, :draft) if week.is_ready() => days
     (:preview, :draft) => days.filter(day => day.worked is not none)
+    (:accepted, :draft) if week.is_on_leave() and @has_none_in_the_way(week.monday) => days
     else => []
   }
 }
 
-spec fn judged_days(basis: Basis, weeks: [Week], today: Date) -> [Day] {
-  weeks.flat_map(week => judged(counted(basis, week, week.days), today))
+spec fn Timesheet.judged_days(self, basis: Basis, weeks: [Week]) -> [Day] {
+  weeks.flat_map(week => judged(@counted(basis, week, week.days), @today))
 }
 
 // The ledger has just these days, in this order, and each moves it by its extra minutes.
@@ -207,7 +224,7 @@ pub fn Timesheet.preview_ledger(self) -> Ledger {
   proof if @is_valid() { adds_up_balance(self, :preview, weeks) }
   var movements = List<Movement>()
   for i, week in weeks {
-    invariant are_movements_of(movements, judged_days(:preview, weeks[..i], @today))
+    invariant are_movements_of(movements, @judged_days(:preview, weeks[..i]))
     invariant movements.sum(it => it.minutes) == counted_minutes(:preview, weeks[..i])
 
     match week.status {

@@ -58,6 +58,7 @@ proof fn judges_day(timesheet: Timesheet, basis: Basis, earlier: [Day], day: Day
 proof fn reads_week(timesheet: Timesheet, week: Week) {
   require timesheet.has_week(week) and weekday_of(week.monday) == 1
   claim if week.status is :draft { week.is_ready() == timesheet.is_ready(week.monday) }
+  claim week.is_on_leave() == timesheet.is_on_leave(week.monday)
 
   prove every i in 0..7 {
     week.days[i].date.monday() == week.monday and weekday_of(week.days[i].date) == i + 1
@@ -72,7 +73,7 @@ proof fn judges_week(timesheet: Timesheet, basis: Basis, earlier: [Day], week: W
   require timesheet.has_judged(basis, earlier, epoch_day(week.monday))
 
   spec end = epoch_day(week.monday) + count
-  spec days = counted(basis, week, week.days[..count])
+  spec days = timesheet.counted(basis, week, week.days[..count])
   claim timesheet.has_judged(basis, earlier + judged(days, timesheet.today), end)
 
   if count == 0 { return }
@@ -80,7 +81,7 @@ proof fn judges_week(timesheet: Timesheet, basis: Basis, earlier: [Day], week: W
   day = week.days[count - 1]
   prove day.date.monday() == week.monday
   reads_week(timesheet, week)
-  days_before = counted(basis, week, week.days[..count - 1])
+  days_before = timesheet.counted(basis, week, week.days[..count - 1])
   judges_day(timesheet, basis, earlier + judged(days_before, timesheet.today), day)
 }
 
@@ -92,7 +93,7 @@ proof fn judges_weeks(timesheet: Timesheet, basis: Basis, weeks: [Week], count: 
 
   claim timesheet.has_judged(
     basis,
-    judged_days(basis, weeks[..count], timesheet.today),
+    timesheet.judged_days(basis, weeks[..count]),
     epoch_day(first_week) + 7 * count,
   )
 
@@ -101,7 +102,7 @@ proof fn judges_weeks(timesheet: Timesheet, basis: Basis, weeks: [Week], count: 
   judges_week(
     timesheet,
     basis,
-    judged_days(basis, weeks[..count - 1], timesheet.today),
+    timesheet.judged_days(basis, weeks[..count - 1]),
     weeks[count - 1],
     7,
   )
@@ -112,7 +113,7 @@ proof fn lists_all_days(timesheet: Timesheet, basis: Basis, weeks: [Week], found
 
   require weekday_of(terms.first_week) == 1
     and timesheet.has_weeks(weeks, terms.first_week, timesheet.today)
-  require found.keeps(terms) and lists(found, judged_days(basis, weeks, timesheet.today))
+  require found.keeps(terms) and lists(found, timesheet.judged_days(basis, weeks))
 
   claim timesheet.has_ledger(basis, found)
 

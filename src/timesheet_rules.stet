@@ -41,7 +41,9 @@ spec fn Timesheet.has_day(self, day: Day) -> Bool {
 }
 
 spec fn Timesheet.has_week(self, week: Week) -> Bool {
-  week.days.size == 7 and every i, day in week.days {
+  has_contract =
+    week.status is not :draft or week.has_contracted_hours == @has_contracted_hours(week.monday)
+  has_contract and week.days.size == 7 and every i, day in week.days {
     epoch_day(day.date) == epoch_day(week.monday) + i
       and @status_on(day.date) == week.status
       and @has_day(day)
@@ -86,7 +88,8 @@ pub proof fn leave_at_zero_is_in_time(timesheet: Timesheet, yesterday: Date, fou
   require timesheet.has_ledger(:accepted, found) and found.balance == 0
   require epoch_day(yesterday) + 1 == epoch_day(timesheet.today)
   require yesterday.monday() >= timesheet.agreement.terms.first_week
-  require timesheet.is_on_leave(yesterday.monday()) and timesheet.has_none_in_the_way(yesterday.monday())
+  require timesheet.is_on_leave(yesterday.monday())
+    and timesheet.has_none_in_the_way(yesterday.monday())
 
   claim found.deadline >= timesheet.today
 }
@@ -163,7 +166,8 @@ spec fn Timesheet.judges(self, basis: Basis, date: Date) -> Bool {
   is_counted = match @status_on(date) {
     :accepted => true
     :handed_in => basis is :preview
-    :draft => basis is :preview and (@is_ready(date.monday()) or @entry_on(date).worked is not none)
+    :draft if basis is :preview => @is_ready(date.monday()) or @entry_on(date).worked is not none
+    :draft => @is_on_leave(date.monday()) and @has_none_in_the_way(date.monday())
     :returned => false
   }
 

@@ -12,7 +12,7 @@ import ./sheet { Event, Sheet, Status, Step, long_history }
 import ./standing
 import ./state { State }
 import ./suggestion { SuggestedDay }
-import ./timesheet { Timesheet, accepted_ledger, is_complete, last_open_week }
+import ./timesheet { Timesheet, is_complete, last_open_week }
 import ./today { today_in }
 
 // Names a week as it stood at one time. The hours and the contract can't change without it.
@@ -36,6 +36,7 @@ pub data ShownWeek {
   employee_name: Text,
   is_own: Bool,
   status: Status,
+  is_on_leave: Bool,
   entries: Entries,
   history: List<HistoryLine>,
   balance_before: Int,  // This counts the earlier weeks that are accepted.
@@ -78,10 +79,11 @@ export query show(
     employee_name: employee.name,
     is_own: employee.is_caller,
     status: saved.status,
+    is_on_leave: timesheet.week(monday).is_on_leave(),
     entries: saved.entries,
     history: saved.history.map(event => history_line(db, event)),
-    balance_before: accepted_ledger(terms, earlier, today).balance,
-    unaccepted_before: earlier.count(week => week.status is not :accepted),
+    balance_before: timesheet.accepted_ledger(earlier).balance,
+    unaccepted_before: earlier.count(week => week.status is not :accepted and not week.is_on_leave()),
     in_the_way: timesheet.week_in_the_way(monday),
     suggestions: suggestions_for(timesheet, monday),
     today,

@@ -22,12 +22,24 @@ pub view WeekInTheWay(employee_id: Text, monday: Date) {
   " has to be accepted first."
 }
 
-pub view StatusBadge(status: Status) {
+// A week of leave is saved as a draft, but reads and sorts differently.
+pub type ShownStatus = draft | handed_in | returned | accepted | on_leave
+
+pub table shown_status(status: Status, is_on_leave: Bool) -> ShownStatus {
+  _ | true => :on_leave
+  :draft | _ => :draft
+  :handed_in | _ => :handed_in
+  :returned | _ => :returned
+  :accepted | _ => :accepted
+}
+
+pub view StatusBadge(status: ShownStatus) {
   match status {
     :draft => <span class="badge">"Not handed in"</span>
     :handed_in => <span class="badge primary">"Handed in"</span>
     :returned => <span class="badge warning">"Returned"</span>
     :accepted => <span class="badge success">"Accepted"</span>
+    :on_leave => <span class="badge">"On leave"</span>
   }
 }
 

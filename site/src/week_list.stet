@@ -6,13 +6,12 @@ import extra/data_table { Query }
 import ../../share/dates { sunday_of }
 import ../../share/hours { clock, signed }
 import ../../src/balances { Overview, WeekSummary }
-import ../../src/sheet { Status }
-import ./labels { Signed, StatusBadge, week_span }
+import ./labels { ShownStatus, Signed, StatusBadge, shown_status, week_span }
 
 // Only an accepted week has a `balance`.
 data WeekRow {
   monday: Date,
-  status: Status,
+  status: ShownStatus,
   worked: Int?,
   due: Int,
   difference: Int,
@@ -24,7 +23,8 @@ WeekRow is fields.Fields
 fn week_rows(overview: Overview) -> List<WeekRow> {
   var rows = List<WeekRow>()
   for week in reverse overview.weeks {
-    WeekSummary { monday, status, worked, due, difference } = week
+    WeekSummary { monday, worked, due, difference, .. } = week
+    status = shown_status(week.status, week.is_on_leave)
     balance = if status is :accepted {
       some(overview.accepted.ledger.balance_on(sunday_of(monday)))
     } else {
