@@ -1,7 +1,8 @@
 # Notes
 
 ## Open questions
-- What should be suggested when five-minute steps can't add up to the balance? The ticket asks for whole steps on every day with no plan, but the brief says that the suggestion adds up exactly. They clash if what the plans leave isn't a multiple of five, or if it only fits by using the last few minutes of the days' limits, as with 7:42 due and a whole day to take off. For now it still adds up exactly, over the same days and within the same limits, and as few days as possible get a change that isn't round. So +8:03 over ten days is 50 minutes less on six, 48 on one and 45 on three. Rounding down would stop short of zero and miss the deadline, and rounding up would overshoot.
+- Should a day that was planned in a week of leave still be asked for its hours? A planned free day needs them, but no notice asks for a week of leave. For now nothing asks, since a plan may be left over from before the leave, and entering 0 for it would make the week owed. So someone who did work that day gets no reminder.
+- Should hours that are entered during leave hold up the later weeks of leave? A draft with no contracted hours is never in the way, even with hours in it, and for now that stands. So if Ann is at zero and saves 3 for March 15, that week is owed, but her deadline moves on again from March 23. Once she hands it in, it's in the way, and her deadline goes back to March 28.
 
 ## Rules that always hold
 
@@ -67,7 +68,7 @@
 - If a planned day is over and still needs its hours, in a week that can be edited and isn't one of leave, the balance's screen names the earliest such day and links to its week. A planned free day needs its hours too, unless it was planned as 0:00, though its week can be handed in without them.
 - A remaining workday is one from today on that has no hours entered, and has work due or a plan that counts, in a week that isn't handed in or accepted. The balance, plus the plans up to the suggestion's end, is spread over those with no plan. So a surplus can call for longer days.
 - It's spread in steps of five minutes, as evenly as they go, and earlier days get the extra steps. It's the change from what's due that's round, so 15 minutes less than 7:42 is 7:27. A day with no room for another step within its limit gets no more steps, and the others share the rest.
-- Odd minutes, which whole steps can't clear, all go to one day: of those with room for them, the earliest with the smallest change. If none has room for them all, the days with the most room are filled first.
+- The exact sum, the same days and the limits come before whole steps. Odd minutes, which whole steps can't clear, all go to one day: of those with room for them, the earliest with the smallest change. If none has room for them all, the days with the most room are filled first.
 - The suggestion ends on the last day, from today to the deadline, by which it can come to exactly zero. If there's none, it runs to the end of the first week by which it can, up to the 52nd week after this one, or after a first week that's still to come. Later plans play no part in it, and are listed below its calendar.
 - A day that's left as it's due stays in the calendar, and has no hours to aim for unless it's planned.
 - The advice gives the plans' total, and what to do on other days. If only some of those change, it counts just them, as in "5 minutes less on 3 of the next 10 workdays". It names the first of the suggestion's days that touches or crosses zero, and warns only if that's after the deadline. A balance of zero gets a suggestion too, when any plan counts.

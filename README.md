@@ -31,7 +31,8 @@ Each person has an accepted balance, and a *preview* that also counts the hours 
 |-|-|
 | The balance is the opening balance plus each accepted week's difference, against the contracted hours that it was accepted with. An employee and their lead are sent the same one. If the server's clock is set back, a week that then hasn't begun is left out | Each week's own totals, and the balance on a week's form |
 | The preview adds every hour in a draft or a handed-in week, from the first week on. It leaves out returned weeks | That the screen opens on the preview |
-| A day is a crossing exactly when it ends at zero, or on the other side of zero from where it began. Every day that has ended in an accepted week is judged, once and in order, and no other week's days are | The chart |
+| A day is a crossing exactly when it ends at zero, or on the other side of zero from where it began. Every day that has ended in an accepted week is judged, once and in order, and so is each in a week of leave with no earlier week in its way. No other week's days are | The chart |
+| A week with contracted hours never puts off a deadline until it's accepted. A week of leave only does so at zero, and someone at zero whose leave was judged up to yesterday isn't overdue | That a week of leave reads "On leave", and is left out of the notices and the counts |
 | The preview also judges handed-in weeks, and drafts that are ready to hand in. So handing in a draft unchanged never changes its balance, crossings or deadline. In a draft that still has a blank workday, it only judges the days that have hours, so its deadline can be earlier than the one that finishing and accepting that draft gives | The notice that the deadline will move |
 | The deadline is the agreed number of weeks after the last crossing, or from the start of the first week if there's none. Overdue, Out of reach and Due soon follow the rules in NOTES.md | Who and which plans are listed under Team, their order, and the counts of weeks that are waiting or behind |
 | Plans never move a balance, a crossing or a deadline, even in the preview | That a plan doesn't stand in for hours at hand-in, what "Fill blank days" types, and which planned day is said to need its hours |
@@ -56,16 +57,17 @@ The claims are in src/state.stet, src/main.stet, src/weeks.stet, src/reviews.ste
 | A week is only accepted if its version and its contracted hours are those that the lead's page sent. Every change to a week makes a new version. Accepting keeps its hours, and changes no other week | That the page sends the version that the lead opened |
 | No week is accepted while an earlier one is in the way, and the search for that week finds the earliest | That the screens name that week |
 | An accepted week changes only by being reopened, and a disabled person's can't be reopened | |
-| The first week and the opening balance are fixed while any week is accepted. The first week never moves past a week that's found to be handed in | Finding the handed-in weeks |
-| No week is deleted, and its history is only added to. Nobody can grow their own week's history without end | That what's saved is what was typed, and that a save from a device that's behind is stopped. Hours that are overwritten aren't kept |
+| The first week and the opening balance are fixed while any week is accepted. The first week never moves past a week that's found to be handed in | Finding the handed-in weeks, and that new contracted hours only start on a date that was typed for them |
+| No week is deleted, and its history is only added to. Nobody can grow their own week's history without end | That what's saved is what was typed. Hours that are overwritten aren't kept |
+| A save never changes a day's hours, plan or time off, or the note, unless the page sent that entry as changed | That the page sends just what was changed on its device, keeps what another device saved, and asks about each entry that both changed |
 | Saving never stores hours for a day that hasn't come, or a new or changed plan for a day that's over | The other checks on dates, and on blank days at hand-in |
 | Only its employee changes a week's hours and plans, and only while it's a draft or returned. Only their lead or an admin accepts or reopens it, or changes their agreement. Any lead can set up someone who has none. Nobody decides on their own week or agreement | How these rules look up who someone's lead is |
-| Only an admin can enable someone, or delete a disabled invitee. Only their own lead or an admin can disable someone who has an agreement | Which buttons People shows, and that a disabled invitee can't be invited again |
+| Only an admin can enable someone, or delete a disabled invitee. Only their own lead or an admin can disable someone who has an agreement, or invite them again, and no other lead can change their name | Which buttons People shows, that a refused invitation sends no mail and leaves the earlier link good, and that a disabled invitee can't be invited again |
 | A person's balance, week or agreement only opens for them, their lead or an admin, and Team only lists balances, weeks and plans of people whom the caller may see | That nothing else in a reply or a refusal gives away a colleague's hours or plans, and that someone who has left is refused everywhere |
 
 These are checked on every change, and one that breaks them isn't saved (src/state.stet):
 - An agreement starts on a Monday. A week is saved under its employee and a Monday, and no accepted week is before the first week. A new release checks the saved rows too. It's proved that these checks keep all the rows that way, and the proofs about balances rely on it.
-- Only a lead or an admin can set someone else's name. It needn't be that person's own lead.
+- Only a lead or an admin can set someone else's name.
 
 ## Finding your way
 - src/ is the server. Start with state.stet, sheet.stet and access.stet. timesheet_rules.stet and suggestion_rules.stet have the rules that a balance and a suggestion are proved to follow.
