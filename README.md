@@ -32,7 +32,7 @@ Each person has an accepted balance, and a *preview* that also counts the hours 
 | The balance is the opening balance plus each accepted week's difference, against the contracted hours that it was accepted with. An employee and their lead are sent the same one. If the server's clock is set back, a week that then hasn't begun is left out | Each week's own totals, and the balance on a week's form |
 | The preview adds every hour in a draft or a handed-in week, from the first week on. It leaves out returned weeks | That the screen opens on the preview |
 | A day is a crossing exactly when it ends at zero, or on the other side of zero from where it began. Every day that has ended in an accepted week is judged, once and in order, and so is each in a week of leave with no earlier week in its way. No other week's days are | The chart |
-| A week with contracted hours never puts off a deadline until it's accepted. A week of leave only does so at zero, and someone at zero whose leave was judged up to yesterday isn't overdue | That a week of leave reads "On leave", and is left out of the notices and the counts |
+| A week with contracted hours has no crossing until it's accepted. A week of leave only has them at zero, and someone at zero whose leave was judged up to yesterday isn't overdue | That a week of leave reads "On leave", and is left out of the notices and the counts |
 | The preview also judges handed-in weeks, and drafts that are ready to hand in. So handing in a draft unchanged never changes its balance, crossings or deadline. In a draft that still has a blank workday, it only judges the days that have hours, so its deadline can be earlier than the one that finishing and accepting that draft gives | The notice that the deadline will move |
 | The deadline is the agreed number of weeks after the last crossing, or from the start of the first week if there's none. Overdue, Out of reach and Due soon follow the rules in NOTES.md | Who and which plans are listed under Team, their order, and the counts of weeks that are waiting or behind |
 | Plans never move a balance, a crossing or a deadline, even in the preview | That a plan doesn't stand in for hours at hand-in, what "Fill blank days" types, and which planned day is said to need its hours |

@@ -83,7 +83,9 @@ export query show(
     entries: saved.entries,
     history: saved.history.map(event => history_line(db, event)),
     balance_before: timesheet.accepted_ledger(earlier).balance,
-    unaccepted_before: earlier.count(week => week.status is not :accepted and not week.is_on_leave()),
+    unaccepted_before: earlier.count(
+      week => week.status is not :accepted and not week.is_on_leave()
+    ),
     in_the_way: timesheet.week_in_the_way(monday),
     suggestions: suggestions_for(timesheet, monday),
     today,

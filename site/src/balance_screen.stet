@@ -106,7 +106,9 @@ view ChartAndWayBack(overview: Overview, standing: Standing) {
 view Figures(overview: Overview) {
   live ledger = overview.accepted.ledger
   live uncounted = overview.weeks.count(
-    week => week.status is not :accepted and not week.is_on_leave and week.monday < overview.today.monday()
+    week => week.status is not :accepted
+      and not week.is_on_leave
+      and week.monday < overview.today.monday()
   )
 
   <dl class="stats figures">

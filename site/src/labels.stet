@@ -26,11 +26,11 @@ pub view WeekInTheWay(employee_id: Text, monday: Date) {
 pub type ShownStatus = draft | handed_in | returned | accepted | on_leave
 
 pub table shown_status(status: Status, is_on_leave: Bool) -> ShownStatus {
-  _ | true => :on_leave
-  :draft | _ => :draft
-  :handed_in | _ => :handed_in
-  :returned | _ => :returned
-  :accepted | _ => :accepted
+  _          | true => :on_leave
+  :draft     | _    => :draft
+  :handed_in | _    => :handed_in
+  :returned  | _    => :returned
+  :accepted  | _    => :accepted
 }
 
 pub view StatusBadge(status: ShownStatus) {
