@@ -33,6 +33,8 @@ pub type KeyedDays = List<KeyedDay>
   where it.size == 7 and it.map(day => day.index) == [0, 1, 2, 3, 4, 5, 6], "A week has seven days."
 
 pub fn Entries.keyed(self) -> KeyedEntries {
+  claim result.plain() == self
+
   KeyedEntries {
     days: List.filled_by(7, index => KeyedDay { index, entry: @days[index] }),
     note: @note,

@@ -124,6 +124,38 @@ test "a save that's on its way doesn't undo one that overtakes it" {
   })
 }
 
+test "typing that comes back after a reload doesn't undo the other device's entries" {
+  play(() => {
+    (_, ann) = starting_in_march(0)
+    wait(48h)
+    laptop = ann.client.open_tab("/weeks/{ann.id}/2027-03-01")
+    laptop.set_allowed(:dialogs, true)
+    laptop.type("Hours on Wednesday", "8")
+    ann.save("2027-03-01", "10 off")
+    laptop.reload()
+    for _ in 0..2 { laptop.click("Save") }
+    expect ann.week("2027-03-01").entries == entries_of("10 off 8")
+  })
+}
+
+test "she's asked again if the entry changes once more after she has chosen" {
+  play(() => {
+    (_, ann) = starting_in_march(0)
+    laptop = ann.client.open_tab("/weeks/{ann.id}/2027-03-01")
+    laptop.type("Hours on Monday", "9")
+    for hours in ["10:00", "11:00"] {
+      ann.save("2027-03-01", hours)
+      laptop.click("Save")
+      expect questions(laptop)
+        == ["This changed to “{hours}” while you were editing. Keep mine Use theirs"]
+      laptop.click("Keep mine")
+    }
+
+    laptop.click("Save")
+    expect ann.week("2027-03-01").entries == entries_of("9")
+  })
+}
+
 // ## Any entries
 
 type Entry = hours(Int) | plan(Int) | time_off(Int) | note
