@@ -3,7 +3,9 @@ import server/scenarios { becomes_true, kill, start, wait }
 import ./agreements
 import ./agreements { set_schedule }
 import ./main { play }
-import ./office { Colleague, colleague, day_hours, full_time, lea_and_ann, rows_of }
+import ./office {
+  Colleague, badge, colleague, day_hours, figures, full_time, lengths, notices, rows_of,
+}
 import ./weeks { Intent }
 
 with scenarios, test_tabs
@@ -29,9 +31,9 @@ test "an employee and their lead see the same figures, from accepted weeks alone
     start([])
     for tab in [ann.client.open_tab("/"), lea.client.open_tab("/team/{ann.id}")] {
       expect tab.is_visible("40:00 a week · Back to zero within 6 weeks · Led by Lea")
-      expect tab.texts(css(".stats dd")).join(" | ")
+      expect figures(tab)
         == "−2:04 | 2 past weeks not accepted yet | Feb 2 | 27 days ago | Mar 16 | In 15 days"
-      expect tab.texts(css(".notices p")) == [
+      expect notices(tab) == [
         "If the hours entered so far are accepted, the deadline will move to Apr 6, 2027. That leaves out returned weeks, which may change it.",
         "The week of Feb 8 was returned.",
       ]
@@ -60,14 +62,14 @@ test "a promised deadline comes true, unless the screen said what it left out" {
     if steps > 2 { lea.reopen(ann, "2027-02-08") }
 
     tab = ann.client.open_tab("/")
-    promise = copy (tab.texts(css(".notices .primary")).first() else return)
+    promise = copy (notices(tab, "primary").first() else return)
     if ann.week("2027-02-08").status is :draft | :returned { ann.hand_in("2027-02-08", hours) }
     for monday in ["2027-02-08", "2027-02-15"] {
       if ann.week(monday).status is :handed_in { lea.accept(ann, monday) }
     }
 
     wait(4s)
-    deadline = tab.texts(css(".stats dd"))[4]
+    deadline = Text(figures(tab).split_text(" | ").list()[4])
     expect promise.contains("move to {deadline},") or promise.contains("leaves out")
     expect steps == 3 or not promise.contains("leaves out")
   })
@@ -81,8 +83,7 @@ test "an open screen follows an acceptance" {
     expect becomes_true(4s, () => tab.is_visible("1 past week not accepted yet"))
     lea.accept(ann, "2027-02-22")
     wait(4s)
-    expect tab.texts(css(".stats dd")).join(" | ")
-      == "+0:56 | Up to date | Feb 23 | 6 days ago | Apr 6 | In 36 days"
+    expect figures(tab) == "+0:56 | Up to date | Feb 23 | 6 days ago | Apr 6 | In 36 days"
   })
 }
 
@@ -94,7 +95,7 @@ test "the heading and the suggestion follow new contracted hours" {
     expect tab.has_text(css("main > header"), "10:00 a week")
     tab.click("Accepted weeks")
     expect tab.texts(css(".way-back thead th")) == ["Tue", "Sat", "Week"]
-    expect tab.texts(css(".suggested-day b")) == ["6:25", "4:25", "6:25", "4:25", "6:24"]
+    expect lengths(tab) == "6:25 4:25 6:25 4:25 6:24"
   })
 }
 
@@ -103,13 +104,12 @@ test "a deadline is missed the day after it, and a late acceptance makes that go
     (lea, ann) = anns_february()
     wait(24h * 15)
     on_the_day = ann.client.open_tab("/")
-    expect on_the_day.texts(css("h1 .badge")) == ["Due soon"]
+    expect badge(on_the_day) == "Due soon"
     on_the_day.close()
 
     wait(24h)
     tab = ann.client.open_tab("/")
-    expect tab.is_visible("Overdue")
-      and tab.has_text(css(".notices"), "had to reach zero by Mar 16")
+    expect badge(tab) == "Overdue" and notices(tab)[0].contains("had to reach zero by Mar 16")
     lea.accept_as_due(ann, ["2027-02-08"])
     lea.accept(ann, "2027-02-22")
     expect becomes_true(4s, () => tab.is_visible("On track"))
@@ -123,7 +123,7 @@ test "a newcomer waits for their lead, and then starts with an empty sheet" {
     expect tab.is_visible("Welcome, Ann") and tab.count(css("nav a")) == 0
     lea.client.send(Server.agreements.set_up(ann.id, full_time(lea.id, "2027-03-08")))
     expect becomes_true(4s, () => tab.is_visible("The first week hasn't begun yet."))
-    expect tab.texts(css(".stats dd")).join(" | ")
+    expect figures(tab)
       == "0:00 | Up to date | None yet | Counting from Mar 8 | Apr 18 | In 48 days"
     wait(1s)
     tab.click("Enter hours")
@@ -139,7 +139,7 @@ test "an agreement that starts a year from now has a way back, and a first week 
     lea.client.send(Server.agreements.set_up(ann.id, agreed))
 
     tab = ann.client.open_tab("/")
-    expect tab.texts(css("h1 .badge")) == ["On track"]
+    expect badge(tab) == "On track"
     expect tab.is_visible("Work 10 minutes more on each of the next 30 workdays.")
     tab.click("Enter hours")
     expect tab.is_visible("Week 10 of 2028")
@@ -168,7 +168,7 @@ test "the suggestion skips time off, and adds up to the balance" {
     expect tab.is_visible("This counts +3:00 that isn't accepted yet, for a balance of +0:56.")
     expect tab.is_visible("Work 1 to 5 minutes less on 12 of the next 23 workdays.")
     expect tab.is_visible("That adds up to −0:56, and reaches zero on Mar 22, 2027.")
-    expect tab.texts(css(".stats dd"))[0] == "−2:04"
+    expect figures(tab).starts_with("−2:04 | ")
   })
 }
 
@@ -177,16 +177,16 @@ test "someone who works just what's suggested is at zero on its last day" {
     lea = colleague("Lea", :lead)
     ann = lea.hire("Ann", opening: each(217, -433))
     first_tab = ann.client.open_tab("/")
-    lengths = first_tab.texts(css(".suggested-day b"))
+    hours = lengths(first_tab).split(' ').list().map(it => Text(it))
     first_tab.close()
 
     wait(24h * 11)
-    ann.hand_in("2027-03-01", lengths[..5].join(" "))
-    ann.hand_in("2027-03-08", lengths[5..].join(" "))
+    ann.hand_in("2027-03-01", hours[..5].join(" "))
+    ann.hand_in("2027-03-08", hours[5..].join(" "))
     lea.accept_as_due(ann, ["2027-02-01", "2027-02-08", "2027-02-15", "2027-02-22"])
     for monday in ["2027-03-01", "2027-03-08"] { lea.accept(ann, monday) }
     tab = ann.client.open_tab("/")
-    expect tab.texts(css(".stats dd"))[2..6].join(" | ") == "Mar 12 | Today | Apr 23 | In 42 days"
+    expect figures(tab) == "0:00 | Up to date | Mar 12 | Today | Apr 23 | In 42 days"
     expect tab.is_visible("At zero") and tab.is_visible("There's nothing to clear.")
   })
 }
@@ -201,7 +201,7 @@ test "someone who keeps to the suggestion, and saves each day, isn't told that i
 
     ann.save("2027-03-01", "10")
     wait(4s)
-    expect tab.texts(css("h1 .badge")) == ["On track"] and tab.count(css(".notices .danger")) == 0
+    expect badge(tab) == "On track" and notices(tab, "danger") == []
     expect lea.client.open_tab("/team").texts(css(".balances .badge")) == ["On track"]
 
     // The accepted balance's suggestion asks for Monday's minutes again, and so runs late.
@@ -222,7 +222,7 @@ test "the screen opens on the preview, and the figures at the top stay the accep
     ann.hand_in("2027-02-22", "9 9 9 9 9")
     for tab in [ann.client.open_tab("/"), lea.client.open_tab("/team/{ann.id}")] {
       expect tab.is_visible("Work 30 minutes more on each of the next 10 workdays.")
-      expect tab.texts(css(".stats dd"))[0] == "−10:00"
+      expect figures(tab).starts_with("−10:00 | ")
       tab.click("Accepted weeks")
       expect tab.is_visible("Work 60 minutes more on each of the next 10 workdays.")
     }
@@ -242,8 +242,7 @@ test "the first suggestion clears just what's left, however and whenever the hou
 
     left = opening + (hours - 8) * 60
     for tab in [already_open, ann.client.open_tab("/"), lea.client.open_tab("/team/{ann.id}")] {
-      lengths = tab.texts(css(".suggested-day b"))
-      expect left + lengths.sum(length => day_hours(length).minutes - 8 * 60) == 0
+      expect left + lengths(tab).words().list().sum(it => day_hours(it).minutes - 8 * 60) == 0
     }
   })
 }
@@ -280,8 +279,8 @@ fn ann_with_a_half_day(opening: Int) -> Colleague {
 test "a half day off can grow by two hours" {
   play(() => {
     tab = ann_with_a_half_day(-10 * 60).client.open_tab("/")
-    expect tab.texts(css(".suggested-day b")) == ["10:00", "10:00", "10:00", "10:00", "6:00"]
-    expect tab.texts(css("h1 .badge")) == ["Due soon"]
+    expect lengths(tab) == "10:00 10:00 10:00 10:00 6:00"
+    expect badge(tab) == "Due soon"
   })
 }
 
@@ -289,7 +288,7 @@ test "a balance that would need more of a half day off is out of reach" {
   play(() => {
     tab = ann_with_a_half_day(-14 * 60).client.open_tab("/")
     expect tab.texts(css(".suggested-day"))[4] == "Mar 5 5:25 +1:25"
-    expect tab.texts(css("h1 .badge")) == ["Out of reach"]
+    expect badge(tab) == "Out of reach"
     expect tab.is_visible("Work 80 to 85 minutes more on each of the next 10 workdays.")
     expect tab.has_text(css(".way-back"), "reaches zero on Mar 12, 2027")
     tab.click("Enter hours")

@@ -1,10 +1,10 @@
 // Weeks with no contracted hours. Ann's first week is March 1, and she's then away until April 4.
-import test_tabs { BrowserTab, css }
+import test_tabs { css }
 import server/scenarios { wait }
 import ./account { signed_in }
 import ./agreements { set_schedule }
 import ./main { play }
-import ./office { Colleague, rows_of, starting_in_march }
+import ./office { Colleague, badge, figures, notices, promises, rows_of, starting_in_march }
 
 with scenarios, test_tabs
 
@@ -19,10 +19,6 @@ fn two_weeks_into_leave(opening_hours: Int) -> (Colleague, Colleague) {
   (lea, ann)
 }
 
-fn figures(tab: BrowserTab) -> Text { tab.texts(css("h1 .badge, .figures dd")).join(" | ") }
-
-fn notices(tab: BrowserTab) -> List<Text> { tab.texts(css(".notices p")) }
-
 fn under_team(lead: Colleague) -> List<Text> {
   tab = lead.client.open_tab("/team")
   rows = rows_of(tab, 7, ".balances")
@@ -36,14 +32,16 @@ test "a balance of zero keeps moving its deadline through weeks of leave" {
     lea.accept(ann, "2027-03-01")
     expect under_team(lea) == ["Ann | At zero | 0:00 | Mar 21, 2027 | Apr 4, 2027 | – | Lea"]
     tab = ann.client.open_tab("/")
-    expect figures(tab) == "At zero | 0:00 | Up to date | Mar 21 | Yesterday | Apr 4 | In 13 days"
+    expect badge(tab) == "At zero"
+    expect figures(tab) == "0:00 | Up to date | Mar 21 | Yesterday | Apr 4 | In 13 days"
     expect notices(tab) == []
     expect tab.texts(css(".weeks .badge")) == ["On leave", "On leave", "On leave", "Accepted"]
     tab.close()
 
     wait(24h * 14)  // Her session has ended by then.
-    expect figures(signed_in("Ann").open_tab("/", browser: "phone"))
-      == "At zero | 0:00 | Up to date | Apr 4 | Yesterday | Apr 18 | In 13 days"
+    phone = signed_in("Ann").open_tab("/", browser: "phone")
+    expect badge(phone) == "At zero"
+    expect figures(phone) == "0:00 | Up to date | Apr 4 | Yesterday | Apr 18 | In 13 days"
   })
 }
 
@@ -53,8 +51,9 @@ test "a week with hours entered is owed, and isn't judged, though it has no cont
     lea.accept(ann, "2027-03-01")
     ann.save("2027-03-15", each("3", "0"))
     tab = ann.client.open_tab("/")
+    expect badge(tab) == "At zero"
     expect figures(tab)
-      == "At zero | 0:00 | 1 past week not accepted yet | Mar 14 | 8 days ago | Mar 28 | In 6 days"
+      == "0:00 | 1 past week not accepted yet | Mar 14 | 8 days ago | Mar 28 | In 6 days"
     expect notices(tab).last() == "The week of Mar 15 hasn't been handed in."
     expect tab.texts(css(".weeks .badge")) == ["On leave", "Not handed in", "On leave", "Accepted"]
     expect under_team(lea) == ["Ann | At zero | 0:00 | Mar 14, 2027 | Mar 28, 2027 | 1 week | Lea"]
@@ -75,12 +74,13 @@ test "weeks of leave aren't judged until the week in their way is accepted" {
   play(() => {
     (lea, ann) = two_weeks_into_leave(0)
     tab = ann.client.open_tab("/")
-    expect figures(tab).starts_with("Overdue | 0:00 | 1 past week not accepted yet | None yet")
-    expect notices(tab)[1..]
-      == ["If the hours entered so far are accepted, the deadline will move to Apr 4, 2027."]
+    expect badge(tab) == "Overdue"
+    expect figures(tab).starts_with("0:00 | 1 past week not accepted yet | None yet")
+    expect notices(tab).size == 2 and promises(tab, "Apr 4")
     lea.accept(ann, "2027-03-01")
     wait(4s)
-    expect figures(tab) == "At zero | 0:00 | Up to date | Mar 21 | Yesterday | Apr 4 | In 13 days"
+    expect badge(tab) == "At zero"
+    expect figures(tab) == "0:00 | Up to date | Mar 21 | Yesterday | Apr 4 | In 13 days"
   })
 }
 
@@ -90,7 +90,7 @@ test "a week of leave says so on its own screen, and can still be edited and han
     lea.accept(ann, "2027-03-01")
     for viewer in [lea, ann] {
       ahead = viewer.client.open_tab("/weeks/{ann.id}/2027-03-29")
-      expect ahead.texts(css("h1 .badge")) == ["On leave"]
+      expect badge(ahead) == "On leave"
       expect not ahead.has_text(css(".stats"), "not accepted yet")
       ahead.close()
     }
@@ -98,9 +98,9 @@ test "a week of leave says so on its own screen, and can still be edited and han
     tab = ann.client.open_tab("/weeks/{ann.id}/2027-03-08")
     tab.type("Note for your lead", "Away")
     tab.click("Save")
-    expect tab.texts(css("h1 .badge")) == ["On leave"]
+    expect badge(tab) == "On leave"
     tab.click("Hand in")
-    expect tab.texts(css("h1 .badge")) == ["Handed in"]
+    expect badge(tab) == "Handed in"
     lea.accept(ann, "2027-03-08")
   })
 }

@@ -140,7 +140,26 @@ pub fn rows_of(tab: BrowserTab, columns: Int, within: Str = "main") -> List<Text
   lines
 }
 
-// These two read the way back to zero on a balance's screen.
+// ## Reading a balance's screen
+
+// The badge beside the heading. A week's screen has one too.
+pub fn badge(tab: BrowserTab) -> Text { tab.texts(css("h1 .badge")).join(" | ") }
+
+// The balance, the last crossing and the deadline, each followed by the line below it.
+pub fn figures(tab: BrowserTab) -> Text { tab.texts(css(".figures dd")).join(" | ") }
+
+// To read only some of them, pass "primary", "warning" or "danger".
+pub fn notices(tab: BrowserTab, class: Str = "alert") -> List<Text> {
+  tab.texts(css(".notices .{class}"))
+}
+
+// Whether a notice says that the deadline will move to a date such as "Mar 21", with no proviso.
+pub fn promises(tab: BrowserTab, date: Str) -> Bool {
+  notices(tab, "primary")
+    == ["If the hours entered so far are accepted, the deadline will move to {date}, 2027."]
+}
+
+// These two read the way back to zero.
 pub fn advice(tab: BrowserTab) -> Text { tab.texts(css(".way-back > p:not(.alert)")).join(" ") }
 
 pub fn lengths(tab: BrowserTab) -> Text { tab.texts(css(".suggested-day b")).join(" ") }

@@ -4,7 +4,9 @@ import time { Date }
 import server/scenarios { wait }
 import ./balances
 import ./main { play }
-import ./office { Colleague, advice, day, lengths, rows_of, starting_in_march }
+import ./office {
+  Colleague, advice, badge, day, figures, lengths, notices, rows_of, starting_in_march,
+}
 
 with scenarios, test_tabs
 
@@ -24,7 +26,7 @@ test "a planned day off clears a surplus once, and moves no figure" {
     expect lengths(tab) == "8:00 ".repeat(9) + "0:00"
     expect tab.texts(css(".suggested-day")).filter(it => it.contains("Planned"))
       == ["Mar 12 0:00 −8:00 Planned"]
-    expect tab.texts(css(".stats dd")).join(" | ")
+    expect figures(tab)
       == "+8:00 | Up to date | None yet | Counting from Mar 1 | Mar 14 | In 13 days"
     expect tab.count(css(".later-plans")) == 0 and not tab.is_visible("Accepted weeks")
 
@@ -70,7 +72,7 @@ test "a balance of zero has a way back when any plan counts" {
 
     ann.save("2027-03-01", "_ _ _ _ _@0")
     wait(4s)
-    expect tab.texts(css("h1 .badge")) == ["At zero"] and tab.is_visible("Suggested")
+    expect badge(tab) == "At zero" and tab.is_visible("Suggested")
     expect lengths(tab) == "8:55 8:55 8:55 8:55 0:00 8:55 8:55 8:50 8:50 8:50"
     expect advice(tab).ends_with("That adds up to 0:00, and crosses zero on Mar 5, 2027.")
   })
@@ -81,7 +83,7 @@ test "a shortfall is cleared before the plans, if it can't be with them" {
     (_, ann) = starting_in_march(-5, week_limit: 1)
     ann.save("2027-03-01", "_ _ _ _@0 _@0")
     tab = ann.client.open_tab("/")
-    expect tab.texts(css("h1 .badge")) == ["Due soon"] and lengths(tab) == "9:40 9:40 9:40"
+    expect badge(tab) == "Due soon" and lengths(tab) == "9:40 9:40 9:40"
     expect later_plans(tab)
       == ["Thu, Mar 4, 2027 | 0:00 | −8:00", "Fri, Mar 5, 2027 | 0:00 | −8:00"]
   })
@@ -91,13 +93,11 @@ test "plans that put a balance out of reach do so for the lead too, with a warni
   play(() => {
     (lea, ann) = starting_in_march(-7, week_limit: 1)
     (tab, team) = (ann.client.open_tab("/"), lea.client.open_tab("/team"))
-    expect tab.texts(css("h1 .badge")) + team.texts(css(".balances .badge"))
-      == ["Due soon", "Due soon"]
+    expect badge(tab) == "Due soon" and team.texts(css(".balances .badge")) == ["Due soon"]
 
     ann.save("2027-03-01", "_ _ _ _@0 _@0")
     wait(4s)
-    expect tab.texts(css("h1 .badge")) + team.texts(css(".balances .badge"))
-      == ["Out of reach", "Out of reach"]
+    expect badge(tab) == "Out of reach" and team.texts(css(".balances .badge")) == ["Out of reach"]
     expect advice(tab)
       == "The planned days come to −16:00. Work 105 to 110 minutes more on each of the other 13 workdays. That adds up to +7:00, and reaches zero on Mar 19, 2027, which is after the deadline."
   })
@@ -108,7 +108,7 @@ test "a suggestion that runs late has no warning if it crosses zero in time" {
     (_, ann) = starting_in_march(3, week_limit: 1)
     ann.save("2027-03-01", "_@0 _@0")
     tab = ann.client.open_tab("/")
-    expect tab.texts(css("h1 .badge")) == ["Due soon"]
+    expect badge(tab) == "Due soon"
     expect lengths(tab) == "0:00 0:00 9:40 9:40 9:40 9:40 9:35 9:35 9:35 9:35"
     expect advice(tab).ends_with("That adds up to −3:00, and crosses zero on Mar 1, 2027.")
   })
@@ -119,7 +119,7 @@ test "a planned Saturday gets a column in the calendar" {
     (_, ann) = starting_in_march(-14, week_limit: 1)
     ann.save("2027-03-01", "_ _ _ _ _ _@5")
     tab = ann.client.open_tab("/")
-    expect tab.texts(css("h1 .badge")) == ["Due soon"]
+    expect badge(tab) == "Due soon"
     expect rows_of(tab, 7, ".way-back")[0]
       .ends_with("Mar 5 9:45 +1:45 | Mar 6 5:00 +5:00 Planned | +14:00")
     expect advice(tab).ends_with("reaches zero on Mar 6, 2027.")
@@ -154,15 +154,14 @@ test "a planned day that's over no longer counts, and the screen asks for its ho
     ann.save("2027-03-01", "8 _@0")
     wait(48h)
     tab = ann.client.open_tab("/")
-    expect tab.texts(css(".notices p"))
-      == ["Mar 2 was planned, and still needs its hours in the week of Mar 1."]
+    expect notices(tab) == ["Mar 2 was planned, and still needs its hours in the week of Mar 1."]
     expect advice(tab).starts_with("Work 60 minutes less on each of the next 8 workdays.")
 
     tab.click("the week of Mar 1")
     tab.click("Fill blank days")
     tab.click("Save")
     tab.visit("/")
-    expect tab.count(css(".notices .warning")) == 0
+    expect notices(tab, "warning") == []
   })
 }
 
@@ -193,12 +192,12 @@ test "a planned free day that's over needs its hours, unless it was planned as 0
     ann.save("2027-03-01", "8 8 8 8 8 _@2 _@0")
     tab = ann.client.open_tab("/")
     not_handed_in = "The week of Mar 1 hasn't been handed in."
-    expect tab.texts(css(".notices .warning"))
+    expect notices(tab, "warning")
       == ["Mar 6 was planned, and still needs its hours in the week of Mar 1.", not_handed_in]
 
     ann.save("2027-03-01", "8 8 8 8 8 2@2 _@0")
     wait(4s)
-    expect tab.texts(css(".notices .warning")) == [not_handed_in]
+    expect notices(tab, "warning") == [not_handed_in]
   })
 }
 

@@ -1,15 +1,10 @@
 // The preview of a draft that's ready to hand in. Ann opens at +1:00 on March 1.
-import test_tabs { BrowserTab, css }
+import test_tabs
 import server/scenarios { wait }
 import ./main { play }
-import ./office { advice, day, lengths, starting_in_march }
+import ./office { advice, day, lengths, promises, starting_in_march }
 
 with scenarios, test_tabs
-
-fn promises(tab: BrowserTab, date: Str) -> Bool {
-  tab.texts(css(".notices .primary"))
-    == ["If the hours entered so far are accepted, the deadline will move to {date}, 2027."]
-}
 
 test "the deadline that's promised for a ready draft is the one that accepting it gives" {
   play(() => {

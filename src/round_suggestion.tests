@@ -3,7 +3,7 @@ import test_tabs { css }
 import server/scenarios
 import ./agreements { set_schedule }
 import ./main { play }
-import ./office { Colleague, advice, lengths, starting_in_march }
+import ./office { Colleague, advice, badge, lengths, starting_in_march }
 
 with scenarios, test_tabs
 
@@ -82,7 +82,7 @@ test "the other days share the steps that a short day can't take" {
     set_schedule(lea, ann, "2027-03-01", "8 8 8 8 1 0 0")
     tab = ann.client.open_tab("/")
     expect lengths(tab) == "6:10 6:10 6:15 6:15 0:00"
-    expect tab.texts(css("h1 .badge")) == ["Due soon"]
+    expect badge(tab) == "Due soon"
   })
 }
 
@@ -90,7 +90,7 @@ test "a suggestion that runs late is in steps too" {
   play(() => {
     (_, ann) = starting_in_march(-14, week_limit: 1)
     tab = ann.client.open_tab("/")
-    expect tab.texts(css("h1 .badge")) == ["Out of reach"]
+    expect badge(tab) == "Out of reach"
     expect lengths(tab) == "9:25 9:25 9:25 9:25 9:25 9:25 9:25 9:25 9:20 9:20"
     expect advice(tab).ends_with("reaches zero on Mar 12, 2027, which is after the deadline.")
   })
@@ -119,6 +119,6 @@ test "a balance that only fits to the minute keeps its days and its badge" {
     set_schedule(lea, ann, "2027-03-01", "8:03 8:03 8:03 8:03 8:03 0 0")
     tab = ann.client.open_tab("/")
     expect lengths(tab) == "10:00 10:00 10:00 10:00 10:00"
-    expect tab.texts(css("h1 .badge")) == ["Due soon"]
+    expect badge(tab) == "Due soon"
   })
 }
