@@ -36,6 +36,7 @@ test "only leads can tell what an employee's email address is" with scenarios {
       () => admin.post_call(Server.people.invite("Ann", "amy@example.com", :employee)),
     )
 
+    // Her address is the secret, so `id_of` can't find her by it.
     ann_id = copy (admin.send(Server.people.list()).last() else panic("she's listed")).id
     lea.client.send(Server.agreements.set_up(ann_id, full_time(lea.id)))
     for outsider in [copy bo.client, anonymous()] { try_each_write(outsider, lea, ann_id) }

@@ -5,6 +5,7 @@ import ./agreements { set_schedule }
 import ./main { play }
 import ./office {
   Colleague, badge, colleague, day_hours, figures, full_time, lengths, notices, rows_of,
+  starting_in_march,
 }
 import ./weeks { Intent }
 
@@ -133,11 +134,8 @@ test "a newcomer waits for their lead, and then starts with an empty sheet" {
 
 test "an agreement that starts a year from now has a way back, and a first week that opens" {
   play(() => {
-    (lea, ann) = (colleague("Lea", :lead), colleague("Ann"))
     wait(24h * 5)
-    agreed = full_time(lea.id, "2028-03-06", opening: -300)
-    lea.client.send(Server.agreements.set_up(ann.id, agreed))
-
+    ann = colleague("Lea", :lead).hire("Ann", "2028-03-06", opening: -300)
     tab = ann.client.open_tab("/")
     expect badge(tab) == "On track"
     expect tab.is_visible("Work 10 minutes more on each of the next 30 workdays.")
@@ -216,9 +214,8 @@ test "someone who keeps to the suggestion, and saves each day, isn't told that i
 
 test "the screen opens on the preview, and the figures at the top stay the accepted ones" {
   play(() => {
-    (lea, ann) = (colleague("Lea", :lead), colleague("Ann"))
-    agreed = full_time(lea.id, "2027-02-22", week_limit: 3, opening: -600)
-    lea.client.send(Server.agreements.set_up(ann.id, agreed))
+    lea = colleague("Lea", :lead)
+    ann = lea.hire("Ann", "2027-02-22", week_limit: 3, opening: -600)
     ann.hand_in("2027-02-22", "9 9 9 9 9")
     for tab in [ann.client.open_tab("/"), lea.client.open_tab("/team/{ann.id}")] {
       expect tab.is_visible("Work 30 minutes more on each of the next 10 workdays.")
@@ -268,17 +265,15 @@ test "a shortfall that can't be cleared in time says so" {
 }
 
 // Ann has this week to clear her opening balance, and half of its Friday off.
-fn ann_with_a_half_day(opening: Int) -> Colleague {
-  (lea, ann) = (colleague("Lea", :lead), colleague("Ann"))
-  agreed = full_time(lea.id, "2027-03-01", week_limit: 1, opening: opening)
-  lea.client.send(Server.agreements.set_up(ann.id, agreed))
+fn ann_with_a_half_day(opening_hours: Int) -> Colleague {
+  (_, ann) = starting_in_march(opening_hours, week_limit: 1)
   ann.save("2027-03-01", "_ _ _ _ half")
   ann
 }
 
 test "a half day off can grow by two hours" {
   play(() => {
-    tab = ann_with_a_half_day(-10 * 60).client.open_tab("/")
+    tab = ann_with_a_half_day(-10).client.open_tab("/")
     expect lengths(tab) == "10:00 10:00 10:00 10:00 6:00"
     expect badge(tab) == "Due soon"
   })
@@ -286,7 +281,7 @@ test "a half day off can grow by two hours" {
 
 test "a balance that would need more of a half day off is out of reach" {
   play(() => {
-    tab = ann_with_a_half_day(-14 * 60).client.open_tab("/")
+    tab = ann_with_a_half_day(-14).client.open_tab("/")
     expect tab.texts(css(".suggested-day"))[4] == "Mar 5 5:25 +1:25"
     expect badge(tab) == "Out of reach"
     expect tab.is_visible("Work 80 to 85 minutes more on each of the next 10 workdays.")
@@ -332,8 +327,8 @@ test "the chart draws each accepted day, the crossing, the deadline and the way 
 
 test "a long history is charted from three months back, unless all of it is asked for" {
   play(() => {
-    (lea, ann) = (colleague("Lea", :lead), colleague("Ann"))
-    lea.client.send(Server.agreements.set_up(ann.id, full_time(lea.id, "2026-06-01")))
+    lea = colleague("Lea", :lead)
+    ann = lea.hire("Ann", "2026-06-01")
     set_schedule(lea, ann, "2026-06-08", "0 0 0 0 0 0 0")
     set_schedule(lea, ann, "2027-02-22", "8 8 8 8 8 0 0")
     ann.hand_in("2026-06-01", "9 8 8 8 8")

@@ -1,5 +1,5 @@
 // Compares the server with a plain model, which shares no code with it. This covers what the
-// proofs leave out: that a fair request works, the preview, and the smaller figures on each screen.
+// proofs leave out: that a fair request works, and the smaller figures on each screen.
 import calls { Seen }
 import server/scenarios { kill, start }
 import ../share/balance { Ledger }

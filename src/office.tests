@@ -69,9 +69,16 @@ pub fn colleague(name: Str, role: Role = :employee) -> Colleague {
   Colleague { client, id }
 }
 
-pub fn Colleague.hire(self, name: Str, opening: Int = 0) -> Colleague {
+pub fn Colleague.hire(
+  self,
+  name: Str,
+  first_week: Str = "2027-02-01",
+  week_limit: WeekLimit = 6,
+  opening: Int = 0,
+) -> Colleague {
   employee = colleague(name)
-  @client.send(Server.agreements.set_up(employee.id, full_time(@id, opening: opening)))
+  agreed = full_time(@id, first_week, week_limit: week_limit, opening: opening)
+  @client.send(Server.agreements.set_up(employee.id, agreed))
   employee
 }
 
@@ -88,10 +95,8 @@ pub fn starting_in_march(
   minutes: Int = 0,
   week_limit: WeekLimit = 2,
 ) -> (Colleague, Colleague) {
-  (lea, ann) = (colleague("Lea", :lead), colleague("Ann"))
-  opening = opening_hours * 60 + minutes
-  agreed = full_time(lea.id, "2027-03-01", week_limit: week_limit, opening: opening)
-  lea.client.send(Server.agreements.set_up(ann.id, agreed))
+  lea = colleague("Lea", :lead)
+  ann = lea.hire("Ann", "2027-03-01", week_limit: week_limit, opening: opening_hours * 60 + minutes)
   (lea, ann)
 }
 

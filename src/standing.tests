@@ -1,8 +1,7 @@
 import ../share/dates { days_after }
 import ../share/hours { clock }
-import ../share/terms { Agreement }
 import ../share/week { TimeOff }
-import ./office { day, day_hours, entries_of, full_time, schedule_of }
+import ./office { day, day_hours, full_time, schedule_of }
 import ./sheet { Sheet, Status }
 import ./timesheet { timesheet_on }
 
@@ -44,7 +43,6 @@ type FewWeeks = Int where 1 <= it <= 3
 type Contracted = Int where 1 <= it <= 12
 type Opening = Int where -2400 <= it <= 2400
 
-// Their lead accepts nothing in the meantime.
 test "whoever starts within reach, and works what their form says, stays so and is in time" (
   opening: Opening,
   week_limit: FewWeeks,
@@ -52,23 +50,29 @@ test "whoever starts within reach, and works what their form says, stays so and 
   other_days: Contracted,
   hands_in: Bool,
 ) {
-  terms = full_time("lea", week_limit: week_limit, opening: opening).terms
-  first_schedule = schedule_of("{monday} " + "{other_days} ".repeat(4) + "0 0")
-  var timesheet = Timesheet {
-    agreement: Agreement { terms, first_schedule },
-    sheets: Map(),
-    today: terms.first_week,
-  }
+  var agreed = full_time("lea", week_limit: week_limit, opening: opening)
+  agreed.schedule = schedule_of("{monday} " + "{other_days} ".repeat(4) + "0 0")
+  timesheet = timesheet_on("2027-02-01", [], agreed: agreed)
+  if accepted(timesheet).outlook is :out_of_reach { return }
+  expect_in_time_as_suggested(timesheet, hands_in)
+}
 
-  at_first = accepted(timesheet)
-  if at_first.outlook is :out_of_reach { return }
-  while timesheet.today <= at_first.ledger.deadline {
+// Works each day up to the deadline as its form says. Their lead accepts nothing in the meantime.
+fn expect_in_time_as_suggested(take timesheet: Timesheet, hands_in: Bool) {
+  at_first = accepted(timesheet).ledger
+  while timesheet.today <= at_first.deadline {
     work_as_suggested(edit timesheet, hands_in)
-    expect accepted(timesheet).outlook is :on_track | :due_soon | :at_zero
+    outlook = accepted(timesheet).outlook
+    expect if at_first.balance == 0 {
+      outlook is :at_zero
+    } else {
+      outlook is :on_track | :due_soon
+    }
+
     timesheet.today = days_after(timesheet.today, 1)
   }
 
-  expect preview(timesheet).ledger.last_crossing is some(date) and date <= at_first.ledger.deadline
+  expect preview(timesheet).ledger.last_crossing is some(date) and date <= at_first.deadline
 }
 
 fn work_as_suggested(edit timesheet: Timesheet, hands_in: Bool) {
@@ -85,16 +89,7 @@ fn work_as_suggested(edit timesheet: Timesheet, hands_in: Bool) {
 // Ann's first week begins on March 1, which is today.
 fn march(opening_hours: Int, week_limit: FewWeeks, weeks: [Str]) -> Timesheet {
   agreed = full_time("lea", "2027-03-01", week_limit: week_limit, opening: opening_hours * 60)
-  var sheets = Map<Date, Sheet>()
-  for i, days in weeks {
-    sheets[days_after(agreed.terms.first_week, 7 * i)] = Sheet { entries: entries_of(days) }
-  }
-
-  Timesheet {
-    agreement: Agreement { terms: agreed.terms, first_schedule: agreed.schedule },
-    sheets,
-    today: agreed.terms.first_week,
-  }
+  timesheet_on("2027-03-01", weeks.map(days => (Status.draft, days)), agreed: agreed)
 }
 
 // Writes each day's change in minutes, with a planned day's in brackets.
@@ -177,7 +172,8 @@ fn march_with(opening: OpeningHours, week_limit: FewWeeks, days: [DayAhead]) -> 
   timesheet
 }
 
-// A plain model, from the ticket's words. It numbers the days from March 1, which is day 0.
+// A plain model of the suggestion's rules in NOTES.md, which shares no code with the program. It
+// numbers the days from March 1, which is day 0.
 data PlainDay { number: Int, due: Int, planned: Int? }
 
 fn PlainDay.longest(self) -> Int { min(@due + 120, 600) }
@@ -289,14 +285,7 @@ test "whoever starts within reach with plans, and works what their form says, is
   week_limit: FewWeeks,
   days: DaysAhead,
 ) {
-  var timesheet = march_with(opening, week_limit, days)
-  at_first = accepted(timesheet)
-  if at_first.outlook is :out_of_reach | :at_zero { return }
-  while timesheet.today <= at_first.ledger.deadline {
-    work_as_suggested(edit timesheet, false)
-    expect accepted(timesheet).outlook is :on_track | :due_soon
-    timesheet.today = days_after(timesheet.today, 1)
-  }
-
-  expect preview(timesheet).ledger.last_crossing is some(date) and date <= at_first.ledger.deadline
+  timesheet = march_with(opening, week_limit, days)
+  if accepted(timesheet).outlook is :out_of_reach | :at_zero { return }
+  expect_in_time_as_suggested(timesheet, false)
 }

@@ -5,7 +5,7 @@ import ./account { signed_in }
 import ./agreements
 import ./balances
 import ./main { play }
-import ./people
+import ./people { id_of }
 import ./office { colleague, day, entries_of, full_time, lea_and_ann, rows_of, starting_in_march }
 import ./weeks
 
@@ -44,7 +44,7 @@ test "withdrawing an invitation takes that person off their lead's team" {
   play(() => {
     (lea, max) = (colleague("Lea", :lead), colleague("Max", :lead))
     lea.client.send(Server.people.invite("Ann", "ann@example.com", :employee))
-    id = copy (lea.client.send(Server.people.list()).last() else panic("she's listed")).id
+    id = id_of(lea.client, "Ann")
     lea.client.send(Server.agreements.set_up(id, full_time(lea.id)))
 
     expect max.client.send(Server.people.withdraw(id)) fails e
@@ -58,7 +58,7 @@ test "someone whose lead's invitation is withdrawn is told that they need a lead
   play(() => {
     (admin, ann) = (signed_in("admin"), colleague("Ann"))
     admin.send(Server.people.invite("Lea", "lea@example.com", :lead))
-    id = copy (admin.send(Server.people.list()).last() else panic("she's listed")).id
+    id = id_of(admin, "Lea")
     admin.send(Server.agreements.set_up(ann.id, full_time(id)))
     admin.send(Server.people.withdraw(id))
 

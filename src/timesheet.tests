@@ -1,9 +1,14 @@
 import ../share/terms { ScheduleChange }
+import ./agreements { NewAgreement }
 import ./office { day, entries_of, full_time, schedule_of }
 
-// The weeks run on from Monday, February 1, with eight hours due on each weekday.
-pub fn timesheet_on(today: Str, weeks: [(Status, Str)]) -> Timesheet {
-  agreed = full_time("lea")
+// The weeks run on from the first. Unless another agreement is given, that's Monday, February 1,
+// with eight hours due on each weekday.
+pub fn timesheet_on(
+  today: Str,
+  weeks: [(Status, Str)],
+  agreed: NewAgreement = full_time("lea"),
+) -> Timesheet {
   var sheets = Map<Date, Sheet>()
   for i, (status, hours) in weeks {
     accepted_schedule = if status is :accepted { some(agreed.schedule) } else { none }
@@ -149,8 +154,8 @@ test "handing in a draft unchanged doesn't change the preview" (
   next: Status,
 ) {
   hours = workdays.map(it => it.map(n => "{n}") else "off").join(" ")
-  var before = timesheet_on("2027-02-01", [(:draft, hours), (next, "9")])
-  before.agreement.terms = full_time("lea", opening: opening * 60).terms
+  agreed = full_time("lea", opening: opening * 60)
+  var before = timesheet_on("2027-02-01", [(:draft, hours), (next, "9")], agreed: agreed)
   before.today = before.today.plus_days(days_in) else panic("it's near")
   var after = copy before
   after.sheets[day("2027-02-01")] = Sheet { entries: entries_of(hours), status: :handed_in }
