@@ -107,7 +107,7 @@ fn try_each_write(outsider: TestClient, lead: Colleague, employee_id: Str) {
 // A write that's refused at once gets no chance to leak, so a teammate also makes some that work.
 fn go_through_own_week(teammate: Colleague) {
   teammate.hand_in("2027-02-01", "9 off 8 8 8")
-  teammate.client.send(Server.weeks.take_back(Seen.of(teammate.week("2027-02-01").version)))
+  teammate.take_back("2027-02-01")
 }
 
 // List what a lower role may use after `except`, so that a route that's added later is refused too.
@@ -127,7 +127,7 @@ fn set_up_users(name: Str) -> Customer {
   change = from_blank(Entries { ..entries_of("9 8 8 8 8"), note })
   _ = user.client.send(Server.weeks.save(day("2027-02-01"), change, :hand_in))
   _ = user.client.send(Server.balances.show(user.id))
-  user.client.send(Server.weeks.take_back(Seen.of(user.week("2027-02-01").version)))
+  user.take_back("2027-02-01")
 
   // Setting up someone's hours only works once, so this leaves a newcomer to try that on.
   _ = lead.client.send(Server.agreements.show(colleague("new-{name}").id))
@@ -188,7 +188,7 @@ fn set_up_team(name: Str) -> Customer {
   lead.accept(user, "2027-02-01")
   lead.client.send(Server.reviews.reopen(Seen.of(user.week("2027-02-01").version), "No."))
   lead.client.send(Server.reviews.send_back(Seen.of(user.week("2027-02-08").version), "No."))
-  user.client.send(Server.weeks.take_back(Seen.of(user.week("2027-02-15").version)))
+  user.take_back("2027-02-15")
   Customer {
     people: [lead.client, user.client],
     refused: [(leaver.client, all_but_signing_in), (replaced.client, about_someones_hours)],

@@ -1,10 +1,12 @@
 // Weeks with no contracted hours. Ann's first week is March 1, and she's then away until April 4.
-import test_tabs { css }
+import test_tabs { BrowserTab, css }
 import server/scenarios { wait }
 import ./account { signed_in }
 import ./agreements { set_schedule }
 import ./main { play }
-import ./office { Colleague, badge, figures, notices, promises, rows_of, starting_in_march }
+import ./office {
+  Colleague, badge, figures, notices, promises, rows_of, starting_in_march, under_team,
+}
 
 with scenarios, test_tabs
 
@@ -19,12 +21,7 @@ fn two_weeks_into_leave(opening_hours: Int) -> (Colleague, Colleague) {
   (lea, ann)
 }
 
-fn under_team(lead: Colleague) -> List<Text> {
-  tab = lead.client.open_tab("/team")
-  rows = rows_of(tab, 7, ".balances")
-  tab.close()
-  rows
-}
+fn statuses(tab: BrowserTab) -> List<Text> { tab.texts(css(".weeks .badge")) }
 
 test "a balance of zero keeps moving its deadline through weeks of leave" {
   play(() => {
@@ -35,7 +32,7 @@ test "a balance of zero keeps moving its deadline through weeks of leave" {
     expect badge(tab) == "At zero"
     expect figures(tab) == "0:00 | Up to date | Mar 21 | Yesterday | Apr 4 | In 13 days"
     expect notices(tab) == []
-    expect tab.texts(css(".weeks .badge")) == ["On leave", "On leave", "On leave", "Accepted"]
+    expect statuses(tab) == ["On leave", "On leave", "On leave", "Accepted"]
     tab.close()
 
     wait(24h * 14)  // Her session has ended by then.
@@ -55,7 +52,7 @@ test "a week with hours entered is owed, and isn't judged, though it has no cont
     expect figures(tab)
       == "0:00 | 1 past week not accepted yet | Mar 14 | 8 days ago | Mar 28 | In 6 days"
     expect notices(tab).last() == "The week of Mar 15 hasn't been handed in."
-    expect tab.texts(css(".weeks .badge")) == ["On leave", "Not handed in", "On leave", "Accepted"]
+    expect statuses(tab) == ["On leave", "Not handed in", "On leave", "Accepted"]
     expect under_team(lea) == ["Ann | At zero | 0:00 | Mar 14, 2027 | Mar 28, 2027 | 1 week | Lea"]
   })
 }
@@ -112,5 +109,59 @@ test "no notice asks for the hours of a day that was planned in a week of leave"
     set_schedule(lea, ann, "2027-03-01", "0 0 0 0 0 0 0")
     wait(24h * 7)
     expect notices(ann.client.open_tab("/")) == []
+  })
+}
+
+test "a week of leave that's handed in waits like any other, until it's taken back" {
+  play(() => {
+    (lea, ann) = two_weeks_into_leave(0)
+    lea.accept(ann, "2027-03-01")
+    ann.hand_in("2027-03-08", "_")
+    tab = ann.client.open_tab("/")
+    expect badge(tab) == "Overdue" and promises(tab, "Apr 4")
+    expect figures(tab)
+      == "0:00 | 1 past week not accepted yet | Mar 7 | 15 days ago | Mar 21 | Yesterday"
+    expect under_team(lea) == ["Ann | Overdue | 0:00 | Mar 7, 2027 | Mar 21, 2027 | – | Lea"]
+
+    ann.take_back("2027-03-08")
+    wait(4s)
+    expect statuses(tab) == ["On leave", "On leave", "On leave", "Accepted"]
+    expect badge(tab) == "At zero"
+    expect figures(tab) == "0:00 | Up to date | Mar 21 | Yesterday | Apr 4 | In 13 days"
+  })
+}
+
+test "hours that are entered during leave hold up no later week until they're handed in" {
+  play(() => {
+    (lea, ann) = two_weeks_into_leave(0)
+    lea.accept(ann, "2027-03-01")
+    wait(24h)
+    ann.save("2027-03-15", "3")
+    tab = ann.client.open_tab("/")
+    expect badge(tab) == "At zero" and promises(tab, "Mar 28")
+    expect figures(tab).ends_with("Mar 22 | Yesterday | Apr 5 | In 13 days")
+
+    ann.hand_in("2027-03-15", "3")
+    wait(4s)
+    expect figures(tab).ends_with("Mar 14 | 9 days ago | Mar 28 | In 5 days")
+
+    lea.accept(ann, "2027-03-15")
+    wait(4s)
+    expect badge(tab) == "Out of reach"
+    expect figures(tab) == "+3:00 | Up to date | Mar 14 | 9 days ago | Mar 28 | In 5 days"
+  })
+}
+
+test "weeks of leave sort last by status" {
+  play(() => {
+    (lea, ann) = two_weeks_into_leave(0)
+    lea.accept(ann, "2027-03-01")
+    wait(24h * 6)
+    ann.save("2027-03-15", "3")
+    ann.hand_in("2027-03-22", "_")
+    tab = ann.client.open_tab("/")
+    expect statuses(tab) == ["Handed in", "Not handed in", "On leave", "Accepted"]
+    tab.click("Status")
+    expect statuses(tab) == ["Not handed in", "Handed in", "Accepted", "On leave"]
   })
 }

@@ -115,6 +115,10 @@ pub fn Colleague.save_entries(self, date: Str, entries: Entries, intent: Intent 
 
 pub fn Colleague.hand_in(self, date: Str, hours: Str) { @save(date, hours, :hand_in) }
 
+pub fn Colleague.take_back(self, date: Str) {
+  @client.send(Server.weeks.take_back(Seen.of(@week(date).version)))
+}
+
 pub fn Colleague.accept(self, employee: Colleague, date: Str) {
   week = @client.send(Server.weeks.show(employee.id, day(date)))
   @client.send(Server.reviews.accept(Seen.of(week.version)))
@@ -126,6 +130,11 @@ pub fn Colleague.accept_as_due(self, employee: Colleague, mondays: [Str]) {
     employee.hand_in(monday, "8 8 8 8 8")
     @accept(employee, monday)
   }
+}
+
+pub fn Colleague.send_back(self, employee: Colleague, date: Str) {
+  week = @client.send(Server.weeks.show(employee.id, day(date)))
+  @client.send(Server.reviews.send_back(Seen.of(week.version), "Is that right?"))
 }
 
 pub fn Colleague.reopen(self, employee: Colleague, date: Str) {
@@ -143,6 +152,14 @@ pub fn rows_of(tab: BrowserTab, columns: Int, within: Str = "main") -> List<Text
   cells = tab.texts(css("{within} tbody td, {within} tbody th"))
   for row in cells.chunks(columns) { lines.push(row.join(" | ")) }
   lines
+}
+
+// Reads "Balances" on a lead's first screen.
+pub fn under_team(lead: Colleague) -> List<Text> {
+  tab = lead.client.open_tab("/team")
+  rows = rows_of(tab, 7, ".balances")
+  tab.close()
+  rows
 }
 
 // ## Reading a balance's screen

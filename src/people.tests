@@ -156,3 +156,56 @@ test "their own lead or an admin invites someone again, and so does any lead bef
     expect signed_in("Cy").send(Server.navigation.show()).name == "Cyril"
   })
 }
+
+test "a refused Delete leaves the link good, and nobody deletes someone who has used it"
+    with scenarios, test_tabs {
+  play(() => {
+    (lea, otto, at_first) = (colleague("Lea", :lead), colleague("Otto", :lead), checkpoint())
+    invite_cy(lea.client)
+    (code, id) = (mailed_code("Cy", at_first), id_of(lea.client, "Cy"))
+    lea.client.send(Server.agreements.set_up(id, full_time(lea.id, "2027-03-01")))
+    expect otto.client.send(Server.people.withdraw(id)) fails e
+      and e.message == "Only their own lead or an admin can remove them."
+
+    anonymous().send(Server.reset.set_password(code, "a-password"))
+    for lead in [otto, lea] {
+      expect lead.client.send(Server.people.withdraw(id)) fails e
+        and e.message == "That account may be in use, so it can't be withdrawn."
+    }
+
+    expect names_under_team(lea) == ["Cy"]
+    leas = lea.client.open_tab("/people")
+    expect leas.is_visible("Disable cy@example.com")
+      and not leas.is_visible("Delete cy@example.com")
+  })
+}
+
+// Each button's label has its person's address.
+fn buttons_for(staff: TestClient, name: Str) -> Text {
+  tab = staff.open_tab("/people")
+  labels = tab.texts(css("button[aria-label*=' {name}@example.com']")).join(", ")
+  tab.close()
+  labels
+}
+
+test "People offers each button to just those who may use it" with scenarios, test_tabs {
+  play(() => {
+    ((lea, _), otto, admin) = (lea_and_ann(), colleague("Otto", :lead), signed_in("admin"))
+    invite_cy(lea.client)
+    admin.send(Server.people.invite("Max", "max@example.com", :lead))
+    for (name, leas, ottos, admins) in [
+      ("admin", "", "", ""),
+      ("lea", "", "", "Make employee, Make admin, Disable"),
+      ("max", "", "", "Make employee, Make admin, Disable, Delete"),
+      ("ann", "Disable", "", "Make lead, Make admin, Disable"),
+      ("cy", "Disable, Delete", "Disable, Delete", "Make lead, Make admin, Disable, Delete"),
+    ] {
+      expect buttons_for(lea.client, name) == leas and buttons_for(otto.client, name) == ottos
+      expect buttons_for(admin, name) == admins
+    }
+
+    admin.send(Server.people.set_disabled(id_of(admin, "Cy"), true))
+    expect buttons_for(lea.client, "cy") == ""
+    expect buttons_for(admin, "cy") == "Make lead, Make admin, Enable, Delete"
+  })
+}

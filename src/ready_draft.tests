@@ -2,7 +2,7 @@
 import test_tabs
 import server/scenarios { wait }
 import ./main { play }
-import ./office { advice, day, lengths, promises, starting_in_march }
+import ./office { advice, day, figures, lengths, promises, starting_in_march }
 
 with scenarios, test_tabs
 
@@ -49,5 +49,21 @@ test "a ready draft's plans still count" {
     ann.save("2027-03-01", "8 8 8 off 5 _@2")
     tab = ann.client.open_tab("/")
     expect promises(tab, "Mar 12") and lengths(tab) == "2:00 8:00 8:00 8:00 8:00 8:00"
+  })
+}
+
+test "the promised deadline moves on as a ready draft's weekend ends, and the real one stays" {
+  play(() => {
+    (_, ann) = starting_in_march(1)
+    wait(96h)
+    ann.save("2027-03-01", "7 8 8 8 8")
+
+    // These are what she's told from Friday to Monday.
+    for promised in ["Mar 19", "Mar 19", "Mar 20", "Mar 21"] {
+      tab = ann.client.open_tab("/")
+      expect promises(tab, promised) and figures(tab).contains(" | Mar 14 | ")
+      tab.close()
+      wait(24h)
+    }
   })
 }

@@ -1,14 +1,12 @@
-import calls { Seen }
 import test_tabs { css }
 import server/scenarios { becomes_true, wait }
 import ./main { play }
 import ./office { Colleague, lea_and_ann }
-import ./weeks
 
 with scenarios, test_tabs
 
 fn hand_in_again(employee: Colleague, hours: Str) {
-  employee.client.send(Server.weeks.take_back(Seen.of(employee.week("2027-02-01").version)))
+  employee.take_back("2027-02-01")
   employee.hand_in("2027-02-01", hours)
 }
 

@@ -1,11 +1,9 @@
-import calls { Seen }
 import test_tabs { css }
 import server/scenarios { wait }
 import ../share/dates { weekday_names }
 import ./balances
 import ./main { play }
 import ./office { day, entries_of, lea_and_ann, rows_of, starting_in_march }
-import ./weeks
 
 with scenarios, test_tabs
 
@@ -236,7 +234,7 @@ test "a lead who has a week open is told that its plan changed" {
     wait(96h)
     ann.hand_in("2027-03-01", "8 8 8 8 8")
     tab = lea.client.open_tab("/weeks/{ann.id}/2027-03-01")
-    ann.client.send(Server.weeks.take_back(Seen.of(ann.week("2027-03-01").version)))
+    ann.take_back("2027-03-01")
     ann.hand_in("2027-03-01", "8 8 8 8 8 _@2")
     wait(4s)
     expect tab.texts(css(".changes li"))

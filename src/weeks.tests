@@ -174,3 +174,20 @@ test "a save doesn't blank a 0 that was saved already, if its day is ahead again
     ann.save("2027-03-01", "9 8 8 8 8")
   })
 }
+
+test "a hand-in with several faults is refused for the first, and saves nothing" {
+  play(() => {
+    (_, ann) = starting_in_march(0)
+    wait(48h)
+    blank = ann.week("2027-03-01")
+    for (hours, refusal) in [
+      ("_@4 _ _ _ 8", "Friday hasn't come yet, so leave its hours blank."),
+      ("_@4", "Monday is over, so its plan can only be cleared."),
+      ("8 8 8", "You can hand this week in on Friday, its last workday."),
+      ("_ 8 8 off off", "Enter Monday's hours, even if that's 0, or mark it as time off."),
+    ] {
+      expect ann.hand_in("2027-03-01", hours) fails e and e.message == refusal
+      expect ann.week("2027-03-01") == blank
+    }
+  })
+}
