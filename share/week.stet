@@ -22,6 +22,8 @@ pub type Note = Text where it.char_count() <= 500, "Keep the note to 500 charact
 
 pub data Entries { days: DayEntries = List.filled(7, DayEntry {}), note: Note = "" }
 
+pub fn Entries.has_hours(self) -> Bool { @days.any(day => day.worked is not none) }
+
 pub fn Entries.has_plans(self) -> Bool { @days.any(day => day.planned is not none) }
 
 // Entries as a form edits them. It merges two devices' changes field by field only in rows that

@@ -2,9 +2,9 @@
 import time { Date }
 import server/backend { Now, ServerZone, User }
 import ../share/terms { Terms, weekly_minutes }
+import ../share/week_status { WeekStatus }
 import ./access
 import ./access { Employee }
-import ./sheet { Status }
 import ./standing
 import ./standing { Standing }
 import ./state { State }
@@ -12,21 +12,13 @@ import ./timesheet { Timesheet, Week }
 import ./today { today_in }
 
 // `worked` is none if no hours are entered.
-pub data WeekSummary {
-  monday: Date,
-  status: Status,
-  is_on_leave: Bool,
-  worked: Int?,
-  due: Int,
-  difference: Int,
-}
+pub data WeekSummary { monday: Date, status: WeekStatus, worked: Int?, due: Int, difference: Int }
 
 pub fn WeekSummary.new(week: Week) -> WeekSummary {
   entered = week.days.filter_map(day => day.worked)
   WeekSummary {
     monday: week.monday,
     status: week.status,
-    is_on_leave: week.is_on_leave(),
     worked: if entered.is_empty() { none } else { entered.sum(minutes => minutes) },
     due: week.days.sum(day => day.due),
     difference: week.difference(),
@@ -125,7 +117,7 @@ fn overview(db: State, employee: Employee, today: Date) -> Overview {
 // A free day that was planned as 0:00 has no hours to wait for, and a week of leave isn't owed.
 fn planned_day_without_hours(weeks: [Week], today: Date) -> Date? {
   for week in weeks {
-    if week.status is :handed_in | :accepted or week.is_on_leave() { continue }
+    if not week.status.needs_handing_in { continue }
     for day in week.days {
       length = day.planned else continue
       if day.date < today and day.worked is none and (day.due > 0 or length > 0) { return day.date }

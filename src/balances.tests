@@ -8,6 +8,7 @@ import ./main { play }
 import ./navigation
 import ./office { Colleague, day, full_time, lea_and_ann }
 import ./reviews
+import ./sheet { Status }
 import ./team
 import ./weeks
 
@@ -45,6 +46,10 @@ data PlainWeek { status: Status = :draft, worked: List<Int> = [], due: Int = 8 }
 fn PlainWeek.minutes(self) -> Int { (@worked.sum() - @due * min(@worked.size, 5)) * 60 }
 
 fn PlainWeek.is_on_leave(self) -> Bool { @status is :draft and @due == 0 and @worked.is_empty() }
+
+fn PlainWeek.status_name(self) -> Str {
+  if @is_on_leave() { "on_leave" } else { @status.name }
+}
 
 data Office { lea: Colleague, ann: Colleague, model: List<PlainWeek> }
 
@@ -171,8 +176,8 @@ fn Office.compare(self) {
   (accepted, preview) = (shown.accepted.ledger, (shown.preview else shown.accepted).ledger)
   expect figures_in(accepted) == @figures([:accepted])
   expect figures_in(preview) == @figures([:accepted, :handed_in, :draft])
-  expect shown.weeks[..3].map(it => (it.status, it.is_on_leave, it.difference, it.due))
-    == @model.map(it => (it.status, it.is_on_leave(), it.minutes(), it.due * 5 * 60))
+  expect shown.weeks[..3].map(it => (it.status.name, it.difference, it.due))
+    == @model.map(it => (it.status_name(), it.minutes(), it.due * 5 * 60))
 
   third = @ann.week(Monday.third.text)
   earlier = @model[..2].filter(week => week.status is :accepted)

@@ -1,5 +1,6 @@
 import tasks
 import server/scenarios { anonymous, served_routes }
+import ../share/week_status { WeekStatus }
 import ./account { signed_in }
 import ./main { play }
 import ./office { Colleague, colleague, day, entries_of, full_time, lea_and_ann, schedule_of }
@@ -249,7 +250,7 @@ test "when three people act on a week at once, exactly one succeeds" {
     }))
 
     week = ann.week("2027-02-01")
-    outcomes: [Status] = [:accepted, :returned, :draft]
+    outcomes: [WeekStatus] = [:accepted, :returned, :draft]
     expect replies.map(reply => reply.status() == 200) == outcomes.map(it => it == week.status)
     expect week.history.size == 2
   })

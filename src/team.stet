@@ -128,10 +128,7 @@ fn team_member(employee: Employee, timesheet: Timesheet, accepted: Standing) -> 
     last_crossing: accepted.ledger.last_crossing,
     deadline: accepted.ledger.deadline,
     outlook: accepted.outlook,
-    weeks_behind: timesheet.weeks_so_far().count(
-      week => week.monday < this_week
-        and week.status is :draft | :returned
-        and not week.is_on_leave()
-    ),
+    weeks_behind: timesheet.weeks_so_far()
+      .count(week => week.monday < this_week and week.status.needs_handing_in),
   }
 }

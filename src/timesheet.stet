@@ -5,6 +5,7 @@ import ../share/dates { monday_of, weeks_after }
 import ../share/hours { DayHours }
 import ../share/terms { Agreement, Schedule, Terms, weekly_minutes }
 import ../share/week { Day, DayEntry, Entries, days_of }
+import ../share/week_status { WeekStatus }
 import ./sheet { Sheet, Status }
 import ./suggestion { Workday, are_in_order }
 
@@ -13,17 +14,12 @@ part timesheet_rules, timesheet_lemmas
 // `sheets` has the weeks that were ever saved, by their Mondays.
 pub data Timesheet { agreement: Agreement, sheets: Map<Date, Sheet>, today: Date }
 
-pub data Week { monday: Date, status: Status, has_contracted_hours: Bool, days: List<Day> }
+pub data Week { monday: Date, status: WeekStatus, days: List<Day> }
 
 pub fn Week.difference(self) -> Int { @days.sum(day => day.difference()) }
 
 // Whether every day on which work is due has its hours.
 fn Week.is_ready(self) -> Bool { @days.all(day => not day.is_open()) }
-
-// A week of leave isn't owed. Even a 0 counts as hours entered, but time off or a plan doesn't.
-pub fn Week.is_on_leave(self) -> Bool {
-  @status is :draft and not @has_contracted_hours and @days.all(day => day.worked is none)
-}
 
 pub fn Timesheet.week(self, monday: Date) -> Week {
   claim result.monday == monday
@@ -34,9 +30,20 @@ pub fn Timesheet.week(self, monday: Date) -> Week {
   schedule = saved.schedule(@agreement, monday)
   Week {
     monday,
-    status: saved.status,
-    has_contracted_hours: weekly_minutes(schedule) > 0,
+    status: status_of(saved, schedule),
     days: days_of(monday, saved.entries, schedule),
+  }
+}
+
+// A week of leave is a draft with no contracted hours and no hours entered. Even a 0 counts as
+// entered, but time off or a plan doesn't.
+fn status_of(saved: Sheet, schedule: Schedule) -> WeekStatus {
+  match saved.status {
+    :draft if weekly_minutes(schedule) == 0 and not saved.entries.has_hours() => :on_leave
+    :draft => :draft
+    :handed_in => :handed_in
+    :returned => :returned
+    :accepted => :accepted
   }
 }
 
@@ -103,7 +110,7 @@ pub fn Timesheet.remaining_workdays(self) -> List<Workday> {
   for i, week in weeks {
     invariant if @agreement.starts_on_monday() { @has_workdays(workdays, start + 7 * i) }
 
-    if week.status is :handed_in | :accepted {
+    if not week.status.is_editable {
       proof if @agreement.starts_on_monday() { passes_week(self, workdays, week) }
       continue
     }
@@ -157,7 +164,7 @@ pub fn Timesheet.accepted_ledger(self, weeks: [Week]) -> Ledger {
   for i, week in weeks {
     invariant are_movements_of(movements, @judged_days(:accepted, weeks[..i]))
 
-    if week.status is :accepted or (week.is_on_leave() and week.monday <= clear_until) {
+    if week.status is :accepted or (week.status is :on_leave and week.monday <= clear_until) {
       add_movements(edit movements, week.days, @today)
     }
   }
@@ -190,10 +197,10 @@ spec fn judged(days: [Day], today: Date) -> [Day] {
 // `days` are some of the week's.
 spec fn Timesheet.counted(self, basis: Basis, week: Week, days: [Day]) -> [Day] {
   match (basis, week.status) {
-    (_, :accepted) | (:preview, :handed_in) => days
+    (_, :accepted) | (:preview, :handed_in | :on_leave) => days
     (:preview, :draft) if week.is_ready() => days
     (:preview, :draft) => days.filter(day => day.worked is not none)
-    (:accepted, :draft) if week.is_on_leave() and @has_none_in_the_way(week.monday) => days
+    (:accepted, :on_leave) if @has_none_in_the_way(week.monday) => days
     else => []
   }
 }
@@ -228,7 +235,7 @@ pub fn Timesheet.preview_ledger(self) -> Ledger {
     invariant movements.sum(it => it.minutes) == counted_minutes(:preview, weeks[..i])
 
     match week.status {
-      :accepted | :handed_in => add_movements(edit movements, week.days, @today)
+      :accepted | :handed_in | :on_leave => add_movements(edit movements, week.days, @today)
       :draft if week.is_ready() => add_movements(edit movements, week.days, @today)
       :draft =>
         add_movements(edit movements, week.days.filter(day => day.worked is not none), @today)

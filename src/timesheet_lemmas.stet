@@ -58,13 +58,13 @@ proof fn judges_day(timesheet: Timesheet, basis: Basis, earlier: [Day], day: Day
 proof fn reads_week(timesheet: Timesheet, week: Week) {
   require timesheet.has_week(week) and weekday_of(week.monday) == 1
   claim if week.status is :draft { week.is_ready() == timesheet.is_ready(week.monday) }
-  claim week.is_on_leave() == timesheet.is_on_leave(week.monday)
+  claim if week.status is :on_leave { timesheet.is_ready(week.monday) }
 
   prove every i in 0..7 {
     week.days[i].date.monday() == week.monday and weekday_of(week.days[i].date) == i + 1
   }
 
-  prove timesheet.status_on(week.days[0].date) == week.status
+  prove timesheet.status_on(week.days[0].date) == saved_as(week.status)
 }
 
 proof fn judges_week(timesheet: Timesheet, basis: Basis, earlier: [Day], week: Week, count: Int) {
@@ -149,7 +149,7 @@ proof fn adds_up_days(timesheet: Timesheet, basis: Basis, week: Week) {
     week.days[i].date.monday() == week.monday and weekday_of(week.days[i].date) == i + 1
   }
 
-  prove timesheet.status_on(week.days[0].date) == week.status
+  prove timesheet.status_on(week.days[0].date) == saved_as(week.status)
 
   saved = timesheet.sheets.get(week.monday) else return
   schedule = saved.accepted_schedule else timesheet.agreement.schedule_for(week.monday)

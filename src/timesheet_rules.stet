@@ -41,12 +41,20 @@ spec fn Timesheet.has_day(self, day: Day) -> Bool {
 }
 
 spec fn Timesheet.has_week(self, week: Week) -> Bool {
-  has_contract =
-    week.status is not :draft or week.has_contracted_hours == @has_contracted_hours(week.monday)
-  has_contract and week.days.size == 7 and every i, day in week.days {
+  has_leave = (week.status is :on_leave) == @is_on_leave(week.monday)
+  has_leave and week.days.size == 7 and every i, day in week.days {
     epoch_day(day.date) == epoch_day(week.monday) + i
-      and @status_on(day.date) == week.status
+      and @status_on(day.date) == saved_as(week.status)
       and @has_day(day)
+  }
+}
+
+spec fn saved_as(status: WeekStatus) -> Status {
+  match status {
+    :draft | :on_leave => :draft
+    :handed_in => :handed_in
+    :returned => :returned
+    :accepted => :accepted
   }
 }
 

@@ -6,6 +6,7 @@ import server/private_rows { Private }
 import ../share/dates { days_after, weekday_name, weeks_after }
 import ../share/terms { Schedule }
 import ../share/week { Day, Entries, KeyedEntries, days_of }
+import ../share/week_status { WeekStatus }
 import ./access { Employee }
 import ./account
 import ./sheet { Event, Sheet, Status, Step, long_history }
@@ -35,8 +36,7 @@ pub data ShownWeek {
   version: Version,
   employee_name: Text,
   is_own: Bool,
-  status: Status,
-  is_on_leave: Bool,
+  status: WeekStatus,
   entries: Entries,
   history: List<HistoryLine>,
   balance_before: Int,  // This counts the earlier weeks that are accepted.
@@ -78,14 +78,11 @@ export query show(
     version: Version(employee, monday, saved),
     employee_name: employee.name,
     is_own: employee.is_caller,
-    status: saved.status,
-    is_on_leave: timesheet.week(monday).is_on_leave(),
+    status: timesheet.week(monday).status,
     entries: saved.entries,
     history: saved.history.map(event => history_line(db, event)),
     balance_before: timesheet.accepted_ledger(earlier).balance,
-    unaccepted_before: earlier.count(
-      week => week.status is not :accepted and not week.is_on_leave()
-    ),
+    unaccepted_before: earlier.count(week => week.status.needs_accepting),
     in_the_way: timesheet.week_in_the_way(monday),
     suggestions: suggestions_for(timesheet, monday),
     today,

@@ -106,9 +106,7 @@ view ChartAndWayBack(overview: Overview, standing: Standing) {
 view Figures(overview: Overview) {
   live ledger = overview.accepted.ledger
   live uncounted = overview.weeks.count(
-    week => week.status is not :accepted
-      and not week.is_on_leave
-      and week.monday < overview.today.monday()
+    week => week.status.needs_accepting and week.monday < overview.today.monday()
   )
 
   <dl class="stats figures">
@@ -157,7 +155,7 @@ view Notices(overview: Overview) {
   live deadline = overview.accepted.ledger.deadline
   live owed = overview.weeks.filter(
     week => week.status is :returned
-      or (week.status is :draft and not week.is_on_leave and week.monday < overview.today.monday())
+      or (week.status is :draft and week.monday < overview.today.monday())
   )
 
   <div class="stack notices">

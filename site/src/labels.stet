@@ -3,7 +3,7 @@ import locale
 import time { Date }
 import ../../share/dates { sunday_of }
 import ../../share/hours { signed }
-import ../../src/sheet { Status }
+import ../../share/week_status { WeekStatus }
 import ../../src/standing { Outlook }
 
 pub fn short_date(date: Date) -> Text { locale.date(date, :month_and_day) }
@@ -22,18 +22,7 @@ pub view WeekInTheWay(employee_id: Text, monday: Date) {
   " has to be accepted first."
 }
 
-// A week of leave is saved as a draft, but reads and sorts differently.
-pub type ShownStatus = draft | handed_in | returned | accepted | on_leave
-
-pub table shown_status(status: Status, is_on_leave: Bool) -> ShownStatus {
-  _          | true => :on_leave
-  :draft     | _    => :draft
-  :handed_in | _    => :handed_in
-  :returned  | _    => :returned
-  :accepted  | _    => :accepted
-}
-
-pub view StatusBadge(status: ShownStatus) {
+pub view StatusBadge(status: WeekStatus) {
   match status {
     :draft => <span class="badge">"Not handed in"</span>
     :handed_in => <span class="badge primary">"Handed in"</span>

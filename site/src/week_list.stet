@@ -5,13 +5,14 @@ import extra/data_table
 import extra/data_table { Query }
 import ../../share/dates { sunday_of }
 import ../../share/hours { clock, signed }
+import ../../share/week_status { WeekStatus }
 import ../../src/balances { Overview, WeekSummary }
-import ./labels { ShownStatus, Signed, StatusBadge, shown_status, week_span }
+import ./labels { Signed, StatusBadge, week_span }
 
 // Only an accepted week has a `balance`.
 data WeekRow {
   monday: Date,
-  status: ShownStatus,
+  status: WeekStatus,
   worked: Int?,
   due: Int,
   difference: Int,
@@ -23,8 +24,7 @@ WeekRow is fields.Fields
 fn week_rows(overview: Overview) -> List<WeekRow> {
   var rows = List<WeekRow>()
   for week in reverse overview.weeks {
-    WeekSummary { monday, worked, due, difference, .. } = week
-    status = shown_status(week.status, week.is_on_leave)
+    WeekSummary { monday, status, worked, due, difference } = week
     balance = if status is :accepted {
       some(overview.accepted.ledger.balance_on(sunday_of(monday)))
     } else {

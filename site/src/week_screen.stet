@@ -8,7 +8,7 @@ import ../../share/week { DayEntry }
 import ../../src/sheet { Step }
 import ../../src/weeks { HistoryLine, ShownWeek }
 import ./day_table { CrossingKey, DayCell, Totals, day_columns, day_rows }
-import ./labels { StatusBadge, shown_status, week_span }
+import ./labels { StatusBadge, week_span }
 import ./layout { Shell }
 import ./week_form { WeekForm }
 import ./week_review { Review }
@@ -21,7 +21,7 @@ view WeekScreen(id: Text, date: Date) at "/weeks/{id}/{date}" in Shell {
   if @week.status is :returned and @week.history.last() is some(line) {
     <p class="alert warning">"{line.name} {what_they_did(line.step)}: “{line.reason}”"</p>
   }
-  if @week.is_own and @week.status is :draft | :returned {
+  if @week.is_own and @week.status.is_editable {
     <WeekForm week={@week}/>
   } else {
     <EnteredWeek week={@week}/>
@@ -34,11 +34,10 @@ view WeekScreen(id: Text, date: Date) at "/weeks/{id}/{date}" in Shell {
 view WeekHeader(week: ShownWeek) {
   live id = week.version.employee_id
   live numbered = week.version.monday.iso_week()
-  live status = shown_status(week.status, week.is_on_leave)
 
   <header class="week-header">
     <hgroup>
-      <h1 class="row">{week_span(week.version.monday)}<StatusBadge status={@status}/></h1>
+      <h1 class="row">{week_span(week.version.monday)}<StatusBadge status={week.status}/></h1>
       <p>
         if not week.is_own { <a href="/team/{@id}">{week.employee_name}</a>" · " }
         "Week {@numbered.1} of {@numbered.0}"
