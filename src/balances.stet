@@ -5,6 +5,8 @@ import ../share/terms { Terms, weekly_minutes }
 import ../share/week_status { WeekStatus }
 import ./access
 import ./access { Employee }
+import ./owed
+import ./owed { Reminder }
 import ./standing
 import ./standing { Standing }
 import ./state { State }
@@ -36,6 +38,8 @@ pub data Overview {
   accepted: Standing,
   preview: Standing?,  // It's none if there are no other hours to count.
   weeks: List<WeekSummary>,
+  unaccepted_weeks: Int,  // This only counts weeks that are over.
+  reminder: Reminder?,
   awaiting_hours: Date?,  // The earliest planned day that's over, and still needs its hours.
 }
 
@@ -110,19 +114,8 @@ fn overview(db: State, employee: Employee, today: Date) -> Overview {
     preview: if preview.ledger == accepted.ledger { none } else { preview },
     accepted,
     weeks: weeks.map(week => WeekSummary(week)),
-    awaiting_hours: planned_day_without_hours(weeks, today),
+    unaccepted_weeks: owed.unaccepted_before(weeks, today.monday()),
+    reminder: owed.reminder(weeks, today),
+    awaiting_hours: owed.planned_day_without_hours(weeks, today),
   }
-}
-
-// A free day that was planned as 0:00 has no hours to wait for, and a week of leave isn't owed.
-fn planned_day_without_hours(weeks: [Week], today: Date) -> Date? {
-  for week in weeks {
-    if not week.status.needs_handing_in { continue }
-    for day in week.days {
-      length = day.planned else continue
-      if day.date < today and day.worked is none and (day.due > 0 or length > 0) { return day.date }
-    }
-  }
-
-  none
 }

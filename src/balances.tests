@@ -179,6 +179,11 @@ fn Office.compare(self) {
   expect shown.weeks[..3].map(it => (it.status.name, it.difference, it.due))
     == @model.map(it => (it.status_name(), it.minutes(), it.due * 5 * 60))
 
+  // The week of February 22 is over too, and is always blank.
+  to_hand_in = @model.count(week => week.status is :draft | :returned and not week.is_on_leave())
+  waiting = @model.count(week => week.status is :handed_in)
+  expect shown.unaccepted_weeks == 1 + to_hand_in + waiting and shown.reminder?.others == to_hand_in
+
   third = @ann.week(Monday.third.text)
   earlier = @model[..2].filter(week => week.status is :accepted)
   expect third.balance_before == earlier.sum(week => week.minutes())
@@ -186,11 +191,9 @@ fn Office.compare(self) {
   expect third.in_the_way == @in_the_way(:third)
 
   led = @lea.client.send(Server.team.show())
-  waiting = @model.count(week => week.status is :handed_in)
   team.TeamMember { balance, last_crossing, deadline, .. } = led.members[0]
   expect Figures { balance, last_crossing, deadline } == @figures([:accepted])
-  expect led.members[0].weeks_behind
-    == 1 + @model.count(week => week.status is :draft | :returned and not week.is_on_leave())
+  expect led.members[0].weeks_behind == 1 + to_hand_in
   expect led.waiting.size == waiting
   expect led.waiting.map(it => it.in_the_way)
     == Monday.all.filter(it => @model[Int(it)].status is :handed_in).map(it => @in_the_way(it))

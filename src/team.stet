@@ -6,6 +6,7 @@ import ./access
 import ./access { Employee }
 import ./account
 import ./balances { WeekSummary, is_saved_timesheet }
+import ./owed
 import ./standing
 import ./standing { Outlook, Standing }
 import ./state { State }
@@ -21,7 +22,7 @@ pub data TeamMember {
   last_crossing: Date?,
   deadline: Date,
   outlook: Outlook,
-  weeks_behind: Int,  // Weeks that are over, and are owed.
+  weeks_behind: Int,  // Weeks that are over, and have yet to be handed in.
 }
 
 // `in_the_way` is the earliest week that has to be accepted before this one.
@@ -119,7 +120,6 @@ fn team_member(employee: Employee, timesheet: Timesheet, accepted: Standing) -> 
   claim result.id == employee.id
   claim if accepted.is_from(timesheet, :accepted) { result.is_from(timesheet) }
 
-  this_week = timesheet.today.monday()
   TeamMember {
     id: employee.id,
     name: employee.name,
@@ -128,7 +128,6 @@ fn team_member(employee: Employee, timesheet: Timesheet, accepted: Standing) -> 
     last_crossing: accepted.ledger.last_crossing,
     deadline: accepted.ledger.deadline,
     outlook: accepted.outlook,
-    weeks_behind: timesheet.weeks_so_far()
-      .count(week => week.monday < this_week and week.status.needs_handing_in),
+    weeks_behind: owed.weeks_behind(timesheet.weeks_so_far(), timesheet.today),
   }
 }

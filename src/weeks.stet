@@ -9,6 +9,7 @@ import ../share/week { Day, Entries, KeyedEntries, days_of }
 import ../share/week_status { WeekStatus }
 import ./access { Employee }
 import ./account
+import ./owed
 import ./sheet { Event, Sheet, Status, Step, long_history }
 import ./standing
 import ./state { State }
@@ -82,7 +83,7 @@ export query show(
     entries: saved.entries,
     history: saved.history.map(event => history_line(db, event)),
     balance_before: timesheet.accepted_ledger(earlier).balance,
-    unaccepted_before: earlier.count(week => week.status.needs_accepting),
+    unaccepted_before: owed.unaccepted_before(earlier, monday),
     in_the_way: timesheet.week_in_the_way(monday),
     suggestions: suggestions_for(timesheet, monday),
     today,

@@ -105,19 +105,16 @@ view ChartAndWayBack(overview: Overview, standing: Standing) {
 
 view Figures(overview: Overview) {
   live ledger = overview.accepted.ledger
-  live uncounted = overview.weeks.count(
-    week => week.status.needs_accepting and week.monday < overview.today.monday()
-  )
 
   <dl class="stats figures">
     <div>
       <dt>"Balance"</dt>
       <dd><Signed minutes={@ledger.balance}/></dd>
       <dd>
-        if @uncounted == 0 {
+        if overview.unaccepted_weeks == 0 {
           "Up to date"
         } else {
-          "{@uncounted.with_noun("past week", "past weeks")} not accepted yet"
+          "{overview.unaccepted_weeks.with_noun("past week", "past weeks")} not accepted yet"
         }
       </dd>
     </div>
@@ -153,10 +150,6 @@ fn distance(date: Date, today: Date) -> Text {
 
 view Notices(overview: Overview) {
   live deadline = overview.accepted.ledger.deadline
-  live owed = overview.weeks.filter(
-    week => week.status is :returned
-      or (week.status is :draft and week.monday < overview.today.monday())
-  )
 
   <div class="stack notices">
     if overview.accepted.outlook is :overdue {
@@ -187,15 +180,15 @@ view Notices(overview: Overview) {
         </span>
       </p>
     }
-    if @owed.first() is some(oldest) {
+    if overview.reminder is some(reminder) {
       <p class="alert warning">
         <span>
-          <a href="/weeks/{overview.employee_id}/{oldest.monday}">
-            "The week of {short_date(oldest.monday)}"
+          <a href="/weeks/{overview.employee_id}/{reminder.monday}">
+            "The week of {short_date(reminder.monday)}"
           </a>
-          if oldest.status is :returned { " was returned" } else { " hasn't been handed in" }
-          if @owed.size > 1 {
-            ", and {(@owed.size - 1).with_noun("more is", "more are")} outstanding."
+          if reminder.is_returned { " was returned" } else { " hasn't been handed in" }
+          if reminder.others > 0 {
+            ", and {reminder.others.with_noun("more is", "more are")} outstanding."
           } else {
             "."
           }
