@@ -21,7 +21,7 @@ const days_of_warning = 7
 pub fn accepted(timesheet: Timesheet) -> Standing {
   claim if timesheet.is_valid() { result.is_from(timesheet, :accepted) }
 
-  Standing(timesheet, timesheet.ledger())
+  Standing(timesheet, timesheet.ledger(:accepted))
 }
 
 // All that a screen may rely on.
@@ -44,7 +44,7 @@ spec fn outlook_for(timesheet: Timesheet, ledger: Ledger) -> Outlook {
   if days_left < 0 { return :overdue }
   if ledger.balance == 0 { return :at_zero }
 
-  (workdays, entered) = (timesheet.remaining_workdays(), timesheet.preview_ledger())
+  (workdays, entered) = (timesheet.remaining_workdays(), timesheet.ledger(:preview))
   can_be_met = can_reach_zero(ledger.balance, workdays, timesheet.today, ledger.deadline)
     or entered.deadline > ledger.deadline
     or can_reach_zero(entered.balance, workdays, timesheet.today, entered.deadline)
@@ -55,7 +55,7 @@ spec fn outlook_for(timesheet: Timesheet, ledger: Ledger) -> Outlook {
 pub fn preview(timesheet: Timesheet) -> Standing {
   claim if timesheet.is_valid() { result.is_from(timesheet, :preview) }
 
-  Standing(timesheet, timesheet.preview_ledger())
+  Standing(timesheet, timesheet.ledger(:preview))
 }
 
 fn Standing.new(timesheet: Timesheet, take ledger: Ledger) -> Standing {
@@ -91,7 +91,7 @@ fn outlook(timesheet: Timesheet, ledger: Ledger, workdays: [Workday]) -> Outlook
 // A day that's entered is no longer in any suggestion, so what was made up on it has to count
 // instead.
 fn is_in_reach_as_entered(timesheet: Timesheet, workdays: [Workday], deadline: Date) -> Bool {
-  entered = timesheet.preview_ledger()
+  entered = timesheet.ledger(:preview)
   has_crossed = entered.deadline > deadline
   has_crossed or is_within_reach(entered.balance, workdays, timesheet.today, entered.deadline)
 }

@@ -134,118 +134,56 @@ pub fn Timesheet.remaining_workdays(self) -> List<Workday> {
   workdays
 }
 
-pub fn Timesheet.ledger(self) -> Ledger {
-  claim if @agreement.starts_on_monday() { @has_ledger(:accepted, result) }
-  claim if @is_valid() { result.balance == @balance(:accepted) }
+// Which hours a balance counts. The preview is what it would be if every hour that's entered were
+// accepted, except in returned weeks.
+pub type Basis = accepted | preview
+
+pub fn Timesheet.ledger(self, basis: Basis) -> Ledger {
+  claim if @agreement.starts_on_monday() { @has_ledger(basis, result) }
+  claim if @is_valid() { result.balance == @balance(basis) }
 
   // No workday up to the deadline is too far off for a suggestion.
   claim if @agreement.starts_on_monday() { epoch_day(result.deadline) < @end_of_planning() }
 
   weeks = @weeks_so_far()
-  proof if @is_valid() { adds_up_balance(self, :accepted, weeks) }
-  found = @accepted_ledger(weeks)
-  proof if @agreement.starts_on_monday() { lists_all_days(self, :accepted, weeks, found) }
-  proof if @agreement.starts_on_monday() { plans_to_deadline(self, found) }
+  proof if @is_valid() { adds_up_balance(self, basis, weeks) }
+  found = ledger(@agreement.terms, @movements_in(basis, weeks))
+  proof if @agreement.starts_on_monday() { lists_all_days(self, basis, weeks, found) }
+  proof if @agreement.starts_on_monday() { plans_to_deadline(self, basis, found) }
   found
 }
 
-// `weeks` are some of those so far.
-pub fn Timesheet.accepted_ledger(self, weeks: [Week]) -> Ledger {
-  spec terms = @agreement.terms
-
+fn Timesheet.movements_in(self, basis: Basis, weeks: [Week]) -> List<Movement> {
   require every week in weeks { week.monday <= @today }
-
-  // Only accepted weeks move the balance, and each does so by exactly its difference.
-  claim result.balance == terms.opening_balance.minutes + counted_minutes(:accepted, weeks)
-  claim result.keeps(terms) and lists(result, @judged_days(:accepted, weeks))
+  claim are_movements_of(result, @judged_days(basis, weeks))
+  claim result.sum(it => it.minutes) == counted_minutes(basis, weeks)
 
   var movements = List<Movement>()
-  clear_until = @week_in_the_way(@today) else @today
+  leave_cutoff = @leave_cutoff(basis)
   for i, week in weeks {
-    invariant are_movements_of(movements, @judged_days(:accepted, weeks[..i]))
+    invariant are_movements_of(movements, @judged_days(basis, weeks[..i]))
+    invariant movements.sum(it => it.minutes) == counted_minutes(basis, weeks[..i])
 
-    if week.status is :accepted or (week.status is :on_leave and week.monday <= clear_until) {
-      add_movements(edit movements, week.days, @today)
-    }
-  }
-
-  ledger(@agreement.terms, movements)
-}
-
-spec fn extra_minutes(day: Day) -> Int {
-  if day.worked is some(worked) { worked - day.due } else { 0 }
-}
-
-spec fn Week.minutes(self, basis: Basis) -> Int {
-  is_counted = @status is :accepted or (basis is :preview and @status is not :returned)
-  if is_counted { @days.sum(extra_minutes) } else { 0 }
-}
-
-spec fn counted_minutes(basis: Basis, weeks: [Week]) -> Int {
-  weeks.sum(week => week.minutes(basis))
-}
-
-// A day is judged once it's over, or its hours are in. One that moves the balance always is.
-spec fn is_judged(date: Date, worked: Int?, due: Int, today: Date) -> Bool {
-  date < today or (worked is some(minutes) and (date == today or minutes != due))
-}
-
-spec fn judged(days: [Day], today: Date) -> [Day] {
-  days.filter(day => is_judged(day.date, day.worked, day.due, today))
-}
-
-// `days` are some of the week's.
-spec fn Timesheet.counted(self, basis: Basis, week: Week, days: [Day]) -> [Day] {
-  match (basis, week.status) {
-    (_, :accepted) | (:preview, :handed_in | :on_leave) => days
-    (:preview, :draft) if week.is_ready() => days
-    (:preview, :draft) => days.filter(day => day.worked is not none)
-    (:accepted, :on_leave) if @has_none_in_the_way(week.monday) => days
-    else => []
-  }
-}
-
-spec fn Timesheet.judged_days(self, basis: Basis, weeks: [Week]) -> [Day] {
-  weeks.flat_map(week => judged(@counted(basis, week, week.days), @today))
-}
-
-// The ledger has just these days, in this order, and each moves it by its extra minutes.
-spec fn lists(found: Ledger, days: [Day]) -> Bool {
-  found.days.size == days.size and every i, day in found.days {
-    day.date == days[i].date and day.balance == found.start_of(i) + extra_minutes(days[i])
-  }
-}
-
-spec fn are_movements_of(movements: [Movement], days: [Day]) -> Bool {
-  movements.size == days.size and every i, movement in movements {
-    movement.date == days[i].date and movement.minutes == extra_minutes(days[i])
-  }
-}
-
-// What the ledger would be if every hour that's entered were accepted, except in returned weeks.
-pub fn Timesheet.preview_ledger(self) -> Ledger {
-  claim if @agreement.starts_on_monday() { @has_ledger(:preview, result) }
-  claim if @is_valid() { result.balance == @balance(:preview) }
-
-  weeks = @weeks_so_far()
-  proof if @is_valid() { adds_up_balance(self, :preview, weeks) }
-  var movements = List<Movement>()
-  for i, week in weeks {
-    invariant are_movements_of(movements, @judged_days(:preview, weeks[..i]))
-    invariant movements.sum(it => it.minutes) == counted_minutes(:preview, weeks[..i])
-
-    match week.status {
-      :accepted | :handed_in | :on_leave => add_movements(edit movements, week.days, @today)
-      :draft if week.is_ready() => add_movements(edit movements, week.days, @today)
-      :draft =>
+    match (basis, week.status) {
+      (_, :accepted) | (:preview, :handed_in) => add_movements(edit movements, week.days, @today)
+      (_, :on_leave) if week.monday <= leave_cutoff =>
+        add_movements(edit movements, week.days, @today)
+      (:preview, :draft) if week.is_ready() => add_movements(edit movements, week.days, @today)
+      (:preview, :draft) =>
         add_movements(edit movements, week.days.filter(day => day.worked is not none), @today)
-      :returned => {}
+      else => {}
     }
   }
 
-  found = ledger(@agreement.terms, movements)
-  proof if @agreement.starts_on_monday() { lists_all_days(self, :preview, weeks, found) }
-  found
+  movements
+}
+
+// Leave isn't judged if it begins after this date. Nobody has to accept it, so otherwise a balance
+// of zero could keep moving its deadline behind a week whose hours may yet change that balance. The
+// preview counts such hours already, and waits for nothing.
+fn Timesheet.leave_cutoff(self, basis: Basis) -> Date {
+  if basis is :preview { return @today }
+  @week_in_the_way(@today) else @today
 }
 
 // A week can be accepted on its Friday. Its free weekend isn't judged until those days have ended.
@@ -267,4 +205,13 @@ fn add_movements(edit movements: List<Movement>, days: [Day], today: Date) {
       movements.push(Movement { date: day.date, minutes: day.difference() })
     }
   }
+}
+
+// The accepted balance after just these weeks, for a caller who needs no crossings.
+pub fn Timesheet.balance_after(self, weeks: [Week]) -> Int {
+  // Only accepted weeks move the balance, and each does so by exactly its difference.
+  claim result == @agreement.terms.opening_balance.minutes + counted_minutes(:accepted, weeks)
+
+  moved = weeks.sum(week => if week.status is :accepted { week.difference() } else { 0 })
+  @agreement.terms.opening_balance.minutes + moved
 }

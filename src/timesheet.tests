@@ -26,9 +26,9 @@ pub fn timesheet_on(
   }
 }
 
-fn accepted(timesheet: Timesheet) -> Ledger { timesheet.ledger() }
+fn accepted(timesheet: Timesheet) -> Ledger { timesheet.ledger(:accepted) }
 
-fn preview(timesheet: Timesheet) -> Ledger { timesheet.preview_ledger() }
+fn preview(timesheet: Timesheet) -> Ledger { timesheet.ledger(:preview) }
 
 test "only accepted weeks move the balance, and the preview adds all but returned ones" {
   timesheet = timesheet_on("2027-03-02", [

@@ -1,5 +1,8 @@
-// Steps of the timesheet's proofs.
+// Steps of the timesheet's proofs, and the spec functions that say what its loops have done so far.
+// None of this runs.
 part of timesheet
+
+// ## The remaining workdays
 
 proof fn passes_day(timesheet: Timesheet, before: [Workday], after: [Workday], day: Day) {
   require timesheet.has_workdays(before, epoch_day(day.date))
@@ -26,6 +29,44 @@ proof fn passes_week(timesheet: Timesheet, workdays: [Workday], week: Week) {
 proof fn has_all_workdays(timesheet: Timesheet, workdays: [Workday], end: Int) {
   require timesheet.has_workdays(workdays, end) and end >= timesheet.end_of_planning()
   claim timesheet.has_workdays(workdays, timesheet.end_of_planning())
+}
+
+// ## The ledger's days
+
+spec fn extra_minutes(day: Day) -> Int {
+  if day.worked is some(worked) { worked - day.due } else { 0 }
+}
+
+spec fn judged(days: [Day], today: Date) -> [Day] {
+  days.filter(day => is_judged(day.date, day.worked, day.due, today))
+}
+
+// `days` are some of the week's.
+spec fn Timesheet.counted(self, basis: Basis, week: Week, days: [Day]) -> [Day] {
+  match (basis, week.status) {
+    (_, :accepted) | (:preview, :handed_in | :on_leave) => days
+    (:preview, :draft) if week.is_ready() => days
+    (:preview, :draft) => days.filter(day => day.worked is not none)
+    (:accepted, :on_leave) if @has_none_in_the_way(week.monday) => days
+    else => []
+  }
+}
+
+spec fn Timesheet.judged_days(self, basis: Basis, weeks: [Week]) -> [Day] {
+  weeks.flat_map(week => judged(@counted(basis, week, week.days), @today))
+}
+
+// The ledger has just these days, in this order, and each moves it by its extra minutes.
+spec fn lists(found: Ledger, days: [Day]) -> Bool {
+  found.days.size == days.size and every i, day in found.days {
+    day.date == days[i].date and day.balance == found.start_of(i) + extra_minutes(days[i])
+  }
+}
+
+spec fn are_movements_of(movements: [Movement], days: [Day]) -> Bool {
+  movements.size == days.size and every i, movement in movements {
+    movement.date == days[i].date and movement.minutes == extra_minutes(days[i])
+  }
 }
 
 // These are all the judged days before an epoch day, in order, and no others.
@@ -120,6 +161,17 @@ proof fn lists_all_days(timesheet: Timesheet, basis: Basis, weeks: [Week], found
   judges_weeks(timesheet, basis, weeks, weeks.size)
 }
 
+// ## The balance
+
+spec fn Week.minutes(self, basis: Basis) -> Int {
+  is_counted = @status is :accepted or (basis is :preview and @status is not :returned)
+  if is_counted { @days.sum(extra_minutes) } else { 0 }
+}
+
+spec fn counted_minutes(basis: Basis, weeks: [Week]) -> Int {
+  weeks.sum(week => week.minutes(basis))
+}
+
 // What the weeks that begin before an epoch day come to.
 spec fn Timesheet.minutes_before(self, basis: Basis, end: Int) -> Int {
   @sheets.entry_list()
@@ -197,8 +249,10 @@ proof fn adds_up_balance(timesheet: Timesheet, basis: Basis, weeks: [Week]) {
   }
 }
 
-proof fn plans_to_deadline(timesheet: Timesheet, found: Ledger) {
-  require timesheet.has_ledger(:accepted, found)
+// ## The deadline
+
+proof fn plans_to_deadline(timesheet: Timesheet, basis: Basis, found: Ledger) {
+  require timesheet.has_ledger(basis, found)
   claim epoch_day(found.deadline) < timesheet.end_of_planning()
 
   prove every day in found.days {

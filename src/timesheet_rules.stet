@@ -125,9 +125,6 @@ pub spec fn Timesheet.is_valid(self) -> Bool {
   }
 }
 
-// Which hours a balance counts.
-pub type Basis = accepted | preview
-
 // A week with hours can only be after today if the server's clock or time zone has been set back.
 pub spec fn Timesheet.balance(self, basis: Basis) -> Int {
   @agreement.terms.opening_balance.minutes + @sheets.entry_list()
@@ -182,6 +179,11 @@ spec fn Timesheet.judges(self, basis: Basis, date: Date) -> Bool {
   is_counted
     and @agreement.terms.first_week <= date.monday() <= @today
     and is_judged(date, @entry_on(date).worked?.minutes, @due_on(date), @today)
+}
+
+// A day is judged once it's over, or its hours are in. One that moves the balance always is.
+spec fn is_judged(date: Date, worked: Int?, due: Int, today: Date) -> Bool {
+  date < today or (worked is some(minutes) and (date == today or minutes != due))
 }
 
 spec fn Timesheet.extra_on(self, date: Date) -> Int {

@@ -82,7 +82,7 @@ export query show(
     status: timesheet.week(monday).status,
     entries: saved.entries,
     history: saved.history.map(event => history_line(db, event)),
-    balance_before: timesheet.accepted_ledger(earlier).balance,
+    balance_before: timesheet.balance_after(earlier),
     unaccepted_before: owed.unaccepted_before(earlier, monday),
     in_the_way: timesheet.week_in_the_way(monday),
     suggestions: suggestions_for(timesheet, monday),
