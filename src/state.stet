@@ -4,10 +4,13 @@ import time { Date }
 import server/members
 import server/private_rows { Private, read_as }
 import server/saved_state
+import server/saved_state { Tx }
 import server/store
 import ../share/terms { Agreement }
 import ./roles { Role }
 import ./sheet { Party, Sheet, long_history, may_change }
+
+part state_rules
 
 // A form shows the message that follows each `where`.
 pub type UserName = Text
@@ -53,104 +56,24 @@ pub State is saved_state.Stored {
   keeps_jobs = true
   staff_role = Role.lead.rank()  // The lowest rank for an export that takes `Staff`.
 
-  // This runs after every change, and nothing is saved if a rule is broken. Each `proved require`
-  // shows that no mutation breaks its rule.
-  fn rules(before: State, after: State, edit tx: saved_state.Tx) {
-    State { names, agreements, sheets } = after
+  // This runs after every change, and nothing is saved if a rule is broken.
+  fn rules(before: State, after: State, edit tx: Tx) {
+    // A new table won't compile until it's listed here, as a reminder to give it rules.
+    State { names: _, agreements: _, sheets: _ } = after
 
-    only_own_name = names.all_changes(before.names, (member_id, _, _) => member_id == tx.user_id)
-    tx.guard_rule(
-      "only a lead can set someone else's name",
-      only_own_name or tx.role >= Role.lead.rank(),
-    )
+    only_leads_name_others(before, after, edit tx)
+    other_teams_keep_their_names(before, after, edit tx)
 
-    named_by_their_lead = names.all_changes(before.names, (id, old_name, _) => {
-      old_name is none
-        or not before.agreements.has(id)
-        or before.party(tx.user_id, tx.role, id) is not :outsider
-    })
+    only_their_lead_writes_an_agreement(before, after, edit tx)
+    accepted_weeks_fix_the_start(before, after, edit tx)
+    first_week_passes_no_handed_in_week(before, after, edit tx)
 
-    kept_names = tx.keeps_rule("no other team's lead changes someone's name", named_by_their_lead)
-    proved require kept_names
-
-    // Any lead can take on someone who has none.
-    by_their_lead = agreements.all_changes(before.agreements, (id, old_row, _) => {
-      roles.oversees(tx.user_id, tx.role, id, inside(old_row)?.terms.lead_id else tx.user_id)
-    })
-
-    kept_agreements =
-      tx.keeps_rule("only their lead or an admin writes someone's agreement", by_their_lead)
-    proved require kept_agreements
-
-    start_is_fixed = agreements.all_changes(before.agreements, (id, old_row, new_row) => {
-      if old_row is none { return true }
-      start_of(inside(old_row)) == start_of(inside(new_row)) or not before.has_accepted_week(id)
-    })
-
-    kept_start =
-      tx.keeps_rule("a balance's start is fixed while any week is accepted", start_is_fixed)
-    proved require kept_start
-
-    // Older data may have a handed-in week that's before the first week already.
-    none_hidden = agreements.all_changes(before.agreements, (id, old_row, new_row) => {
-      (some(was), some(now)) = (inside(old_row), inside(new_row)) else return true
-      handed_in = sheets.all_with_key(it => it.handed_in, id).keys()
-      not handed_in.any(key => was.terms.first_week <= key.1 < now.terms.first_week)
-    })
-
-    kept_in_sight = tx.keeps_rule("the first week doesn't move past a handed-in week", none_hidden)
-    proved require kept_in_sight
-
-    in_turn = sheets.all_changes(before.sheets, (key, old_row, new_row) => {
-      party = before.party(tx.user_id, tx.role, key.0)
-      may_change(party, inside(old_row) else Sheet {}, inside(new_row) else Sheet {})
-    })
-
-    kept_turns = tx.keeps_rule("an employee fills in a week, and their lead decides on it", in_turn)
-    proved require kept_turns
-
-    as_contracted = sheets.all_changes(before.sheets, (key, _, new_row) => {
-      schedule = inside(new_row)?.accepted_schedule else return true
-      inside(before.agreements.get(key.0)) is some(agreed)
-        and schedule == agreed.schedule_for(key.1)
-    })
-
-    kept_contract = tx.keeps_rule("a week is accepted with its contracted hours", as_contracted)
-    proved require kept_contract
-
-    // This isn't an invariant, since reopening a week leaves a gap, and older data may have one.
-    in_order = sheets.all_changes(before.sheets, (key, _, new_row) => {
-      inside(new_row)?.status != :accepted or not after.is_held_up(key)
-    })
-
-    kept_order = tx.keeps_rule("no week is accepted while an earlier one is in the way", in_order)
-    proved require kept_order
-
-    // They couldn't hand it in again.
-    leavers_keep_weeks = sheets.all_changes(before.sheets, (key, old_row, _) => {
-      inside(old_row)?.status != :accepted or tx.members.get(key.0)?.disabled != true
-    })
-
-    kept_weeks = tx.keeps_rule("a disabled person's accepted weeks stay", leavers_keep_weeks)
-    proved require kept_weeks
-
-    leaves_a_trace = sheets.all_changes(before.sheets, (_, old_row, new_row) => {
-      inside(new_row) is some(changed) and changed.is_successor_of(inside(old_row) else Sheet {})
-    })
-
-    kept_trace = tx.keeps_rule(
-      "a week and its history stay, and each change is a new revision",
-      leaves_a_trace,
-    )
-    proved require kept_trace
-
-    stays_small = sheets.all_changes(before.sheets, (key, old_row, new_row) => {
-      most = max(long_history + 1, (inside(old_row) else Sheet {}).lines_once_handed_in())
-      key.0 != tx.user_id or (inside(new_row) else Sheet {}).lines_once_handed_in() <= most
-    })
-
-    kept_small = tx.keeps_rule("nobody grows their own week's history without end", stays_small)
-    proved require kept_small
+    employee_and_lead_take_turns(before, after, edit tx)
+    weeks_are_accepted_as_contracted(before, after, edit tx)
+    weeks_are_accepted_in_order(before, after, edit tx)
+    disabled_people_keep_accepted_weeks(before, after, edit tx)
+    each_change_to_a_week_leaves_a_trace(before, after, edit tx)
+    own_history_has_a_limit(before, after, edit tx)
   }
 
   // A balance finds its weeks by their Mondays, from the first week on, so it would silently leave
