@@ -1,7 +1,8 @@
 // Who may see and do what. Agreements and weeks are private rows, so every export gets them here.
 import calls
 import time { Date }
-import server/backend { Tx, User }
+import server/backend { Staff, Tx, User }
+import server/members { Member }
 import server/private_rows { Private, Reader }
 import ../share/terms { Agreement }
 import ./account
@@ -105,13 +106,27 @@ pub fn check_may_set_up(db: State, tx: Tx, employee_id: Str) {
   }
 }
 
-// Who may disable someone, remove them or invite them again. Any lead may, if they have no
-// agreement. Their ranks have to allow it too.
+// Staff can change the accounts of a lower rank, and admins can also change each other's. Stet's
+// `members` refuses the rest, so this only decides which buttons People offers.
+pub fn rank_allows(staff: Staff, member: Member) -> Bool {
+  is_fellow_admin = member.role == staff.role and is_admin(staff.role) and member.id != staff.id
+  member.role < staff.role or is_fellow_admin
+}
+
+// Who may disable someone, delete them or invite them again: their own lead or an admin, or any
+// lead if they have no agreement. Their ranks have to allow it too.
 pub fn may_manage(db: State, user_id: Str, rank: Int, id: Str) -> Bool {
   not db.agreements.has(id) or (id != user_id and find(db, user_id, rank, id) is not none)
 }
 
-pub fn may_enable(rank: Int) -> Bool { rank >= roles.Role.admin.rank() }
+pub fn may_give_roles(rank: Int) -> Bool { is_admin(rank) }
+
+pub fn may_enable(rank: Int) -> Bool { is_admin(rank) }
+
+// Deleting a disabled invitee frees their address, which would let them back in.
+pub fn may_delete_disabled(rank: Int) -> Bool { is_admin(rank) }
+
+fn is_admin(rank: Int) -> Bool { rank >= roles.Role.admin.rank() }
 
 // A week that was never saved is a blank draft.
 pub fn Employee.sheet(self, db: State, monday: Date) -> Sheet {

@@ -1,6 +1,6 @@
 // What leads and admins do to other people's accounts. Each can change those of a lower rank, and
 // admins can also demote or disable each other. Nobody can change their own, so an admin is always
-// left. access.stet narrows who may disable, enable, remove or invite someone again.
+// left. access.stet narrows who may disable, enable, delete or invite someone again.
 //
 // Nothing here sets a password or an address, since whoever can do that can sign in as anyone, and
 // read what's private to them. People choose their own passwords, by a link that's mailed to them.
@@ -36,10 +36,11 @@ pub data Person {
   is_invited: Bool,
   is_disabled: Bool,
   can_lead: Bool,
-  may_change: Bool,
-  // Whether the caller may disable them, or enable them if they're disabled. The same people may
-  // withdraw their invitation.
-  may_set_disabled: Bool,
+
+  // These say which buttons the caller gets for this person.
+  may_set_role: Bool,
+  may_set_disabled: Bool,  // It's Enable if they're disabled, and otherwise Disable.
+  may_delete: Bool,
 }
 
 pub fn can_lead(member: members.Member) -> Bool {
@@ -52,8 +53,9 @@ export query list(staff: Staff) -> List<Person> {
 }
 
 fn Person.new(db: State, staff: Staff, member: members.Member) -> Person {
-  may_change = member.role < staff.role
-    or (member.role == staff.role and staff.role >= Role.admin.rank() and member.id != staff.id)
+  rank_allows = access.rank_allows(staff, member)
+  manages =
+    rank_allows and not member.disabled and access.may_manage(db, staff.id, staff.role, member.id)
   Person {
     id: member.id,
     name: account.name_of(db, member.id),
@@ -62,13 +64,12 @@ fn Person.new(db: State, staff: Staff, member: members.Member) -> Person {
     is_invited: member.invited,
     is_disabled: member.disabled,
     can_lead: can_lead(member),
-    may_change,
-    may_set_disabled: may_change
-      and if member.disabled {
-        access.may_enable(staff.role)
-      } else {
-        access.may_manage(db, staff.id, staff.role, member.id)
-      },
+    may_set_role: rank_allows and access.may_give_roles(staff.role),
+    may_set_disabled: rank_allows
+      and if member.disabled { access.may_enable(staff.role) } else { manages },
+    may_delete: rank_allows
+      and member.invited
+      and if member.disabled { access.may_delete_disabled(staff.role) } else { manages },
   }
 }
 
@@ -112,11 +113,15 @@ export mutation withdraw(staff: Staff, edit db: State, edit tx: Tx, id: Text) {
     (old tx).role >= Role.admin.rank()
   }
 
-  if tx.members.get(id)?.disabled == true and not access.may_enable(tx.role) {
+  // This has to come first, while there's still an account to look at.
+  if tx.members.get(id)?.disabled == true and not access.may_delete_disabled(tx.role) {
     fail calls.forbidden("Only an admin can remove someone who is disabled.")
   }
 
   members.withdraw_invitation(edit tx, id, members.as_staff(staff), database)
+
+  // This comes last, so that nobody is sent to another lead about an account that's in use, which
+  // that lead couldn't delete either. Failing takes back the withdrawal, so their link still works.
   if not access.may_manage(db, tx.user_id, tx.role, id) {
     fail calls.forbidden("Only their own lead or an admin can remove them.")
   }

@@ -50,7 +50,7 @@ test "leads can't give a role, or change their equals or an admin" with scenario
     inviting = Server.people.invite("cy", "cy@example.com", :lead)
     expect ann.send(inviting) fails e and e.kind is :forbidden
     for person in ann.send(Server.people.list()) {
-      expect not person.may_set_disabled
+      expect not (person.may_set_role or person.may_set_disabled or person.may_delete)
       expect ann.send(Server.people.set_disabled(person.id, true)) fails e and e.kind is :forbidden
     }
   })

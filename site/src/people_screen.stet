@@ -19,7 +19,7 @@ view PeopleScreen() at "/people" in Shell {
     <section class="wide">
       <h2>"Accounts"</h2>
       <ul class="list">
-        for person in @everyone { <PersonRow person={person} is_admin={@is_admin}/> }
+        for person in @everyone { <PersonRow person={person}/> }
       </ul>
     </section>
     <section><h2>"Invite someone"</h2><InviteForm is_admin={@is_admin}/></section>
@@ -50,7 +50,7 @@ view InviteForm(is_admin: Bool) {
   </form>
 }
 
-view PersonRow(person: Person, is_admin: Bool) {
+view PersonRow(person: Person) {
   <li tabindex="-1">
     <Avatar name={person.name}/>
     <div>
@@ -61,35 +61,33 @@ view PersonRow(person: Person, is_admin: Bool) {
         if person.is_disabled { ", disabled" }
       </small>
     </div>
-    if person.may_change {
-      for role in Role.all.filter(it => is_admin and it != person.role) key role {
-        <button
-          class="ghost small"
-          aria-label="Make {person.email} {role.name}"
-          on.click={await Server.people.set_role(person.id, role)}
-        >
-          "Make {role.name}"
-        </button>
-      }
-      if person.may_set_disabled {
-        verb = if person.is_disabled { "Enable" } else { "Disable" }
-        <button
-          class="ghost small"
-          aria-label="{verb} {person.email}"
-          on.click={await Server.people.set_disabled(person.id, not person.is_disabled)}
-        >
-          {verb}
-        </button>
-      }
-      if person.is_invited and person.may_set_disabled {
-        <button
-          class="ghost small"
-          aria-label="Delete {person.email}"
-          on.click={await Server.people.withdraw(person.id)}
-        >
-          "Delete"
-        </button>
-      }
+    for role in Role.all.filter(it => person.may_set_role and it != person.role) key role {
+      <button
+        class="ghost small"
+        aria-label="Make {person.email} {role.name}"
+        on.click={await Server.people.set_role(person.id, role)}
+      >
+        "Make {role.name}"
+      </button>
+    }
+    if person.may_set_disabled {
+      verb = if person.is_disabled { "Enable" } else { "Disable" }
+      <button
+        class="ghost small"
+        aria-label="{verb} {person.email}"
+        on.click={await Server.people.set_disabled(person.id, not person.is_disabled)}
+      >
+        {verb}
+      </button>
+    }
+    if person.may_delete {
+      <button
+        class="ghost small"
+        aria-label="Delete {person.email}"
+        on.click={await Server.people.withdraw(person.id)}
+      >
+        "Delete"
+      </button>
     }
   </li>
 }
