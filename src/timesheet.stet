@@ -14,7 +14,15 @@ part timesheet_rules, timesheet_lemmas
 // `sheets` has the weeks that were ever saved, by their Mondays.
 pub data Timesheet { agreement: Agreement, sheets: Map<Date, Sheet>, today: Date }
 
-pub data Week { monday: Date, status: WeekStatus, days: List<Day> }
+pub type Week {
+  pub readonly monday: Date,
+  pub readonly status: WeekStatus,
+  pub readonly days: List<Day>,
+}
+  // So judging a week of leave moves no balance.
+  claim if @status is :on_leave {
+    every day in @days { day.worked is none }
+  }
 
 pub fn Week.difference(self) -> Int { @days.sum(day => day.difference()) }
 
