@@ -56,24 +56,83 @@ pub State is saved_state.Stored {
   keeps_jobs = true
   staff_role = Role.lead.rank()  // The lowest rank for an export that takes `Staff`.
 
-  // This runs after every change, and nothing is saved if a rule is broken.
+  // This runs after every change, and nothing is saved if a rule is broken. state_rules.stet has
+  // each rule's condition. Its `proved require` shows that no mutation breaks it, and has to stay
+  // here, since in a helper it would be asked of any change at all.
   fn rules(before: State, after: State, edit tx: Tx) {
     // A new table won't compile until it's listed here, as a reminder to give it rules.
     State { names: _, agreements: _, sheets: _ } = after
 
-    only_leads_name_others(before, after, edit tx)
-    other_teams_keep_their_names(before, after, edit tx)
+    // ## Names
 
-    only_their_lead_writes_an_agreement(before, after, edit tx)
-    accepted_weeks_fix_the_start(before, after, edit tx)
-    first_week_passes_no_handed_in_week(before, after, edit tx)
+    tx.guard_rule(
+      "only a lead can set someone else's name",
+      names_others_only_as_a_lead(before, after, tx),
+    )
 
-    employee_and_lead_take_turns(before, after, edit tx)
-    weeks_are_accepted_as_contracted(before, after, edit tx)
-    weeks_are_accepted_in_order(before, after, edit tx)
-    disabled_people_keep_accepted_weeks(before, after, edit tx)
-    each_change_to_a_week_leaves_a_trace(before, after, edit tx)
-    own_history_has_a_limit(before, after, edit tx)
+    other_teams_keep_their_names = tx.keeps_rule(
+      "no other team's lead changes someone's name",
+      renames_nobody_on_another_team(before, after, tx),
+    )
+    proved require other_teams_keep_their_names
+
+    // ## Agreements
+
+    only_their_lead_writes_an_agreement = tx.keeps_rule(
+      "only their lead or an admin writes someone's agreement",
+      writes_only_overseen_agreements(before, after, tx),
+    )
+    proved require only_their_lead_writes_an_agreement
+
+    accepted_weeks_fix_the_start = tx.keeps_rule(
+      "a balance's start is fixed while any week is accepted",
+      moves_no_accepted_start(before, after),
+    )
+    proved require accepted_weeks_fix_the_start
+
+    first_week_passes_no_handed_in_week = tx.keeps_rule(
+      "the first week doesn't move past a handed-in week",
+      hides_no_handed_in_week(before, after),
+    )
+    proved require first_week_passes_no_handed_in_week
+
+    // ## Weeks
+
+    employee_and_lead_take_turns = tx.keeps_rule(
+      "an employee fills in a week, and their lead decides on it",
+      changes_weeks_in_turn(before, after, tx),
+    )
+    proved require employee_and_lead_take_turns
+
+    weeks_are_accepted_as_contracted = tx.keeps_rule(
+      "a week is accepted with its contracted hours",
+      accepts_as_contracted(before, after),
+    )
+    proved require weeks_are_accepted_as_contracted
+
+    weeks_are_accepted_in_order = tx.keeps_rule(
+      "no week is accepted while an earlier one is in the way",
+      accepts_in_order(before, after),
+    )
+    proved require weeks_are_accepted_in_order
+
+    disabled_people_keep_accepted_weeks = tx.keeps_rule(
+      "a disabled person's accepted weeks stay",
+      reopens_no_disabled_persons_week(before, after, tx),
+    )
+    proved require disabled_people_keep_accepted_weeks
+
+    each_change_to_a_week_leaves_a_trace = tx.keeps_rule(
+      "a week and its history stay, and each change is a new revision",
+      leaves_a_trace(before, after),
+    )
+    proved require each_change_to_a_week_leaves_a_trace
+
+    own_history_has_a_limit = tx.keeps_rule(
+      "nobody grows their own week's history without end",
+      keeps_own_history_short(before, after, tx),
+    )
+    proved require own_history_has_a_limit
   }
 
   // A balance finds its weeks by their Mondays, from the first week on, so it would silently leave
