@@ -53,7 +53,7 @@
 - A week can be handed in once it has begun and every day on which work is due has its hours. A plan doesn't stand in for them.
 - A week can be accepted before it's over. Its free days are only judged once they've ended, or today's once its hours are entered.
 - If a week can't be accepted yet, the refusal, its row under "Weeks to review" and its screen all name the earliest week in the way.
-- Returning or reopening a week takes a reason. A reopened week goes back to its employee, and leaves the balance.
+- Returning or reopening a week takes a reason. A reopened week goes back to its employee.
 - Once a week's history has 100 lines, as after fifty take-backs, its employee can't take it back, and only their lead can return it.
 
 ### Plans
@@ -63,11 +63,11 @@
 - "Planned days" under Team lists the plans that count from today through the 27 days after it, by date and then name. It covers everyone under Balances, even someone who has left.
 
 ### The balance's screen
-- The preview counts every entered hour from the first week on, except in returned weeks. It judges the days of a draft that's ready to hand in just as if it were handed in, though its plans still count. In any other draft, it only judges the days that have hours.
+- The preview counts no hours from before the first week. It judges the days of a draft that's ready to hand in just as if it were handed in, though its plans still count. In any other draft, it only judges the days that have hours.
 - The screen opens on the preview whenever there is one, and the hours to aim for on a week's form follow it, so that minutes which were already made up aren't asked for again. The figures and badges at the top and under Team are those of the accepted balance.
 - A balance that isn't zero is "due soon" from seven days before its deadline. It's "out of reach" if it can't touch or cross zero by then while keeping the plans and the limits, and nor can the preview. A balance of zero is "at zero" whatever is planned.
 - A remaining workday is one from today on that has no hours entered, and has work due or a plan that counts, in a week that isn't handed in or accepted. The suggestion spreads the balance, plus the plans up to its end, over those with no plan. So a surplus can call for longer days, and a balance of zero gets a suggestion too when any plan counts.
-- It's spread in steps of five minutes, as evenly as they go, and earlier days get the extra steps. It's the change from what's due that's round, so 15 minutes less than 7:42 is 7:27. A day with no room for another step within its limit gets no more steps, and the others share the rest.
+- Its five-minute steps are spread as evenly as they go, and earlier days get the extra ones. It's the change from what's due that's round, so 15 minutes less than 7:42 is 7:27. A day with no room for another step within its limit gets no more steps, and the others share the rest.
 - Steps never change a suggestion's sum, its days or its limits. Odd minutes, which whole steps can't clear, all go to one day: of those with room for them, the earliest with the smallest change. If none has room for them all, the days with the most room are filled first.
 - The suggestion ends on the last day, from today to the deadline, by which it can come to exactly zero. If there's none, it runs to the end of the first week by which it can, up to the 52nd week after this one, or after a first week that's still to come. Later plans play no part in it, and are listed below its calendar. A day that's left as it's due is in the calendar, but has no hours to aim for unless it's planned.
 - The advice gives the plans' total, and what to do on other days. If only some of those change, it counts just them, as in "5 minutes less on 3 of the next 10 workdays". It names the first of the suggestion's days that touches or crosses zero, and warns only if that's after the deadline.
